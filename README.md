@@ -1,0 +1,3 @@
+# Guided Paddling Days
+
+An HTTP service that counts a sea kayaking outfitter's trips against its coastal permits.

@@ -1,0 +1,12 @@
+// Who may do what. Everyone who can sign in works for the one outfitter, as its owner or a guide.
+import server/http
+import server/saved_state { Tx }
+
+pub const owner_role = 1
+
+pub type Owner = http.Staff<Text>
+
+// A guide or the owner.
+pub type Employee = http.SignedIn<Text>
+
+pub fn is_owner(tx: Tx) -> Bool { tx.role >= owner_role }

@@ -1,0 +1,42 @@
+// The stored data, and the rules that every change to it has to follow.
+import server/saved_state { Tx }
+import server/store
+import ./access
+import ./ids { PermitId }
+import ./permits { Permit }
+
+pub type State { pub permits: store.Table<PermitId, Permit> = store.Table() }
+pub State is store.Tables
+
+pub const database = saved_state.Database<State>.new()
+
+const max_permits = 1_000
+
+pub State is saved_state.Stored {
+  keeps_members = true
+
+  fn rules(before: State, after: State, edit tx: Tx) {
+    // A new table won't compile until it's listed here.
+    State { permits } = after
+
+    is_owners_change = permits.all_changes(before.permits, (_, _, _) => access.is_owner(tx))
+    tx.guard_rule("only the owner changes a permit", is_owners_change)
+
+    // Days that were charged by one method couldn't be given back by another.
+    keeps_method = permits.all_changes(
+      before.permits,
+      (_, was, now) => was is none or was?.method == now?.method,
+    )
+    tx.guard_rule(
+      "a permit keeps its method",
+      keeps_method,
+      message: "A permit's method can't change. Add a new permit instead.",
+    )
+
+    tx.guard_rule(
+      "there are at most 1,000 permits",
+      permits.size() <= max_permits,
+      message: "There can be at most 1,000 permits.",
+    )
+  }
+}

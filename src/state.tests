@@ -1,0 +1,43 @@
+// These tests break each rule in `State.rules` on purpose. The routes never do, so nothing else
+// would notice if a rule were weakened or removed.
+import ./permits { Method }
+
+const guide = 0
+const owner = access.owner_role
+
+const park = Permit {
+  manager: "Parks",
+  method: Method { counts: :any_landing, counts_guides: false },
+}
+
+fn starting_state() -> State {
+  var state = State {}
+  state.permits.put("park", park)
+  state
+}
+
+// Returns whether the rules let someone in this role make the edit.
+fn is_allowed(role: Int, make_edit: fn(edit State)) -> Bool {
+  before = starting_state()
+  var after = copy before, tx = saved_state.fake_tx("someone", Moment.epoch(), role)
+  make_edit(edit after)
+  saved_state.run_rules(before, after, edit tx)
+  tx.broken_rule is none
+}
+
+test "only the owner changes a permit" {
+  id = each("park", "forest")
+  expect is_allowed(owner, state => state.permits.put(id, Permit { ..park, manager: "State" }))
+  expect not is_allowed(guide, state => state.permits.put(id, Permit { ..park, manager: "State" }))
+}
+
+test "a permit keeps its method, and isn't removed" {
+  method = Method { counts: :overnight_camps, counts_guides: false }
+  expect not is_allowed(owner, state => state.permits.put("park", Permit { ..park, method }))
+  expect not is_allowed(owner, state => state.permits.remove("park"))
+}
+
+test "there are at most 1,000 permits" {
+  expect is_allowed(owner, state => for i in 1..1_000 { state.permits.put("p{i}", park) })
+  expect not is_allowed(owner, state => for i in 1..1_001 { state.permits.put("p{i}", park) })
+}
