@@ -10,6 +10,7 @@ with scenarios
 fn set_up_customer(name: Str) -> Customer {
   owner = log_in_owner()
   _ = owner.put("/permits/{name}", scenes.park)
+  _ = owner.put("/permits/{name}/seasons/2027", scenes.terms(6, 3))
   Customer { people: [owner] }
 }
 

@@ -1,4 +1,5 @@
 // Helpers for the tests that run the real server on a simulated network, disk and clock.
+import json
 import server/scenarios { TestClient, anonymous, as_user }
 import ./main
 
@@ -17,3 +18,7 @@ pub const park: Str = `{"manager":"Parks","method":{"counts":"any_landing","coun
 
 pub const forest: Str =
   `{"manager":"Forests","method":{"counts":"overnight_camps","counts_guides":false}}`
+
+pub fn terms(allotment: Int, max_group: Int) -> Text {
+  json.object().put("allotment", allotment).put("max_group", max_group).finish()
+}

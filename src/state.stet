@@ -3,12 +3,21 @@ import server/saved_state { Tx }
 import server/store
 import ./access
 import ./ids { PermitId }
-import ./permits { Permit }
+import ./permits { Permit, Season, Terms }
 
-pub type State { pub permits: store.Table<PermitId, Permit> = store.Table() }
+pub type State {
+  pub permits: store.Table<PermitId, Permit> = store.Table(),
+  pub seasons: store.Table<Season, Terms> = store.Table(),
+}
+
 pub State is store.Tables
 
 pub const database = saved_state.Database<State>.new()
+
+// Returns the seasons that a permit has terms for, earliest first.
+pub fn State.seasons_of(self, permit: PermitId) -> List<(Season, Terms)> {
+  @seasons.all().from(Season { permit, year: 0 }).through(Season { permit, year: 9999 }).to_list()
+}
 
 const max_permits = 1_000
 
@@ -17,9 +26,10 @@ pub State is saved_state.Stored {
 
   fn rules(before: State, after: State, edit tx: Tx) {
     // A new table won't compile until it's listed here.
-    State { permits } = after
+    State { permits, seasons } = after
 
     is_owners_change = permits.all_changes(before.permits, (_, _, _) => access.is_owner(tx))
+      and seasons.all_changes(before.seasons, (_, _, _) => access.is_owner(tx))
     tx.guard_rule("only the owner changes a permit", is_owners_change)
 
     // Days that were charged by one method couldn't be given back by another.

@@ -31,6 +31,12 @@ test "only the owner changes a permit" {
   expect not is_allowed(guide, state => state.permits.put(id, Permit { ..park, manager: "State" }))
 }
 
+test "only the owner sets a season's terms" {
+  (season, terms) = (Season { permit: "park", year: 2028 }, Terms { allotment: 9, max_group: 9 })
+  expect is_allowed(owner, state => state.seasons.put(season, terms))
+  expect not is_allowed(guide, state => state.seasons.put(season, terms))
+}
+
 test "a permit keeps its method, and isn't removed" {
   method = Method { counts: :overnight_camps, counts_guides: false }
   expect not is_allowed(owner, state => state.permits.put("park", Permit { ..park, method }))
