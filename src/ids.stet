@@ -8,5 +8,6 @@ pub type Id = Text
     "must be 1 to 40 lower-case letters, digits or hyphens"
 
 pub type PermitId = Id
+pub type PersonId = Id
 
 pub type Name = Text where not it.is_blank() and it.size <= 200, "must be 1 to 200 bytes of text"

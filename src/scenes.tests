@@ -22,3 +22,7 @@ pub const forest: Str =
 pub fn terms(allotment: Int, max_group: Int) -> Text {
   json.object().put("allotment", allotment).put("max_group", max_group).finish()
 }
+
+pub fn person(id: Str) -> Text {
+  json.object().put("id", id).put("name", "Paddler {id}").finish()
+}

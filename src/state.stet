@@ -2,12 +2,16 @@
 import server/saved_state { Tx }
 import server/store
 import ./access
-import ./ids { PermitId }
+import ./ids { Name, PermitId, PersonId }
 import ./permits { Permit, Season, Terms }
+
+// Clients and guides share one register, since someone may guide one trip and pay for another.
+pub data Person { name: Name }
 
 pub type State {
   pub permits: store.Table<PermitId, Permit> = store.Table(),
   pub seasons: store.Table<Season, Terms> = store.Table(),
+  pub people: store.Table<PersonId, Person> = store.Table(),
 }
 
 pub State is store.Tables
@@ -26,7 +30,7 @@ pub State is saved_state.Stored {
 
   fn rules(before: State, after: State, edit tx: Tx) {
     // A new table won't compile until it's listed here.
-    State { permits, seasons } = after
+    State { permits, seasons, people } = after
 
     is_owners_change = permits.all_changes(before.permits, (_, _, _) => access.is_owner(tx))
       and seasons.all_changes(before.seasons, (_, _, _) => access.is_owner(tx))
@@ -48,5 +52,8 @@ pub State is saved_state.Stored {
       permits.size() <= max_permits,
       message: "There can be at most 1,000 permits.",
     )
+
+    keeps_people = people.all_changes(before.people, (_, _, now) => now is not none)
+    tx.guard_rule("nobody is removed from the register", keeps_people)
   }
 }

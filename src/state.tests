@@ -13,6 +13,7 @@ const park = Permit {
 fn starting_state() -> State {
   var state = State {}
   state.permits.put("park", park)
+  state.people.put("ann", Person { name: "Ann" })
   state
 }
 
@@ -46,4 +47,9 @@ test "a permit keeps its method, and isn't removed" {
 test "there are at most 1,000 permits" {
   expect is_allowed(owner, state => for i in 1..1_000 { state.permits.put("p{i}", park) })
   expect not is_allowed(owner, state => for i in 1..1_001 { state.permits.put("p{i}", park) })
+}
+
+test "nobody is removed from the register" {
+  expect is_allowed(guide, state => state.people.insert("bo", Person { name: "Bo" }))
+  expect not is_allowed(owner, state => state.people.remove("ann"))
 }
