@@ -3,15 +3,25 @@
 import server/access_test { Customer }
 import server/request_search
 import server/scenarios
-import ./scenes { log_in_owner, with_server }
+import ./scenes { hire, log_in_owner, with_server }
 
 with scenarios
 
+// There's only one outfitter, so each "customer" is a guide who works for it.
 fn set_up_customer(name: Str) -> Customer {
   owner = log_in_owner()
   _ = owner.put("/permits/{name}", scenes.park)
   _ = owner.put("/permits/{name}/seasons/2027", scenes.terms(6, 3))
-  Customer { people: [owner] }
+  guide = hire(owner, name)
+  Customer {
+    people: [owner, guide],
+    refused: [(guide, "PUT /permits/*"), (guide, "/people/:id/account")],
+  }
+}
+
+test "strangers are kept out, and guides are kept from the owner's routes" {
+  set_time_limit(5m)
+  access_test.run(with_server, set_up_customer, [:shared("/*")])
 }
 
 // This sends thousands of generated requests, and fails if one breaks a rule in state.stet, causes

@@ -26,3 +26,11 @@ pub fn terms(allotment: Int, max_group: Int) -> Text {
 pub fn person(id: Str) -> Text {
   json.object().put("id", id).put("name", "Paddler {id}").finish()
 }
+
+// Registers a guide, gives them an account and logs them in.
+pub fn hire(owner: TestClient, id: Str) -> TestClient {
+  expect owner.post("/people", person(id)).status() == 201
+  password = json.object().put("password", "{id} password").finish()
+  expect owner.put("/people/{id}/account", password).status() == 204
+  log_in(id)
+}

@@ -6,7 +6,8 @@ import ./ids { Name, PermitId, PersonId }
 import ./permits { Permit, Season, Terms }
 
 // Clients and guides share one register, since someone may guide one trip and pay for another.
-pub data Person { name: Name }
+// `account` is the member id of a guide who has been given a login.
+pub data Person { name: Name, account: Text? = none }
 
 pub type State {
   pub permits: store.Table<PermitId, Permit> = store.Table(),
@@ -55,5 +56,11 @@ pub State is saved_state.Stored {
 
     keeps_people = people.all_changes(before.people, (_, _, now) => now is not none)
     tx.guard_rule("nobody is removed from the register", keeps_people)
+
+    is_owners_hire = people.all_changes(
+      before.people,
+      (_, was, now) => was?.account == now?.account or access.is_owner(tx),
+    )
+    tx.guard_rule("only the owner gives someone an account", is_owners_hire)
   }
 }

@@ -53,3 +53,9 @@ test "nobody is removed from the register" {
   expect is_allowed(guide, state => state.people.insert("bo", Person { name: "Bo" }))
   expect not is_allowed(owner, state => state.people.remove("ann"))
 }
+
+test "only the owner gives someone an account" {
+  ann = Person { name: "Ann", account: "someone" }
+  expect is_allowed(owner, state => state.people.put("ann", ann))
+  expect not is_allowed(guide, state => state.people.put("ann", ann))
+}
