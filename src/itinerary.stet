@@ -1,0 +1,97 @@
+// Where a party lands, and who is still with it at each landing. A trip's route and its log are
+// both itineraries.
+import json { Json }
+import time
+import ./ids { Name, PermitId, PersonId }
+import ./permits { Season }
+
+pub type People = List<PersonId> where it.size <= 100, "can have at most 100 people"
+
+pub data Party is Json { guides: People, clients: People }
+
+pub fn Party.everyone(self) -> List<PersonId> { @guides + @clients }
+
+// `left_before` has those who left the trip early, and for whom this is the first landing missed.
+pub data Landing is Json {
+  date: time.Date,
+  permit: PermitId,
+  place: Name? = none,
+  overnight: Bool = false,
+  left_before: People = [],
+}
+
+pub type Landings = List<Landing> where it.size <= 200, "can have at most 200 landings"
+
+// `party` is everyone who set out.
+pub data Itinerary is Json { party: Party, landings: Landings }
+
+// A landing, with just the people who were there.
+pub data Visit { permit: PermitId, date: time.Date, overnight: Bool, party: Party }
+
+pub fn Visit.season(self) -> Season { Season { permit: @permit, year: @date.year } }
+
+spec fn has_left(person: PersonId, landings: [Landing]) -> Bool {
+  any landing in landings { landing.left_before.has(person) }
+}
+
+pub fn Itinerary.visits(self) -> List<Visit> {
+  claim result.size == @landings.size
+  claim every i, visit in result { is_visit_of(self, i, visit) }
+
+  var visits = List<Visit>(), party = copy @party
+  for at, landing in @landings {
+    invariant visits.size == at
+    invariant every i, visit in visits { is_visit_of(self, i, visit) }
+    invariant is_remainder(party, @party, @landings[..at])
+
+    party.guides.retain(person => not landing.left_before.has(person))
+    party.clients.retain(person => not landing.left_before.has(person))
+    visits.push(Visit {
+      permit: landing.permit,
+      date: landing.date,
+      overnight: landing.overnight,
+      party,
+    })
+  }
+
+  visits
+}
+
+// Someone is at every landing until they leave, and at none after.
+spec fn is_visit_of(itinerary: Itinerary, i: Int, visit: Visit) -> Bool {
+  itinerary.landings.get(i) is some(landing)
+    and visit.permit == landing.permit
+    and visit.date == landing.date
+    and visit.overnight == landing.overnight
+    and is_remainder(visit.party, itinerary.party, itinerary.landings[..i + 1])
+}
+
+spec fn is_remainder(rest: Party, all: Party, landings: [Landing]) -> Bool {
+  every person: PersonId {
+    rest.guides.has(person) == (all.guides.has(person) and not has_left(person, landings))
+      and rest.clients.has(person) == (all.clients.has(person) and not has_left(person, landings))
+  }
+}
+
+pub type Flaw = no_guide | listed_twice | out_of_order | leaver_not_in_party
+
+// Returns the first reason that this can't describe a real trip.
+pub fn Itinerary.flaw(self) -> Flaw? {
+  if @party.guides.is_empty() { return :no_guide }
+
+  var present = Set<Text>()
+  for person in @party.everyone() {
+    if not present.add(person) { return :listed_twice }
+  }
+
+  // `left_before` goes by the order of the list, so that has to be the order of the days.
+  if not @landings.map(landing => landing.date).is_sorted() { return :out_of_order }
+
+  for landing in @landings {
+    for person in landing.left_before {
+      if not present.swap_remove(person) { return :leaver_not_in_party }
+    }
+  }
+
+  none
+}
