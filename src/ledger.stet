@@ -1,0 +1,145 @@
+// The days that are charged to each permit. There's one row for a person on a date, so they count
+// once however many landings and trips they're on.
+import time
+import server/store
+import ./ids { PersonId }
+import ./itinerary { Visit }
+import ./permits { Method, Season }
+
+pub type PersonDay = (Season, time.Date, PersonId)
+
+// Whether a day is only planned, or has really been used.
+pub type Basis = booked | landed
+
+// The ids of the trips and emergencies that use a day. It's charged until the last lets go of it.
+pub data Holders { by_id: Map<Text, Basis> } where not by_id.is_empty()
+
+pub fn Holders.has_landed(self) -> Bool { @by_id.any((_, basis) => basis is :landed) }
+
+pub data DayIndexes { landed: store.Index<Season> }
+
+pub DayIndexes is store.Indexes<PersonDay, Holders> {
+  fn add_keys(edit self, day: PersonDay, holders: Holders) {
+    if holders.has_landed() { @landed.add(day.0) }
+  }
+}
+
+pub type Ledger {
+  pub readonly days: store.Table<PersonDay, Holders, store.InMemory, DayIndexes> = store.Table(),
+}
+
+pub Ledger is store.Tables
+
+// The days that count against a season's allotment, whether they're booked or landed.
+pub fn Ledger.charged(self, season: Season) -> Int {
+  claim result == @day_count(season)
+
+  @days.count_under(season)
+}
+
+pub spec fn Ledger.day_count(self, season: Season) -> Int { @days.count_in(:under(season)) }
+
+pub fn Ledger.landed(self, season: Season) -> Int { @days.count_by(it => it.landed, season) }
+
+// The managers' methods, as SPEC.md words them.
+pub spec fn is_charged(method: Method, visit: Visit, day: PersonDay) -> Bool {
+  is_day_of(visit, day)
+    and (method.counts is :any_landing or visit.overnight)
+    and (visit.party.clients.has(day.2) or method.counts_guides and visit.party.guides.has(day.2))
+}
+
+pub spec fn is_present(visit: Visit, day: PersonDay) -> Bool {
+  is_day_of(visit, day) and (visit.party.clients.has(day.2) or visit.party.guides.has(day.2))
+}
+
+spec fn is_day_of(visit: Visit, day: PersonDay) -> Bool {
+  day.0.permit == visit.permit and day.0.year == visit.date.year and day.1 == visit.date
+}
+
+pub spec fn Ledger.holds(self, holder: Text, day: PersonDay) -> Bool {
+  @days.row(day) is some(holders) and holders.by_id.has(holder)
+}
+
+fn charged_people(method: Method, visit: Visit) -> List<PersonId> {
+  match method.counts {
+    :any_landing => {}
+    :overnight_camps => if not visit.overnight { return [] }
+  }
+
+  if method.counts_guides { visit.party.everyone() } else { visit.party.clients }
+}
+
+// Charges a visit to its permit, whether or not there's room.
+pub fn Ledger.charge(edit self, holder: Text, basis: Basis, method: Method, visit: Visit) {
+  claim every id: Text, day: PersonDay {
+    @holds(id, day)
+      == ((old self).holds(id, day) or id == holder and is_charged(method, visit, day))
+  }
+
+  claim every season: Season {
+    season == visit.season() or @day_count(season) == (old self).day_count(season)
+  }
+
+  people = charged_people(method, visit)
+  for at, person in people {
+    invariant every id: Text, day: PersonDay {
+      @holds(id, day)
+        == ((old self).holds(id, day)
+          or id == holder and is_day_of(visit, day) and people[..at].has(day.2))
+    }
+
+    invariant every season: Season {
+      season == visit.season() or @day_count(season) == (old self).day_count(season)
+    }
+
+    @hold(holder, basis, (visit.season(), visit.date, person))
+  }
+}
+
+// Lets go of a visit's days. Those that nothing else holds go back to the permit.
+pub fn Ledger.release(edit self, holder: Text, visit: Visit) {
+  claim every id: Text, day: PersonDay {
+    @holds(id, day) == ((old self).holds(id, day) and not (id == holder and is_present(visit, day)))
+  }
+
+  claim every season: Season { @day_count(season) <= (old self).day_count(season) }
+
+  people = visit.party.everyone()
+  for at, person in people {
+    invariant every id: Text, day: PersonDay {
+      @holds(id, day)
+        == ((old self).holds(id, day)
+          and not (id == holder and is_day_of(visit, day) and people[..at].has(day.2)))
+    }
+
+    invariant every season: Season { @day_count(season) <= (old self).day_count(season) }
+
+    @let_go(holder, (visit.season(), visit.date, person))
+  }
+}
+
+fn Ledger.hold(edit self, holder: Text, basis: Basis, day: PersonDay) {
+  claim every id: Text, other: PersonDay {
+    @holds(id, other) == ((old self).holds(id, other) or id == holder and other == day)
+  }
+
+  claim every season: Season {
+    season == day.0 or @day_count(season) == (old self).day_count(season)
+  }
+
+  var by_id = @days.get(day)?.by_id else Map()
+  by_id[holder] = basis
+  @days.put(day, Holders { by_id })
+}
+
+fn Ledger.let_go(edit self, holder: Text, day: PersonDay) {
+  claim every id: Text, other: PersonDay {
+    @holds(id, other) == ((old self).holds(id, other) and not (id == holder and other == day))
+  }
+
+  claim every season: Season { @day_count(season) <= (old self).day_count(season) }
+
+  var by_id = @days.get(day)?.by_id else return
+  _ = by_id.swap_remove(holder)
+  if by_id.is_empty() { @days.remove(day) } else { @days.put(day, Holders { by_id }) }
+}

@@ -1,0 +1,36 @@
+import ./itinerary { Itinerary, Landings }
+import ./samples { any_landing, camp, camps_only, gus_with, lunch, with_guides }
+
+const park = Season { permit: "park", year: 2027 }
+
+fn visits_of(take landings: Landings) -> List<Visit> {
+  Itinerary { party: gus_with(["ann", "bo"]), landings }.visits()
+}
+
+fn days_charged(method: Method, take landings: Landings) -> Int {
+  var ledger = Ledger {}
+  for visit in visits_of(landings) { ledger.charge("trip", :booked, method, visit) }
+
+  ledger.charged(park)
+}
+
+test "each method charges the same trip in its own way" {
+  landings: Landings = [lunch("park", 1), lunch("park", 1), camp("park", 1), lunch("park", 2)]
+  expect days_charged(any_landing, landings) == 4
+  expect days_charged(camps_only, landings) == 2
+  expect days_charged(with_guides, landings) == 6
+  expect days_charged(Method { counts: :overnight_camps, counts_guides: true }, landings) == 3
+}
+
+test "a day that two trips share is charged once, until both let go of it" {
+  var ledger = Ledger {}
+  visit = visits_of([lunch("park", 1)])[0]
+  ledger.charge("morning", :landed, any_landing, visit)
+  ledger.charge("evening", :booked, any_landing, visit)
+  expect ledger.charged(park) == 2 and ledger.landed(park) == 2
+
+  ledger.release("morning", visit)
+  expect ledger.charged(park) == 2 and ledger.landed(park) == 0
+  ledger.release("evening", visit)
+  expect ledger.charged(park) == 0
+}
