@@ -30,6 +30,8 @@ pub type Ledger {
 
 pub Ledger is store.Tables
 
+pub fn Ledger.new() -> Ledger { Ledger {} }
+
 // The days that count against a season's allotment, whether they're booked or landed.
 pub fn Ledger.charged(self, season: Season) -> Int {
   claim result == @day_count(season)

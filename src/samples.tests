@@ -2,7 +2,8 @@
 import time
 import ./ids { PermitId }
 import ./itinerary { Landing, Party, People }
-import ./permits { Method }
+import ./permits { Days, GroupSize, Method, Permit, Season, Terms }
+import ./state { Person, State }
 
 pub const any_landing = Method { counts: :any_landing, counts_guides: false }
 pub const camps_only = Method { counts: :overnight_camps, counts_guides: false }
@@ -17,3 +18,18 @@ pub fn camp(permit: PermitId, day: Int) -> Landing {
 }
 
 pub fn gus_with(take clients: People) -> Party { Party { guides: ["gus"], clients } }
+
+pub fn season(permit: PermitId) -> Season { Season { permit, year: 2027 } }
+
+// Holds SPEC.md's three kinds of permit, each on these terms for 2027.
+pub fn outfitter(allotment: Days, max_group: GroupSize) -> State {
+  var state = State {}
+  for (id, method) in [("park", any_landing), ("forest", camps_only), ("tribal", with_guides)] {
+    state.permits.put(id, Permit { manager: id, method })
+    state.seasons.put(season(id), Terms { allotment, max_group })
+  }
+
+  for id in ["gus", "ann", "bo", "cy"] { state.people.put(id, Person { name: id }) }
+
+  state
+}

@@ -3,7 +3,9 @@ import server/saved_state { Tx }
 import server/store
 import ./access
 import ./ids { Name, PermitId, PersonId }
+import ./ledger { Ledger }
 import ./permits { Permit, Season, Terms }
+import ./trips { Trip }
 
 // Clients and guides share one register, since someone may guide one trip and pay for another.
 // `account` is the member id of a guide who has been given a login.
@@ -13,6 +15,8 @@ pub type State {
   pub permits: store.Table<PermitId, Permit> = store.Table(),
   pub seasons: store.Table<Season, Terms> = store.Table(),
   pub people: store.Table<PersonId, Person> = store.Table(),
+  pub trips: store.Table<Text, Trip> = store.Table(),
+  pub ledger: Ledger = Ledger(),
 }
 
 pub State is store.Tables
@@ -31,7 +35,7 @@ pub State is saved_state.Stored {
 
   fn rules(before: State, after: State, edit tx: Tx) {
     // A new table won't compile until it's listed here.
-    State { permits, seasons, people } = after
+    State { permits, seasons, people, trips, ledger } = after
 
     is_owners_change = permits.all_changes(before.permits, (_, _, _) => access.is_owner(tx))
       and seasons.all_changes(before.seasons, (_, _, _) => access.is_owner(tx))
@@ -62,5 +66,16 @@ pub State is saved_state.Stored {
       (_, was, now) => was?.account == now?.account or access.is_owner(tx),
     )
     tx.guard_rule("only the owner gives someone an account", is_owners_hire)
+
+    keeps_trips = trips.all_changes(before.trips, (_, _, now) => now is not none)
+    tx.guard_rule("no trip is removed", keeps_trips)
+
+    within_allotments = ledger.days.all_changes(before.ledger.days, ((season, _, _), _, _) => {
+      charged = ledger.charged(season)
+      charged <= before.ledger.charged(season)
+        or seasons.get(season) is some(terms) and charged <= terms.allotment
+    })
+
+    tx.guard_rule("no change takes a season past its allotment", within_allotments)
   }
 }

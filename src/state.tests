@@ -1,6 +1,9 @@
 // These tests break each rule in `State.rules` on purpose. The routes never do, so nothing else
 // would notice if a rule were weakened or removed.
+import ./itinerary { Itinerary, People, Visit }
 import ./permits { Method }
+import ./samples { gus_with, july }
+import ./trips { Author }
 
 const guide = 0
 const owner = access.owner_role
@@ -14,7 +17,14 @@ fn starting_state() -> State {
   var state = State {}
   state.permits.put("park", park)
   state.people.put("ann", Person { name: "Ann" })
+  state.seasons.put(samples.season("park"), Terms { allotment: 1, max_group: 9 })
+  state.trips.put("trip", trip_by("someone"))
   state
+}
+
+fn trip_by(account: Text) -> Trip {
+  route = Itinerary { party: gus_with(["ann"]), landings: [] }
+  Trip { name: "Outer coast", submitted_by: Author { account, name: "gus" }, route }
 }
 
 // Returns whether the rules let someone in this role make the edit.
@@ -58,4 +68,18 @@ test "only the owner gives someone an account" {
   ann = Person { name: "Ann", account: "someone" }
   expect is_allowed(owner, state => state.people.put("ann", ann))
   expect not is_allowed(guide, state => state.people.put("ann", ann))
+}
+
+test "no trip is removed" {
+  expect not is_allowed(owner, state => state.trips.remove("trip"))
+}
+
+fn charge(edit state: State, holder: Text, take clients: People) {
+  visit = Visit { permit: "park", date: july(1), overnight: false, party: gus_with(clients) }
+  state.ledger.charge(holder, :booked, park.method, visit)
+}
+
+test "no change takes a season past its allotment" {
+  expect is_allowed(guide, state => charge(edit state, "trip", ["ann"]))
+  expect not is_allowed(owner, state => charge(edit state, "trip", ["ann", "bo"]))
 }

@@ -1,0 +1,29 @@
+// Accepting a trip, which charges it to the permits if it fits them.
+//
+// These functions charge first and then look at the totals, so one that fails leaves the State part
+// changed. Call them inside a change to the store, which is then rolled back.
+import ./itinerary { Visit }
+import ./ledger { Basis, PersonDay }
+import ./limits { Problem }
+import ./permits { Season }
+import ./state { State }
+import ./trips { Trip }
+
+pub data Refusal { problems: List<Problem> }
+
+pub fn book(edit state: State, id: Text, take trip: Trip) {
+  before = copy state.ledger
+  visits = trip.route.visits()
+  charge(edit state, id, :booked, visits)
+  problems = limits.problems(state, before, trip.route.party, visits)
+  if not problems.is_empty() { fail Refusal { problems } }
+  state.trips.insert(id, trip)
+}
+
+fn charge(edit state: State, holder: Text, basis: Basis, visits: [Visit]) {
+  for visit in visits {
+    // There's no method for an unknown permit, and limits.problems reports it.
+    permit = state.permits.get(visit.permit) else continue
+    state.ledger.charge(holder, basis, permit.method, visit)
+  }
+}

@@ -1,0 +1,73 @@
+import time
+import ./itinerary { Itinerary, Landing, Landings, People }
+import ./limits { GroupTooLarge, OverAllotment, UnknownPermit, UnknownPerson }
+import ./permits { Terms }
+import ./samples { camp, gus_with, july, lunch, outfitter, season }
+import ./trips { Author }
+
+fn trip(take clients: People, take landings: Landings) -> Trip {
+  route = Itinerary { party: gus_with(clients), landings }
+  Trip { name: "Outer coast", submitted_by: Author { account: "", name: "gus" }, route }
+}
+
+// Returns why a change was refused, and undoes it as the store would.
+fn problems_of(edit state: State, change: fn(edit State) fails Refusal) -> List<Problem> {
+  var draft = copy state
+  change(edit draft) catch refusal { return refusal.problems }
+  state = draft
+  []
+}
+
+fn try_booking(edit state: State, take clients: People, take landings: Landings) -> List<Problem> {
+  problems_of(
+    edit state,
+    draft => book(edit draft, "{draft.trips.size()}", trip(clients, landings)),
+  )
+}
+
+fn over(permit: Text, charged: Int, allotment: Int) -> Problem {
+  :over_allotment(OverAllotment { permit, year: 2027, charged, allotment })
+}
+
+test "a trip may take a permit's last day, and no more" {
+  var state = outfitter(allotment: 4, max_group: 3)
+  expect try_booking(edit state, ["ann", "bo"], [lunch("park", 1), lunch("park", 2)]) == []
+  expect try_booking(edit state, ["cy"], [lunch("park", 1)]) == [over("park", 5, 4)]
+
+  // Ann is already counted on that date.
+  expect try_booking(edit state, ["ann"], [lunch("park", 1)]) == []
+  expect state.ledger.charged(season("park")) == 4
+}
+
+test "a trip has to fit every permit that it lands on" {
+  var state = outfitter(allotment: 2, max_group: 3)
+  landings: Landings = [lunch("park", 1), lunch("tribal", 1), camp("forest", 1)]
+  expect try_booking(edit state, ["ann", "bo"], landings) == [over("tribal", 3, 2)]
+  expect try_booking(edit state, ["ann"], landings) == []
+}
+
+test "a group includes its guides, even at a landing that isn't charged" {
+  var state = outfitter(allotment: 9, max_group: 3)
+  too_large = GroupTooLarge { permit: "forest", date: july(1), group: 4, max_group: 3 }
+  expect try_booking(edit state, ["ann", "bo", "cy"], [lunch("forest", 1), lunch("forest", 1)])
+    == [:group_too_large(too_large)]
+}
+
+test "a trip over New Year is charged to both seasons, so both need terms" {
+  var state = outfitter(allotment: 1, max_group: 3)
+  eve = Landing { date: time.Date.of(2027, 12, 31) else panic("a date"), permit: "park" }
+  morning = Landing { date: time.Date.of(2028, 1, 1) else panic("a date"), permit: "park" }
+  next_season = Season { permit: "park", year: 2028 }
+  expect try_booking(edit state, ["ann"], [eve, morning]) == [:no_terms(next_season)]
+
+  state.seasons.put(next_season, Terms { allotment: 1, max_group: 3 })
+  expect try_booking(edit state, ["ann"], [eve, morning]) == []
+}
+
+test "a mistyped person or permit is refused" {
+  var state = outfitter(allotment: 9, max_group: 3)
+  expect try_booking(edit state, ["anne"], [lunch("parc", 1)]) == [
+    :unknown_person(UnknownPerson { person: "anne" }),
+    :unknown_permit(UnknownPermit { permit: "parc" }),
+  ]
+}

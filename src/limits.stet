@@ -1,0 +1,83 @@
+// Whether a party's visits are within the permits' limits.
+import json { Json }
+import time
+import ./itinerary { Party, Visit }
+import ./ledger { Ledger }
+import ./permits { Season, Terms }
+import ./state { State }
+
+pub type Problem =
+  | unknown_person(UnknownPerson)
+  | unknown_permit(UnknownPermit)
+  | no_terms(Season)
+  | group_too_large(GroupTooLarge)
+  | over_allotment(OverAllotment)
+
+pub data UnknownPerson { person: Text }
+pub data UnknownPermit { permit: Text }
+pub data GroupTooLarge { permit: Text, date: time.Date, group: Int, max_group: Int }
+pub data OverAllotment { permit: Text, year: Int, charged: Int, allotment: Int }
+
+pub Problem is Json { tag = :member("kind") }
+
+pub spec fn group_fits(state: State, visit: Visit) -> Bool {
+  state.seasons.row(visit.season()) is some(terms)
+    and visit.party.guides.size + visit.party.clients.size <= terms.max_group
+}
+
+// A season that's already over, after an emergency or a cut, stays open to changes that add
+// nothing to it. Otherwise its trips couldn't be logged or made smaller.
+pub spec fn total_fits(state: State, before: Ledger, season: Season) -> Bool {
+  state.ledger.day_count(season) <= before.day_count(season)
+    or state.seasons.row(season) is some(terms)
+      and state.ledger.day_count(season) <= terms.allotment
+}
+
+pub fn group_problem(state: State, visit: Visit) -> Problem? {
+  claim (result is none) == group_fits(state, visit)
+
+  Visit { permit, date, party, .. } = visit
+  terms = state.seasons.get(visit.season()) else {
+    if state.permits.has(permit) { return :no_terms(visit.season()) }
+    return :unknown_permit(UnknownPermit { permit })
+  }
+
+  group = party.everyone().size
+  if group <= terms.max_group { return none }
+  :group_too_large(GroupTooLarge { permit, date, group, max_group: terms.max_group })
+}
+
+// `before` is the ledger as it was before the change that's being judged.
+pub fn total_problem(state: State, before: Ledger, season: Season) -> Problem? {
+  claim (result is none) == total_fits(state, before, season)
+
+  charged = state.ledger.charged(season)
+  if charged <= before.charged(season) { return none }
+  Terms { allotment, .. } = state.seasons.get(season) else return :no_terms(season)
+  if charged <= allotment { return none }
+  :over_allotment(OverAllotment { permit: season.permit, year: season.year, charged, allotment })
+}
+
+pub spec fn is_registered(state: State, party: Party) -> Bool {
+  every person in party.guides + party.clients { state.people.row(person) is not none }
+}
+
+// Returns each limit that the visits break, now that they've been charged.
+pub fn problems(state: State, before: Ledger, party: Party, visits: [Visit]) -> List<Problem> {
+  claim result.is_empty()
+    == (is_registered(state, party) and every visit in visits {
+      group_fits(state, visit) and total_fits(state, before, visit.season())
+    })
+
+  var found = List<Problem>()
+  for person in party.everyone() {
+    if not state.people.has(person) { found.push_unique(:unknown_person(UnknownPerson { person })) }
+  }
+
+  for visit in visits {
+    if group_problem(state, visit) is some(problem) { found.push_unique(problem) }
+    if total_problem(state, before, visit.season()) is some(problem) { found.push_unique(problem) }
+  }
+
+  found
+}
