@@ -13,12 +13,14 @@ import ./access
 import ./routes/accounts
 import ./routes/people
 import ./routes/permits
+import ./routes/trips
 import ./state { database }
 
 fn add_routes(edit router: http.Router<Text>) {
   accounts.add_routes(edit router)
   people.add_routes(edit router)
   permits.add_routes(edit router)
+  trips.add_routes(edit router)
   router.health("/healthz", () => true)
 }
 

@@ -1,8 +1,11 @@
 // These tests find each route by themselves. If one can't make a request work, send that route one
 // in `set_up_customer`.
+import json
 import server/access_test { Customer }
 import server/request_search
 import server/scenarios
+import ./itinerary { Party }
+import ./samples { lunch }
 import ./scenes { hire, log_in_owner, with_server }
 
 with scenarios
@@ -13,6 +16,12 @@ fn set_up_customer(name: Str) -> Customer {
   _ = owner.put("/permits/{name}", scenes.park)
   _ = owner.put("/permits/{name}/seasons/2027", scenes.terms(6, 3))
   guide = hire(owner, name)
+  _ = owner.put("/permits/{name}-camps", scenes.forest)
+  _ = guide.post("/people", scenes.person("{name}-client"))
+  party = Party { guides: [name], clients: ["{name}-client"] }
+  trip =
+    json.object().put("name", name).put("party", party).put("landings", [lunch(name, 1)]).finish()
+  expect guide.post("/trips", trip).status() == 201
   Customer {
     people: [owner, guide],
     refused: [(guide, "PUT /permits/*"), (guide, "/people/:id/account")],

@@ -11,7 +11,7 @@ pub data Permit is Json { manager: Name, method: Method }
 
 // One calendar year of one permit.
 pub data Season { permit: PermitId, year: time.Year }
-pub Season is Ordered
+pub Season is Ordered, Json
 
 pub type Days = Int where 0 <= it <= 1_000_000
 pub type GroupSize = Int where 1 <= it <= 1_000

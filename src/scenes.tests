@@ -1,7 +1,9 @@
 // Helpers for the tests that run the real server on a simulated network, disk and clock.
 import json
 import server/scenarios { TestClient, anonymous, as_user }
+import ./itinerary { Landings, People }
 import ./main
+import ./samples { gus_with }
 
 pub fn with_server(scene: fn()) {
   scenarios.run(main.main, settings: ["OWNER_NAME=olga", "OWNER_PASSWORD=olga password"], scene)
@@ -33,4 +35,26 @@ pub fn hire(owner: TestClient, id: Str) -> TestClient {
   password = json.object().put("password", "{id} password").finish()
   expect owner.put("/people/{id}/account", password).status() == 204
   log_in(id)
+}
+
+// Enters two permits for 2027 and three clients. Returns the owner, and the guide Gus.
+pub fn open_for_business(allotment: Int) -> (TestClient, TestClient) {
+  owner = log_in_owner()
+  for (id, permit) in [("park", park), ("forest", forest)] {
+    expect owner.put("/permits/{id}", permit).status() == 201
+    expect owner.put("/permits/{id}/seasons/2027", terms(allotment, 4)).status() == 201
+  }
+
+  for id in ["ann", "bo", "cy"] { expect owner.post("/people", person(id)).status() == 201 }
+
+  (owner, hire(owner, "gus"))
+}
+
+// The body for a trip that Gus guides.
+pub fn plan(take clients: People, landings: Landings) -> Text {
+  json.object()
+    .put("name", "Outer coast")
+    .put("party", gus_with(clients))
+    .put("landings", landings)
+    .finish()
 }

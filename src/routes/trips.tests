@@ -1,0 +1,75 @@
+import tasks
+import server/scenarios { TestClient }
+import ../samples { camp, gus_with, lunch }
+import ../scenes { open_for_business, plan, with_server }
+
+with scenarios
+
+test "a trip that fits is saved, and one that doesn't is told why and takes nothing" {
+  with_server(() => {
+    (_, gus) = open_for_business(allotment: 3)
+    too_long = gus.post(
+      "/trips",
+      plan(["ann", "bo"], [camp("forest", 1), lunch("park", 2), lunch("park", 3)]),
+    )
+    expect too_long.status() == 409 and too_long.text_at("error") == "does_not_fit"
+    expect too_long.json_at("problems")
+      == `[{"kind":"over_allotment","permit":"park","year":2027,"charged":4,"allotment":3}]`
+
+    // This needs all of both permits' days.
+    booked = gus.post("/trips", plan(["ann", "bo", "cy"], [lunch("park", 9), camp("forest", 9)]))
+    expect booked.status() == 201 and booked.text_at("submitted_by") == "gus"
+    expect gus.get("/trips/{booked.text_at("id")}").body == booked.body
+
+    listed = gus.get("/trips")
+    expect listed.int_at("items.size") == 1
+      and listed.text_at("items.0.first_landing") == "2027-07-09"
+  })
+}
+
+test "a route that makes no sense is a bad request" {
+  with_server(() => {
+    (_, gus) = open_for_business(allotment: 3)
+    twice = gus.post("/trips", plan(["ann", "ann"], []))
+    expect twice.status() == 400 and twice.text_at("error") == "listed_twice"
+
+    // A misspelled field mustn't turn a camp into a lunch stop.
+    route = plan(["ann"], [camp("forest", 1)])
+    expect gus.post("/trips", route.replace("overnight", "over_night")).status() == 400
+    expect gus.post("/trips", route.replace("07-01", "02-30")).status() == 400
+  })
+}
+
+// Each number is a trip that takes one day of the park's.
+fn book_day(guide: TestClient, number: Int) -> scenarios.Reply {
+  guide.with_header("idempotency-key", "key-{number}")
+    .post("/trips", plan(["ann"], [lunch("park", number + 1)]))
+}
+
+test "when guides race for the last two days, exactly two get them" {
+  with_server(() => {
+    (owner, gus) = open_for_business(allotment: 2)
+    statuses = simulate(only: [], () => {
+      tasks.map_index(4, i => book_day(if i % 2 == 0 { gus } else { owner }, i).status())
+    })
+
+    expect statuses.sorted() == [201, 201, 409, 409]
+  })
+}
+
+test "whatever fails, an accepted trip is kept and a retry doesn't book it twice" {
+  set_time_limit(5m)
+  with_server(() => {
+    (_, gus) = open_for_business(allotment: 2)
+    replies = simulate(() => tasks.map_index(2, i => book_day(gus, i)))
+    saved = gus.get("/trips")
+    for reply in replies {
+      if reply.end is :status(201) { expect saved.contains(reply.text_at("id")) }
+    }
+
+    for i in 0..2 { expect book_day(gus, i).status() == 201 }
+
+    expect gus.get("/trips").int_at("items.size") == 2
+    expect book_day(gus, 2).int_at("problems.0.charged") == 3
+  })
+}
