@@ -11,13 +11,17 @@ import ./trips { Trip }
 
 pub data Refusal { problems: List<Problem> }
 
+// Saves a new trip, or a new version of one, whose charges replace the last version's.
 pub fn book(edit state: State, id: Text, take trip: Trip) {
   before = copy state.ledger
-  visits = trip.route.visits()
+  held = state.trips.get(id)?.visits() else []
+  visits = trip.visits()
+  for visit in held { state.ledger.release(id, visit) }
+
   charge(edit state, id, :booked, visits)
   problems = limits.problems(state, before, trip.route.party, visits)
   if not problems.is_empty() { fail Refusal { problems } }
-  state.trips.insert(id, trip)
+  state.trips.put(id, trip)
 }
 
 fn charge(edit state: State, holder: Text, basis: Basis, visits: [Visit]) {

@@ -71,3 +71,27 @@ test "a mistyped person or permit is refused" {
     :unknown_permit(UnknownPermit { permit: "parc" }),
   ]
 }
+
+fn try_saving(edit state: State, id: Text, trip: Trip) -> List<Problem> {
+  problems_of(edit state, draft => book(edit draft, id, trip))
+}
+
+test "a new route may use the days that the old one held" {
+  var state = outfitter(allotment: 2, max_group: 3)
+  expect try_saving(edit state, "a", trip(["ann", "bo"], [lunch("park", 1)])) == []
+  expect try_saving(edit state, "a", trip(["cy"], [lunch("park", 5), lunch("park", 6)])) == []
+  expect try_saving(edit state, "a", trip(["bo", "cy"], [lunch("park", 5), lunch("park", 6)]))
+    == [over("park", 4, 2)]
+}
+
+test "after a cut, a trip can shrink or be canceled but can't grow" {
+  var state = outfitter(allotment: 9, max_group: 4)
+  expect try_saving(edit state, "a", trip(["ann", "bo", "cy"], [lunch("park", 1)])) == []
+  state.seasons.put(season("park"), Terms { allotment: 1, max_group: 4 })
+
+  smaller = trip(["ann", "bo"], [lunch("park", 1)])
+  expect try_saving(edit state, "a", smaller) == []
+  expect try_booking(edit state, ["cy"], [lunch("park", 1)]) == [over("park", 3, 1)]
+  expect try_saving(edit state, "a", Trip { ..smaller, status: :canceled }) == []
+  expect state.ledger.charged(season("park")) == 0
+}

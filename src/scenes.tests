@@ -1,6 +1,6 @@
 // Helpers for the tests that run the real server on a simulated network, disk and clock.
 import json
-import server/scenarios { TestClient, anonymous, as_user }
+import server/scenarios { Reply, TestClient, anonymous, as_user }
 import ./itinerary { Landings, People }
 import ./main
 import ./samples { gus_with }
@@ -57,4 +57,9 @@ pub fn plan(take clients: People, landings: Landings) -> Text {
     .put("party", gus_with(clients))
     .put("landings", landings)
     .finish()
+}
+
+pub fn path_of(booked: Reply) -> Text {
+  expect booked.status() == 201
+  "/trips/{booked.text_at("id")}"
 }

@@ -70,6 +70,9 @@ pub State is saved_state.Stored {
     keeps_trips = trips.all_changes(before.trips, (_, _, now) => now is not none)
     tx.guard_rule("no trip is removed", keeps_trips)
 
+    is_own_trip = trips.all_old_rows(before.trips, trip => access.may_change(before, tx, trip))
+    tx.guard_rule("only the owner or a trip's own guides change it", is_own_trip)
+
     within_allotments = ledger.days.all_changes(before.ledger.days, ((season, _, _), _, _) => {
       charged = ledger.charged(season)
       charged <= before.ledger.charged(season)

@@ -19,6 +19,7 @@ fn starting_state() -> State {
   state.people.put("ann", Person { name: "Ann" })
   state.seasons.put(samples.season("park"), Terms { allotment: 1, max_group: 9 })
   state.trips.put("trip", trip_by("someone"))
+  state.trips.put("other", trip_by("someone else"))
   state
 }
 
@@ -72,6 +73,16 @@ test "only the owner gives someone an account" {
 
 test "no trip is removed" {
   expect not is_allowed(owner, state => state.trips.remove("trip"))
+}
+
+fn cancel(edit state: State, id: Str) {
+  _ = state.trips.update(id, trip => { trip.status = :canceled })
+}
+
+test "only the owner or a trip's own guides change it" {
+  expect is_allowed(guide, state => cancel(edit state, "trip"))
+  expect is_allowed(owner, state => cancel(edit state, "other"))
+  expect not is_allowed(guide, state => cancel(edit state, "other"))
 }
 
 fn charge(edit state: State, holder: Text, take clients: People) {

@@ -1,15 +1,16 @@
-// The routes by which guides submit trips.
+// The routes by which guides submit trips, change them and cancel them.
 import error
 import json { Json }
 import time
-import server/http { Created, Reply, Request, Response }
+import server/http { Request, Response }
+import server/saved_state { Tx }
 import server/verbs { Verbs }
 import ../access { Employee }
 import ../booking { Refusal }
 import ../ids { Name }
-import ../itinerary { Flaw, Itinerary, Landings, Party }
+import ../itinerary { Flaw, Itinerary, Landings, Party, People }
 import ../limits { Problem }
-import ../state { database }
+import ../state { database, State }
 import ../trips { Trip }
 import ./paging { Page, PageWanted }
 
@@ -20,20 +21,34 @@ pub fn add_routes(edit router: http.Router<Text>) {
   // The largest itinerary has 200 landings, each with 200 people.
   router.with(http.Options { max_body: 1 << 20, cpu: 1s }, group => {
     group.write("POST /trips", submit)
+    group.write("PUT /trips/:id", reroute)
+    group.write("POST /trips/:id/cancel", cancel)
   })
 }
 
-data TripView is Json { id: Text, name: Text, submitted_by: Text, route: Itinerary }
+data TripView is Json { id: Text, name: Text, status: Text, submitted_by: Text, route: Itinerary }
 
 fn view(id: Text, trip: Trip) -> TripView {
-  TripView { id, name: trip.name, submitted_by: trip.submitted_by.name, route: trip.route }
+  TripView {
+    id,
+    name: trip.name,
+    status: trip.status.label(),
+    submitted_by: trip.submitted_by.name,
+    route: trip.route,
+  }
 }
 
 fn show_trip(_: Employee, request: Request, id: Str) -> TripView {
   database.read(request, state => view(id, error.found(state.trips.get(id))))
 }
 
-data ListedTrip is Json { id: Text, name: Text, first_landing: time.Date?, guides: List<Text> }
+data ListedTrip is Json {
+  id: Text,
+  name: Text,
+  status: Text,
+  first_landing: time.Date?,
+  guides: People,
+}
 
 fn list_trips(_: Employee, request: Request, wanted: PageWanted) -> Page<ListedTrip> {
   database.read(request, state => {
@@ -43,8 +58,9 @@ fn list_trips(_: Employee, request: Request, wanted: PageWanted) -> Page<ListedT
       ListedTrip {
         id,
         name: trip.name,
+        status: trip.status.label(),
         first_landing: landings.first()?.date,
-        guides: party.guides.map(guide => copy guide),
+        guides: party.guides,
       }
     }))
   })
@@ -52,14 +68,50 @@ fn list_trips(_: Employee, request: Request, wanted: PageWanted) -> Page<ListedT
 
 data Plan is Json { name: Name, party: Party, landings: Landings }
 
+fn Plan.route(self) -> Itinerary { checked(Itinerary { party: @party, landings: @landings }) }
+
 fn submit(caller: Employee, request: Request, plan: Plan) -> Response {
-  route = checked(Itinerary { party: plan.party, landings: plan.landings })
+  route = plan.route()
   database.write(request, caller, (state, tx) => {
     id = tx.new_id()
-    trip = Trip { name: plan.name, submitted_by: access.author(tx), route }
-    booking.book(edit state, id, trip) catch refusal { return refused(refusal) }
-    Created(view(id, trip)).respond()
+    save(edit state, id, Trip { name: plan.name, submitted_by: access.author(tx), route }, 201)
   })
+}
+
+fn reroute(caller: Employee, request: Request, id: Str, plan: Plan) -> Response {
+  route = plan.route()
+  database.write(request, caller, (state, tx) => {
+    trip = trip_to_change(state, tx, id)
+    save(edit state, id, Trip { ..trip, name: plan.name, route }, 200)
+  })
+}
+
+fn cancel(caller: Employee, request: Request, id: Str) -> Response {
+  database.write(request, caller, (state, tx) => {
+    trip = trip_to_change(state, tx, id)
+    save(edit state, id, Trip { ..trip, status: :canceled }, 200)
+  })
+}
+
+fn trip_to_change(state: State, tx: Tx, id: Str) -> Trip {
+  trip = error.found(state.trips.get(id))
+  if not access.may_change(state, tx, trip) {
+    fail error.forbidden(
+      "only the owner or this trip's guides can change it",
+      code: "not_your_trip",
+    )
+  }
+
+  if trip.status is :canceled {
+    fail error.conflict("the trip was canceled", code: "canceled")
+  }
+
+  trip
+}
+
+fn save(edit state: State, id: Text, trip: Trip, status: http.Success) -> Response {
+  booking.book(edit state, id, trip) catch refusal { return refused(refusal) }
+  http.json_of(status, view(id, trip))
 }
 
 fn checked(take itinerary: Itinerary) -> Itinerary {

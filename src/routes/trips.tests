@@ -1,7 +1,7 @@
 import tasks
-import server/scenarios { TestClient }
+import server/scenarios { Reply, TestClient }
 import ../samples { camp, gus_with, lunch }
-import ../scenes { open_for_business, plan, with_server }
+import ../scenes { hire, open_for_business, path_of, plan, with_server }
 
 with scenarios
 
@@ -40,8 +40,37 @@ test "a route that makes no sense is a bad request" {
   })
 }
 
+test "a refused change leaves the booking as it was, and canceling frees its days" {
+  with_server(() => {
+    (_, gus) = open_for_business(allotment: 2)
+    trip = path_of(gus.post("/trips", plan(["ann"], [lunch("park", 1)])))
+    expect gus.put(trip, plan(["ann", "bo"], [lunch("park", 2)])).status() == 200
+    expect gus.put(trip, plan(["ann", "bo", "cy"], [lunch("park", 3)])).status() == 409
+    expect gus.get(trip).text_at("route.landings.0.date") == "2027-07-02"
+
+    other = plan(["cy"], [lunch("park", 4)])
+    expect gus.post("/trips", other).status() == 409
+    expect gus.post("{trip}/cancel", "").text_at("status") == "canceled"
+    expect gus.post("/trips", other).status() == 201
+    expect gus.put(trip, plan([], [])).text_at("error") == "canceled"
+  })
+}
+
+test "a trip is changed by its submitter, its guides or the owner, and nobody else" {
+  with_server(() => {
+    (owner, gus) = open_for_business(allotment: 2)
+    (hal, ida) = (hire(owner, "hal"), hire(owner, "ida"))
+    route = plan(["ida"], [lunch("park", 1)])  // Gus guides it, and Ida is only a client.
+    trip = path_of(hal.post("/trips", route))
+    for allowed in [hal, gus, owner] { expect allowed.put(trip, route).status() == 200 }
+
+    expect ida.put(trip, route).status() == 403
+    expect ida.post("{trip}/cancel", "").status() == 403
+  })
+}
+
 // Each number is a trip that takes one day of the park's.
-fn book_day(guide: TestClient, number: Int) -> scenarios.Reply {
+fn book_day(guide: TestClient, number: Int) -> Reply {
   guide.with_header("idempotency-key", "key-{number}")
     .post("/trips", plan(["ann"], [lunch("park", number + 1)]))
 }
