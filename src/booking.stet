@@ -18,8 +18,13 @@ pub fn book(edit state: State, id: Text, take trip: Trip) {
   visits = trip.visits()
   for visit in held { state.ledger.release(id, visit) }
 
-  charge(edit state, id, :booked, visits)
-  problems = limits.problems(state, before, trip.route.party, visits)
+  log = trip.log()
+  charge(edit state, id, if log is none { :booked } else { :landed }, visits)
+
+  // A trip that went as it was accepted can be logged, even if the group size has since been cut.
+  accepted = if log is none { List<Visit>() } else { trip.route.visits() + held }
+  party = log?.party else trip.route.party
+  problems = limits.problems(state, before, party, visits, accepted)
   if not problems.is_empty() { fail Refusal { problems } }
   state.trips.put(id, trip)
 }

@@ -95,3 +95,18 @@ test "after a cut, a trip can shrink or be canceled but can't grow" {
   expect try_saving(edit state, "a", Trip { ..smaller, status: :canceled }) == []
   expect state.ledger.charged(season("park")) == 0
 }
+
+test "after a cut, a trip can be logged as it was accepted, but not with a larger group" {
+  var state = outfitter(allotment: 9, max_group: 4)
+  booked = trip(["ann", "bo"], [lunch("park", 1)])
+  expect try_saving(edit state, "a", booked) == []
+  state.seasons.put(season("park"), Terms { allotment: 9, max_group: 2 })
+
+  too_large = GroupTooLarge { permit: "park", date: july(1), group: 3, max_group: 2 }
+  expect try_saving(edit state, "a", booked) == [:group_too_large(too_large)]
+  larger = trip(["ann", "bo", "cy"], [lunch("park", 1)]).route
+  expect try_saving(edit state, "a", Trip { ..booked, status: :logged(larger) })
+    == [:group_too_large(GroupTooLarge { ..too_large, group: 4 })]
+  expect try_saving(edit state, "a", Trip { ..booked, status: :logged(booked.route) }) == []
+  expect state.ledger.landed(season("park")) == 2
+}

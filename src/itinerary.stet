@@ -11,6 +11,8 @@ pub data Party is Json { guides: People, clients: People }
 
 pub fn Party.everyone(self) -> List<PersonId> { @guides + @clients }
 
+pub fn Party.size(self) -> Int { @guides.size + @clients.size }
+
 // `left_before` has those who left the trip early, and for whom this is the first landing missed.
 pub data Landing is Json {
   date: time.Date,

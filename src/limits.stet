@@ -42,7 +42,7 @@ pub fn group_problem(state: State, visit: Visit) -> Problem? {
     return :unknown_permit(UnknownPermit { permit })
   }
 
-  group = party.everyone().size
+  group = party.size()
   if group <= terms.max_group { return none }
   :group_too_large(GroupTooLarge { permit, date, group, max_group: terms.max_group })
 }
@@ -62,11 +62,26 @@ pub spec fn is_registered(state: State, party: Party) -> Bool {
   every person in party.guides + party.clients { state.people.row(person) is not none }
 }
 
-// Returns each limit that the visits break, now that they've been charged.
-pub fn problems(state: State, before: Ledger, party: Party, visits: [Visit]) -> List<Problem> {
+// Whether a group at least this large has been accepted for the same permit and season.
+pub fn was_accepted(visit: Visit, accepted: [Visit]) -> Bool {
+  accepted.any(
+    earlier => earlier.season() == visit.season() and visit.party.size() <= earlier.party.size()
+  )
+}
+
+// Returns each limit that the visits break, now that they've been charged. A group that's no
+// larger than one in `accepted` isn't judged again.
+pub fn problems(
+  state: State,
+  before: Ledger,
+  party: Party,
+  visits: [Visit],
+  accepted: [Visit],
+) -> List<Problem> {
   claim result.is_empty()
     == (is_registered(state, party) and every visit in visits {
-      group_fits(state, visit) and total_fits(state, before, visit.season())
+      (group_fits(state, visit) or was_accepted(visit, accepted))
+        and total_fits(state, before, visit.season())
     })
 
   var found = List<Problem>()
@@ -75,7 +90,10 @@ pub fn problems(state: State, before: Ledger, party: Party, visits: [Visit]) -> 
   }
 
   for visit in visits {
-    if group_problem(state, visit) is some(problem) { found.push_unique(problem) }
+    if group_problem(state, visit) is some(problem) and not was_accepted(visit, accepted) {
+      found.push_unique(problem)
+    }
+
     if total_problem(state, before, visit.season()) is some(problem) { found.push_unique(problem) }
   }
 

@@ -63,3 +63,5 @@ pub fn path_of(booked: Reply) -> Text {
   expect booked.status() == 201
   "/trips/{booked.text_at("id")}"
 }
+
+pub fn log_of(landings: Landings) -> Text { json.object().put("landings", landings).finish() }

@@ -1,25 +1,31 @@
-// A guided trip, from its booking on.
+// A guided trip, from its booking to its log.
 import ./ids { Name }
 import ./itinerary { Itinerary, Visit }
 
 // Who recorded something. `account` is their member id, and `name` is what they log in with.
 pub data Author { account: Text, name: Text }
 
-pub type Status = booked | canceled
+pub type Status = booked | logged(Itinerary) | canceled
 
 pub fn Status.label(self) -> Text {
   match self {
     :booked => "booked"
+    :logged(_) => "logged"
     :canceled => "canceled"
   }
 }
 
 pub data Trip { name: Name, submitted_by: Author, route: Itinerary, status: Status = :booked }
 
-// The visits that the trip is charged for.
+pub fn Trip.log(self) -> Itinerary? {
+  if @status is :logged(log) { log } else { none }
+}
+
+// The visits that the trip is charged for. A log replaces the whole route.
 pub fn Trip.visits(self) -> List<Visit> {
   match @status {
     :booked => @route.visits()
+    :logged(log) => log.visits()
     :canceled => []
   }
 }

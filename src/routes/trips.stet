@@ -1,4 +1,4 @@
-// The routes by which guides submit trips, change them and cancel them.
+// The routes by which guides submit trips, change or cancel them, and log what happened.
 import error
 import json { Json }
 import time
@@ -23,10 +23,18 @@ pub fn add_routes(edit router: http.Router<Text>) {
     group.write("POST /trips", submit)
     group.write("PUT /trips/:id", reroute)
     group.write("POST /trips/:id/cancel", cancel)
+    group.write("PUT /trips/:id/log", put_log)
   })
 }
 
-data TripView is Json { id: Text, name: Text, status: Text, submitted_by: Text, route: Itinerary }
+data TripView is Json {
+  id: Text,
+  name: Text,
+  status: Text,
+  submitted_by: Text,
+  route: Itinerary,
+  log: Itinerary?,
+}
 
 fn view(id: Text, trip: Trip) -> TripView {
   TripView {
@@ -35,6 +43,7 @@ fn view(id: Text, trip: Trip) -> TripView {
     status: trip.status.label(),
     submitted_by: trip.submitted_by.name,
     route: trip.route,
+    log: trip.log(),
   }
 }
 
@@ -81,16 +90,37 @@ fn submit(caller: Employee, request: Request, plan: Plan) -> Response {
 fn reroute(caller: Employee, request: Request, id: Str, plan: Plan) -> Response {
   route = plan.route()
   database.write(request, caller, (state, tx) => {
-    trip = trip_to_change(state, tx, id)
+    trip = trip_to_replan(state, tx, id)
     save(edit state, id, Trip { ..trip, name: plan.name, route }, 200)
   })
 }
 
 fn cancel(caller: Employee, request: Request, id: Str) -> Response {
   database.write(request, caller, (state, tx) => {
-    trip = trip_to_change(state, tx, id)
+    trip = trip_to_replan(state, tx, id)
     save(edit state, id, Trip { ..trip, status: :canceled }, 200)
   })
+}
+
+// `party` is only needed if those who set out weren't those on the route.
+data SentLog is Json { party: Party? = none, landings: Landings }
+
+// Sending a log again corrects it.
+fn put_log(caller: Employee, request: Request, id: Str, sent: SentLog) -> Response {
+  database.write(request, caller, (state, tx) => {
+    trip = trip_to_change(state, tx, id)
+    log = checked(Itinerary { party: sent.party else trip.route.party, landings: sent.landings })
+    save(edit state, id, Trip { ..trip, status: :logged(log) }, 200)
+  })
+}
+
+fn trip_to_replan(state: State, tx: Tx, id: Str) -> Trip {
+  trip = trip_to_change(state, tx, id)
+  if trip.status is :logged(_) {
+    fail error.conflict("the trip has been logged", code: "logged")
+  }
+
+  trip
 }
 
 fn trip_to_change(state: State, tx: Tx, id: Str) -> Trip {

@@ -1,7 +1,8 @@
 import tasks
 import server/scenarios { Reply, TestClient }
+import ../itinerary { Landing }
 import ../samples { camp, gus_with, lunch }
-import ../scenes { hire, open_for_business, path_of, plan, with_server }
+import ../scenes { hire, log_of, open_for_business, path_of, plan, with_server }
 
 with scenarios
 
@@ -53,6 +54,7 @@ test "a refused change leaves the booking as it was, and canceling frees its day
     expect gus.post("{trip}/cancel", "").text_at("status") == "canceled"
     expect gus.post("/trips", other).status() == 201
     expect gus.put(trip, plan([], [])).text_at("error") == "canceled"
+    expect gus.put("{trip}/log", log_of([])).text_at("error") == "canceled"
   })
 }
 
@@ -65,7 +67,42 @@ test "a trip is changed by its submitter, its guides or the owner, and nobody el
     for allowed in [hal, gus, owner] { expect allowed.put(trip, route).status() == 200 }
 
     expect ida.put(trip, route).status() == 403
+    expect ida.put("{trip}/log", log_of([])).status() == 403
     expect ida.post("{trip}/cancel", "").status() == 403
+  })
+}
+
+test "a log gives back the days that weather or an early departure left unused" {
+  with_server(() => {
+    (_, gus) = open_for_business(allotment: 6)
+    route = plan(["ann", "bo"], [lunch("park", 1), lunch("park", 2), lunch("park", 3)])
+    trip = path_of(gus.post("/trips", route))
+
+    without_bo = Landing { ..lunch("park", 2), left_before: ["bo"] }
+    logged = gus.put("{trip}/log", log_of([lunch("park", 1), without_bo]))
+    expect logged.text_at("status") == "logged" and logged.int_at("log.landings.size") == 2
+    expect logged.int_at("route.landings.size") == 3
+    expect gus.post("/trips", plan(["ann", "bo", "cy"], [lunch("park", 9)])).status() == 201
+
+    // Those days are gone now, so a correction can't have them back.
+    corrected = gus.put("{trip}/log", log_of([lunch("park", 1), lunch("park", 2)]))
+    expect corrected.status() == 409 and corrected.int_at("problems.0.charged") == 7
+    expect gus.put(trip, route).text_at("error") == "logged"
+    expect gus.post("{trip}/cancel", "").text_at("error") == "logged"
+  })
+}
+
+test "a log may have another party, and land where the route didn't" {
+  with_server(() => {
+    (_, gus) = open_for_business(allotment: 2)
+    trip = path_of(gus.post("/trips", plan(["ann"], [lunch("park", 1)])))
+    log = json.object()
+      .put("party", gus_with(["bo", "cy"]))
+      .put("landings", [camp("forest", 1)])
+      .finish()
+    expect gus.put("{trip}/log", log.replace("cy", "zed")).text_at("problems.0.person") == "zed"
+    expect gus.put("{trip}/log", log).status() == 200
+    expect gus.post("/trips", plan(["ann"], [camp("forest", 1)])).int_at("problems.0.charged") == 3
   })
 }
 
