@@ -1,11 +1,13 @@
-// Accepting a trip, which charges it to the permits if it fits them.
+// Everything that charges the permits: trips, which have to fit, and emergencies, which don't.
 //
-// These functions charge first and then look at the totals, so one that fails leaves the State part
-// changed. Call them inside a change to the store, which is then rolled back.
+// `book` charges first and then looks at the totals, so a refusal leaves the State part changed.
+// Call it inside a change to the store, which is then rolled back.
+import ./emergencies { Emergency }
+import ./ids { PermitId }
 import ./itinerary { Visit }
 import ./ledger { Basis, PersonDay }
 import ./limits { Problem }
-import ./permits { Season }
+import ./permits { Permit, Season }
 import ./state { State }
 import ./trips { Trip }
 
@@ -27,6 +29,33 @@ pub fn book(edit state: State, id: Text, take trip: Trip) {
   problems = limits.problems(state, before, party, visits, accepted)
   if not problems.is_empty() { fail Refusal { problems } }
   state.trips.put(id, trip)
+}
+
+// Records and charges an emergency landing, and returns the limits that it broke.
+pub fn record_emergency(edit state: State, id: Text, emergency: Emergency) -> List<Problem> {
+  before = copy state.ledger
+  visits = emergency.visits()
+  charge(edit state, id, :landed, visits)
+  state.emergencies.insert(id, emergency)
+  limits.problems(state, before, emergency.party, visits, accepted: [])
+}
+
+// Returns the emergency as it now is, or none if there's no such emergency.
+pub fn void_emergency(edit state: State, id: Text) -> Emergency? {
+  var emergency = try state.emergencies.get(id)
+  for visit in emergency.visits() { state.ledger.release(id, visit) }
+
+  emergency.is_void = true
+  state.emergencies.put(id, emergency)
+  emergency
+}
+
+// Adds a permit, and charges it for any emergencies that were recorded there before it was entered.
+pub fn add_permit(edit state: State, id: PermitId, take permit: Permit) {
+  state.permits.insert(id, permit)
+  for (emergency_id, emergency) in state.emergencies.all_with_key(it => it.permit, id).to_list() {
+    charge(edit state, emergency_id, :landed, emergency.visits())
+  }
 }
 
 fn charge(edit state: State, holder: Text, basis: Basis, visits: [Visit]) {

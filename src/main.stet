@@ -11,6 +11,7 @@ import server/members
 import server/saved_state
 import ./access
 import ./routes/accounts
+import ./routes/emergencies
 import ./routes/people
 import ./routes/permits
 import ./routes/trips
@@ -18,6 +19,7 @@ import ./state { database }
 
 fn add_routes(edit router: http.Router<Text>) {
   accounts.add_routes(edit router)
+  emergencies.add_routes(edit router)
   people.add_routes(edit router)
   permits.add_routes(edit router)
   trips.add_routes(edit router)

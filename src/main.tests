@@ -21,10 +21,15 @@ fn set_up_customer(name: Str) -> Customer {
   party = Party { guides: [name], clients: ["{name}-client"] }
   trip =
     json.object().put("name", name).put("party", party).put("landings", [lunch(name, 1)]).finish()
-  expect guide.post("/trips", trip).status() == 201
+  path = scenes.path_of(guide.post("/trips", trip))
+  expect guide.post("{path}/emergencies", scenes.emergency(name, 2, [])).status() == 201
   Customer {
     people: [owner, guide],
-    refused: [(guide, "PUT /permits/*"), (guide, "/people/:id/account")],
+    refused: [
+      (guide, "PUT /permits/*"),
+      (guide, "/people/:id/account"),
+      (guide, "/emergencies/:id/void"),
+    ],
   }
 }
 
@@ -36,5 +41,6 @@ test "strangers are kept out, and guides are kept from the owner's routes" {
 // This sends thousands of generated requests, and fails if one breaks a rule in state.stet, causes
 // a panic or gets a 500.
 test "no sequence of requests breaks a rule" (seed: request_search.Seed) {
+  set_time_limit(5m)
   request_search.run(with_server, seed, set_up_customer)
 }

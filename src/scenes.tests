@@ -3,7 +3,7 @@ import json
 import server/scenarios { Reply, TestClient, anonymous, as_user }
 import ./itinerary { Landings, People }
 import ./main
-import ./samples { gus_with }
+import ./samples { gus_with, july }
 
 pub fn with_server(scene: fn()) {
   scenarios.run(main.main, settings: ["OWNER_NAME=olga", "OWNER_PASSWORD=olga password"], scene)
@@ -65,3 +65,12 @@ pub fn path_of(booked: Reply) -> Text {
 }
 
 pub fn log_of(landings: Landings) -> Text { json.object().put("landings", landings).finish() }
+
+// The body for an emergency landing by Gus and these clients, on a day in July.
+pub fn emergency(permit: Text?, day: Int, take clients: People) -> Text {
+  json.object()
+    .put("date", july(day))
+    .put("permit", permit)
+    .put("party", gus_with(clients))
+    .finish()
+}

@@ -2,6 +2,7 @@
 import server/saved_state { Tx }
 import server/store
 import ./access
+import ./emergencies { Emergency, EmergencyIndexes }
 import ./ids { Name, PermitId, PersonId }
 import ./ledger { Ledger }
 import ./permits { Permit, Season, Terms }
@@ -16,6 +17,7 @@ pub type State {
   pub seasons: store.Table<Season, Terms> = store.Table(),
   pub people: store.Table<PersonId, Person> = store.Table(),
   pub trips: store.Table<Text, Trip> = store.Table(),
+  pub emergencies: store.Table<Text, Emergency, store.InMemory, EmergencyIndexes> = store.Table(),
   pub ledger: Ledger = Ledger(),
 }
 
@@ -35,7 +37,7 @@ pub State is saved_state.Stored {
 
   fn rules(before: State, after: State, edit tx: Tx) {
     // A new table won't compile until it's listed here.
-    State { permits, seasons, people, trips, ledger } = after
+    State { permits, seasons, people, trips, emergencies, ledger } = after
 
     is_owners_change = permits.all_changes(before.permits, (_, _, _) => access.is_owner(tx))
       and seasons.all_changes(before.seasons, (_, _, _) => access.is_owner(tx))
@@ -73,12 +75,21 @@ pub State is saved_state.Stored {
     is_own_trip = trips.all_old_rows(before.trips, trip => access.may_change(before, tx, trip))
     tx.guard_rule("only the owner or a trip's own guides change it", is_own_trip)
 
-    within_allotments = ledger.days.all_changes(before.ledger.days, ((season, _, _), _, _) => {
+    keeps_emergencies = emergencies.all_changes(before.emergencies, (_, was, now) => {
+      recorded = was else return true
+      access.is_owner(tx) and now == Emergency { ..recorded, is_void: true }
+    })
+
+    tx.guard_rule("an emergency stays as recorded, unless the owner voids it", keeps_emergencies)
+
+    within_allotments = ledger.days.all_changes(before.ledger.days, ((season, _, _), _, now) => {
+      holders = now else return true
       charged = ledger.charged(season)
       charged <= before.ledger.charged(season)
         or seasons.get(season) is some(terms) and charged <= terms.allotment
+        or holders.by_id.any((id, _) => emergencies.has(id))
     })
 
-    tx.guard_rule("no change takes a season past its allotment", within_allotments)
+    tx.guard_rule("only an emergency takes a season past its allotment", within_allotments)
   }
 }

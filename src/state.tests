@@ -20,7 +20,20 @@ fn starting_state() -> State {
   state.seasons.put(samples.season("park"), Terms { allotment: 1, max_group: 9 })
   state.trips.put("trip", trip_by("someone"))
   state.trips.put("other", trip_by("someone else"))
+  state.emergencies.put("storm", storm())
   state
+}
+
+fn storm() -> Emergency {
+  Emergency {
+    trip: "trip",
+    date: july(1),
+    permit: "park",
+    overnight: false,
+    party: gus_with(["ann", "bo"]),
+    what_happened: "",
+    recorded_by: Author { account: "someone", name: "gus" },
+  }
 }
 
 fn trip_by(account: Text) -> Trip {
@@ -90,7 +103,17 @@ fn charge(edit state: State, holder: Text, take clients: People) {
   state.ledger.charge(holder, :booked, park.method, visit)
 }
 
-test "no change takes a season past its allotment" {
+test "only an emergency takes a season past its allotment" {
   expect is_allowed(guide, state => charge(edit state, "trip", ["ann"]))
   expect not is_allowed(owner, state => charge(edit state, "trip", ["ann", "bo"]))
+  expect is_allowed(guide, state => charge(edit state, "storm", ["ann", "bo"]))
+}
+
+test "an emergency stays as recorded, unless the owner voids it" {
+  voided = Emergency { ..storm(), is_void: true }
+  moved = Emergency { ..voided, date: july(2) }
+  expect is_allowed(owner, state => state.emergencies.put("storm", voided))
+  expect not is_allowed(guide, state => state.emergencies.put("storm", voided))
+  expect not is_allowed(owner, state => state.emergencies.put("storm", moved))
+  expect not is_allowed(owner, state => state.emergencies.remove("storm"))
 }

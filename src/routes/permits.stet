@@ -6,6 +6,7 @@ import time
 import server/http { Request, Response }
 import server/verbs { Verbs }
 import ../access { Employee, Owner }
+import ../booking
 import ../ids { PermitId }
 import ../permits { Permit, Season, Terms }
 import ../state { database }
@@ -48,7 +49,7 @@ fn show_permit(_: Employee, request: Request, id: PermitId) -> PermitView {
 fn put_permit(caller: Owner, request: Request, id: PermitId, permit: Permit) -> Response {
   database.write(request, caller, (state, _) => {
     is_new = not state.permits.has(id)
-    state.permits.put(id, permit)
+    if is_new { booking.add_permit(edit state, id, permit) } else { state.permits.put(id, permit) }
     http.json_of(if is_new { 201 } else { 200 }, permit)
   })
 }

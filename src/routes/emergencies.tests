@@ -1,0 +1,71 @@
+import server/scenarios { Reply, power_loss, start }
+import ../samples { lunch }
+import ../scenes {
+  emergency, hire, log_of, open_for_business, park, path_of, plan, terms, with_server,
+}
+
+with scenarios
+
+fn warnings(recorded: Reply) -> List<Text> {
+  expect recorded.status() == 201
+  List.filled_by(recorded.int_at("warnings.size"), i => recorded.text_at("warnings.{i}.kind"))
+}
+
+test "an emergency is recorded and charged over the limit, and its trip can still be logged" {
+  with_server(() => {
+    (_, gus) = open_for_business(allotment: 2)
+    trip = path_of(gus.post("/trips", plan(["ann", "bo"], [lunch("park", 1)])))
+    same_day = gus.post("{trip}/emergencies", emergency("park", 1, ["ann", "bo"]))
+    expect warnings(same_day) == []
+    next_day = gus.post("{trip}/emergencies", emergency("park", 2, ["ann", "bo"]))
+    expect next_day.json_at("warnings")
+      == `[{"kind":"over_allotment","permit":"park","year":2027,"charged":4,"allotment":2}]`
+
+    power_loss()
+    start([])
+    expect gus.put("{trip}/log", log_of([lunch("park", 1)])).status() == 200
+    expect gus.put("{trip}/log", log_of([])).status() == 200
+    expect gus.get("{trip}/emergencies").int_at("items.size") == 2
+    expect gus.post("/trips", plan(["cy"], [lunch("park", 9)])).int_at("problems.0.charged") == 5
+  })
+}
+
+test "nothing that would refuse a trip refuses an emergency" {
+  with_server(() => {
+    (owner, gus) = open_for_business(allotment: 9)
+    trip = path_of(gus.post("/trips", plan([], [])))
+    expect gus.post("{trip}/cancel", "").status() == 200
+
+    (hal, path) = (hire(owner, "hal"), "{trip}/emergencies")
+    with_stranger = emergency("park", 1, ["ann", "bo", "cy", "stranger"])
+    expect warnings(hal.post(path, with_stranger)) == ["unknown_person", "group_too_large"]
+    expect warnings(hal.post(path, emergency("park", 1, ["ann"]).replace("2027", "2028")))
+      == ["no_terms"]
+    expect warnings(hal.post(path, emergency("reserve", 1, ["ann"]))) == ["unknown_permit"]
+    expect warnings(hal.post(path, emergency(none, 1, ["ann"]))) == []
+    expect owner.get("/emergencies").int_at("items.size") == 4
+  })
+}
+
+test "an emergency on land with no permit yet is charged once the permit is entered" {
+  with_server(() => {
+    (owner, gus) = open_for_business(allotment: 9)
+    trip = path_of(gus.post("/trips", plan([], [])))
+    expect gus.post("{trip}/emergencies", emergency("reserve", 1, ["ann"])).status() == 201
+    expect owner.put("/permits/reserve", park).status() == 201
+    expect owner.put("/permits/reserve/seasons/2027", terms(1, 4)).status() == 201
+    expect gus.post("/trips", plan(["bo"], [lunch("reserve", 2)])).int_at("problems.0.charged") == 2
+  })
+}
+
+test "the owner voids a mistake, which frees its days but stays on record" {
+  with_server(() => {
+    (owner, gus) = open_for_business(allotment: 1)
+    trip = path_of(gus.post("/trips", plan([], [])))
+    id = gus.post("{trip}/emergencies", emergency("park", 1, ["ann"])).text_at("emergency.id")
+    expect gus.post("/emergencies/{id}/void", "").status() == 403
+    expect owner.post("/emergencies/{id}/void", "").status() == 200
+    expect gus.post("/trips", plan(["bo"], [lunch("park", 2)])).status() == 201
+    expect gus.get("/emergencies").json_at("items.0.is_void") == "true"
+  })
+}
