@@ -1,0 +1,80 @@
+// The routes that show how much of each permit has been used.
+import error
+import json { Json }
+import time
+import server/http { Request }
+import server/verbs { Verbs }
+import ../access { Employee }
+import ../ids { PermitId }
+import ../permits { Season }
+import ../state { database, State }
+import ./paging { Page, PageWanted }
+
+pub fn add_routes(edit router: http.Router<Text>) {
+  router.read("GET /seasons/:year", show_usage)
+  router.read("GET /permits/:id/seasons/:year/days", list_days)
+}
+
+// A season that has no terms has an allotment of 0.
+data Usage is Json {
+  permit: Text,
+  allotment: Int,
+  charged: Int,
+  landed: Int,
+  remaining: Int,
+  over_by: Int,
+}
+
+fn usage(state: State, season: Season) -> Usage {
+  allotment = state.seasons.get(season)?.allotment else 0
+  charged = state.ledger.charged(season)
+  Usage {
+    permit: season.permit,
+    allotment,
+    charged,
+    landed: state.ledger.landed(season),
+    remaining: max(allotment - charged, 0),
+    over_by: max(charged - allotment, 0),
+  }
+}
+
+data UsageReport is Json { year: Int, permits: List<Usage> }
+
+fn show_usage(_: Employee, request: Request, year: time.Year) -> UsageReport {
+  database.read(request, state => {
+    permits = state.permits.all().keys().map(permit => usage(state, Season { permit, year }))
+    UsageReport { year, permits }
+  })
+}
+
+data ChargedDay is Json {
+  date: time.Date,
+  person: Text,
+  has_landed: Bool,
+  trips: List<Text>,
+  emergencies: List<Text>,
+}
+
+// Lists the days behind a season's total, for a land manager who asks.
+fn list_days(
+  _: Employee,
+  request: Request,
+  id: PermitId,
+  year: time.Year,
+  wanted: PageWanted,
+) -> Page<ChargedDay> {
+  database.read(request, state => {
+    if not state.permits.has(id) { fail error.not_found() }
+    days = state.ledger.days.all().under(Season { permit: id, year })
+    paging.reply(days.page(wanted.from, wanted.limit, ((_, date, person), holders) => {
+      ids = holders.by_id.keys()
+      ChargedDay {
+        date,
+        person,
+        has_landed: holders.has_landed(),
+        trips: ids.filter(holder => state.trips.has(holder)),
+        emergencies: ids.filter(holder => state.emergencies.has(holder)),
+      }
+    }))
+  })
+}

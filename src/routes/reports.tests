@@ -1,0 +1,39 @@
+import server/scenarios
+import ../samples { camp, lunch }
+import ../scenes { emergency, log_of, open_for_business, path_of, plan, with_server }
+
+with scenarios
+
+test "the season's report follows a trip from its booking to its log" {
+  with_server(() => {
+    (_, gus) = open_for_business(allotment: 3)
+    trip = path_of(gus.post("/trips", plan(["ann", "bo"], [lunch("park", 1), camp("forest", 1)])))
+    expect gus.get("/seasons/2027").json_at("permits.0")
+      == `{"permit":"forest","allotment":3,"charged":2,"landed":0,"remaining":1,"over_by":0}`
+
+    expect gus.post("{trip}/emergencies", emergency("park", 2, ["ann", "bo"])).status() == 201
+    expect gus.get("/seasons/2027").json_at("permits.1")
+      == `{"permit":"park","allotment":3,"charged":4,"landed":2,"remaining":0,"over_by":1}`
+
+    expect gus.put("{trip}/log", log_of([lunch("park", 1), lunch("forest", 1)])).status() == 200
+    report = gus.get("/seasons/2027")
+    expect report.int_at("permits.0.charged") == 0 and report.int_at("permits.1.landed") == 4
+    expect gus.get("/seasons/2028").int_at("permits.1.charged") == 0
+  })
+}
+
+test "each charged day is listed once, with what it was charged for" {
+  with_server(() => {
+    (_, gus) = open_for_business(allotment: 3)
+    route = plan(["ann"], [lunch("park", 1), lunch("park", 1), camp("forest", 1)])
+    trip = path_of(gus.post("/trips", route))
+    expect gus.post("/trips", route).status() == 201
+    id = gus.post("{trip}/emergencies", emergency("park", 1, ["ann"])).text_at("emergency.id")
+
+    days = gus.get("/permits/park/seasons/2027/days")
+    expect days.int_at("items.size") == 1
+    expect days.text_at("items.0.date") == "2027-07-01" and days.text_at("items.0.person") == "ann"
+    expect days.int_at("items.0.trips.size") == 2 and days.text_at("items.0.emergencies.0") == id
+    expect gus.get("/permits/parc/seasons/2027/days").status() == 404
+  })
+}
