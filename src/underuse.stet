@@ -1,0 +1,102 @@
+// How a manager shrinks an allotment that goes unused, and where that leads in later seasons.
+import json { Json }
+import ./permits { Days }
+
+pub type Percent = Int where 0 <= it <= 100
+pub type ReviewSeasons = Int where 1 <= it <= 20
+
+// After each season the manager takes the best use in the last `review_seasons`. If that's under
+// `keep_percent` of the allotment, the allotment falls to that use plus `headroom_percent` of it,
+// rounded up to a whole day.
+pub data Rule is Json {
+  keep_percent: Percent,
+  headroom_percent: Percent = 0,
+  review_seasons: ReviewSeasons = 1,
+}
+
+pub fn Rule.next_allotment(self, allotment: Days, best_use: Size) -> Days {
+  claim min(best_use, allotment) <= result <= allotment
+  claim if best_use * 100 >= allotment * @keep_percent {
+    result == allotment
+  } else {
+    // It's the least number of days that covers the use and its headroom, if we held that many.
+    (result - 1) * 100 < best_use * (100 + @headroom_percent)
+      and (result == allotment or result * 100 >= best_use * (100 + @headroom_percent))
+  }
+
+  if best_use * 100 >= allotment * @keep_percent { return allotment }
+  min((best_use * (100 + @headroom_percent)).ceil_div(100), allotment)
+}
+
+pub proof fn more_use_never_costs_days(rule: Rule, allotment: Days, less: Size, more: Size) {
+  require less <= more
+  claim rule.next_allotment(allotment, less) <= rule.next_allotment(allotment, more)
+}
+
+// Returns the least use that keeps the whole allotment.
+pub fn Rule.use_to_keep(self, allotment: Days) -> Int {
+  if allotment == 0 { return 0 }
+  by_share = (allotment * @keep_percent).ceil_div(100)
+  by_headroom = (allotment - 1) * 100 / (100 + @headroom_percent) + 1
+  min(by_share, by_headroom)
+}
+
+pub proof fn use_to_keep_is_exact(rule: Rule, allotment: Days, use: Size) {
+  claim (rule.next_allotment(allotment, use) == allotment) == (use >= rule.use_to_keep(allotment))
+}
+
+// Returns the best of the seasons that are under review. `uses` ends with the latest.
+pub fn Rule.best_use(self, uses: [Size]) -> Size {
+  require not uses.is_empty()
+  claim every i in max(uses.size - @review_seasons, 0)..uses.size { uses[i] <= result }
+  claim any i in max(uses.size - @review_seasons, 0)..uses.size { uses[i] == result }
+
+  uses.last_items(@review_seasons).max() else panic("there's at least one season")
+}
+
+// What's already on record for a later season.
+pub data Known { granted: Days? = none, use: Size = 0 }
+
+// `projected` is what the rule gives, and `allotment` is that unless the manager has granted one.
+pub data Outlook { projected: Days, allotment: Days, use: Size }
+
+// Returns an outlook for each of the `later` seasons. `allotment` is this season's, and `uses` has
+// the use in each season up to this one. It supposes that business stays as it is this season, as
+// far as each allotment allows, unless more than that is already on record.
+pub fn Rule.forecast(self, allotment: Days, uses: [Size], later: [Known]) -> List<Outlook> {
+  require not uses.is_empty()
+  claim result.size == later.size
+  claim is_fair(result, allotment, uses[uses.size - 1])
+  claim every i, outlook in result {
+    outlook.allotment == (later[i].granted else outlook.projected)
+  }
+
+  demand = uses[uses.size - 1]
+  var outlooks = List<Outlook>(), history = copy uses, held = allotment
+  for at, known in later {
+    invariant outlooks.size == at and history.size == uses.size + at
+    invariant held == (outlooks.last()?.allotment else allotment)
+    invariant history[history.size - 1] == (outlooks.last()?.use else demand)
+    invariant is_fair(outlooks, allotment, demand)
+    invariant every i, outlook in outlooks {
+      outlook.allotment == (later[i].granted else outlook.projected)
+    }
+
+    projected = @next_allotment(held, @best_use(history))
+    held = known.granted else projected
+    use = max(known.use, min(demand, held))
+    history.push(use)
+    outlooks.push(Outlook { projected, allotment: held, use })
+  }
+
+  outlooks
+}
+
+// No projection promises more days than the season before held, or cuts below what it used.
+spec fn is_fair(outlooks: [Outlook], allotment: Int, use: Int) -> Bool {
+  every i, outlook in outlooks {
+    held = if i == 0 { allotment } else { Int(outlooks[i - 1].allotment) }
+    used = if i == 0 { use } else { Int(outlooks[i - 1].use) }
+    min(used, held) <= outlook.projected <= held
+  }
+}
