@@ -14,6 +14,7 @@ import ./routes/accounts
 import ./routes/emergencies
 import ./routes/people
 import ./routes/permits
+import ./routes/projection
 import ./routes/reports
 import ./routes/trips
 import ./state { database }
@@ -23,6 +24,7 @@ fn add_routes(edit router: http.Router<Text>) {
   emergencies.add_routes(edit router)
   people.add_routes(edit router)
   permits.add_routes(edit router)
+  projection.add_routes(edit router)
   reports.add_routes(edit router)
   trips.add_routes(edit router)
   router.health("/healthz", () => true)

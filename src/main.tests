@@ -29,6 +29,7 @@ fn set_up_customer(name: Str) -> Customer {
       (guide, "PUT /permits/*"),
       (guide, "/people/:id/account"),
       (guide, "/emergencies/:id/void"),
+      (guide, "/seasons/:year/projection"),
     ],
   }
 }

@@ -2,12 +2,13 @@
 import json { Json }
 import time
 import ./ids { Name, PermitId }
+import ./underuse
 
 pub type Counted = any_landing | overnight_camps
 
 pub data Method is Json { counts: Counted, counts_guides: Bool }
 
-pub data Permit is Json { manager: Name, method: Method }
+pub data Permit is Json { manager: Name, method: Method, underuse: underuse.Rule? = none }
 
 // One calendar year of one permit.
 pub data Season { permit: PermitId, year: time.Year }

@@ -14,6 +14,8 @@ pub data Rule is Json {
   review_seasons: ReviewSeasons = 1,
 }
 
+pub const never_shrinks = Rule { keep_percent: 0 }
+
 pub fn Rule.next_allotment(self, allotment: Days, best_use: Size) -> Days {
   claim min(best_use, allotment) <= result <= allotment
   claim if best_use * 100 >= allotment * @keep_percent {

@@ -1,0 +1,77 @@
+import server/scenarios { Reply, TestClient }
+import ../samples { lunch }
+import ../scenes { log_of, open_for_business, park, path_of, plan, terms, with_server }
+
+with scenarios
+
+fn set_park_rule(owner: TestClient, rule: Str) {
+  permit = park.replace(`"method"`, `"underuse":` + rule + `,"method"`)
+  expect owner.put("/permits/park", permit).status() == 200
+}
+
+// Books one client on the park for this many days of a year.
+fn book_days(guide: TestClient, year: Int, days: Int) -> Text {
+  route = plan(["ann"], List.filled_by(days, i => lunch("park", i + 1)))
+  path_of(guide.post("/trips", route.replace("2027", "{year}")))
+}
+
+fn park_allotments(projection: Reply) -> List<Int> {
+  expect projection.text_at("permits.1.permit") == "park"
+  List.filled_by(
+    projection.int_at("permits.1.later.size"),
+    i => projection.int_at("permits.1.later.{i}.projected"),
+  )
+}
+
+test "the owner sees next year's allotment fall when weather cuts a trip short" {
+  with_server(() => {
+    (owner, gus) = open_for_business(allotment: 10)
+    set_park_rule(owner, `{"keep_percent":70,"headroom_percent":25}`)
+    trip = book_days(gus, 2027, 7)
+    expect park_allotments(owner.get("/seasons/2027/projection?years=1")) == [10]
+    expect park_allotments(owner.get("/seasons/2027/projection?years=1&counting=landed")) == [0]
+
+    expect gus.put("{trip}/log", log_of([lunch("park", 1), lunch("park", 2)])).status() == 200
+    projection = owner.get("/seasons/2027/projection?years=1")
+    expect projection.json_at("permits.1")
+      == `{"permit":"park","allotment":10,"use":2,"more_days_to_keep":5,"later":[{"year":2028,"projected":3,"assumed_use":2}]}`
+
+    // The forest has no rule, so it keeps days that were never used.
+    expect projection.int_at("permits.0.later.0.projected") == 10
+    expect gus.get("/seasons/2027/projection").status() == 403
+  })
+}
+
+test "a projection looks back over the review, and ahead to what's been granted" {
+  with_server(() => {
+    (owner, gus) = open_for_business(allotment: 10)
+    set_park_rule(owner, `{"keep_percent":90,"review_seasons":3}`)
+    for (year, days) in [(2025, 9), (2026, 6), (2027, 4)] {
+      expect owner.put("/permits/park/seasons/{year}", terms(10, 4)).status() < 300
+      _ = book_days(gus, year, days)
+    }
+
+    projection = owner.get("/seasons/2027/projection")
+    expect park_allotments(projection) == [10, 6, 4, 4, 4]
+    expect projection.int_at("permits.1.more_days_to_keep") == 0
+
+    expect owner.put("/permits/park/seasons/2028", terms(8, 4)).status() == 201
+    _ = book_days(gus, 2028, 8)
+    with_grant = owner.get("/seasons/2027/projection")
+    expect park_allotments(with_grant) == [10, 8, 8, 8, 4]
+    expect with_grant.int_at("permits.1.later.0.granted") == 8
+  })
+}
+
+test "a projection works to the ends of the calendar, and leaves out permits with no allotment" {
+  with_server(() => {
+    (owner, _) = open_for_business(allotment: 10)
+    set_park_rule(owner, `{"keep_percent":90,"review_seasons":20}`)
+    for year in [0, 9998] {
+      expect owner.put("/permits/park/seasons/{year}", terms(10, 4)).status() == 201
+      expect owner.get("/seasons/{year}/projection?years=1").int_at("permits.size") == 1
+    }
+
+    expect owner.get("/seasons/9998/projection?years=2").status() == 400
+  })
+}
