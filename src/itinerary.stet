@@ -75,10 +75,15 @@ spec fn is_remainder(rest: Party, all: Party, landings: [Landing]) -> Bool {
   }
 }
 
-pub type Flaw = no_guide | listed_twice | out_of_order | leaver_not_in_party
+// A trip is charged in one change to the store, which has about a second. Rerouting or logging one
+// of this size takes a fraction of that.
+const max_person_landings = 5_000
 
-// Returns the first reason that this can't describe a real trip.
+pub type Flaw = too_large | no_guide | listed_twice | out_of_order | leaver_not_in_party
+
+// Returns the first reason that this can't be taken as a trip.
 pub fn Itinerary.flaw(self) -> Flaw? {
+  if @party.size() * @landings.size > max_person_landings { return :too_large }
   if @party.guides.is_empty() { return :no_guide }
 
   var present = Set<Text>()

@@ -26,3 +26,9 @@ test "an itinerary has to describe a real trip" {
   expect flaw_of(gus_with(["bo"]), [leaving]) == :leaver_not_in_party
   expect flaw_of(gus_with(["ann"]), [leaving, leaving]) == :leaver_not_in_party
 }
+
+test "people times landings can be 5,000, and no more" {
+  party = gus_with(List.filled_by(49, i => "client-{i}"))
+  expect flaw_of(party, List.filled(100, lunch("park", 1))) is none
+  expect flaw_of(party, List.filled(101, lunch("park", 1))) == :too_large
+}

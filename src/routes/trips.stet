@@ -18,7 +18,7 @@ pub fn add_routes(edit router: http.Router<Text>) {
   router.read("GET /trips", list_trips)
   router.read("GET /trips/:id", show_trip)
 
-  // The largest itinerary has 200 landings, each with 200 people.
+  // These are sized for the largest itinerary, which test/run.stet sends.
   router.with(http.Options { max_body: 1 << 20, cpu: 1s }, group => {
     group.write("POST /trips", submit)
     group.write("PUT /trips/:id", reroute)
@@ -147,6 +147,7 @@ fn save(edit state: State, id: Text, trip: Trip, status: http.Success) -> Respon
 fn checked(take itinerary: Itinerary) -> Itinerary {
   flaw = itinerary.flaw() else return itinerary
   fail match flaw {
+    :too_large => error.bad_request("people times landings can be at most 5,000", code: "too_large")
     :no_guide => error.bad_request("a trip needs a guide", code: "no_guide")
     :listed_twice => error.bad_request("someone is in the party twice", code: "listed_twice")
     :out_of_order => error.bad_request("landings must be in date order", code: "out_of_order")
