@@ -14,14 +14,41 @@ import ./trips { Trip }
 pub data Refusal { problems: List<Problem> }
 
 // Saves a new trip, or a new version of one, whose charges replace the last version's.
-pub fn book(edit state: State, id: Text, take trip: Trip) {
+pub fn book(edit state: State, id: Text, trip: Trip) {
+  // No season goes past its allotment, whether or not the trip lands there.
+  claim if succeeds {
+    every season: Season { limits.total_fits(state, (old state).ledger, season) }
+  }
+
+  // A route is accepted exactly when it fits.
+  claim if trip.status is :booked {
+    succeeds
+      == (limits.is_registered(state, trip.route.party) and every visit in trip.route.visits() {
+        limits.group_fits(state, visit)
+          and limits.total_fits(state, (old state).ledger, visit.season())
+      })
+  }
+
+  // The trip holds the days that are due for it in place of those it held, and no other's change.
+  claim every holder: Text, day: PersonDay {
+    state.ledger.holds(holder, day)
+      == if holder == id {
+        is_due(old state, trip.visits(), day)
+          or (old state).ledger.holds(id, day)
+            and not is_among((old state).trips.row(id)?.visits() else [], day)
+      } else {
+        (old state).ledger.holds(holder, day)
+      }
+  }
+
+  claim if succeeds { state.trips.row(id) == trip }
+  claim identical(state.seasons, (old state).seasons)
+
   before = copy state.ledger
   held = state.trips.get(id)?.visits() else []
   visits = trip.visits()
-  for visit in held { state.ledger.release(id, visit) }
-
   log = trip.log()
-  charge(edit state, id, if log is none { :booked } else { :landed }, visits)
+  recharge(edit state, id, if log is none { :booked } else { :landed }, held, visits)
 
   // A trip that went as it was accepted can be logged, even if the group size has since been cut.
   accepted = if log is none { List<Visit>() } else { trip.route.visits() + held }
@@ -33,6 +60,13 @@ pub fn book(edit state: State, id: Text, take trip: Trip) {
 
 // Records and charges an emergency landing, and returns the limits that it broke.
 pub fn record_emergency(edit state: State, id: Text, emergency: Emergency) -> List<Problem> {
+  claim never fails
+  claim state.emergencies.row(id) == emergency
+  claim every day: PersonDay {
+    state.ledger.holds(id, day)
+      == ((old state).ledger.holds(id, day) or is_due(state, emergency.visits(), day))
+  }
+
   before = copy state.ledger
   visits = emergency.visits()
   charge(edit state, id, :landed, visits)
@@ -43,8 +77,7 @@ pub fn record_emergency(edit state: State, id: Text, emergency: Emergency) -> Li
 // Returns the emergency as it now is, or none if there's no such emergency.
 pub fn void_emergency(edit state: State, id: Text) -> Emergency? {
   var emergency = try state.emergencies.get(id)
-  for visit in emergency.visits() { state.ledger.release(id, visit) }
-
+  release(edit state, id, emergency.visits())
   emergency.is_void = true
   state.emergencies.put(id, emergency)
   emergency
@@ -58,10 +91,87 @@ pub fn add_permit(edit state: State, id: PermitId, take permit: Permit) {
   }
 }
 
+// Whether one of the visits uses this day, by the method of the permit that it's on.
+spec fn is_due(state: State, visits: [Visit], day: PersonDay) -> Bool {
+  any visit in visits {
+    state.permits.row(visit.permit) is some(permit) and ledger.is_charged(permit.method, visit, day)
+  }
+}
+
+spec fn is_among(visits: [Visit], day: PersonDay) -> Bool {
+  any visit in visits { ledger.is_present(visit, day) }
+}
+
+fn recharge(edit state: State, holder: Text, basis: Basis, held: [Visit], visits: [Visit]) {
+  claim every id: Text, day: PersonDay {
+    state.ledger.holds(id, day)
+      == if id == holder {
+        is_due(old state, visits, day)
+          or (old state).ledger.holds(id, day) and not is_among(held, day)
+      } else {
+        (old state).ledger.holds(id, day)
+      }
+  }
+
+  claim every season: Season {
+    state.ledger.day_count(season) <= (old state).ledger.day_count(season)
+      or any visit in visits { visit.season() == season }
+  }
+
+  release(edit state, holder, held)
+  charge(edit state, holder, basis, visits)
+}
+
 fn charge(edit state: State, holder: Text, basis: Basis, visits: [Visit]) {
-  for visit in visits {
+  claim every id: Text, day: PersonDay {
+    state.ledger.holds(id, day)
+      == ((old state).ledger.holds(id, day) or id == holder and is_due(old state, visits, day))
+  }
+
+  claim every season: Season {
+    state.ledger.day_count(season) == (old state).ledger.day_count(season)
+      or any visit in visits { visit.season() == season }
+  }
+
+  for at, visit in visits {
+    invariant every id: Text, day: PersonDay {
+      state.ledger.holds(id, day)
+        == ((old state).ledger.holds(id, day)
+          or id == holder and is_due(old state, visits[..at], day))
+    }
+
+    invariant every season: Season {
+      state.ledger.day_count(season) == (old state).ledger.day_count(season)
+        or any done in visits[..at] { done.season() == season }
+    }
+
     // There's no method for an unknown permit, and limits.problems reports it.
     permit = state.permits.get(visit.permit) else continue
     state.ledger.charge(holder, basis, permit.method, visit)
+  }
+}
+
+fn release(edit state: State, holder: Text, visits: [Visit]) {
+  claim every id: Text, day: PersonDay {
+    state.ledger.holds(id, day)
+      == ((old state).ledger.holds(id, day) and not (id == holder and is_among(visits, day)))
+  }
+
+  claim every season: Season {
+    state.ledger.day_count(season) <= (old state).ledger.day_count(season)
+  }
+
+  for at, visit in visits {
+    invariant every id: Text, day: PersonDay {
+      state.ledger.holds(id, day)
+        == ((old state).ledger.holds(id, day)
+          and not (id == holder and is_among(visits[..at], day)))
+    }
+
+    invariant every season: Season {
+      state.ledger.day_count(season) <= (old state).ledger.day_count(season)
+    }
+
+    state.ledger.release(holder, visit)
   }
 }
