@@ -16,13 +16,20 @@ fn set_up_customer(name: Str) -> Customer {
   _ = owner.put("/permits/{name}", scenes.park)
   _ = owner.put("/permits/{name}/seasons/2027", scenes.terms(6, 3))
   guide = hire(owner, name)
-  _ = owner.put("/permits/{name}-camps", scenes.forest)
+  _ = owner.put(
+    "/permits/{name}-camps",
+    scenes.forest.replace(`"method"`, `"underuse":{"keep_percent":70},"method"`),
+  )
   _ = guide.post("/people", scenes.person("{name}-client"))
   party = Party { guides: [name], clients: ["{name}-client"] }
   trip =
     json.object().put("name", name).put("party", party).put("landings", [lunch(name, 1)]).finish()
   path = scenes.path_of(guide.post("/trips", trip))
   expect guide.post("{path}/emergencies", scenes.emergency(name, 2, [])).status() == 201
+  spare = hire(owner, "{name}-spare")
+  passwords =
+    json.object().put("old_password", "{name}-spare password").put("password", "a new password")
+  expect spare.post("/password", passwords.finish()).status() == 200
   Customer {
     people: [owner, guide],
     refused: [
