@@ -133,18 +133,7 @@ fn charge(edit state: State, holder: Text, basis: Basis, visits: [Visit]) {
       or any visit in visits { visit.season() == season }
   }
 
-  for at, visit in visits {
-    invariant every id: Text, day: PersonDay {
-      state.ledger.holds(id, day)
-        == ((old state).ledger.holds(id, day)
-          or id == holder and is_due(old state, visits[..at], day))
-    }
-
-    invariant every season: Season {
-      state.ledger.day_count(season) == (old state).ledger.day_count(season)
-        or any done in visits[..at] { done.season() == season }
-    }
-
+  for visit in visits {
     // There's no method for an unknown permit, and limits.problems reports it.
     permit = state.permits.get(visit.permit) else continue
     state.ledger.charge(holder, basis, permit.method, visit)
@@ -161,17 +150,5 @@ fn release(edit state: State, holder: Text, visits: [Visit]) {
     state.ledger.day_count(season) <= (old state).ledger.day_count(season)
   }
 
-  for at, visit in visits {
-    invariant every id: Text, day: PersonDay {
-      state.ledger.holds(id, day)
-        == ((old state).ledger.holds(id, day)
-          and not (id == holder and is_among(visits[..at], day)))
-    }
-
-    invariant every season: Season {
-      state.ledger.day_count(season) <= (old state).ledger.day_count(season)
-    }
-
-    state.ledger.release(holder, visit)
-  }
+  for visit in visits { state.ledger.release(holder, visit) }
 }

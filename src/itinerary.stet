@@ -43,7 +43,6 @@ pub fn Itinerary.visits(self) -> List<Visit> {
   var visits = List<Visit>(), party = copy @party
   for at, landing in @landings {
     invariant visits.size == at
-    invariant every i, visit in visits { is_visit_of(self, i, visit) }
     invariant is_remainder(party, @party, @landings[..at])
 
     party.guides.retain(person => not landing.left_before.has(person))

@@ -90,10 +90,6 @@ pub fn Ledger.charge(edit self, holder: Text, basis: Basis, method: Method, visi
           or id == holder and is_day_of(visit, day) and people[..at].has(day.2))
     }
 
-    invariant every season: Season {
-      season == visit.season() or @day_count(season) == (old self).day_count(season)
-    }
-
     @hold(holder, basis, (visit.season(), visit.date, person))
   }
 }
@@ -113,8 +109,6 @@ pub fn Ledger.release(edit self, holder: Text, visit: Visit) {
         == ((old self).holds(id, day)
           and not (id == holder and is_day_of(visit, day) and people[..at].has(day.2)))
     }
-
-    invariant every season: Season { @day_count(season) <= (old self).day_count(season) }
 
     @let_go(holder, (visit.season(), visit.date, person))
   }

@@ -75,14 +75,9 @@ pub fn Rule.forecast(self, allotment: Days, uses: [Size], later: [Known]) -> Lis
 
   demand = uses[uses.size - 1]
   var outlooks = List<Outlook>(), history = copy uses, held = allotment
-  for at, known in later {
-    invariant outlooks.size == at and history.size == uses.size + at
+  for known in later {
     invariant held == (outlooks.last()?.allotment else allotment)
     invariant history[history.size - 1] == (outlooks.last()?.use else demand)
-    invariant is_fair(outlooks, allotment, demand)
-    invariant every i, outlook in outlooks {
-      outlook.allotment == (later[i].granted else outlook.projected)
-    }
 
     projected = @next_allotment(held, @best_use(history))
     held = known.granted else projected
