@@ -18,7 +18,10 @@ fn set_up_customer(name: Str) -> Customer {
   guide = hire(owner, name)
   _ = owner.put(
     "/permits/{name}-camps",
-    scenes.forest.replace(`"method"`, `"underuse":{"keep_percent":70},"method"`),
+    scenes.forest.replace(
+      `"method"`,
+      `"underuse":{"keep_percent":70,"headroom_percent":15,"review_seasons":2},"method"`,
+    ),
   )
   _ = guide.post("/people", scenes.person("{name}-client"))
   party = Party { guides: [name], clients: ["{name}-client"] }
