@@ -25,3 +25,26 @@ SPEC.md is silent on these. Each says what the service does until the owner deci
 4. An emergency landing is always recorded, even over the limit, and is never erased.
 5. A projection never promises more days than we hold, and never cuts below what we used.
 6. Only the owner changes a permit, and only the owner or a trip's own guides change that trip.
+
+## Other rules
+- A season can be over its allotment, after an emergency or because the owner cut it. It then takes
+  any trip, reroute or log that doesn't raise its total, and no other.
+- If the owner cuts a group size, booked trips stand and can be logged with a group as large as was
+  accepted. A reroute has to meet the new size.
+- A trip needs terms for each permit and year that it lands in. A projection never becomes the terms.
+- A trip needs a guide, and nobody is in its party twice. Landings on land that needs no permit are
+  left out. A site that's under two permits is listed once for each.
+- A log replaces the whole route, and sending another corrects it. A logged trip can't be rerouted
+  or canceled, and a canceled one can't be changed. A trip that's never logged stays charged as booked.
+- Dates aren't compared with today's, so past seasons can be entered as trips.
+- An emergency needs only a well-formed request and a trip, even a canceled one. It's charged to the
+  party that it names. On a permit that hasn't been entered, it's charged once that permit is.
+- A permit's method can't change. Permits, people and trips are never deleted.
+- A projection leaves out a permit that has no terms for the year asked about. An earlier season with
+  nothing on record counts as unused.
+- A projection supposes that each later season uses as much as this one, as far as its allotment
+  allows, or what's already charged to it if that's more. Where a later season's terms have been
+  entered, it goes on from those. Emergency days count as use.
+- Sizes: 1,000 permits, 1,000,000 days in an allotment, 100 guides and 100 clients in a party, and
+  200 landings in a route or a log, where people times landings is at most 5,000. A review or a
+  projection covers up to 20 seasons.

@@ -1,3 +1,112 @@
 # Guided Paddling Days
 
-An HTTP service that counts a sea kayaking outfitter's trips against its coastal permits.
+An HTTP service that counts a sea kayaking outfitter's trips against its coastal permits. Guides
+submit routes, and then log what the weather allowed. It charges each permit by its manager's own
+method, refuses trips that don't fit, always records an emergency landing, and shows the owner how
+underuse would shrink the allotments. NOTES.md has the choices that were made where SPEC.md is silent.
+
+## Running it
+
+    stet build
+    OWNER_NAME=olga OWNER_PASSWORD='a long password' tmp/main
+
+Those two settings create the owner's account on the first start. It listens on `HOST` (127.0.0.1)
+and `PORT` (8080), and saves in the folder `DATA` (data). One server holds one outfitter.
+
+## A first trip
+
+```sh
+field() { sed "s/.*\"$1\":\"\([^\"]*\)\".*/\1/"; }
+TOKEN=$(curl -s 127.0.0.1:8080/login --json '{"name":"olga","password":"a long password"}' | field token)
+api() { curl -s -X "$1" "127.0.0.1:8080$2" -H "Authorization: Bearer $TOKEN" ${3:+--json "$3"}; echo; }
+
+api PUT /permits/park '{"manager":"State Parks",
+  "method":{"counts":"any_landing","counts_guides":false},
+  "underuse":{"keep_percent":70,"headroom_percent":25}}'
+api PUT /permits/park/seasons/2027 '{"allotment":10,"max_group":6}'
+for id in gus ann bo; do api POST /people "{\"id\":\"$id\",\"name\":\"$id\"}"; done
+
+# Two clients on two dates are 4 days, though there are three landings.
+TRIP=$(api POST /trips '{"name":"Outer islands","party":{"guides":["gus"],"clients":["ann","bo"]},
+  "landings":[{"date":"2027-07-01","permit":"park","place":"Shell Beach"},
+              {"date":"2027-07-01","permit":"park","overnight":true},
+              {"date":"2027-07-02","permit":"park"}]}' | field id)
+
+# Bo went home after the first night, and Ann was windbound for a third day.
+api PUT /trips/$TRIP/log '{"landings":[{"date":"2027-07-01","permit":"park","overnight":true},
+  {"date":"2027-07-02","permit":"park","left_before":["bo"]}]}'
+api POST /trips/$TRIP/emergencies '{"date":"2027-07-03","permit":"park",
+  "party":{"guides":["gus"],"clients":["ann"]},"what_happened":"Gale"}'
+
+api GET /seasons/2027                       # 4 of the 10 days are charged,
+api GET '/seasons/2027/projection?years=1'  # so 2028 would have 5. Three more would keep all 10.
+```
+
+## The API
+
+Bodies are JSON, and `?` marks a field that may be left out. The ids of permits and people are yours
+to choose, from lower-case letters, digits and hyphens. A write that repeats an `idempotency-key`
+header gets its first reply again. A paged list takes `?limit=` and `?from=`, which is the last
+page's `next`.
+
+| Route | Who | Body, or what it does |
+|-|-|-|
+| `POST /login` | anyone | `name`, `password`. Returns a bearer `token` |
+| `POST /logout`, `POST /password` | all staff | The second takes `old_password`, `password` |
+| `POST /people`, `GET /people` | all staff | `id`, `name`, for a client or a guide. Paged |
+| `PUT /people/:id/account` | owner | `password`. Lets a guide log in under their id, or resets their password |
+| `DELETE /people/:id/account` | owner | Shuts a guide out |
+| `PUT /permits/:id` | owner | `manager`, `method`, `underuse?` |
+| `PUT /permits/:id/seasons/:year` | owner | `allotment`, `max_group` |
+| `GET /permits`, `GET /permits/:id` | all staff | The second has each season's terms |
+| `POST /trips` | all staff | `name`, `party`, `landings` |
+| `PUT /trips/:id`, `POST /trips/:id/cancel` | its guides | Reroutes it, with the same body, or cancels it |
+| `PUT /trips/:id/log` | its guides | `landings`, and `party?` if others set out |
+| `GET /trips`, `GET /trips/:id` | all staff | Paged, newest first |
+| `POST /trips/:id/emergencies` | all staff | `date`, `party`, `permit?`, `overnight?`, `what_happened?` |
+| `GET /emergencies`, `GET /trips/:id/emergencies` | all staff | Paged, newest first |
+| `POST /emergencies/:id/void` | owner | Stops charging one that was a mistake |
+| `GET /seasons/:year` | all staff | Each permit's `allotment`, `charged`, `landed`, `remaining` and `over_by` |
+| `GET /permits/:id/seasons/:year/days` | all staff | Each person and date that's charged. Paged |
+| `GET /seasons/:year/projection` | owner | `?years=` (5), `?counting=` (`charged` or `landed`) |
+| `GET /healthz` | anyone | |
+
+"Its guides" includes the owner and whoever submitted the trip.
+
+- **A method** has `counts`, which is `any_landing` or `overnight_camps`, and `counts_guides`.
+- **An underuse rule** has `keep_percent`, `headroom_percent?` (0) and `review_seasons?` (1). If the
+  best use in that many seasons is under `keep_percent` of the allotment, the next allotment is that
+  use plus the headroom, rounded up, and never more than it was.
+- **A party** has `guides` and `clients`, which are lists of ids.
+- **A landing** has `date`, `permit`, `place?`, `overnight?` and `left_before?`, which names those
+  who left early and miss this landing and all later ones. List landings in the order that they're
+  made, with a camp for each night.
+- **Days** are `charged` from the moment they're booked, and `landed` once a log or an emergency has
+  them. A projection with `counting=landed` shows what happens if no more trips go out.
+- **A trip that doesn't fit** gets 409 `does_not_fit`, with `problems`. Each has a `kind`:
+  `over_allotment`, `group_too_large`, `no_terms`, `unknown_permit` or `unknown_person`. An
+  emergency gets 201, with the same list as `warnings`.
+
+## What's proved, and what's tested
+
+Proved, trusting the store library:
+- A landing is charged for exactly the people and the date that its permit's method counts. A
+  season's total is a count of distinct people and dates, so nobody counts twice on one date.
+- Someone is at every landing until they leave, and at none after.
+- A route is accepted exactly when its people are registered, its group fits at each landing, and
+  each season that it lands in ends up within its allotment or no higher than it was. No route or
+  log raises any season's total past its allotment.
+- Saving a trip swaps its old days for its new ones, and leaves other trips' and emergencies' alone.
+- The step that records an emergency never refuses one, and charges it by the same method.
+- The next allotment follows the permit's rule. No projected allotment is above the season's before,
+  or below the part of that which was used. More use never gives a smaller next allotment, and the
+  use needed to keep one is exact.
+
+Checked on every change to the data: only an emergency takes a season past its allotment, an
+emergency is never erased, and only the right people change a permit or a trip.
+
+Only tested:
+- That a log replaces its route, group sizes in a log, canceling, voiding, and the `landed` counts.
+  These and the totals are compared with a plain model over random seasons.
+- That a refused trip is rolled back, and that bookings survive races, crashes and retries.
+- The routes, sign-in, the reports, and the past and assumed use that a projection is given.
