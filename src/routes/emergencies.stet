@@ -18,8 +18,9 @@ pub fn add_routes(edit router: http.Router<Text>) {
   router.read("GET /trips/:id/emergencies", list_for_trip)
   router.write("POST /emergencies/:id/void", void)
 
-  // It's saved even if the server is busy and the guide's connection drops while it waits.
-  router.with(http.Options { slow: :finish }, group => {
+  // It's saved even if the server is busy and the guide's connection drops while it waits. The
+  // largest report takes about 110 KB if its JSON escapes every character.
+  router.with(http.Options { slow: :finish, max_body: 256 << 10 }, group => {
     group.write("POST /trips/:id/emergencies", record)
   })
 }

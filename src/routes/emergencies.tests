@@ -1,4 +1,5 @@
-import server/scenarios { Reply, power_loss, start }
+import tasks
+import server/scenarios { Reply, TestClient, power_loss, set_disk_fault, start }
 import ../samples { lunch }
 import ../scenes {
   emergency, hire, log_of, open_for_business, park, path_of, plan, terms, with_server,
@@ -67,5 +68,69 @@ test "the owner voids a mistake, which frees its days but stays on record" {
     expect owner.post("/emergencies/{id}/void", "").status() == 200
     expect gus.post("/trips", plan(["bo"], [lunch("park", 2)])).status() == 201
     expect gus.get("/emergencies").json_at("items.0.is_void") == "true"
+  })
+}
+
+// JSON lets a client write any character this way, in six bytes.
+fn escaped(text: Str) -> Text { text.bytes.map(byte => `\u` + Int(byte).hex(4)).join("") }
+
+test "the largest party and account are recorded, however their JSON is written" {
+  with_server(() => {
+    (_, gus) = open_for_business(allotment: 1)
+    trip = path_of(gus.post("/trips", plan([], [])))
+    ids = List.filled_by(200, i => "\"{escaped(i.zero_pad(40))}\"")
+    party = "\{\"guides\":[{ids[..100].join(",")}],\"clients\":[{ids[100..].join(",")}]}"
+    story = "x".repeat(10_000)
+    report = `{"date":"2027-07-01","permit":"park","party":PARTY,"what_happened":"STORY"}`
+      .replace("PARTY", party)
+      .replace("STORY", escaped(story))
+
+    expect warnings(gus.post("{trip}/emergencies", report))
+      == List.filled(200, Text("unknown_person")) + ["group_too_large", "over_allotment"]
+
+    power_loss()
+    start([])
+    expect gus.get("/emergencies").text_at("items.0.what_happened") == story
+    expect gus.get("/seasons/2027").int_at("permits.1.charged") == 100
+  })
+}
+
+// Each number is an emergency on a day of its own, which a retry doesn't repeat.
+fn report_day(guide: TestClient, trip: Text, number: Int) -> Reply {
+  guide.with_header("idempotency-key", "key-{number}")
+    .post("{trip}/emergencies", emergency("park", number + 1, ["ann"]))
+}
+
+test "a disk that takes no writes says so, and the guide's retry is recorded once it does" {
+  with_server(() => {
+    (_, gus) = open_for_business(allotment: 0)
+    trip = path_of(gus.post("/trips", plan([], [])))
+    set_disk_fault(:full)
+    expect report_day(gus, trip, 0).status() == 507
+    expect gus.get("/seasons/2027").int_at("permits.1.charged") == 0
+
+    set_disk_fault(:ok)
+    expect report_day(gus, trip, 0).status() == 201
+    expect gus.get("/emergencies").int_at("items.size") == 1
+    expect gus.get("/seasons/2027").int_at("permits.1.charged") == 1
+  })
+}
+
+test "whatever fails, a recorded emergency is kept and a retry doesn't record it twice" {
+  set_time_limit(5m)
+  with_server(() => {
+    (_, gus) = open_for_business(allotment: 0)
+    trip = path_of(gus.post("/trips", plan([], [])))
+    replies = simulate(() => tasks.map_index(2, i => report_day(gus, trip, i)))
+    saved = gus.get("/emergencies")
+    for reply in replies {
+      if reply.end is :status(201) { expect saved.contains(reply.text_at("emergency.id")) }
+    }
+
+    expect gus.get("/seasons/2027").int_at("permits.1.charged") == saved.int_at("items.size")
+    for i in 0..2 { expect report_day(gus, trip, i).status() == 201 }
+
+    expect gus.get("/emergencies").int_at("items.size") == 2
+    expect gus.get("/seasons/2027").int_at("permits.1.charged") == 2
   })
 }
