@@ -2,16 +2,10 @@
 // real files, and the real limits on a request's size and CPU time.
 import exec
 import json { Json }
-import settings
-import time
 import unix
 import web
+import ./support/built { Plan, daily_landings, longest_id, party_of, put }
 
-data Login is Json { name: Text, password: Text }
-data Session is Json { token: Text }
-data Party is Json { guides: List<Text>, clients: List<Text> }
-data Landing is Json { date: time.Date, permit: Text, place: Text }
-data Plan is Json { name: Text, party: Party, landings: List<Landing> }
 data Trip is Json { id: Text }
 data Usage is Json { charged: Int, landed: Int }
 data Report is Json { permits: List<Usage> }
@@ -19,57 +13,13 @@ data Later is Json { projected: Int }
 data Projection is Json { later: List<Later> }
 data Projections is Json { permits: List<Projection> }
 
-const permit: Str = """
-  \{"manager": "Tribe", "method": \{"counts": "any_landing", "counts_guides": true},
-   "underuse": \{"keep_percent": 70, "review_seasons": 20}}
-  """
-
-// Starts the server, and waits until it says that it's ready.
-fn start() -> exec.Child {
-  program = settings.program("PROGRAM") else panic("PROGRAM isn't set")
-  options = exec.Start {
-    output: :pipe,
-    error: :inherit,
-    overrides: exec.any_environment(),
-    settings: [
-      exec.EnvVar { name: "OWNER_NAME", value: "olga" },
-      exec.EnvVar { name: "OWNER_PASSWORD", value: "a long password" },
-    ],
-  }
-
-  :started(server) = exec.start(program, options) else panic("the server didn't start")
-  if Exec.stream(server, :output)?.next() is none { panic("the server didn't start") }
-  server
-}
-
-fn put(api: web.Client, path: Url, body: Str) {
-  _ = api.request(path, web.Request {
-    method: "PUT",
-    body: :bytes("application/json", copy body.bytes),
-  })
-}
-
-fn longest_id(number: Int) -> Text { number.zero_pad(40) }
-
-fn party_of(size: Int) -> Party {
-  ids = List.filled_by(size, i => longest_id(i))
-  Party { guides: ids[..size / 2], clients: ids[size / 2..] }
-}
-
-fn daily_landings(permit_id: Text, count: Int) -> List<Landing> {
-  List.filled_by(count, i => {
-    date = time.Date.of(2027, 1, 1)?.plus_days(i) else panic("that's in 2027")
-    Landing { date, permit: permit_id, place: "x".repeat(200) }
-  })
-}
-
 // Books a trip on one permit, and then reroutes and logs it onto others, so that every day moves.
 fn run_trip(api: web.Client, people: Int, landings: Int) {
   party = party_of(people)
   plans = List.filled_by(2, i => Plan {
     name: "Long",
     party,
-    landings: daily_landings(longest_id(i), landings),
+    landings: daily_landings(longest_id(i), 2027, landings),
   })
 
   id = api.post_json<Trip>("/trips", json.encode(plans[0])).id
@@ -77,7 +27,7 @@ fn run_trip(api: web.Client, people: Int, landings: Int) {
   put(
     api,
     "/trips/{id}/log",
-    json.object().put("landings", daily_landings(longest_id(2), landings)).finish(),
+    json.object().put("landings", daily_landings(longest_id(2), 2027, landings)).finish(),
   )
 
   emergency =
@@ -89,27 +39,19 @@ fn run_trip(api: web.Client, people: Int, landings: Int) {
 }
 
 fn main() {
-  url = settings.url("URL") else panic("URL isn't set")
-  var api = web.Client { site: web.site(url) }, server = start()
-  login = Login { name: "olga", password: "a long password" }
-  token = api.post_json<Session>("/login", json.encode(login)).token
-  api.auth = web.bearer_from_secret(copy token, url)
-
+  var server = built.start()
+  api = built.log_in("olga")
+  built.enter_people(api)
   for i in 0..3 {
-    put(api, "/permits/{longest_id(i)}", permit)
-    put(api, "/permits/{longest_id(i)}/seasons/2027", `{"allotment": 1000000, "max_group": 200}`)
-  }
-
-  for i in 0..200 {
-    person = json.object().put("id", longest_id(i)).put("name", "x".repeat(200))
-    _ = api.post_json<json.Tree>("/people", person.finish())
+    built.enter_permit(api, longest_id(i))
+    built.enter_terms(api, longest_id(i), 2027)
   }
 
   run_trip(api, people: 200, landings: 25)
   run_trip(api, people: 25, landings: 200)
 
   _ = exec.stop(server, :kill, 0s)
-  server = start()
+  server = built.start()
 
   // The trips share 25 people on 25 dates, and the emergencies add 200 people on one date.
   days = 5_000 + 5_000 - 25 * 25 + 200

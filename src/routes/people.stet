@@ -7,6 +7,7 @@ import ../access { Employee }
 import ../ids { Name, PersonId }
 import ../state { database, Person }
 import ./paging { Page, PageWanted }
+import ./room
 
 pub fn add_routes(edit router: http.Router<Text>) {
   router.read("GET /people", list_people)
@@ -24,7 +25,7 @@ fn list_people(_: Employee, request: Request, wanted: PageWanted) -> Page<Entry>
 
 // An id is never given out twice, or two people on one date would be charged as one.
 fn add_person(caller: Employee, request: Request, entry: Entry) -> Response {
-  database.write(request, caller, (state, _) => {
+  room.write(request, caller, (state, _) => {
     if state.people.has(entry.id) { fail error.conflict("someone has that id", code: "taken") }
     state.people.insert(entry.id, Person { name: entry.name })
     Created(entry).respond()

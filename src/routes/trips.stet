@@ -13,6 +13,7 @@ import ../limits { Problem }
 import ../state { database, State }
 import ../trips { Trip }
 import ./paging { Page, PageWanted }
+import ./room
 
 pub fn add_routes(edit router: http.Router<Text>) {
   router.read("GET /trips", list_trips)
@@ -81,7 +82,7 @@ fn Plan.route(self) -> Itinerary { checked(Itinerary { party: @party, landings: 
 
 fn submit(caller: Employee, request: Request, plan: Plan) -> Response {
   route = plan.route()
-  database.write(request, caller, (state, tx) => {
+  room.write(request, caller, (state, tx) => {
     id = tx.new_id()
     save(edit state, id, Trip { name: plan.name, submitted_by: access.author(tx), route }, 201)
   })
@@ -89,7 +90,7 @@ fn submit(caller: Employee, request: Request, plan: Plan) -> Response {
 
 fn reroute(caller: Employee, request: Request, id: Str, plan: Plan) -> Response {
   route = plan.route()
-  database.write(request, caller, (state, tx) => {
+  room.write(request, caller, (state, tx) => {
     trip = trip_to_replan(state, tx, id)
     save(edit state, id, Trip { ..trip, name: plan.name, route }, 200)
   })
@@ -107,7 +108,7 @@ data SentLog is Json { party: Party? = none, landings: Landings }
 
 // Sending a log again corrects it.
 fn put_log(caller: Employee, request: Request, id: Str, sent: SentLog) -> Response {
-  database.write(request, caller, (state, tx) => {
+  room.write(request, caller, (state, tx) => {
     trip = trip_to_change(state, tx, id)
     log = checked(Itinerary { party: sent.party else trip.route.party, landings: sent.landings })
     save(edit state, id, Trip { ..trip, status: :logged(log) }, 200)

@@ -1,0 +1,89 @@
+// Helpers for the scripts that run the built server.
+import exec
+import json { Json }
+import settings
+import time
+import web
+
+data Login is Json { name: Text, password: Text }
+data Session is Json { token: Text }
+
+pub data Party is Json { guides: List<Text>, clients: List<Text> }
+pub data Landing is Json { date: time.Date, permit: Text, place: Text }
+pub data Plan is Json { name: Text, party: Party, landings: List<Landing> }
+
+// Every account has this one.
+pub const password: Setting = "a long password"
+
+const permit: Str = """
+  \{"manager": "Tribe", "method": \{"counts": "any_landing", "counts_guides": true},
+   "underuse": \{"keep_percent": 70, "review_seasons": 20}}
+  """
+
+// Starts the server, and waits until it says that it's ready.
+pub fn start(more_settings: [exec.EnvVar] = []) -> exec.Child {
+  program = settings.program("PROGRAM") else panic("PROGRAM isn't set")
+  owner: List<exec.EnvVar> = [
+    exec.EnvVar { name: "OWNER_NAME", value: "olga" },
+    exec.EnvVar { name: "OWNER_PASSWORD", value: password },
+  ]
+
+  options = exec.Start {
+    output: :pipe,
+    error: :inherit,
+    overrides: exec.any_environment(),
+    settings: owner + more_settings,
+  }
+
+  :started(server) = exec.start(program, options) else panic("the server didn't start")
+  if Exec.stream(server, :output)?.next() is none { panic("the server didn't start") }
+  server
+}
+
+pub fn log_in(name: Text) -> web.Client {
+  url = settings.url("URL") else panic("URL isn't set")
+  var api = web.Client { site: web.site(url) }
+  token = api.post_json<Session>("/login", json.encode(Login {
+    name,
+    password: copy Str(password),
+  })).token
+
+  api.auth = web.bearer_from_secret(copy token, url)
+  api
+}
+
+pub fn put(api: web.Client, path: Url, body: Str) {
+  _ = api.request(path, web.Request {
+    method: "PUT",
+    body: :bytes("application/json", copy body.bytes),
+  })
+}
+
+pub fn longest_id(number: Int) -> Text { number.zero_pad(40) }
+
+// Registers everyone in the largest party.
+pub fn enter_people(owner: web.Client) {
+  for i in 0..200 {
+    person = json.object().put("id", longest_id(i)).put("name", "x".repeat(200))
+    _ = owner.post_json<json.Tree>("/people", person.finish())
+  }
+}
+
+// The permit counts any landing, and guides too.
+pub fn enter_permit(owner: web.Client, id: Text) { put(owner, "/permits/{id}", permit) }
+
+pub fn enter_terms(owner: web.Client, id: Text, year: Int) {
+  put(owner, "/permits/{id}/seasons/{year}", `{"allotment": 1000000, "max_group": 200}`)
+}
+
+pub fn party_of(size: Int) -> Party {
+  ids = List.filled_by(size, i => longest_id(i))
+  Party { guides: ids[..size / 2], clients: ids[size / 2..] }
+}
+
+pub fn daily_landings(permit_id: Text, year: Int, count: Int) -> List<Landing> {
+  List.filled_by(count, i => {
+    date = time.Date.of(year, 1, 1)?.plus_days(i) else panic("that's a date")
+    Landing { date, permit: permit_id, place: "x".repeat(200) }
+  })
+}
