@@ -41,7 +41,16 @@ pub fn Ledger.charged(self, season: Season) -> Int {
 
 pub spec fn Ledger.day_count(self, season: Season) -> Int { @days.count_in(:under(season)) }
 
-pub fn Ledger.landed(self, season: Season) -> Int { @days.count_by(it => it.landed, season) }
+pub fn Ledger.landed(self, season: Season) -> Int {
+  claim result == @landed_count(season)
+
+  @days.count_by(it => it.landed, season)
+}
+
+// The store counts an index's rows only up to 2^50, which no memory could hold.
+pub spec fn Ledger.landed_count(self, season: Season) -> Int {
+  min(@days.rows_with(it => it.landed, season).size(), 1 << 50)
+}
 
 // The managers' methods, as SPEC.md words them.
 pub spec fn is_charged(method: Method, visit: Visit, day: PersonDay) -> Bool {

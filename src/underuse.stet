@@ -16,15 +16,18 @@ pub data Rule is Json {
 
 pub const never_shrinks = Rule { keep_percent: 0 }
 
+// Whether `next` is what the rule makes of an allotment. Only one number is.
+pub spec fn Rule.gives(self, allotment: Int, best_use: Int, next: Int) -> Bool {
+  if best_use * 100 >= allotment * @keep_percent { return next == allotment }
+
+  // It's the least number of days that covers the use and its headroom, if we held that many.
+  covered = best_use * (100 + @headroom_percent)
+  next <= allotment and (next - 1) * 100 < covered and (next == allotment or next * 100 >= covered)
+}
+
 pub fn Rule.next_allotment(self, allotment: Days, best_use: Size) -> Days {
   claim min(best_use, allotment) <= result <= allotment
-  claim if best_use * 100 >= allotment * @keep_percent {
-    result == allotment
-  } else {
-    // It's the least number of days that covers the use and its headroom, if we held that many.
-    (result - 1) * 100 < best_use * (100 + @headroom_percent)
-      and (result == allotment or result * 100 >= best_use * (100 + @headroom_percent))
-  }
+  claim every next: Int { @gives(allotment, best_use, next) == (next == result) }
 
   if best_use * 100 >= allotment * @keep_percent { return allotment }
   min((best_use * (100 + @headroom_percent)).ceil_div(100), allotment)
@@ -56,6 +59,18 @@ pub fn Rule.best_use(self, uses: [Size]) -> Size {
   uses.last_items(@review_seasons).max() else panic("there's at least one season")
 }
 
+// Returns the fewest days that the latest season needs, on top of its use, to keep the allotment.
+pub fn Rule.more_days_to_keep(self, allotment: Days, uses: [Size]) -> Size {
+  require not uses.is_empty()
+  claim every more: Size {
+    best = max(@best_use(uses), uses[uses.size - 1] + more)
+    @gives(allotment, best, allotment) == (more >= result)
+  }
+
+  needed = @use_to_keep(allotment)
+  if @best_use(uses) >= needed { 0 } else { needed - uses[uses.size - 1] }
+}
+
 // What's already on record for a later season.
 pub data Known { granted: Days? = none, use: Size = 0 }
 
@@ -71,13 +86,19 @@ pub fn Rule.forecast(self, allotment: Days, uses: [Size], later: [Known]) -> Lis
   claim is_fair(result, allotment, uses[uses.size - 1])
   claim every i, outlook in result {
     outlook.allotment == (later[i].granted else outlook.projected)
+      and outlook.use == max(later[i].use, min(uses[uses.size - 1], outlook.allotment))
   }
+
+  claim every i in 0..result.size { @is_followed(allotment, uses, result, i) }
 
   demand = uses[uses.size - 1]
   var outlooks = List<Outlook>(), history = copy uses, held = allotment
   for known in later {
     invariant held == (outlooks.last()?.allotment else allotment)
     invariant history[history.size - 1] == (outlooks.last()?.use else demand)
+    invariant history.size == uses.size + outlooks.size
+    invariant every i in 0..history.size { history[i] == use_at(uses, outlooks, i) }
+    invariant every i in 0..outlooks.size { @is_followed(allotment, uses, outlooks, i) }
 
     projected = @next_allotment(held, @best_use(history))
     held = known.granted else projected
@@ -87,6 +108,31 @@ pub fn Rule.forecast(self, allotment: Days, uses: [Size], later: [Known]) -> Lis
   }
 
   outlooks
+}
+
+// The use in a season, counting through `uses` and then on through `outlooks`.
+pub spec fn use_at(uses: [Size], outlooks: [Outlook], at: Int) -> Int {
+  if at < uses.size { uses.get(at) else 0 } else { outlooks.get(at - uses.size)?.use else 0 }
+}
+
+// Whether an outlook is what the rule gives, for the best of the seasons just before it.
+pub spec fn Rule.is_followed(
+  self,
+  allotment: Int,
+  uses: [Size],
+  outlooks: [Outlook],
+  i: Int,
+) -> Bool {
+  outlook = outlooks.get(i) else return false
+  held = if outlooks.get(i - 1) is some(last) { Int(last.allotment) } else { allotment }
+  (first, end) = (max(uses.size + i - @review_seasons, 0), uses.size + i)
+  every best in first..end {
+    if every other in first..end {
+      use_at(uses, outlooks, other) <= use_at(uses, outlooks, best)
+    } {
+      @gives(held, use_at(uses, outlooks, best), outlook.projected)
+    }
+  }
 }
 
 // No projection promises more days than the season before held, or cuts below what it used.
