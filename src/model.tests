@@ -26,7 +26,23 @@ data Entry {
 }
 
 data Limit { allotment: Int, max_group: Int }
-data Model { entries: List<Entry> = [], limits: Map<(Text, Text), Limit> = Map() }
+data Underuse is Json { keep_percent: Int, headroom_percent: Int, review_seasons: Int }
+
+data Model {
+  entries: List<Entry> = [],
+  limits: Map<(Text, Text), Limit> = Map(),
+  rules: Map<Text, Underuse> = Map(),
+}
+
+data Later is Json { year: Int, projected: Int, granted: Int?, assumed_use: Int }
+
+data Outlook is Json {
+  permit: Text,
+  allotment: Int,
+  use: Int,
+  more_days_to_keep: Int,
+  later: List<Later>,
+}
 
 fn is_there(journey: Journey, who: Text, at: Int) -> Bool {
   (journey.party.guides + journey.party.clients).has(who)
@@ -86,6 +102,40 @@ fn Model.try_trip(edit self, at: Int, entry: Entry) -> Bool {
 
   self = next
   true
+}
+
+// `uses` has each year's use, and `year` is the one that has just ended.
+fn Model.next_allotment(self, permit: Text, held: Int, uses: Map<Int, Int>, year: Int) -> Int {
+  rule = @rules.get(permit) else return held
+  var best = 0
+  for ago in 0..rule.review_seasons { best = max(best, uses.get(year - ago) else 0) }
+
+  if best * 100 >= held * rule.keep_percent { return held }
+  var days = 0
+  while days < held and days * 100 < best * 100 + best * rule.headroom_percent { days += 1 }
+
+  days
+}
+
+fn Model.outlook(self, permit: Text, year: Int, ahead: Int, only_landed: Bool) -> Outlook? {
+  allotment = (try @limits.get((permit, "{year}"))).allotment
+  var uses = Map<Int, Int>()
+  for past in 2027..=year { uses[past] = @days(permit, "{past}", only_landed) }
+
+  use = uses[year]
+  var busier = copy uses
+  while @next_allotment(permit, allotment, busier, year) < allotment { busier[year] += 1 }
+
+  var later = List<Later>(), held = allotment
+  for next in year + 1..=year + ahead {
+    projected = @next_allotment(permit, held, uses, next - 1)
+    granted = @limits.get((permit, "{next}"))?.allotment
+    held = granted else projected
+    uses[next] = max(min(use, held), @days(permit, "{next}", only_landed))
+    later.push(Later { year: next, projected, granted, assumed_use: uses[next] })
+  }
+
+  Outlook { permit, allotment, use, more_days_to_keep: busier[year] - use, later }
 }
 
 fn pick(edit rng: Rng, choices: [Text]) -> Text { choices[rng.below(choices.size)] }
@@ -184,10 +234,33 @@ fn take_step(edit model: Model, edit rng: Rng, owner: TestClient) {
   }
 }
 
-const with_guides: Str =
-  `{"manager":"Tribe","method":{"counts":"any_landing","counts_guides":true}}`
+// Enters a permit, or changes its rule. A few have no rule.
+fn set_permit(edit model: Model, edit rng: Rng, owner: TestClient, permit: Text) -> Int {
+  _ = model.rules.swap_remove(permit)
+  if rng.below(5) > 0 {
+    model.rules[permit] = Underuse {
+      keep_percent: 50 + rng.below(51),
+      headroom_percent: rng.below(3) * 25,
+      review_seasons: 1 + rng.below(3),
+    }
+  }
 
-test "the server accepts, refuses and counts just as a plain model does" {
+  method = json.object()
+    .put("counts", if permit == "forest" { "overnight_camps" } else { "any_landing" })
+    .put("counts_guides", permit == "tribal")
+  body = json.object().put("manager", "Manager").object("method", method)
+  owner.put("/permits/{permit}", body.put("underuse", model.rules.get(permit)).finish()).status()
+}
+
+fn compare_projection(model: Model, edit rng: Rng, owner: TestClient) {
+  (year, ahead, counting) =
+    (2026 + rng.below(3), 1 + rng.below(5), pick(edit rng, ["charged", "landed"]))
+  reply = owner.get("/seasons/{year}/projection?years={ahead}&counting={counting}")
+  expect json.decode<List<Outlook>>(reply.json_at("permits"))
+    == permits.filter_map(permit => model.outlook(permit, year, ahead, counting == "landed"))
+}
+
+test "the server accepts, refuses, counts and projects just as a plain model does" {
   set_time_limit(5m)
   seed = each(0..40)
   with_server(() => {
@@ -195,17 +268,19 @@ test "the server accepts, refuses and counts just as a plain model does" {
     var model = Model {}, rng = random.new(seed)
     for id in people { expect owner.post("/people", person(id)).status() == 201 }
 
-    for (id, permit) in [
-      ("forest", scenes.forest),
-      ("park", scenes.park),
-      ("tribal", with_guides),
-    ] {
-      expect owner.put("/permits/{id}", permit).status() == 201
+    for id in permits {
+      expect set_permit(edit model, edit rng, owner, id) == 201
       for year in years { set_limit(edit model, edit rng, owner, id, year) }
     }
 
     for _ in 0..60 {
       take_step(edit model, edit rng, owner)
+      if rng.below(10) == 0 {
+        permit = pick(edit rng, permits)
+        expect set_permit(edit model, edit rng, owner, permit) == 200
+      }
+
+      compare_projection(model, edit rng, owner)
       for year in years {
         report = owner.get("/seasons/{year}")
         for i, permit in permits {
