@@ -31,13 +31,13 @@ pub fn book(edit state: State, id: Text, trip: Trip) {
 
   // The trip holds the days that are due for it in place of those it held, and no other's change.
   claim every holder: Text, day: PersonDay {
-    state.ledger.holds(holder, day)
-      == if holder == id {
-        is_due(old state, trip.visits(), day)
-          or (old state).ledger.holds(id, day)
-            and not is_among((old state).trips.row(id)?.visits() else [], day)
+    state.ledger.basis(holder, day)
+      == if holder == id and is_due(old state, trip.visits(), day) {
+        some(if trip.status is :logged(_) { Basis.landed } else { Basis.booked })
+      } else if holder == id and is_among((old state).trips.row(id)?.visits() else [], day) {
+        none
       } else {
-        (old state).ledger.holds(holder, day)
+        (old state).ledger.basis(holder, day)
       }
   }
 
@@ -63,8 +63,12 @@ pub fn record_emergency(edit state: State, id: Text, emergency: Emergency) -> Li
   claim never fails
   claim state.emergencies.row(id) == emergency
   claim every day: PersonDay {
-    state.ledger.holds(id, day)
-      == ((old state).ledger.holds(id, day) or is_due(state, emergency.visits(), day))
+    state.ledger.basis(id, day)
+      == if is_due(state, emergency.visits(), day) {
+        some(Basis.landed)
+      } else {
+        (old state).ledger.basis(id, day)
+      }
   }
 
   before = copy state.ledger
@@ -104,12 +108,13 @@ spec fn is_among(visits: [Visit], day: PersonDay) -> Bool {
 
 fn recharge(edit state: State, holder: Text, basis: Basis, held: [Visit], visits: [Visit]) {
   claim every id: Text, day: PersonDay {
-    state.ledger.holds(id, day)
-      == if id == holder {
-        is_due(old state, visits, day)
-          or (old state).ledger.holds(id, day) and not is_among(held, day)
+    state.ledger.basis(id, day)
+      == if id == holder and is_due(old state, visits, day) {
+        some(basis)
+      } else if id == holder and is_among(held, day) {
+        none
       } else {
-        (old state).ledger.holds(id, day)
+        (old state).ledger.basis(id, day)
       }
   }
 
@@ -124,8 +129,12 @@ fn recharge(edit state: State, holder: Text, basis: Basis, held: [Visit], visits
 
 fn charge(edit state: State, holder: Text, basis: Basis, visits: [Visit]) {
   claim every id: Text, day: PersonDay {
-    state.ledger.holds(id, day)
-      == ((old state).ledger.holds(id, day) or id == holder and is_due(old state, visits, day))
+    state.ledger.basis(id, day)
+      == if id == holder and is_due(old state, visits, day) {
+        some(basis)
+      } else {
+        (old state).ledger.basis(id, day)
+      }
   }
 
   claim every season: Season {
@@ -142,8 +151,12 @@ fn charge(edit state: State, holder: Text, basis: Basis, visits: [Visit]) {
 
 fn release(edit state: State, holder: Text, visits: [Visit]) {
   claim every id: Text, day: PersonDay {
-    state.ledger.holds(id, day)
-      == ((old state).ledger.holds(id, day) and not (id == holder and is_among(visits, day)))
+    state.ledger.basis(id, day)
+      == if id == holder and is_among(visits, day) {
+        none
+      } else {
+        (old state).ledger.basis(id, day)
+      }
   }
 
   claim every season: Season {

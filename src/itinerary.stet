@@ -32,13 +32,12 @@ pub data Visit { permit: PermitId, date: time.Date, overnight: Bool, party: Part
 
 pub fn Visit.season(self) -> Season { Season { permit: @permit, year: @date.year } }
 
-spec fn has_left(person: PersonId, landings: [Landing]) -> Bool {
+pub spec fn has_left(person: PersonId, landings: [Landing]) -> Bool {
   any landing in landings { landing.left_before.has(person) }
 }
 
 pub fn Itinerary.visits(self) -> List<Visit> {
-  claim result.size == @landings.size
-  claim every i, visit in result { is_visit_of(self, i, visit) }
+  claim @has_visits(result)
 
   var visits = List<Visit>(), party = copy @party
   for at, landing in @landings {
@@ -56,6 +55,10 @@ pub fn Itinerary.visits(self) -> List<Visit> {
   }
 
   visits
+}
+
+pub spec fn Itinerary.has_visits(self, visits: [Visit]) -> Bool {
+  visits.size == @landings.size and every i, visit in visits { is_visit_of(self, i, visit) }
 }
 
 // Someone is at every landing until they leave, and at none after.

@@ -67,8 +67,9 @@ spec fn is_day_of(visit: Visit, day: PersonDay) -> Bool {
   day.0.permit == visit.permit and day.0.year == visit.date.year and day.1 == visit.date
 }
 
-pub spec fn Ledger.holds(self, holder: Text, day: PersonDay) -> Bool {
-  @days.row(day) is some(holders) and holders.by_id.has(holder)
+// How a trip or an emergency holds a day, or none if it doesn't.
+pub spec fn Ledger.basis(self, holder: Text, day: PersonDay) -> Basis? {
+  (try @days.row(day)).by_id.get(holder)
 }
 
 fn charged_people(method: Method, visit: Visit) -> List<PersonId> {
@@ -83,8 +84,12 @@ fn charged_people(method: Method, visit: Visit) -> List<PersonId> {
 // Charges a visit to its permit, whether or not there's room.
 pub fn Ledger.charge(edit self, holder: Text, basis: Basis, method: Method, visit: Visit) {
   claim every id: Text, day: PersonDay {
-    @holds(id, day)
-      == ((old self).holds(id, day) or id == holder and is_charged(method, visit, day))
+    @basis(id, day)
+      == if id == holder and is_charged(method, visit, day) {
+        some(basis)
+      } else {
+        (old self).basis(id, day)
+      }
   }
 
   claim every season: Season {
@@ -94,9 +99,12 @@ pub fn Ledger.charge(edit self, holder: Text, basis: Basis, method: Method, visi
   people = charged_people(method, visit)
   for at, person in people {
     invariant every id: Text, day: PersonDay {
-      @holds(id, day)
-        == ((old self).holds(id, day)
-          or id == holder and is_day_of(visit, day) and people[..at].has(day.2))
+      @basis(id, day)
+        == if id == holder and is_day_of(visit, day) and people[..at].has(day.2) {
+          some(basis)
+        } else {
+          (old self).basis(id, day)
+        }
     }
 
     @hold(holder, basis, (visit.season(), visit.date, person))
@@ -106,7 +114,8 @@ pub fn Ledger.charge(edit self, holder: Text, basis: Basis, method: Method, visi
 // Lets go of a visit's days. Those that nothing else holds go back to the permit.
 pub fn Ledger.release(edit self, holder: Text, visit: Visit) {
   claim every id: Text, day: PersonDay {
-    @holds(id, day) == ((old self).holds(id, day) and not (id == holder and is_present(visit, day)))
+    @basis(id, day)
+      == if id == holder and is_present(visit, day) { none } else { (old self).basis(id, day) }
   }
 
   claim every season: Season { @day_count(season) <= (old self).day_count(season) }
@@ -114,9 +123,12 @@ pub fn Ledger.release(edit self, holder: Text, visit: Visit) {
   people = visit.party.everyone()
   for at, person in people {
     invariant every id: Text, day: PersonDay {
-      @holds(id, day)
-        == ((old self).holds(id, day)
-          and not (id == holder and is_day_of(visit, day) and people[..at].has(day.2)))
+      @basis(id, day)
+        == if id == holder and is_day_of(visit, day) and people[..at].has(day.2) {
+          none
+        } else {
+          (old self).basis(id, day)
+        }
     }
 
     @let_go(holder, (visit.season(), visit.date, person))
@@ -125,7 +137,8 @@ pub fn Ledger.release(edit self, holder: Text, visit: Visit) {
 
 fn Ledger.hold(edit self, holder: Text, basis: Basis, day: PersonDay) {
   claim every id: Text, other: PersonDay {
-    @holds(id, other) == ((old self).holds(id, other) or id == holder and other == day)
+    @basis(id, other)
+      == if id == holder and other == day { some(basis) } else { (old self).basis(id, other) }
   }
 
   claim every season: Season {
@@ -139,7 +152,8 @@ fn Ledger.hold(edit self, holder: Text, basis: Basis, day: PersonDay) {
 
 fn Ledger.let_go(edit self, holder: Text, day: PersonDay) {
   claim every id: Text, other: PersonDay {
-    @holds(id, other) == ((old self).holds(id, other) and not (id == holder and other == day))
+    @basis(id, other)
+      == if id == holder and other == day { none } else { (old self).basis(id, other) }
   }
 
   claim every season: Season { @day_count(season) <= (old self).day_count(season) }
