@@ -1,7 +1,4 @@
 // Everything that charges the permits: trips, which have to fit, and emergencies, which don't.
-//
-// `book` charges first and then looks at the totals, so a refusal leaves the State part changed.
-// Call it inside a change to the store, which is then rolled back.
 import ./emergencies { Emergency }
 import ./ids { PermitId }
 import ./itinerary { Visit }
@@ -15,47 +12,79 @@ pub data Refusal { problems: List<Problem> }
 
 // Saves a new trip, or a new version of one, whose charges replace the last version's.
 pub fn book(edit state: State, id: Text, trip: Trip) {
+  // A log or a cancellation keeps the route that was accepted.
+  proved require trip.status is :booked or state.trips.row(id)?.route == trip.route
+
+  // It's saved exactly when it fits, and takes nothing if it's refused.
+  spec draft = with_trip(old state, id, trip)
+  claim succeeds == fits(old state, draft, id, trip)
+  claim identical(state, if succeeds { draft } else { old state })
+
   // No season goes past its allotment, whether or not the trip lands there.
-  claim if succeeds {
-    every season: Season { limits.total_fits(state, (old state).ledger, season) }
-  }
+  claim every season: Season { limits.total_fits(state, (old state).ledger, season) }
 
-  // A route is accepted exactly when it fits.
-  claim if trip.status is :booked {
-    succeeds
-      == (limits.is_registered(state, trip.route.party) and every visit in trip.route.visits() {
-        limits.group_fits(state, visit)
-          and limits.total_fits(state, (old state).ledger, visit.season())
-      })
-  }
+  after = with_trip(state, id, trip)
+  log = trip.log()
 
+  // A trip that went as it was accepted can be logged, even if the group size has since been cut.
+  accepted = if log is none { List<Visit>() } else { trip.route.visits() + held_visits(state, id) }
+  party = log?.party else trip.route.party
+  problems = limits.problems(after, state.ledger, party, trip.visits(), accepted)
+  if not problems.is_empty() { fail Refusal { problems } }
+  state = after
+}
+
+// Returns the state as it would be with this trip saved and charged, whether or not it fits.
+fn with_trip(state: State, id: Text, trip: Trip) -> State {
   // The trip holds the days that are due for it in place of those it held, and no other's change.
   claim every holder: Text, day: PersonDay {
-    state.ledger.basis(holder, day)
-      == if holder == id and is_due(old state, trip.visits(), day) {
+    result.ledger.basis(holder, day)
+      == if holder == id and is_due(state, trip.visits(), day) {
         some(if trip.status is :logged(_) { Basis.landed } else { Basis.booked })
-      } else if holder == id and is_among((old state).trips.row(id)?.visits() else [], day) {
+      } else if holder == id and is_among(held_visits(state, id), day) {
         none
       } else {
-        (old state).ledger.basis(holder, day)
+        state.ledger.basis(holder, day)
       }
   }
 
-  claim if succeeds { state.trips.row(id) == trip }
-  claim identical(state.seasons, (old state).seasons)
+  claim every season: Season {
+    result.ledger.day_count(season) <= state.ledger.day_count(season)
+      or any visit in trip.visits() { visit.season() == season }
+  }
 
-  before = copy state.ledger
-  held = state.trips.get(id)?.visits() else []
-  visits = trip.visits()
-  log = trip.log()
-  recharge(edit state, id, if log is none { :booked } else { :landed }, held, visits)
+  claim result.trips.row(id) == trip and result.trips.differs_only_at(state.trips, id)
+  claim identical(result, State { ..state, trips: result.trips, ledger: result.ledger })
 
-  // A trip that went as it was accepted can be logged, even if the group size has since been cut.
-  accepted = if log is none { List<Visit>() } else { trip.route.visits() + held }
-  party = log?.party else trip.route.party
-  problems = limits.problems(state, before, party, visits, accepted)
-  if not problems.is_empty() { fail Refusal { problems } }
-  state.trips.put(id, trip)
+  var draft = copy state
+  release(edit draft, id, held_visits(state, id))
+  charge(edit draft, id, if trip.status is :logged(_) { :landed } else { :booked }, trip.visits())
+  draft.trips.put(id, trip)
+  draft
+}
+
+fn held_visits(state: State, id: Text) -> List<Visit> { state.trips.get(id)?.visits() else [] }
+
+// Whether a version of a trip is within the limits. `draft` is `state` with that version charged.
+spec fn fits(state: State, draft: State, id: Text, trip: Trip) -> Bool {
+  match trip.status {
+    :booked => limits.is_registered(state, trip.route.party)
+      and every visit in trip.route.visits() {
+        limits.group_fits(state, visit) and limits.total_fits(draft, state.ledger, visit.season())
+      }
+    :logged(log) => limits.is_registered(state, log.party) and every visit in log.visits() {
+      (limits.group_fits(state, visit) or was_accepted(state, id, visit))
+        and limits.total_fits(draft, state.ledger, visit.season())
+    }
+    :canceled => limits.is_registered(state, trip.route.party)
+  }
+}
+
+// Whether the saved trip's route, or its last log, has a group this large in the same season.
+spec fn was_accepted(state: State, id: Text, visit: Visit) -> Bool {
+  saved = state.trips.row(id) else return false
+  limits.is_within(visit, saved.route.visits())
+    or saved.status is :logged(log) and limits.is_within(visit, log.visits())
 }
 
 // Records and charges an emergency landing, and returns the limits that it broke.
@@ -104,27 +133,6 @@ spec fn is_due(state: State, visits: [Visit], day: PersonDay) -> Bool {
 
 spec fn is_among(visits: [Visit], day: PersonDay) -> Bool {
   any visit in visits { ledger.is_present(visit, day) }
-}
-
-fn recharge(edit state: State, holder: Text, basis: Basis, held: [Visit], visits: [Visit]) {
-  claim every id: Text, day: PersonDay {
-    state.ledger.basis(id, day)
-      == if id == holder and is_due(old state, visits, day) {
-        some(basis)
-      } else if id == holder and is_among(held, day) {
-        none
-      } else {
-        (old state).ledger.basis(id, day)
-      }
-  }
-
-  claim every season: Season {
-    state.ledger.day_count(season) <= (old state).ledger.day_count(season)
-      or any visit in visits { visit.season() == season }
-  }
-
-  release(edit state, holder, held)
-  charge(edit state, holder, basis, visits)
 }
 
 fn charge(edit state: State, holder: Text, basis: Basis, visits: [Visit]) {

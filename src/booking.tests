@@ -10,19 +10,14 @@ fn trip(take clients: People, take landings: Landings) -> Trip {
   Trip { name: "Outer coast", submitted_by: Author { account: "", name: "gus" }, route }
 }
 
-// Returns why a change was refused, and undoes it as the store would.
-fn problems_of(edit state: State, change: fn(edit State) fails Refusal) -> List<Problem> {
-  var draft = copy state
-  change(edit draft) catch refusal { return refusal.problems }
-  state = draft
+// Returns why the trip was refused, or nothing if it was saved.
+fn try_saving(edit state: State, id: Text, trip: Trip) -> List<Problem> {
+  book(edit state, id, trip) catch refusal { return refusal.problems }
   []
 }
 
 fn try_booking(edit state: State, take clients: People, take landings: Landings) -> List<Problem> {
-  problems_of(
-    edit state,
-    draft => book(edit draft, "{draft.trips.size()}", trip(clients, landings)),
-  )
+  try_saving(edit state, "{state.trips.size()}", trip(clients, landings))
 }
 
 fn over(permit: Text, charged: Int, allotment: Int) -> Problem {
@@ -70,10 +65,6 @@ test "a mistyped person or permit is refused" {
     :unknown_person(UnknownPerson { person: "anne" }),
     :unknown_permit(UnknownPermit { permit: "parc" }),
   ]
-}
-
-fn try_saving(edit state: State, id: Text, trip: Trip) -> List<Problem> {
-  problems_of(edit state, draft => book(edit draft, id, trip))
 }
 
 test "a new route may use the days that the old one held" {

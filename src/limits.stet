@@ -62,8 +62,19 @@ pub spec fn is_registered(state: State, party: Party) -> Bool {
   every person in party.guides + party.clients { state.people.row(person) is not none }
 }
 
-// Whether a group at least this large has been accepted for the same permit and season.
-pub fn was_accepted(visit: Visit, accepted: [Visit]) -> Bool {
+// Whether one of the accepted visits has a group at least this large, on the same permit that year.
+pub spec fn is_within(visit: Visit, accepted: [Visit]) -> Bool {
+  any earlier in accepted {
+    earlier.permit == visit.permit
+      and earlier.date.year == visit.date.year
+      and visit.party.guides.size + visit.party.clients.size
+        <= earlier.party.guides.size + earlier.party.clients.size
+  }
+}
+
+fn was_accepted(visit: Visit, accepted: [Visit]) -> Bool {
+  claim result == is_within(visit, accepted)
+
   accepted.any(
     earlier => earlier.season() == visit.season() and visit.party.size() <= earlier.party.size()
   )
@@ -80,7 +91,7 @@ pub fn problems(
 ) -> List<Problem> {
   claim result.is_empty()
     == (is_registered(state, party) and every visit in visits {
-      (group_fits(state, visit) or was_accepted(visit, accepted))
+      (group_fits(state, visit) or is_within(visit, accepted))
         and total_fits(state, before, visit.season())
     })
 

@@ -141,6 +141,8 @@ fn trip_to_change(state: State, tx: Tx, id: Str) -> Trip {
 }
 
 fn save(edit state: State, id: Text, trip: Trip, status: http.Success) -> Response {
+  proved require trip.status is :booked or state.trips.row(id)?.route == trip.route
+
   booking.book(edit state, id, trip) catch refusal { return refused(refusal) }
   http.json_of(status, view(id, trip))
 }
@@ -161,7 +163,6 @@ fn checked(take itinerary: Itinerary) -> Itinerary {
 
 data RefusalView is Json { error: Text, message: Text, problems: List<Problem> }
 
-// The store rolls back a change that responds with this.
 fn refused(refusal: Refusal) -> Response {
   message = "the trip doesn't fit the permits"
   http.json(409, json.encode(RefusalView {
