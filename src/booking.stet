@@ -1,4 +1,5 @@
 // Everything that charges the permits: trips, which have to fit, and emergencies, which don't.
+import ./dues { due, is_settled }
 import ./emergencies { Emergency }
 import ./ids { PermitId }
 import ./itinerary { Visit }
@@ -12,6 +13,8 @@ pub data Refusal { problems: List<Problem> }
 
 // Saves a new trip, or a new version of one, whose charges replace the last version's.
 pub fn book(edit state: State, id: Text, trip: Trip) {
+  require not state.emergencies.has(id)
+
   // A log or a cancellation keeps the route that was accepted.
   proved require trip.status is :booked or state.trips.row(id)?.route == trip.route
 
@@ -22,6 +25,8 @@ pub fn book(edit state: State, id: Text, trip: Trip) {
 
   // No season goes past its allotment, whether or not the trip lands there.
   claim every season: Season { limits.total_fits(state, (old state).ledger, season) }
+
+  claim if is_settled(old state) { is_settled(state) }
 
   after = with_trip(state, id, trip)
   log = trip.log()
@@ -55,11 +60,22 @@ fn with_trip(state: State, id: Text, trip: Trip) -> State {
 
   claim result.trips.row(id) == trip and result.trips.differs_only_at(state.trips, id)
   claim identical(result, State { ..state, trips: result.trips, ledger: result.ledger })
+  claim if is_settled(state) and state.emergencies.row(id) is none {
+    every day: PersonDay { result.ledger.basis(id, day) == due(result, id, day) }
+  }
 
+  (held, visits) = (held_visits(state, id), trip.visits())
   var draft = copy state
-  release(edit draft, id, held_visits(state, id))
-  charge(edit draft, id, if trip.status is :logged(_) { :landed } else { :booked }, trip.visits())
+  release(edit draft, id, held)
+  charge(edit draft, id, if trip.status is :logged(_) { :landed } else { :booked }, visits)
   draft.trips.put(id, trip)
+  prove if is_settled(state) and state.emergencies.row(id) is none {
+    every day: PersonDay { draft.ledger.basis(id, day) == due(draft, id, day) }
+  } by {
+    visits_are_due(state, trip, visits)
+    if state.trips.row(id) is some(saved) { visits_are_due(state, saved, held) }
+  }
+
   draft
 }
 
@@ -89,7 +105,9 @@ spec fn was_accepted(state: State, id: Text, visit: Visit) -> Bool {
 
 // Records and charges an emergency landing, and returns the limits that it broke.
 pub fn record_emergency(edit state: State, id: Text, emergency: Emergency) -> List<Problem> {
+  require not state.trips.has(id)
   claim never fails
+  claim if is_settled(old state) { is_settled(state) }
   claim state.emergencies.row(id) == emergency
   claim every day: PersonDay {
     state.ledger.basis(id, day)
@@ -109,6 +127,11 @@ pub fn record_emergency(edit state: State, id: Text, emergency: Emergency) -> Li
 
 // Returns the emergency as it now is, or none if there's no such emergency.
 pub fn void_emergency(edit state: State, id: Text) -> Emergency? {
+  claim result
+    == (old state).emergencies.row(id).map(recorded => Emergency { ..recorded, is_void: true })
+  claim state.emergencies.row(id) == result
+  claim if is_settled(old state) { is_settled(state) }
+
   var emergency = try state.emergencies.get(id)
   release(edit state, id, emergency.visits())
   emergency.is_void = true
@@ -118,9 +141,27 @@ pub fn void_emergency(edit state: State, id: Text) -> Emergency? {
 
 // Adds a permit, and charges it for any emergencies that were recorded there before it was entered.
 pub fn add_permit(edit state: State, id: PermitId, take permit: Permit) {
+  claim state.permits.row(id) == old permit
+  claim if is_settled(old state) { is_settled(state) }
+
   state.permits.insert(id, permit)
-  for (emergency_id, emergency) in state.emergencies.all_with_key(it => it.permit, id).to_list() {
+  recorded = state.emergencies.all_with_key(it => it.permit, id).to_list()
+  for at, (emergency_id, emergency) in recorded {
+    invariant if is_settled(old state) {
+      every holder: Text, day: PersonDay {
+        is_waiting = day.0.permit == id and not any done in recorded[..at] { done.0 == holder }
+        state.ledger.basis(holder, day) == if is_waiting { none } else { due(state, holder, day) }
+      }
+    }
+
+    prove state.emergencies.row(emergency_id) == emergency and emergency.permit == id
     charge(edit state, emergency_id, :landed, emergency.visits())
+  }
+
+  prove every holder: Text {
+    if state.emergencies.row(holder)?.permit == id {
+      any done in recorded { done.0 == holder }
+    }
   }
 }
 
@@ -172,4 +213,14 @@ fn release(edit state: State, holder: Text, visits: [Visit]) {
   }
 
   for visit in visits { state.ledger.release(holder, visit) }
+}
+
+// Charging a trip's visits one by one comes to what `dues` says of the whole trip.
+proof fn visits_are_due(state: State, trip: Trip, visits: [Visit]) {
+  require trip.has_visits(visits)
+  claim every day: PersonDay {
+    is_due(state, visits, day)
+      == (state.permits.row(day.0.permit) is some(permit)
+        and dues.due_for_trip(permit.method, trip, day) is not none)
+  }
 }

@@ -2,6 +2,7 @@
 import server/saved_state { Tx }
 import server/store
 import ./access
+import ./dues
 import ./emergencies { Emergency, EmergencyIndexes }
 import ./ids { Name, PermitId, PersonId }
 import ./ledger { Ledger }
@@ -91,5 +92,11 @@ pub State is saved_state.Stored {
     })
 
     tx.guard_rule("only an emergency takes a season past its allotment", within_allotments)
+
+    // What follows is proved for every route, and never runs. Only the tests skip it.
+    if not tx.skips_proof {
+      // A change of method was refused above, so it's never saved.
+      proved require if keeps_method and dues.is_settled(before) { dues.is_settled(after) }
+    }
   }
 }

@@ -23,9 +23,19 @@ pub fn Trip.log(self) -> Itinerary? {
 
 // The visits that the trip is charged for. A log replaces the whole route.
 pub fn Trip.visits(self) -> List<Visit> {
+  claim @has_visits(result)
+
   match @status {
     :booked => @route.visits()
     :logged(log) => log.visits()
     :canceled => []
+  }
+}
+
+pub spec fn Trip.has_visits(self, visits: [Visit]) -> Bool {
+  match @status {
+    :booked => @route.has_visits(visits)
+    :logged(log) => log.has_visits(visits)
+    :canceled => visits.size == 0
   }
 }

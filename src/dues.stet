@@ -1,0 +1,87 @@
+// What the permits are due, going only by the trips and emergencies on record. It's written from
+// SPEC.md and NOTES.md, for proofs, and shares no code with what keeps the ledger.
+import time
+import ./emergencies { Emergency }
+import ./ids { PermitId }
+import ./itinerary { Itinerary, Party }
+import ./ledger { Basis, PersonDay }
+import ./permits { Method, Season }
+import ./state { State }
+import ./trips { Trip }
+
+// The ledger has just what's due. `State.rules` proves that every change keeps this true.
+pub spec fn is_settled(state: State) -> Bool {
+  (every holder: Text, day: PersonDay {
+    state.ledger.basis(holder, day) == due(state, holder, day)
+  }) and is_well_formed(state)
+}
+
+pub proof fn new_state_is_settled() { claim is_settled(State {}) }
+
+// How a day is due for the trip or the emergency that has this id, or none if it isn't.
+pub spec fn due(state: State, id: Text, day: PersonDay) -> Basis? {
+  method = (try state.permits.row(day.0.permit)).method
+  if state.trips.row(id) is some(trip) { return due_for_trip(method, trip, day) }
+  if state.emergencies.row(id) is some(emergency) and is_due_for_emergency(method, emergency, day) {
+    return :landed
+  }
+
+  none
+}
+
+// A log replaces the whole route, and a canceled trip is charged nothing.
+pub spec fn due_for_trip(method: Method, trip: Trip, day: PersonDay) -> Basis? {
+  match trip.status {
+    :booked => if is_due_for_itinerary(method, trip.route, day) { :booked } else { none }
+    :logged(log) => if is_due_for_itinerary(method, log, day) { :landed } else { none }
+    :canceled => none
+  }
+}
+
+spec fn is_due_for_itinerary(method: Method, plan: Itinerary, day: PersonDay) -> Bool {
+  any i, landing in plan.landings {
+    counts(method, landing.permit, landing.date, landing.overnight, plan.party, day)
+      and not itinerary.has_left(day.2, plan.landings[..i + 1])
+  }
+}
+
+spec fn is_due_for_emergency(method: Method, emergency: Emergency, day: PersonDay) -> Bool {
+  not emergency.is_void
+    and emergency.permit is some(permit)
+    and counts(method, permit, emergency.date, emergency.overnight, emergency.party, day)
+}
+
+spec fn counts(
+  method: Method,
+  permit: PermitId,
+  date: time.Date,
+  overnight: Bool,
+  party: Party,
+  day: PersonDay,
+) -> Bool {
+  day.0.permit == permit
+    and day.0.year == date.year
+    and day.1 == date
+    and (method.counts is :any_landing or overnight)
+    and (party.clients.has(day.2) or method.counts_guides and party.guides.has(day.2))
+}
+
+// No id is both a trip's and an emergency's, and only an emergency can be on a permit that hasn't
+// been entered. So entering a permit makes nothing due for a trip.
+spec fn is_well_formed(state: State) -> Bool {
+  (every id: Text {
+    if state.trips.row(id) is some(trip) {
+      state.emergencies.row(id) is none and is_on_known_permits(state, trip)
+    }
+  })
+    and every season: Season {
+      state.seasons.row(season) is none or state.permits.row(season.permit) is not none
+    }
+}
+
+spec fn is_on_known_permits(state: State, trip: Trip) -> Bool {
+  (every landing in trip.route.landings { state.permits.row(landing.permit) is not none })
+    and if trip.status is :logged(log) {
+      every landing in log.landings { state.permits.row(landing.permit) is not none }
+    }
+}
