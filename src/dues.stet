@@ -18,6 +18,43 @@ pub spec fn is_settled(state: State) -> Bool {
 
 pub proof fn new_state_is_settled() { claim is_settled(State {}) }
 
+// A season's total counts each person on each date once, if any trip or emergency is due that day.
+pub proof fn charged_counts_what_is_due(state: State, season: Season) {
+  require is_settled(state)
+
+  spec days = state.ledger.days.keys_in(:under(season))
+  claim state.ledger.day_count(season) == days.size and days.all_distinct(day => day)
+  claim every day: PersonDay {
+    days.has(day) == (day.0 == season and any id: Text { due(state, id, day) is not none })
+  }
+
+  prove every day: PersonDay {
+    (state.ledger.days.row(day) is not none)
+      == any id: Text { state.ledger.basis(id, day) is not none }
+  } by {
+    if state.ledger.days.row(day) is some(holders) {
+      prove state.ledger.basis(holders.by_id.keys()[0], day) is not none
+    }
+  }
+}
+
+// Its landed days are just those that a log or an emergency is due, also counted once each.
+pub proof fn landed_counts_what_is_due(state: State, season: Season) {
+  require is_settled(state)
+
+  spec days = state.ledger.days.all_with_key(it => it.landed, season).keys()
+  claim state.ledger.landed_count(season) == min(days.size, 1 << 50)
+    and days.all_distinct(day => day)
+  claim every day: PersonDay {
+    days.has(day) == (day.0 == season and any id: Text { due(state, id, day) is some(:landed) })
+  }
+
+  prove every day: PersonDay {
+    (state.ledger.days.row(day) is some(holders) and holders.has_landed())
+      == any id: Text { state.ledger.basis(id, day) is some(:landed) }
+  }
+}
+
 // How a day is due for the trip or the emergency that has this id, or none if it isn't.
 pub spec fn due(state: State, id: Text, day: PersonDay) -> Basis? {
   method = (try state.permits.row(day.0.permit)).method

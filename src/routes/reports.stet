@@ -26,6 +26,13 @@ data Usage is Json {
 }
 
 fn usage(state: State, season: Season) -> Usage {
+  claim result.permit == season.permit
+    and result.allotment == (state.seasons.row(season)?.allotment else 0)
+    and result.charged == state.ledger.day_count(season)
+    and result.landed == state.ledger.landed_count(season)
+  claim result.charged + result.remaining - result.over_by == result.allotment
+    and min(result.remaining, result.over_by) == 0
+
   allotment = state.seasons.get(season)?.allotment else 0
   charged = state.ledger.charged(season)
   Usage {
