@@ -3,7 +3,7 @@ import ./dues { due, is_settled }
 import ./emergencies { Emergency }
 import ./ids { PermitId }
 import ./itinerary { Visit }
-import ./ledger { Basis, PersonDay }
+import ./ledger { Basis, Ledger, PersonDay }
 import ./limits { Problem }
 import ./permits { Permit, Season }
 import ./state { State }
@@ -109,6 +109,7 @@ pub fn record_emergency(edit state: State, id: Text, emergency: Emergency) -> Li
   claim never fails
   claim if is_settled(old state) { is_settled(state) }
   claim state.emergencies.row(id) == emergency
+  claim state.ledger.changed_only_for(id, (old state).ledger)
   claim every day: PersonDay {
     state.ledger.basis(id, day)
       == if is_due(state, emergency.visits(), day) {
@@ -142,11 +143,13 @@ pub fn void_emergency(edit state: State, id: Text) -> Emergency? {
 // Adds a permit, and charges it for any emergencies that were recorded there before it was entered.
 pub fn add_permit(edit state: State, id: PermitId, take permit: Permit) {
   claim state.permits.row(id) == old permit
+  claim changed_only_for_emergencies(state, (old state).ledger)
   claim if is_settled(old state) { is_settled(state) }
 
   state.permits.insert(id, permit)
   recorded = state.emergencies.all_with_key(it => it.permit, id).to_list()
   for at, (emergency_id, emergency) in recorded {
+    invariant changed_only_for_emergencies(state, (old state).ledger)
     invariant if is_settled(old state) {
       every holder: Text, day: PersonDay {
         is_waiting = day.0.permit == id and not any done in recorded[..at] { done.0 == holder }
@@ -161,6 +164,14 @@ pub fn add_permit(edit state: State, id: PermitId, take permit: Permit) {
   prove every holder: Text {
     if state.emergencies.row(holder)?.permit == id {
       any done in recorded { done.0 == holder }
+    }
+  }
+}
+
+spec fn changed_only_for_emergencies(state: State, before: Ledger) -> Bool {
+  every day: PersonDay {
+    identical(state.ledger.days.row(day), before.days.row(day)) or any id: Text {
+      state.emergencies.row(id) is not none and state.ledger.basis(id, day) is not none
     }
   }
 }
@@ -191,7 +202,11 @@ fn charge(edit state: State, holder: Text, basis: Basis, visits: [Visit]) {
       or any visit in visits { visit.season() == season }
   }
 
+  claim state.ledger.changed_only_for(holder, (old state).ledger)
+
   for visit in visits {
+    invariant state.ledger.changed_only_for(holder, (old state).ledger)
+
     // There's no method for an unknown permit, and limits.problems reports it.
     permit = state.permits.get(visit.permit) else continue
     state.ledger.charge(holder, basis, permit.method, visit)

@@ -72,6 +72,13 @@ pub spec fn Ledger.basis(self, holder: Text, day: PersonDay) -> Basis? {
   (try @days.row(day)).by_id.get(holder)
 }
 
+// Whether every row that isn't as it was `before` is one that the holder has.
+pub spec fn Ledger.changed_only_for(self, holder: Text, before: Ledger) -> Bool {
+  every day: PersonDay {
+    identical(@days.row(day), before.days.row(day)) or @basis(holder, day) is not none
+  }
+}
+
 fn charged_people(method: Method, visit: Visit) -> List<PersonId> {
   match method.counts {
     :any_landing => {}
@@ -96,8 +103,11 @@ pub fn Ledger.charge(edit self, holder: Text, basis: Basis, method: Method, visi
     season == visit.season() or @day_count(season) == (old self).day_count(season)
   }
 
+  claim @changed_only_for(holder, old self)
+
   people = charged_people(method, visit)
   for at, person in people {
+    invariant @changed_only_for(holder, old self)
     invariant every id: Text, day: PersonDay {
       @basis(id, day)
         == if id == holder and is_day_of(visit, day) and people[..at].has(day.2) {
@@ -144,6 +154,8 @@ fn Ledger.hold(edit self, holder: Text, basis: Basis, day: PersonDay) {
   claim every season: Season {
     season == day.0 or @day_count(season) == (old self).day_count(season)
   }
+
+  claim @changed_only_for(holder, old self)
 
   var by_id = @days.get(day)?.by_id else Map()
   by_id[holder] = basis

@@ -42,7 +42,8 @@ pub State is saved_state.Stored {
 
     is_owners_change = permits.all_changes(before.permits, (_, _, _) => access.is_owner(tx))
       and seasons.all_changes(before.seasons, (_, _, _) => access.is_owner(tx))
-    tx.guard_rule("only the owner changes a permit", is_owners_change)
+    kept_owners_change = tx.keeps_rule("only the owner changes a permit", is_owners_change)
+    proved require kept_owners_change
 
     // Days that were charged by one method couldn't be given back by another.
     keeps_method = permits.all_changes(
@@ -62,26 +63,32 @@ pub State is saved_state.Stored {
     )
 
     keeps_people = people.all_changes(before.people, (_, _, now) => now is not none)
-    tx.guard_rule("nobody is removed from the register", keeps_people)
+    kept_people = tx.keeps_rule("nobody is removed from the register", keeps_people)
+    proved require kept_people
 
     is_owners_hire = people.all_changes(
       before.people,
       (_, was, now) => was?.account == now?.account or access.is_owner(tx),
     )
-    tx.guard_rule("only the owner gives someone an account", is_owners_hire)
+    kept_owners_hire = tx.keeps_rule("only the owner gives someone an account", is_owners_hire)
+    proved require kept_owners_hire
 
     keeps_trips = trips.all_changes(before.trips, (_, _, now) => now is not none)
-    tx.guard_rule("no trip is removed", keeps_trips)
+    kept_trips = tx.keeps_rule("no trip is removed", keeps_trips)
+    proved require kept_trips
 
     is_own_trip = trips.all_old_rows(before.trips, trip => access.may_change(before, tx, trip))
-    tx.guard_rule("only the owner or a trip's own guides change it", is_own_trip)
+    kept_own_trip = tx.keeps_rule("only the owner or a trip's own guides change it", is_own_trip)
+    proved require kept_own_trip
 
     keeps_emergencies = emergencies.all_changes(before.emergencies, (_, was, now) => {
       recorded = was else return true
       access.is_owner(tx) and now == Emergency { ..recorded, is_void: true }
     })
 
-    tx.guard_rule("an emergency stays as recorded, unless the owner voids it", keeps_emergencies)
+    kept_emergencies =
+      tx.keeps_rule("an emergency stays as recorded, unless the owner voids it", keeps_emergencies)
+    proved require kept_emergencies
 
     within_allotments = ledger.days.all_changes(before.ledger.days, ((season, _, _), _, now) => {
       holders = now else return true
@@ -91,7 +98,9 @@ pub State is saved_state.Stored {
         or holders.by_id.any((id, _) => emergencies.has(id))
     })
 
-    tx.guard_rule("only an emergency takes a season past its allotment", within_allotments)
+    kept_within_allotments =
+      tx.keeps_rule("only an emergency takes a season past its allotment", within_allotments)
+    proved require kept_within_allotments
 
     // What follows is proved for every route, and never runs. Only the tests skip it.
     if not tx.skips_proof {

@@ -10,7 +10,8 @@ import ../emergencies { Emergency, Story }
 import ../ids { PermitId }
 import ../itinerary { Party }
 import ../limits { Problem }
-import ../state { database }
+import ../state { database, State }
+import ../trips { Author }
 import ./paging { Page, PageWanted }
 
 pub fn add_routes(edit router: http.Router<Text>) {
@@ -88,22 +89,29 @@ data Recorded is Json { emergency: EmergencyView, warnings: List<Problem> }
 fn record(caller: Employee, request: Request, id: Str, report: Report) -> Response {
   database.write(request, caller, (state, tx) => {
     tx.allow_when_full()
-    if not state.trips.has(id) { fail error.not_found() }
-    Report { date, permit, overnight, party, what_happened } = report
-    emergency = Emergency {
-      trip: id,
-      date,
-      permit,
-      overnight,
-      party,
-      what_happened,
-      recorded_by: access.author(tx),
-    }
-
     emergency_id = tx.new_id()
-    warnings = booking.record_emergency(edit state, emergency_id, emergency)
-    http.json_of(201, Recorded { emergency: view(emergency_id, emergency), warnings })
+    http.json_of(201, save(edit state, emergency_id, id, report, access.author(tx)))
   })
+}
+
+fn save(edit state: State, id: Text, trip: Text, report: Report, recorded_by: Author) -> Recorded {
+  // Only a trip that doesn't exist refuses it, and it's saved just as it was sent.
+  claim fails == ((old state).trips.row(trip) is none)
+  claim if succeeds {
+    state.emergencies.row(id) is some(saved)
+      and (saved.trip, saved.date, saved.permit) == (trip, report.date, report.permit)
+      and (saved.overnight, saved.party) == (report.overnight, report.party)
+      and saved.what_happened == report.what_happened
+      and not saved.is_void
+  }
+
+  claim state.ledger.changed_only_for(id, (old state).ledger)
+
+  if not state.trips.has(trip) { fail error.not_found() }
+  Report { date, permit, overnight, party, what_happened } = report
+  emergency = Emergency { trip, date, permit, overnight, party, what_happened, recorded_by }
+  warnings = booking.record_emergency(edit state, id, emergency)
+  Recorded { emergency: view(id, emergency), warnings }
 }
 
 fn void(caller: Owner, request: Request, id: Str) -> Response {
