@@ -83,24 +83,10 @@ fn held_visits(state: State, id: Text) -> List<Visit> { state.trips.get(id)?.vis
 
 // Whether a version of a trip is within the limits. `draft` is `state` with that version charged.
 spec fn fits(state: State, draft: State, id: Text, trip: Trip) -> Bool {
-  match trip.status {
-    :booked => limits.is_registered(state, trip.route.party)
-      and every visit in trip.route.visits() {
-        limits.group_fits(state, visit) and limits.total_fits(draft, state.ledger, visit.season())
-      }
-    :logged(log) => limits.is_registered(state, log.party) and every visit in log.visits() {
-      (limits.group_fits(state, visit) or was_accepted(state, id, visit))
-        and limits.total_fits(draft, state.ledger, visit.season())
-    }
-    :canceled => limits.is_registered(state, trip.route.party)
-  }
-}
-
-// Whether the saved trip's route, or its last log, has a group this large in the same season.
-spec fn was_accepted(state: State, id: Text, visit: Visit) -> Bool {
-  saved = state.trips.row(id) else return false
-  limits.is_within(visit, saved.route.visits())
-    or saved.status is :logged(log) and limits.is_within(visit, log.visits())
+  party = if trip.status is :logged(log) { log.party } else { trip.route.party }
+  limits.is_registered(state, party)
+    and limits.groups_fit(state, id, trip)
+    and every visit in trip.visits() { limits.total_fits(draft, state.ledger, visit.season()) }
 }
 
 // Records and charges an emergency landing, and returns the limits that it broke.

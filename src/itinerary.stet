@@ -44,6 +44,8 @@ pub fn Itinerary.visits(self) -> List<Visit> {
     invariant visits.size == at
     invariant is_remainder(party, @party, @landings[..at])
 
+    proof leave_in_turn(@party.guides, @landings, at)
+    proof leave_in_turn(@party.clients, @landings, at)
     party.guides.retain(person => not landing.left_before.has(person))
     party.clients.retain(person => not landing.left_before.has(person))
     visits.push(Visit {
@@ -71,10 +73,29 @@ spec fn is_visit_of(itinerary: Itinerary, i: Int, visit: Visit) -> Bool {
 }
 
 spec fn is_remainder(rest: Party, all: Party, landings: [Landing]) -> Bool {
-  every person: PersonId {
-    rest.guides.has(person) == (all.guides.has(person) and not has_left(person, landings))
-      and rest.clients.has(person) == (all.clients.has(person) and not has_left(person, landings))
+  rest.guides == remaining(all.guides, landings)
+    and rest.clients == remaining(all.clients, landings)
+}
+
+spec fn remaining(people: [PersonId], landings: [Landing]) -> [PersonId] {
+  claim every person: PersonId {
+    result.has(person) == (people.has(person) and not has_left(person, landings))
   }
+
+  people.filter(person => not has_left(person, landings))
+}
+
+proof fn leave_in_turn(people: [PersonId], landings: [Landing], at: Int) {
+  require 0 <= at < landings.size
+  claim remaining(people, landings[..at + 1])
+    == remaining(people, landings[..at]).filter(person => not landings[at].left_before.has(person))
+
+  prove every person: PersonId {
+    has_left(person, landings[..at + 1])
+      == (has_left(person, landings[..at]) or landings[at].left_before.has(person))
+  }
+
+  if people.size > 0 { leave_in_turn(people[..people.size - 1], landings, at) }
 }
 
 // A trip is charged in one change to the store, which has about a second. Rerouting or logging one

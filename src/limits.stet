@@ -5,6 +5,7 @@ import ./itinerary { Party, Visit }
 import ./ledger { Ledger }
 import ./permits { Season, Terms }
 import ./state { State }
+import ./trips { Trip }
 
 pub type Problem =
   | unknown_person(UnknownPerson)
@@ -23,6 +24,17 @@ pub Problem is Json { tag = :member("kind") }
 pub spec fn group_fits(state: State, visit: Visit) -> Bool {
   state.seasons.row(visit.season()) is some(terms)
     and visit.party.guides.size + visit.party.clients.size <= terms.max_group
+}
+
+// Whether the group fits at each landing of a new version of a trip. A log may also have one as
+// large as the saved trip's route or its last log had, in case the size has since been cut.
+pub spec fn groups_fit(state: State, id: Text, trip: Trip) -> Bool {
+  every visit in trip.visits() {
+    group_fits(state, visit)
+      or trip.status is :logged(_)
+        and state.trips.row(id) is some(saved)
+        and (is_within(visit, saved.route.visits()) or is_within(visit, saved.visits()))
+  }
 }
 
 // A season that's already over, after an emergency or a cut, stays open to changes that add

@@ -6,6 +6,7 @@ import ./dues
 import ./emergencies { Emergency, EmergencyIndexes }
 import ./ids { Name, PermitId, PersonId }
 import ./ledger { Ledger }
+import ./limits
 import ./permits { Permit, Season, Terms }
 import ./trips { Trip }
 
@@ -81,6 +82,20 @@ pub State is saved_state.Stored {
     kept_own_trip = tx.keeps_rule("only the owner or a trip's own guides change it", is_own_trip)
     proved require kept_own_trip
 
+    // A log's group is judged by the route, so that can only change while the trip is booked.
+    is_in_order = trips.all_changes(before.trips, (_, was, now) => {
+      match (was?.status, now?.status) {
+        (none | some(:booked), some(:booked)) => true
+        (some(:booked), some(:canceled)) | (some(:booked | :logged(_)), some(:logged(_))) =>
+          was?.route == now?.route
+        else => false
+      }
+    })
+
+    kept_in_order =
+      tx.keeps_rule("a trip is booked, and then logged or canceled for good", is_in_order)
+    proved require kept_in_order
+
     keeps_emergencies = emergencies.all_changes(before.emergencies, (_, was, now) => {
       recorded = was else return true
       access.is_owner(tx) and now == Emergency { ..recorded, is_void: true }
@@ -106,6 +121,13 @@ pub State is saved_state.Stored {
     if not tx.skips_proof {
       // A change of method was refused above, so it's never saved.
       proved require if keeps_method and dues.is_settled(before) { dues.is_settled(after) }
+
+      // A trip is saved only if its group fits at each landing.
+      proved require every id: Text {
+        if trips.row(id) is some(trip) and before.trips.row(id) != trip {
+          limits.groups_fit(before, id, trip)
+        }
+      }
     }
   }
 }

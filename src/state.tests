@@ -98,6 +98,31 @@ test "only the owner or a trip's own guides change it" {
   expect not is_allowed(guide, state => cancel(edit state, "other"))
 }
 
+// Returns whether the rules let the owner save one version of a trip over another.
+fn may_replace(was: Trip?, now: Trip) -> Bool {
+  var before = State {}, tx = saved_state.fake_tx("someone", Moment.epoch(), owner)
+  if was is some(trip) { before.trips.put("trip", trip) }
+  var after = copy before
+  after.trips.put("trip", now)
+  saved_state.run_rules(before, after, edit tx)
+  tx.broken_rule is none
+}
+
+test "a trip is booked, and then logged or canceled for good" {
+  booked = trip_by("someone")
+  other = Itinerary { party: gus_with(["ann", "bo"]), landings: [] }
+  logged = Trip { ..booked, status: :logged(booked.route) }
+  canceled = Trip { ..booked, status: :canceled }
+  expect may_replace(none, booked) and may_replace(booked, Trip { ..booked, route: other })
+  expect may_replace(logged, Trip { ..booked, status: :logged(other) })
+  expect not may_replace(logged, canceled) and not may_replace(canceled, logged)
+
+  ended = each(logged, canceled)
+  expect may_replace(booked, ended)
+  expect not may_replace(none, ended) and not may_replace(ended, booked)
+  expect not may_replace(each(booked, ended), Trip { ..ended, route: other })
+}
+
 fn charge(edit state: State, holder: Text, take clients: People) {
   visit = Visit { permit: "park", date: july(1), overnight: false, party: gus_with(clients) }
   state.ledger.charge(holder, :booked, park.method, visit)
