@@ -41,7 +41,8 @@ SPEC.md is silent on these. Each says what the service does until the owner deci
   party that it names. On a permit that hasn't been entered, it's charged once that permit is.
 - Once the data takes 70% of the server's memory (`STET_MEMORY`), new people, trips, reroutes and logs
   get 507, so that there's still room for emergencies. Those get 507 only when that room has been
-  used up too, or the disk takes no writes, and then have to be sent again.
+  used up too, or the disk takes no writes, and then have to be sent again. Canceling a very large
+  trip may also get 507 while memory is that full.
 - A permit's method can't change. Permits, people and trips are never deleted.
 - A projection leaves out a permit that has no terms for the year asked about. An earlier season with
   nothing on record counts as unused.

@@ -10,12 +10,13 @@ data Usage is Json { charged: Int, landed: Int }
 data Report is Json { permits: List<Usage> }
 
 const permit: Text = longest_id(0)
+const first_year = 2999
 const emergency_count = 20
 
 // Returns the status and the body of the reply.
-fn post(api: web.Client, path: Url, key: Text, body: Str) -> (Int, List<u8>) {
+fn send(api: web.Client, method: Literal, path: Url, key: Text, body: Str) -> (Int, List<u8>) {
   request = web.Request {
-    method: "POST",
+    method,
     headers: [("idempotency-key", key)],
     body: :bytes("application/json", copy body.bytes),
   }
@@ -24,24 +25,42 @@ fn post(api: web.Client, path: Url, key: Text, body: Str) -> (Int, List<u8>) {
   (reply.status, reply.full_body())
 }
 
-// Books the largest party, in a new year each time, until that's refused. Returns the last trip.
-fn book_until_full(owner: web.Client, guide: web.Client, first_year: Int, landings: Int) -> Text? {
-  var last: Text? = none
-  for year in first_year..first_year + 1_000 {
-    built.enter_terms(owner, permit, year)
-    plan = Plan {
-      name: "Long",
-      party: party_of(200),
-      landings: daily_landings(permit, year, landings),
-    }
+fn book(guide: web.Client, year: Int, landings: Int) -> (Int, List<u8>) {
+  plan = Plan {
+    name: "Long",
+    party: party_of(200),
+    landings: daily_landings(permit, year, landings),
+  }
 
-    (status, body) = post(guide, "/trips", "trip-{year}", json.encode(plan))
-    if status == 507 { return last }
+  send(guide, "POST", "/trips", "trip-{year}", json.encode(plan))
+}
+
+// Books the largest party, in a new year each time, until that's refused.
+fn book_until_full(owner: web.Client, guide: web.Client, from_year: Int, landings: Int) {
+  for year in from_year..from_year + 1_000 {
+    built.enter_terms(owner, permit, year)
+    (status, _) = book(guide, year, landings)
+    if status == 507 { return }
     if status != 201 { panic("a trip got {status}") }
-    last = json.decode<Trip>(body).id
   }
 
   panic("the store never filled")
+}
+
+// Nothing else that a guide sends may use up the emergencies' room. A short trip can still be
+// canceled, and its booking still gets its first reply. Canceling a long one may need more memory
+// than a request gets by now.
+fn check_other_writes(guide: web.Client, trip: Text) {
+  plan = json.encode(Plan { name: "Short", party: party_of(2), landings: [] })
+  statuses = [
+    send(guide, "POST", "/people", "person", `{"id": "ann", "name": "Ann"}`).0,
+    send(guide, "PUT", "/trips/{trip}", "reroute", plan).0,
+    send(guide, "PUT", "/trips/{trip}/log", "log", `{"landings": []}`).0,
+    book(guide, first_year, landings: 1).0,
+    send(guide, "POST", "/trips/{trip}/cancel", "cancel", "").0,
+  ]
+
+  if statuses != [507, 507, 507, 201, 200] { panic("the other writes got {statuses}") }
 }
 
 fn main() {
@@ -53,10 +72,13 @@ fn main() {
   account = json.object().put("password", built.password).finish()
   built.put(owner, "/people/{longest_id(0)}/account", account)
 
-  // The short trips take up what the long ones leave.
   var guide = built.log_in(longest_id(0))
-  trip = book_until_full(owner, guide, 3000, landings: 25) else panic("no trip was booked")
-  _ = book_until_full(owner, guide, 4000, landings: 1)
+  built.enter_terms(owner, permit, first_year)
+  trip = json.decode<Trip>(book(guide, first_year, landings: 1).1).id
+
+  // The short trips take up what the long ones leave.
+  book_until_full(owner, guide, 3000, landings: 25)
+  book_until_full(owner, guide, 4000, landings: 1)
 
   guide = built.log_in(longest_id(0))
   for i, landing in daily_landings(permit, 2027, emergency_count) {
@@ -65,9 +87,11 @@ fn main() {
       .put("permit", permit)
       .put("party", party_of(200))
       .put("what_happened", "\u{1}".repeat(10_000))
-    (status, _) = post(guide, "/trips/{trip}/emergencies", "storm-{i}", report.finish())
+    (status, _) = send(guide, "POST", "/trips/{trip}/emergencies", "storm-{i}", report.finish())
     if status != 201 { panic("emergency {i} got {status}") }
   }
+
+  check_other_writes(guide, trip)
 
   _ = exec.stop(server, :kill, 0s)
   server = built.start(limit)

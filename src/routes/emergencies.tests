@@ -134,3 +134,22 @@ test "whatever fails, a recorded emergency is kept and a retry doesn't record it
     expect gus.get("/seasons/2027").int_at("permits.1.charged") == 2
   })
 }
+
+test "whichever is first, a new permit is charged for its emergencies and not for a voided one" {
+  with_server(() => {
+    (owner, gus) = open_for_business(allotment: 0)
+    trip = path_of(gus.post("/trips", plan([], [])))
+    path = "{trip}/emergencies"
+    mistake = gus.post(path, emergency("reserve", 1, ["ann", "bo"])).text_at("emergency.id")
+    statuses = simulate(only: [], () => tasks.map_index(3, i => match i {
+      0 => owner.put("/permits/reserve", park).status()
+      1 => owner.post("/emergencies/{mistake}/void", "").status()
+      else => gus.post(path, emergency("reserve", 1, ["ann"])).status()
+    }))
+
+    expect statuses == [201, 200, 201]
+    days = gus.get("/permits/reserve/seasons/2027/days")
+    expect days.int_at("items.size") == 1 and days.text_at("items.0.person") == "ann"
+    expect days.int_at("items.0.emergencies.size") == 1 and not days.contains(mistake)
+  })
+}
