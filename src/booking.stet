@@ -13,8 +13,6 @@ pub data Refusal { problems: List<Problem> }
 
 // Saves a new trip, or a new version of one, whose charges replace the last version's.
 pub fn book(edit state: State, id: Text, trip: Trip) {
-  require not state.emergencies.has(id)
-
   // A log or a cancellation keeps the route that was accepted.
   proved require trip.status is :booked or state.trips.row(id)?.route == trip.route
 
@@ -28,6 +26,7 @@ pub fn book(edit state: State, id: Text, trip: Trip) {
 
   claim if is_settled(old state) { is_settled(state) }
 
+  if state.emergencies.has(id) { panic("no id is given out twice") }
   after = with_trip(state, id, trip)
   log = trip.log()
 
@@ -91,7 +90,6 @@ spec fn fits(state: State, draft: State, id: Text, trip: Trip) -> Bool {
 
 // Records and charges an emergency landing, and returns the limits that it broke.
 pub fn record_emergency(edit state: State, id: Text, emergency: Emergency) -> List<Problem> {
-  require not state.trips.has(id)
   claim never fails
   claim if is_settled(old state) { is_settled(state) }
   claim state.emergencies.row(id) == emergency
@@ -105,6 +103,7 @@ pub fn record_emergency(edit state: State, id: Text, emergency: Emergency) -> Li
       }
   }
 
+  if state.trips.has(id) { panic("no id is given out twice") }
   before = copy state.ledger
   visits = emergency.visits()
   charge(edit state, id, :landed, visits)

@@ -84,7 +84,7 @@ fn submit(caller: Employee, request: Request, plan: Plan) -> Response {
   route = plan.route()
   room.write(request, caller, (state, tx) => {
     id = tx.new_id()
-    if state.trips.has(id) { panic("a new id isn't in use") }
+    if state.trips.has(id) { panic("no id is given out twice") }
     save(edit state, id, Trip { name: plan.name, submitted_by: access.author(tx), route }, 201)
   })
 }
