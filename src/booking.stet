@@ -134,7 +134,7 @@ pub fn add_permit(edit state: State, id: PermitId, take permit: Permit) {
   state.permits.insert(id, permit)
   recorded = state.emergencies.all_with_key(it => it.permit, id).to_list()
   for at, (emergency_id, emergency) in recorded {
-    invariant changed_only_for_emergencies(state, (old state).ledger)
+    // All is settled, but for this permit's emergencies that are still to come.
     invariant if is_settled(old state) {
       every holder: Text, day: PersonDay {
         is_waiting = day.0.permit == id and not any done in recorded[..at] { done.0 == holder }
@@ -190,8 +190,6 @@ fn charge(edit state: State, holder: Text, basis: Basis, visits: [Visit]) {
   claim state.ledger.changed_only_for(holder, (old state).ledger)
 
   for visit in visits {
-    invariant state.ledger.changed_only_for(holder, (old state).ledger)
-
     // There's no method for an unknown permit, and limits.problems reports it.
     permit = state.permits.get(visit.permit) else continue
     state.ledger.charge(holder, basis, permit.method, visit)

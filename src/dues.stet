@@ -48,11 +48,6 @@ pub proof fn landed_counts_what_is_due(state: State, season: Season) {
   claim every day: PersonDay {
     days.has(day) == (day.0 == season and any id: Text { due(state, id, day) is some(:landed) })
   }
-
-  prove every day: PersonDay {
-    (state.ledger.days.row(day) is some(holders) and holders.has_landed())
-      == any id: Text { state.ledger.basis(id, day) is some(:landed) }
-  }
 }
 
 // How a day is due for the trip or the emergency that has this id, or none if it isn't.

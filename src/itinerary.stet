@@ -90,11 +90,6 @@ proof fn leave_in_turn(people: [PersonId], landings: [Landing], at: Int) {
   claim remaining(people, landings[..at + 1])
     == remaining(people, landings[..at]).filter(person => not landings[at].left_before.has(person))
 
-  prove every person: PersonId {
-    has_left(person, landings[..at + 1])
-      == (has_left(person, landings[..at]) or landings[at].left_before.has(person))
-  }
-
   if people.size > 0 { leave_in_turn(people[..people.size - 1], landings, at) }
 }
 

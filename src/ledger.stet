@@ -107,7 +107,6 @@ pub fn Ledger.charge(edit self, holder: Text, basis: Basis, method: Method, visi
 
   people = charged_people(method, visit)
   for at, person in people {
-    invariant @changed_only_for(holder, old self)
     invariant every id: Text, day: PersonDay {
       @basis(id, day)
         == if id == holder and is_day_of(visit, day) and people[..at].has(day.2) {

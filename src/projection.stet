@@ -68,12 +68,13 @@ pub fn project(
     }),
   }
 
+  // The rule's claims go by positions in `uses` and `outlooks`, and these steps turn them into
+  // years.
   prove every at in 0..uses.size { uses[at] == facts.recorded_use(first_reviewed + at) }
   prove every at in 0..uses.size + outlooks.size {
     use_at(uses, outlooks, at) == facts.use(shown, first_reviewed + at)
   }
 
-  prove shown.use == uses[uses.size - 1]
   prove every best: Int {
     if facts.is_best(shown, season.year, best) { facts.use(shown, best) == rule.best_use(uses) }
   } by {
@@ -82,7 +83,6 @@ pub fn project(
     }
   }
 
-  prove facts.is_shortfall(shown)
   prove every i in 0..outlooks.size { facts.is_projected(shown, i) } by {
     prove rule.is_followed(allotment, uses, outlooks, i)
     prove later[i].use == facts.recorded_use(season.year + 1 + i)
@@ -93,10 +93,6 @@ pub fn project(
           facts.use(shown, best),
           outlooks[i].projected,
         )
-      }
-    } by {
-      prove if first_reviewed <= best <= season.year + i {
-        use_at(uses, outlooks, best - first_reviewed) == facts.use(shown, best)
       }
     }
   }
