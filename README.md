@@ -11,7 +11,8 @@ underuse would shrink the allotments. NOTES.md has the choices that were made wh
     OWNER_NAME=olga OWNER_PASSWORD='a long password' tmp/main
 
 Those two settings create the owner's account on the first start. It listens on `HOST` (127.0.0.1)
-and `PORT` (8080), and saves in the folder `DATA` (data). One server holds one outfitter.
+and `PORT` (8080), and saves in the folder `DATA` (data). One server holds one outfitter. If you
+limit its memory with `STET_MEMORY`, give it at least 128M, or there's little room for emergencies.
 
 ## A first trip
 
@@ -89,24 +90,48 @@ page's `next`.
 
 ## What's proved, and what's tested
 
-Proved, trusting the store library:
-- A landing is charged for exactly the people and the date that its permit's method counts. A
-  season's total is a count of distinct people and dates, so nobody counts twice on one date.
-- Someone is at every landing until they leave, and at none after.
-- A route is accepted exactly when its people are registered, its group fits at each landing, and
-  each season that it lands in ends up within its allotment or no higher than it was. No route or
-  log raises any season's total past its allotment.
-- Saving a trip swaps its old days for its new ones, and leaves other trips' and emergencies' alone.
-- The step that records an emergency never refuses one, and charges it by the same method.
-- The next allotment follows the permit's rule. No projected allotment is above the season's before,
-  or below the part of that which was used. More use never gives a smaller next allotment, and the
-  use needed to keep one is exact.
+The proofs trust the store library, and are about calls that return. They don't rule out a panic, or
+running out of memory or time, after which a change saves nothing.
 
-Checked on every change to the data: only an emergency takes a season past its allotment, an
-emergency is never erased, and only the right people change a permit or a trip.
+**Proved for every route,** including any that's added later:
+- After any request, each permit is charged for exactly the people and dates that the saved trips
+  and unvoided emergencies are due, by its own method. A booked trip is charged by its route, a
+  logged one by its log alone, and a canceled one not at all. Nobody is charged after they've left.
+  An emergency on a permit that's entered later is charged from then on. src/dues.stet has the exact
+  words. This holds of a store that started empty, and nothing checks data that's edited by hand.
+- A trip is saved only if its group fits at each landing. A log may also have a group as large as
+  that trip's route or last log had on the same permit that year.
+- Only an emergency takes a season past its allotment.
+- An emergency stays as it was recorded, unless the owner voids it. No trip or person is removed.
+- A logged trip stays logged and a canceled one stays as it is, and neither's route changes.
+- Only the owner changes a permit or gives someone an account, and only the owner or a trip's own
+  guides change that trip. Who counts as one of those, and signing in, are only tested.
 
-Only tested:
-- That a log replaces its route, group sizes in a log, canceling, voiding, and the `landed` counts.
-  These and the totals are compared with a plain model over random seasons.
-- That a refused trip is rolled back, and that bookings survive races, crashes and retries.
-- The routes, sign-in, the reports, and the past and assumed use that a projection is given.
+All but the first two are also checked as each change runs.
+
+**Proved of the functions that the routes call:**
+- A season's `charged` counts each person on each date that's due just once, and `landed` does the
+  same for logs and emergencies. The season report's numbers come from those counts.
+- A route or a log is accepted exactly when its people are registered, its groups fit, and each
+  season that it lands in ends up within its allotment or no higher than it was. One that's refused
+  changes nothing.
+- An emergency is saved just as it was sent, and is refused only if its trip doesn't exist. That
+  starts from a signed-in request that has been read, and stops short of the store's memory and disk.
+- Each projected year is what the permit's rule gives for the allotment before it and the best use
+  under review, going by the ledger, the terms on record and the assumed use that NOTES.md describes.
+  Using `more_days_to_keep` more days keeps the allotment, and using fewer doesn't.
+- No projected allotment is above the season's before, or below the part of that which was used.
+  More use never gives a smaller next allotment.
+
+**Only checked as each change runs:** a permit keeps its method, and there are at most 1,000.
+
+**Only tested:**
+- That each route passes on what it was sent, and replies with what was worked out. Acceptances,
+  totals and projections are compared with a plain model over random seasons.
+- Which itineraries are malformed, the `problems` and `warnings` in a reply, and the lists.
+- That bookings and emergencies survive races, crashes and retries.
+- That the largest trips and emergencies fit a request's limits.
+- That a server with 128 MB of memory, once trips have filled it, still records twenty of the largest
+  emergencies. On a disk that takes no writes, an emergency gets 507 and can be sent again.
+
+Not tested: that an emergency can use the store's reserved space on a disk that's nearly full.
