@@ -112,9 +112,9 @@ All but the first two are also checked as each change runs.
 **Proved of the functions that the routes call:**
 - A season's `charged` counts each person on each date that's due just once, and `landed` does the
   same for logs and emergencies. The season report's numbers come from those counts.
-- A route or a log is accepted exactly when its people are registered, its groups fit, and each
-  season that it lands in ends up within its allotment or no higher than it was. One that's refused
-  changes nothing.
+- A well-formed route or log, for a trip that its sender may still change, is accepted exactly when
+  its people are registered, its groups fit, and each season that it lands in ends up within its
+  allotment or no higher than it was. One that's refused changes nothing.
 - An emergency is saved just as it was sent, and is refused only if its trip doesn't exist. That
   starts from a signed-in request that has been read, and stops short of the store's memory and disk.
 - Each projected year is what the permit's rule gives for the allotment before it and the best use
