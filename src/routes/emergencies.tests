@@ -71,6 +71,23 @@ test "the owner voids a mistake, which frees its days but stays on record" {
   })
 }
 
+test "a trip that doesn't fit can't be booked on an emergency's days" {
+  with_server(() => {
+    (owner, gus) = open_for_business(allotment: 2)
+    trip = path_of(gus.post("/trips", plan(["ann", "bo"], [lunch("park", 1)])))
+    too_much = plan(["ann", "bo", "cy"], [lunch("park", 5)])
+    expect gus.post("/trips", too_much).status() == 409
+
+    mistake = gus.post("{trip}/emergencies", emergency("park", 5, ["ann", "bo", "cy"]))
+    refused = if each(true, false) { gus.post("/trips", too_much) } else { gus.put(trip, too_much) }
+    expect refused.status() == 409 and refused.int_at("problems.size") == 1
+    expect refused.text_at("problems.0.kind") == "over_allotment"
+
+    expect owner.post("/emergencies/{mistake.text_at("emergency.id")}/void", "").status() == 200
+    expect gus.get("/seasons/2027").int_at("permits.1.charged") == 2
+  })
+}
+
 // JSON lets a client write any character this way, in six bytes.
 fn escaped(text: Str) -> Text { text.bytes.map(byte => `\u` + Int(byte).hex(4)).join("") }
 
