@@ -2,7 +2,7 @@
 import json { Json }
 import time
 import ./itinerary { Party, Visit }
-import ./ledger { Ledger }
+import ./ledger { Ledger, PersonDay }
 import ./permits { Season, Terms }
 import ./state { State }
 import ./trips { Trip }
@@ -40,9 +40,23 @@ pub spec fn groups_fit(state: State, id: Text, trip: Trip) -> Bool {
 // A season that's already over, after an emergency or a cut, stays open to changes that add
 // nothing to it. Otherwise its trips couldn't be logged or made smaller.
 pub spec fn total_fits(state: State, before: Ledger, season: Season) -> Bool {
-  state.ledger.day_count(season) <= before.day_count(season)
-    or state.seasons.row(season) is some(terms)
-      and state.ledger.day_count(season) <= terms.allotment
+  state.ledger.day_count(season) <= before.day_count(season) or is_within_allotment(state, season)
+}
+
+spec fn is_within_allotment(state: State, season: Season) -> Bool {
+  state.seasons.row(season) is some(terms) and state.ledger.day_count(season) <= terms.allotment
+}
+
+// Whether a trip has just booked a day that was charged only for emergencies, in a season that's
+// over. That doesn't raise the total, but the trip would keep the day if they were voided.
+pub spec fn overbooks(before: State, after: State, id: Text, day: PersonDay) -> Bool {
+  after.ledger.basis(id, day) is some(:booked)
+    and before.ledger.basis(id, day) is none
+    and before.ledger.days.row(day) is not none
+    and (every holder: Text {
+      before.ledger.basis(holder, day) is none or before.trips.row(holder) is none
+    })
+    and not is_within_allotment(after, day.0)
 }
 
 pub fn group_problem(state: State, visit: Visit) -> Problem? {

@@ -69,6 +69,10 @@ fn Model.days(self, permit: Text, year: Text, only_landed: Bool = false) -> Int 
   })
 }
 
+fn Model.without_emergencies(self) -> Model {
+  Model { ..self, entries: @entries.filter(entry => entry.void_path.is_empty()) }
+}
+
 fn largest_group(journey: Journey, permit: Text, year: Text) -> Int {
   var largest = 0
   for at, stop in journey.landings {
@@ -173,10 +177,20 @@ fn set_limit(edit model: Model, edit rng: Rng, owner: TestClient, permit: Text, 
   model.limits[(permit, year)] = limit
 }
 
+// Any emergency may be voided later, so a route mustn't overbook a season even without them.
+fn expect_trips_alone_fit(before: Model, after: Model) {
+  (was, now) = (before.without_emergencies(), after.without_emergencies())
+  for (permit, year), limit in after.limits {
+    expect now.days(permit, year) <= max(limit.allotment, was.days(permit, year))
+  }
+}
+
 fn submit(edit model: Model, owner: TestClient, route: Journey) {
   reply = owner.post("/trips", route.body().put("name", "Trip").finish())
+  before = copy model
   fits = model.try_trip(model.entries.size, Entry { route })
   expect reply.status() == if fits { 201 } else { 409 }
+  expect_trips_alone_fit(before, model)
   if fits {
     model.entries[model.entries.size - 1].path = "/trips/{reply.text_at("id")}"
   }
@@ -218,9 +232,11 @@ fn take_step(edit model: Model, edit rng: Rng, owner: TestClient) {
       if is_open { model.entries[at].is_dropped = true }
     }
     5 | 6 => {
+      before = copy model
       fits = is_open and model.try_trip(at, Entry { ..entry, route: journey })
       reply = owner.put(entry.path, journey.body().put("name", "Trip").finish())
       expect reply.status() == if fits { 200 } else { 409 }
+      expect_trips_alone_fit(before, model)
     }
     else => {
       log = if kind == 7 { entry.route } else { journey }

@@ -5,7 +5,7 @@ import ./access
 import ./dues
 import ./emergencies { Emergency, EmergencyIndexes }
 import ./ids { Name, PermitId, PersonId }
-import ./ledger { Ledger }
+import ./ledger { Ledger, PersonDay }
 import ./limits
 import ./permits { Permit, Season, Terms }
 import ./trips { Trip }
@@ -128,6 +128,9 @@ pub State is saved_state.Stored {
           limits.groups_fit(before, id, trip)
         }
       }
+
+      // An emergency never makes room for a booking.
+      proved require every id: Text, day: PersonDay { not limits.overbooks(before, after, id, day) }
     }
   }
 }
