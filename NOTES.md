@@ -21,14 +21,15 @@ SPEC.md is silent on these. Each says what the service does until the owner deci
 2. Each permit is charged by its own method, for just the people who were there. A client who left
    early isn't charged for what came after.
 3. A trip is accepted only if it fits every permit's season total and group size, and a trip that's
-   refused takes no days.
+   refused takes no days. An emergency never makes room for a booking.
 4. An emergency landing is always recorded, even over the limit, and is never erased.
 5. A projection never promises more days than we hold, and never cuts below what we used.
 6. Only the owner changes a permit, and only the owner or a trip's own guides change that trip.
 
 ## Other rules
 - A season can be over its allotment, after an emergency or because the owner cut it. It then takes
-  any trip, reroute or log that doesn't raise its total, and no other.
+  only a trip, reroute or log that doesn't raise its total. Nor may a trip or a reroute then take a
+  day that's charged just for an emergency, since the owner may void that. A log may.
 - If the owner cuts a group size, booked trips stand and can be logged with a group as large as was
   accepted. A reroute has to meet the new size.
 - A trip needs terms for each permit and year that it lands in. A projection never becomes the terms.

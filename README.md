@@ -102,19 +102,19 @@ running out of memory or time, after which a change saves nothing.
 - A trip is saved only if its group fits at each landing. A log may also have a group as large as
   that trip's route or last log had on the same permit that year.
 - Only an emergency takes a season past its allotment.
+- In a season that's over its allotment, no trip is booked onto a day that only an emergency had.
 - An emergency stays as it was recorded, unless the owner voids it. No trip or person is removed.
 - A logged trip stays logged and a canceled one stays as it is, and neither's route changes.
 - Only the owner changes a permit or gives someone an account, and only the owner or a trip's own
   guides change that trip. Who counts as one of those, and signing in, are only tested.
-
-All but the first two are also checked as each change runs.
 
 **Proved of the functions that the routes call:**
 - A season's `charged` counts each person on each date that's due just once, and `landed` does the
   same for logs and emergencies. The season report's numbers come from those counts.
 - A well-formed route or log, for a trip that its sender may still change, is accepted exactly when
   its people are registered, its groups fit, and each season that it lands in ends up within its
-  allotment or no higher than it was. One that's refused changes nothing.
+  allotment or no higher than it was, with no emergency's day booked as above. One that's refused
+  changes nothing.
 - An emergency is saved just as it was sent, and is refused only if its trip doesn't exist. That
   starts from a signed-in request that has been read, and stops short of the store's memory and disk.
 - Each projected year is what the permit's rule gives for the allotment before it and the best use

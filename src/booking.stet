@@ -33,8 +33,13 @@ pub fn book(edit state: State, id: Text, trip: Trip) {
   // A trip that went as it was accepted can be logged, even if the group size has since been cut.
   accepted = if log is none { List<Visit>() } else { trip.route.visits() + held_visits(state, id) }
   party = log?.party else trip.route.party
-  problems = limits.problems(after, state.ledger, party, trip.visits(), accepted)
-  if not problems.is_empty() { fail Refusal { problems } }
+  visits = trip.visits()
+  problems = limits.problems(after, state.ledger, party, visits, accepted)
+  overbookings = limits.overbookings(state, after, id, visits)
+  if not problems.is_empty() or not overbookings.is_empty() {
+    fail Refusal { problems: problems + overbookings.filter(problem => not problems.has(problem)) }
+  }
+
   state = after
 }
 
@@ -85,7 +90,8 @@ spec fn fits(state: State, draft: State, id: Text, trip: Trip) -> Bool {
   party = if trip.status is :logged(log) { log.party } else { trip.route.party }
   limits.is_registered(state, party)
     and limits.groups_fit(state, id, trip)
-    and every visit in trip.visits() { limits.total_fits(draft, state.ledger, visit.season()) }
+    and (every visit in trip.visits() { limits.total_fits(draft, state.ledger, visit.season()) })
+    and every day: PersonDay { not limits.overbooks(state, draft, id, day) }
 }
 
 // Records and charges an emergency landing, and returns the limits that it broke.

@@ -77,8 +77,49 @@ pub fn group_problem(state: State, visit: Visit) -> Problem? {
 pub fn total_problem(state: State, before: Ledger, season: Season) -> Problem? {
   claim (result is none) == total_fits(state, before, season)
 
+  if state.ledger.charged(season) <= before.charged(season) { return none }
+  allotment_problem(state, season)
+}
+
+// Returns the seasons that a trip overbooks. `after` is `before` with its visits charged.
+pub fn overbookings(before: State, after: State, id: Text, visits: [Visit]) -> List<Problem> {
+  claim result.is_empty() == every visit in visits {
+    every day: PersonDay {
+      not (ledger.is_present(visit, day) and overbooks(before, after, id, day))
+    }
+  }
+
+  var found = List<Problem>()
+  for visit in visits {
+    if overbooking(before, after, id, visit) is some(problem) { found.push_unique(problem) }
+  }
+
+  found
+}
+
+fn overbooking(before: State, after: State, id: Text, visit: Visit) -> Problem? {
+  claim (result is none) == every day: PersonDay {
+    not (ledger.is_present(visit, day) and overbooks(before, after, id, day))
+  }
+
+  season = visit.season()
+  problem = try allotment_problem(after, season)
+  for person in visit.party.everyone() {
+    if books_emergency_day(before, after, id, (season, visit.date, person)) { return problem }
+  }
+
+  none
+}
+
+fn books_emergency_day(before: State, after: State, id: Text, day: PersonDay) -> Bool {
+  was = before.ledger.days.get(day) else return false
+  now = after.ledger.days.get(day) else return false
+  now.by_id.get(id) is some(:booked)
+    and was.by_id.all((holder, _) => holder != id and not before.trips.has(holder))
+}
+
+fn allotment_problem(state: State, season: Season) -> Problem? {
   charged = state.ledger.charged(season)
-  if charged <= before.charged(season) { return none }
   Terms { allotment, .. } = state.seasons.get(season) else return :no_terms(season)
   if charged <= allotment { return none }
   :over_allotment(OverAllotment { permit: season.permit, year: season.year, charged, allotment })

@@ -84,6 +84,19 @@ fn largest_group(journey: Journey, permit: Text, year: Text) -> Int {
   largest
 }
 
+// Whether a route has a day that's only charged for emergencies so far.
+fn Model.takes_emergency_day(self, route: Journey, permit: Text, year: Text) -> Bool {
+  dates.filter(date => date.starts_with(year)).any(date => people.any(who => {
+    holders = @entries.filter(entry => {
+      not entry.is_dropped and counts(entry.actual else entry.route, permit, date, who)
+    })
+
+    counts(route, permit, date, who)
+      and not holders.is_empty()
+      and holders.all(entry => not entry.void_path.is_empty())
+  }))
+}
+
 // Saves the entry and returns true if the limits allow it. `at` may be one past the last.
 fn Model.try_trip(edit self, at: Int, entry: Entry) -> Bool {
   var next = copy self
@@ -91,6 +104,10 @@ fn Model.try_trip(edit self, at: Int, entry: Entry) -> Bool {
 
   for (permit, year), limit in @limits {
     if next.days(permit, year) > max(limit.allotment, @days(permit, year)) { return false }
+    is_over = next.days(permit, year) > limit.allotment
+    if is_over and entry.actual is none and @takes_emergency_day(entry.route, permit, year) {
+      return false
+    }
 
     var max_group = limit.max_group
     if entry.actual is not none {

@@ -83,8 +83,29 @@ test "a trip that doesn't fit can't be booked on an emergency's days" {
     expect refused.status() == 409 and refused.int_at("problems.size") == 1
     expect refused.text_at("problems.0.kind") == "over_allotment"
 
+    // One that raises the total as well is still told just once.
+    longer = plan(["ann"], [lunch("park", 5), lunch("park", 6)])
+    expect gus.post("/trips", longer).int_at("problems.size") == 1
+
     expect owner.post("/emergencies/{mistake.text_at("emergency.id")}/void", "").status() == 200
     expect gus.get("/seasons/2027").int_at("permits.1.charged") == 2
+  })
+}
+
+test "an emergency's day can be booked while there's room, and can always be logged" {
+  with_server(() => {
+    (_, gus) = open_for_business(allotment: 2)
+    route = plan(["ann"], [lunch("park", 1), lunch("park", 2)])
+    trip = path_of(gus.post("/trips", plan(["ann"], [lunch("park", 1)])))
+    expect warnings(gus.post("{trip}/emergencies", emergency("park", 2, ["ann"]))) == []
+    expect gus.put(trip, route).status() == 200
+
+    expect warnings(gus.post("{trip}/emergencies", emergency("park", 3, ["ann"])))
+      == ["over_allotment"]
+    expect gus.put(trip, route).status() == 200  // It had the second day already.
+    as_it_went = log_of([lunch("park", 1), lunch("park", 2), lunch("park", 3)])
+    expect gus.put("{trip}/log", as_it_went).status() == 200
+    expect gus.get("/seasons/2027").int_at("permits.1.charged") == 3
   })
 }
 
