@@ -48,6 +48,15 @@ test "nothing that would refuse a trip refuses an emergency" {
   })
 }
 
+test "someone who's named twice in an emergency doesn't make its group too large" {
+  with_server(() => {
+    (_, gus) = open_for_business(allotment: 9)
+    trip = path_of(gus.post("/trips", plan([], [])))
+    four_people = emergency("park", 1, ["ann", "bo", "cy", each("ann", "gus")])
+    expect warnings(gus.post("{trip}/emergencies", four_people)) == []
+  })
+}
+
 test "an emergency on land with no permit yet is charged once the permit is entered" {
   with_server(() => {
     (owner, gus) = open_for_business(allotment: 9)
