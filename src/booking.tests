@@ -1,5 +1,6 @@
 import time
-import ./itinerary { Itinerary, Landing, Landings, People }
+import ./ids { PersonId }
+import ./itinerary { Itinerary, Landing, Landings, Party, People }
 import ./limits { GroupTooLarge, OverAllotment, UnknownPermit, UnknownPerson }
 import ./permits { Terms }
 import ./samples { camp, gus_with, july, lunch, outfitter, season }
@@ -100,4 +101,37 @@ test "after a cut, a trip can be logged as it was accepted, but not with a large
     == [:group_too_large(GroupTooLarge { ..too_large, group: 4 })]
   expect try_saving(edit state, "a", Trip { ..booked, status: :logged(booked.route) }) == []
   expect state.ledger.landed(season("park")) == 2
+}
+
+type Paddler = Int where 0 <= it <= 3
+type Paddlers = List<Paddler> where it.size <= 6
+type SmallLimit = Int where 1 <= it <= 5
+
+const paddlers: List<PersonId> = ["gus", "ann", "bo", "cy"]
+
+test "an emergency's warnings count people, however often and wherever each is named" (
+  guides: Paddlers,
+  clients: Paddlers,
+  limit: SmallLimit,
+) {
+  var state = outfitter(allotment: limit, max_group: limit)
+  emergency = Emergency {
+    trip: "trip",
+    date: july(1),
+    permit: "tribal",
+    overnight: false,
+    party: Party { guides: guides.map(i => paddlers[i]), clients: clients.map(i => paddlers[i]) },
+    what_happened: "",
+    recorded_by: Author { account: "", name: "gus" },
+  }
+
+  group = Set.of(guides + clients).size
+  too_large = GroupTooLarge { permit: "tribal", date: july(1), group, max_group: limit }
+  expected: List<Problem> = if group > limit {
+    [:group_too_large(too_large), over("tribal", group, limit)]
+  } else {
+    []
+  }
+
+  expect record_emergency(edit state, "storm", emergency) == expected
 }
