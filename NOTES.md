@@ -40,6 +40,7 @@ SPEC.md is silent on these. Each says what the service does until the owner deci
 - Dates aren't compared with today's, so past seasons can be entered as trips.
 - An emergency needs only a well-formed request and a trip, even a canceled one. It's charged to the
   party that it names. On a permit that hasn't been entered, it's charged once that permit is.
+  Someone who's named twice counts once, and as a client if they're named as a guide too.
 - Once the data takes 70% of the server's memory (`STET_MEMORY`), new people, trips, reroutes and logs
   get 507, so that there's still room for emergencies. Those get 507 only when that room has been
   used up too, or the disk takes no writes, and then have to be sent again. Canceling a very large

@@ -114,7 +114,10 @@ pub fn record_emergency(edit state: State, id: Text, emergency: Emergency) -> Li
   visits = emergency.visits()
   charge(edit state, id, :landed, visits)
   state.emergencies.insert(id, emergency)
-  limits.problems(state, before, emergency.party, visits, accepted: [])
+
+  // Unlike a route, a report is accepted even if it names someone twice.
+  party = emergency.party.without_repeats()
+  limits.problems(state, before, party, visits.map(visit => Visit { ..visit, party }), accepted: [])
 }
 
 // Returns the emergency as it now is, or none if there's no such emergency.

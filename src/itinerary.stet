@@ -13,6 +13,12 @@ pub fn Party.everyone(self) -> List<PersonId> { @guides + @clients }
 
 pub fn Party.size(self) -> Int { @guides.size + @clients.size }
 
+// Someone who's in both lists is kept as a client.
+pub fn Party.without_repeats(self) -> Party {
+  guides = Set.of(@guides).difference(Set.of(@clients))
+  Party { guides: guides.keys(), clients: Set.of(@clients).keys() }
+}
+
 // `left_before` has those who left the trip early, and for whom this is the first landing missed.
 pub data Landing is Json {
   date: time.Date,
