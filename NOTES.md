@@ -14,6 +14,16 @@ SPEC.md is silent on these. Each says what the service does until the owner deci
 4. **Does a camp also count on the next morning's date?** No. It counts on the date that its night
    begins. If a manager charges for the morning too, list a landing on that date.
 5. **What is a season?** A calendar year, with no opening or closing date.
+6. **May a log have an emergency's days in a season that's over?** Yes, since it adds nothing to the
+   total, and a guide will often list that landing. If the owner then voids the emergency, the log
+   keeps those days and the season stays over. The alternative is to refuse such a log.
+7. **Is a stand-in one of a trip's own guides?** No. Only the route's guides are, so someone who's
+   named just in the log can't correct it. The alternative is to let the log's guides in too.
+8. **May every guide leave early?** Yes, even before the first landing, and the clients are then
+   counted without them. The alternative is to require a guide at each landing of a route.
+9. **May the same people be booked for the same day again and again?** Yes, without limit, and it
+   takes no more days. But each repeat costs more time and disk than the last, so a client that
+   retries hundreds of times without an `idempotency-key` can use gigabytes for a minute or so.
 
 ## Rules that must always hold
 1. One person on one date counts at most once against a permit, however many landings they make,
@@ -37,14 +47,18 @@ SPEC.md is silent on these. Each says what the service does until the owner deci
   left out. A site that's under two permits is listed once for each.
 - A log replaces the whole route, and sending another corrects it. A logged trip can't be rerouted
   or canceled, and a canceled one can't be changed. A trip that's never logged stays charged as booked.
+- A log without a `party` has the route's, even if the log that it corrects had another. The list of
+  trips shows the route's guides and first landing, even once there's a log.
 - Dates aren't compared with today's, so past seasons can be entered as trips.
 - An emergency needs only a well-formed request and a trip, even a canceled one. It's charged to the
   party that it names. On a permit that hasn't been entered, it's charged once that permit is.
   Someone who's named twice counts once, and as a client if they're named as a guide too.
 - Once the data takes 70% of the server's memory (`STET_MEMORY`), new people, trips, reroutes and logs
-  get 507, so that there's still room for emergencies. Those get 507 only when that room has been
-  used up too, or the disk takes no writes, and then have to be sent again. Canceling a very large
-  trip may also get 507 while memory is that full.
+  get 507, so that there's still room for emergencies. Those get 507 or 503 only when that room has
+  been used up too, or the disk takes no writes, and then have to be sent again. While memory is that
+  full, canceling a very large trip may get 507, and a long page of emergencies may get 503.
+- Entering a permit charges its earlier emergencies in one change, which gets 422 if they come to
+  more than about 100,000 days. The owner then has to void some first.
 - A permit's method can't change. Permits, people and trips are never deleted.
 - A projection leaves out a permit that has no terms for the year asked about. An earlier season with
   nothing on record counts as unused.

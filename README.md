@@ -46,9 +46,9 @@ api GET '/seasons/2027/projection?years=1'  # so 2028 would have 5. Three more w
 ## The API
 
 Bodies are JSON, and `?` marks a field that may be left out. The ids of permits and people are yours
-to choose, from lower-case letters, digits and hyphens. A write that repeats an `idempotency-key`
-header gets its first reply again. A paged list takes `?limit=` and `?from=`, which is the last
-page's `next`.
+to choose, from lower-case letters, digits and hyphens. For a day after a write is saved, a repeat
+with the same `idempotency-key` header gets its first reply again. A paged list takes `?limit=` and
+`?from=`, which is the last page's `next`.
 
 | Route | Who | Body, or what it does |
 |-|-|-|
@@ -72,7 +72,7 @@ page's `next`.
 | `GET /seasons/:year/projection` | owner | `?years=` (5), `?counting=` (`charged` or `landed`) |
 | `GET /healthz` | anyone | |
 
-"Its guides" includes the owner and whoever submitted the trip.
+"Its guides" are those on its route, along with the owner and whoever submitted the trip.
 
 - **A method** has `counts`, which is `any_landing` or `overnight_camps`, and `counts_guides`.
 - **An underuse rule** has `keep_percent`, `headroom_percent?` (0) and `review_seasons?` (1). If the
@@ -101,8 +101,10 @@ running out of memory or time, after which a change saves nothing.
   words. This holds of a store that started empty, and nothing checks data that's edited by hand.
 - A trip is saved only if its group fits at each landing. A log may also have a group as large as
   that trip's route or last log had on the same permit that year.
-- Only an emergency takes a season past its allotment.
-- In a season that's over its allotment, no trip is booked onto a day that only an emergency had.
+- Only an emergency raises a season's total past its allotment. A season can also be over because the
+  owner cut its allotment.
+- An emergency doesn't make room for a booking: no route takes a day that only an emergency had,
+  unless the season is within its allotment. A log may, so voiding an emergency can leave it over.
 - An emergency stays as it was recorded, unless the owner voids it. No trip or person is removed.
 - A logged trip stays logged and a canceled one stays as it is, and neither's route changes.
 - Only the owner changes a permit or gives someone an account, and only the owner or a trip's own
@@ -113,8 +115,8 @@ running out of memory or time, after which a change saves nothing.
   same for logs and emergencies. The season report's numbers come from those counts.
 - A well-formed route or log, for a trip that its sender may still change, is accepted exactly when
   its people are registered, its groups fit, and each season that it lands in ends up within its
-  allotment or no higher than it was, with no emergency's day booked as above. One that's refused
-  changes nothing.
+  allotment or no higher than it was, and no emergency made room for it. One that's refused changes
+  nothing.
 - An emergency is saved just as it was sent, and is refused only if its trip doesn't exist. That
   starts from a signed-in request that has been read, and stops short of the store's memory and disk.
 - Each projected year is what the permit's rule gives for the allotment before it and the best use
