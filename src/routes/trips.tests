@@ -106,6 +106,20 @@ test "a log may have another party, and land where the route didn't" {
   })
 }
 
+test "a booking that's sent twice is one trip, so its log gives back the days that went unused" {
+  with_server(() => {
+    (_, gus) = open_for_business(allotment: 10)
+    booking = plan(["ann", "bo"], List.filled_by(4, i => lunch("park", i + 1)))
+    trip = path_of(gus.post("/trips", booking))
+    again = gus.post("/trips", booking)
+
+    expect gus.put("{trip}/log", log_of([lunch("park", 1)])).status() == 200
+    expect gus.get("/seasons/2027").int_at("permits.1.charged") == 2
+    expect again.status() == 409 and again.text_at("error") == "already_booked"
+    expect "/trips/{again.text_at("trip")}" == trip
+  })
+}
+
 // Each number is a trip that takes one day of the park's.
 fn book_day(guide: TestClient, number: Int) -> Reply {
   guide.with_header("idempotency-key", "key-{number}")
