@@ -11,14 +11,16 @@ const permits: List<Text> = ["forest", "park", "tribal"]
 const people: List<Text> = ["ann", "bo", "cy", "gus", "hal"]
 const dates: List<Text> = ["2027-12-30", "2027-12-31", "2028-01-01"]
 const years: List<Text> = ["2027", "2028"]
+const names: List<Text> = ["Trip", "trip"]
 
 data Group is Json { guides: List<Text>, clients: List<Text> }
 data Stop is Json { date: Text, permit: Text, overnight: Bool, left_before: List<Text> }
 data Journey { party: Group, landings: List<Stop> }
 
-// `path` is empty for an emergency, and `void_path` for a trip.
+// `path` and `name` are empty for an emergency, and `void_path` for a trip.
 data Entry {
   path: Text = "",
+  name: Text = "",
   void_path: Text = "",
   route: Journey,
   actual: Journey? = none,
@@ -183,6 +185,24 @@ fn any_journey(edit rng: Rng, landing_count: Int) -> Journey {
   Journey { party, landings }
 }
 
+// Half are new. The rest are an earlier route or log again, some with one small difference.
+fn next_journey(model: Model, edit rng: Rng) -> Journey {
+  landing_count = rng.below(5)
+  if model.entries.is_empty() or rng.below(2) == 0 { return any_journey(edit rng, landing_count) }
+
+  earlier = model.entries[rng.below(model.entries.size)]
+  var journey = if rng.below(4) == 0 { earlier.actual else earlier.route } else { earlier.route }
+  match rng.below(8) {
+    0 => journey.party.guides.reverse()
+    1 => journey.party.clients.reverse()
+    2 => _ = journey.landings.pop()
+    3 => for edit stop in journey.landings { stop.overnight = true }
+    else => {}
+  }
+
+  journey
+}
+
 fn Journey.body(self) -> json.Writer {
   json.object().put("party", @party).put("landings", @landings)
 }
@@ -202,14 +222,24 @@ fn expect_trips_alone_fit(before: Model, after: Model) {
   }
 }
 
-fn submit(edit model: Model, owner: TestClient, route: Journey) {
-  reply = owner.post("/trips", route.body().put("name", "Trip").finish())
+fn submit(edit model: Model, owner: TestClient, name: Text, route: Journey) {
+  reply = owner.post("/trips", route.body().put("name", name).finish())
+  for entry in model.entries {
+    if not entry.is_dropped and entry.name == name and entry.route == route {
+      expect reply.status() == 409 and reply.text_at("error") == "already_booked"
+      expect "/trips/{reply.text_at("trip")}" == entry.path
+      return
+    }
+  }
+
   before = copy model
-  fits = model.try_trip(model.entries.size, Entry { route })
+  fits = model.try_trip(model.entries.size, Entry { name, route })
   expect reply.status() == if fits { 201 } else { 409 }
   expect_trips_alone_fit(before, model)
   if fits {
     model.entries[model.entries.size - 1].path = "/trips/{reply.text_at("id")}"
+  } else {
+    expect reply.text_at("error") == "does_not_fit"
   }
 }
 
@@ -225,9 +255,12 @@ fn record_emergency(edit model: Model, edit rng: Rng, owner: TestClient, trip: T
 }
 
 fn take_step(edit model: Model, edit rng: Rng, owner: TestClient) {
-  (kind, landing_count) = (rng.below(10), rng.below(5))
-  journey = any_journey(edit rng, landing_count)
-  if kind < 2 or model.entries.is_empty() { return submit(edit model, owner, journey) }
+  (kind, name) = (rng.below(12), pick(edit rng, names))
+  journey = next_journey(model, edit rng)
+  if kind is 0 | 1 | 10 | 11 or model.entries.is_empty() {
+    return submit(edit model, owner, name, journey)
+  }
+
   if kind == 2 {
     (permit, year) = (pick(edit rng, permits), pick(edit rng, years))
     return set_limit(edit model, edit rng, owner, permit, year)
@@ -250,8 +283,8 @@ fn take_step(edit model: Model, edit rng: Rng, owner: TestClient) {
     }
     5 | 6 => {
       before = copy model
-      fits = is_open and model.try_trip(at, Entry { ..entry, route: journey })
-      reply = owner.put(entry.path, journey.body().put("name", "Trip").finish())
+      fits = is_open and model.try_trip(at, Entry { ..entry, name, route: journey })
+      reply = owner.put(entry.path, journey.body().put("name", name).finish())
       expect reply.status() == if fits { 200 } else { 409 }
       expect_trips_alone_fit(before, model)
     }
@@ -306,7 +339,7 @@ test "the server accepts, refuses, counts and projects just as a plain model doe
       for year in years { set_limit(edit model, edit rng, owner, id, year) }
     }
 
-    for _ in 0..60 {
+    for _ in 0..72 {
       take_step(edit model, edit rng, owner)
       if rng.below(10) == 0 {
         permit = pick(edit rng, permits)

@@ -131,6 +131,16 @@ pub State is saved_state.Stored {
 
       // An emergency never makes room for a booking.
       proved require every id: Text, day: PersonDay { not limits.overbooks(before, after, id, day) }
+
+      // A new trip never has the name and the route of another, unless that one was canceled.
+      proved require every id: Text, other_id: Text {
+        if before.trips.row(id) is none
+            and trips.row(id) is some(trip)
+            and other_id != id
+            and trips.row(other_id) is some(other) {
+          other.status is :canceled or other.name != trip.name or other.route != trip.route
+        }
+      }
     }
   }
 }
