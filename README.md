@@ -84,6 +84,14 @@ with the same `idempotency-key` header gets its first reply again. A paged list 
   made, with a camp for each night.
 - **Days** are `charged` from the moment they're booked, and `landed` once a log or an emergency has
   them. A projection with `counting=landed` shows what happens if no more trips go out.
+- **A booking that's sent again** gets 409 `already_booked`, if a trip that isn't canceled has the
+  same name, and its route has the same party and landings. `trip` is that trip's id, or the oldest
+  one's. It doesn't matter who sent it, or whether it's been logged. Lists have to be in the same
+  order, and a field that's left out is the same as its default. This comes after any 400, and before
+  `does_not_fit`. Reroutes, logs and emergencies are never refused as repeats.
+- **Only an exact repeat is caught.** Any difference makes another trip, so a real second outing just
+  needs another name. But so does a slip in retyping one, or a repeat that arrives after its trip
+  was changed by a reroute, or canceled. A client that retries should send an `idempotency-key` too.
 - **A trip that doesn't fit** gets 409 `does_not_fit`, with `problems`. Each has a `kind`:
   `over_allotment`, `group_too_large`, `no_terms`, `unknown_permit` or `unknown_person`. An
   emergency gets 201, with the same list as `warnings`.
@@ -101,6 +109,8 @@ running out of memory or time, after which a change saves nothing.
   words. This holds of a store that started empty, and nothing checks data that's edited by hand.
 - A trip is saved only if its group fits at each landing. A log may also have a group as large as
   that trip's route or last log had on the same permit that year.
+- A new trip never has the name, party and landings of another that isn't canceled. Doubles that
+  were already saved stay, and a reroute can make one.
 - Only an emergency raises a season's total past its allotment. A season can also be over because the
   owner cut its allotment.
 - An emergency doesn't make room for a booking: no route takes a day that only an emergency had,
@@ -113,10 +123,12 @@ running out of memory or time, after which a change saves nothing.
 **Proved of the functions that the routes call:**
 - A season's `charged` counts each person on each date that's due just once, and `landed` does the
   same for logs and emergencies. The season report's numbers come from those counts.
-- A well-formed route or log, for a trip that its sender may still change, is accepted exactly when
-  its people are registered, its groups fit, and each season that it lands in ends up within its
-  allotment or no higher than it was, and no emergency made room for it. One that's refused changes
-  nothing.
+- A booking is taken for a repeat exactly when a trip that isn't canceled has its name and route.
+  The trip that's found has the lowest id of those, which the store gives to the oldest.
+- A well-formed booking that's no repeat, or a reroute or log for a trip that its sender may still
+  change, is accepted exactly when its people are registered, its groups fit, and each season that it
+  lands in ends up within its allotment or no higher than it was, and no emergency made room for it.
+  One that's refused changes nothing.
 - An emergency is saved just as it was sent, and is refused only if its trip doesn't exist. That
   starts from a signed-in request that has been read, and stops short of the store's memory and disk.
 - Each projected year is what the permit's rule gives for the allotment before it and the best use
@@ -131,7 +143,8 @@ running out of memory or time, after which a change saves nothing.
 - That each route passes on what it was sent, and replies with what was worked out. Acceptances,
   totals and projections are compared with a plain model over random seasons.
 - Which itineraries are malformed, the `problems` and `warnings` in a reply, and the lists.
-- That bookings and emergencies survive races, crashes and retries.
+- That bookings and emergencies survive races, crashes and retries, and that a repeat is known after
+  a restart, and however its JSON is written.
 - That the largest trips and emergencies fit a request's limits.
 - That a server with 128 MB of memory, once trips have filled it, still records twenty of the largest
   emergencies. On a disk that takes no writes, an emergency gets 507 and can be sent again.

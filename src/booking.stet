@@ -1,8 +1,8 @@
 // Everything that charges the permits: trips, which have to fit, and emergencies, which don't.
 import ./dues { due, is_settled }
 import ./emergencies { Emergency }
-import ./ids { PermitId }
-import ./itinerary { Visit }
+import ./ids { Name, PermitId }
+import ./itinerary { Itinerary, Visit }
 import ./ledger { Basis, Ledger, PersonDay }
 import ./limits { Problem }
 import ./permits { Permit, Season }
@@ -10,6 +10,28 @@ import ./state { State }
 import ./trips { Trip }
 
 pub data Refusal { problems: List<Problem> }
+
+// Returns the id of the oldest trip that a booking repeats, if there is one. Ids sort by age.
+pub fn already_booked(state: State, name: Name, route: Itinerary) -> Text? {
+  claim if result is some(id) { is_repeat_of(state, id, name, route) }
+  claim every id: Text {
+    if is_repeat_of(state, id, name, route) { result is some(oldest) and oldest <= id }
+  }
+
+  alike = state.trips.all_with_key(it => it.booking, trips.fingerprint(name, route))
+  for id in alike.keys() {
+    if state.trips.get(id) is some(trip) and trip.name == name and trip.route == route { return id }
+  }
+
+  none
+}
+
+spec fn is_repeat_of(state: State, id: Text, name: Name, route: Itinerary) -> Bool {
+  state.trips.row(id) is some(trip)
+    and trip.status is not :canceled
+    and trip.name == name
+    and trip.route == route
+}
 
 // Saves a new trip, or a new version of one, whose charges replace the last version's.
 pub fn book(edit state: State, id: Text, trip: Trip) {

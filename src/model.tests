@@ -3,7 +3,7 @@
 import json { Json }
 import random { Rng }
 import server/scenarios { TestClient }
-import ./scenes { log_in_owner, person, terms, with_server }
+import ./scenes { log_in_owner, path_of_repeated, person, terms, with_server }
 
 with scenarios
 
@@ -226,8 +226,7 @@ fn submit(edit model: Model, owner: TestClient, name: Text, route: Journey) {
   reply = owner.post("/trips", route.body().put("name", name).finish())
   for entry in model.entries {
     if not entry.is_dropped and entry.name == name and entry.route == route {
-      expect reply.status() == 409 and reply.text_at("error") == "already_booked"
-      expect "/trips/{reply.text_at("trip")}" == entry.path
+      expect path_of_repeated(reply) == entry.path
       return
     }
   }

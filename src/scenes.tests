@@ -64,6 +64,12 @@ pub fn path_of(booked: Reply) -> Text {
   "/trips/{booked.text_at("id")}"
 }
 
+// The path of the trip that a booking was refused for repeating.
+pub fn path_of_repeated(refused: Reply) -> Text {
+  expect refused.status() == 409 and refused.text_at("error") == "already_booked"
+  "/trips/{refused.text_at("trip")}"
+}
+
 pub fn log_of(landings: Landings) -> Text { json.object().put("landings", landings).finish() }
 
 // The body for an emergency landing by Gus and these clients, on a day in July.

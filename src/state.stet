@@ -8,7 +8,7 @@ import ./ids { Name, PermitId, PersonId }
 import ./ledger { Ledger, PersonDay }
 import ./limits
 import ./permits { Permit, Season, Terms }
-import ./trips { Trip }
+import ./trips { Trip, TripIndexes }
 
 // Clients and guides share one register, since someone may guide one trip and pay for another.
 // `account` is the member id of a guide who has been given a login.
@@ -18,7 +18,7 @@ pub type State {
   pub permits: store.Table<PermitId, Permit> = store.Table(),
   pub seasons: store.Table<Season, Terms> = store.Table(),
   pub people: store.Table<PersonId, Person> = store.Table(),
-  pub trips: store.Table<Text, Trip> = store.Table(),
+  pub trips: store.Table<Text, Trip, store.InMemory, TripIndexes> = store.Table(),
   pub emergencies: store.Table<Text, Emergency, store.InMemory, EmergencyIndexes> = store.Table(),
   pub ledger: Ledger = Ledger(),
 }

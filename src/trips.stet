@@ -1,4 +1,7 @@
 // A guided trip, from its booking to its log.
+import json
+import xxh
+import server/store
 import ./ids { Name }
 import ./itinerary { Itinerary, Visit }
 
@@ -37,5 +40,17 @@ pub spec fn Trip.has_visits(self, visits: [Visit]) -> Bool {
     :booked => @route.has_visits(visits)
     :logged(log) => log.has_visits(visits)
     :canceled => visits.size == 0
+  }
+}
+
+// A whole route can be too long for an index's key, so a booking is looked up by this. Different
+// bookings may share one.
+pub fn fingerprint(name: Name, route: Itinerary) -> u64 { xxh.xxh64(json.encode((name, route))) }
+
+pub data TripIndexes { booking: store.Index<u64> }
+
+pub TripIndexes is store.Indexes<Text, Trip> {
+  fn add_keys(edit self, _id: Text, trip: Trip) {
+    if trip.status is not :canceled { @booking.add(fingerprint(trip.name, trip.route)) }
   }
 }

@@ -25,14 +25,14 @@ fn send(api: web.Client, method: Literal, path: Url, key: Text, body: Str) -> (I
   (reply.status, reply.full_body())
 }
 
-fn book(guide: web.Client, year: Int, landings: Int) -> (Int, List<u8>) {
+fn book(guide: web.Client, year: Int, landings: Int, key: Str = "trip") -> (Int, List<u8>) {
   plan = Plan {
     name: "Long",
     party: party_of(200),
     landings: daily_landings(permit, year, landings),
   }
 
-  send(guide, "POST", "/trips", "trip-{year}", json.encode(plan))
+  send(guide, "POST", "/trips", "{key}-{year}", json.encode(plan))
 }
 
 // Books the largest party, in a new year each time, until that's refused.
@@ -48,8 +48,8 @@ fn book_until_full(owner: web.Client, guide: web.Client, from_year: Int, landing
 }
 
 // Nothing else that a guide sends may use up the emergencies' room. A short trip can still be
-// canceled, and its booking still gets its first reply. Canceling a long one may need more memory
-// than a request gets by now.
+// canceled, and its booking still gets its first reply, or 409 under another key. Canceling a long
+// one may need more memory than a request gets by now.
 fn check_other_writes(guide: web.Client, trip: Text) {
   plan = json.encode(Plan { name: "Short", party: party_of(2), landings: [] })
   statuses = [
@@ -57,10 +57,11 @@ fn check_other_writes(guide: web.Client, trip: Text) {
     send(guide, "PUT", "/trips/{trip}", "reroute", plan).0,
     send(guide, "PUT", "/trips/{trip}/log", "log", `{"landings": []}`).0,
     book(guide, first_year, landings: 1).0,
+    book(guide, first_year, landings: 1, key: "again").0,
     send(guide, "POST", "/trips/{trip}/cancel", "cancel", "").0,
   ]
 
-  if statuses != [507, 507, 507, 201, 200] { panic("the other writes got {statuses}") }
+  if statuses != [507, 507, 507, 201, 409, 200] { panic("the other writes got {statuses}") }
 }
 
 fn main() {

@@ -7,11 +7,21 @@ import web
 import ./support/built { Plan, daily_landings, longest_id, party_of, put }
 
 data Trip is Json { id: Text }
+data Repeat is Json { trip: Text }
 data Usage is Json { charged: Int, landed: Int }
 data Report is Json { permits: List<Usage> }
 data Later is Json { projected: Int }
 data Projection is Json { later: List<Later> }
 data Projections is Json { permits: List<Projection> }
+
+fn check_repeat(api: web.Client, plan: Plan, id: Text) {
+  body = json.encode(plan).into_bytes()
+  request = web.Request { method: "POST", body: :bytes("application/json", body) }
+  :response(reply) = api.send("/trips", request) else panic("the server didn't reply")
+  if reply.status != 409 or json.decode<Repeat>(reply.full_body()).trip != id {
+    panic("a repeat wasn't refused")
+  }
+}
 
 // Books a trip on one permit, and then reroutes and logs it onto others, so that every day moves.
 fn run_trip(api: web.Client, people: Int, landings: Int) {
@@ -24,6 +34,7 @@ fn run_trip(api: web.Client, people: Int, landings: Int) {
 
   id = api.post_json<Trip>("/trips", json.encode(plans[0])).id
   put(api, "/trips/{id}", json.encode(plans[1]))
+  check_repeat(api, plans[1], id)
   put(
     api,
     "/trips/{id}/log",

@@ -27,7 +27,7 @@ test "each charged day is listed once, with what it was charged for" {
     (_, gus) = open_for_business(allotment: 3)
     route = plan(["ann"], [lunch("park", 1), lunch("park", 1), camp("forest", 1)])
     trip = path_of(gus.post("/trips", route))
-    expect gus.post("/trips", route).status() == 201
+    expect gus.post("/trips", route.replace("Outer", "Inner")).status() == 201
     id = gus.post("{trip}/emergencies", emergency("park", 1, ["ann"])).text_at("emergency.id")
 
     days = gus.get("/permits/park/seasons/2027/days")

@@ -9,10 +9,19 @@ import ../state { database, State }
 
 const full_percent = 70
 
-fn is_full() -> Bool {
+// A change can't read the memory in use, so ask this before it.
+pub fn is_full() -> Bool {
   limit = runtime.read(:memory_limit) else return false
   used = runtime.read(:memory_long_lived) else return false
   used >= limit / 100 * full_percent
+}
+
+// Call this inside the change, so that a repeat of a write that was saved still gets its first
+// reply.
+pub fn refuse_if(was_full: Bool) {
+  if was_full {
+    fail error.new(507, "the rest of memory is kept for emergencies", code: "memory")
+  }
 }
 
 // Like `database.write`, for a change by which a guide adds anything but an emergency.
@@ -23,11 +32,7 @@ pub inline fn write(
 ) -> Response {
   was_full = is_full()
   database.write(request, caller, (state, tx) => {
-    // It's refused in here, so that a repeat of a write that was saved still gets its first reply.
-    if was_full {
-      fail error.new(507, "the rest of memory is kept for emergencies", code: "memory")
-    }
-
+    refuse_if(was_full)
     change(edit state, edit tx)
   })
 }

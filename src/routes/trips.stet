@@ -82,7 +82,12 @@ fn Plan.route(self) -> Itinerary { checked(Itinerary { party: @party, landings: 
 
 fn submit(caller: Employee, request: Request, plan: Plan) -> Response {
   route = plan.route()
-  room.write(request, caller, (state, tx) => {
+  was_full = room.is_full()
+  database.write(request, caller, (state, tx) => {
+    // A guide is told that the trip is booked, even if there would be no room for it now.
+    if booking.already_booked(state, plan.name, route) is some(trip) { return repeated(trip) }
+    room.refuse_if(was_full)
+
     id = tx.new_id()
     if state.trips.has(id) { panic("no id is given out twice") }
     save(edit state, id, Trip { name: plan.name, submitted_by: access.author(tx), route }, 201)
@@ -171,4 +176,11 @@ fn refused(refusal: Refusal) -> Response {
     message,
     problems: refusal.problems,
   }))
+}
+
+data RepeatView is Json { error: Text, message: Text, trip: Text }
+
+fn repeated(trip: Text) -> Response {
+  message = "a trip with this name, party and landings is already booked"
+  http.json(409, json.encode(RepeatView { error: "already_booked", message, trip }))
 }

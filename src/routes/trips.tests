@@ -1,8 +1,10 @@
 import tasks
-import server/scenarios { Reply, TestClient }
+import server/scenarios { Reply, TestClient, kill, start }
 import ../itinerary { Landing }
 import ../samples { camp, gus_with, lunch }
-import ../scenes { hire, log_of, open_for_business, path_of, plan, with_server }
+import ../scenes {
+  hire, log_of, open_for_business, path_of, path_of_repeated, plan, terms, with_server,
+}
 
 with scenarios
 
@@ -115,8 +117,85 @@ test "a booking that's sent twice is one trip, so its log gives back the days th
 
     expect gus.put("{trip}/log", log_of([lunch("park", 1)])).status() == 200
     expect gus.get("/seasons/2027").int_at("permits.1.charged") == 2
-    expect again.status() == 409 and again.text_at("error") == "already_booked"
-    expect "/trips/{again.text_at("trip")}" == trip
+    expect path_of_repeated(again) == trip
+  })
+}
+
+test "a repeat is known whoever sends it and however it's written, even if it wouldn't fit now" {
+  with_server(() => {
+    (owner, gus) = open_for_business(allotment: 2)
+    booking = plan(["ann", "bo"], [lunch("park", 1)])
+    trip = path_of(gus.post("/trips", booking))
+    expect owner.put("/permits/park/seasons/2027", terms(0, 1)).status() == 200
+    kill()
+    start([])
+
+    expect path_of_repeated(owner.post("/trips", booking)) == trip
+    for defaults in ["", `,"place":null`, `,"overnight":false`, `,"left_before":[]`] {
+      reworded = `{"landings":[{"permit":"park","date":"2027-07-01"`
+        + defaults
+        + `}], "party":{"clients":["ann","bo"],"guides":["gus"]}, "name":"Outer\u0020coast"}`
+      expect path_of_repeated(gus.post("/trips", reworded)) == trip
+    }
+  })
+}
+
+test "any difference makes a booking another trip" {
+  with_server(() => {
+    (_, gus) = open_for_business(allotment: 9)
+    (first, last) = (lunch("park", 1), lunch("forest", 1))
+    booking = plan(["ann", "bo"], [first, last])
+    bookings = [
+      booking,
+      booking.replace("Outer coast", "outer coast"),
+      booking.replace("Outer coast", "Outer coast "),
+      booking.replace("gus", "cy"),
+      plan(["bo", "ann"], [first, last]),
+      plan(["ann", "bo"], [last, first]),
+      plan(["ann", "bo"], [first, last, last]),
+      plan(["ann", "bo"], [first, lunch("forest", 2)]),
+      plan(["ann", "bo"], [first, camp("forest", 1)]),
+      plan(["ann", "bo"], [first, Landing { ..last, place: "Shell Beach" }]),
+      plan(["ann", "bo"], [first, Landing { ..last, left_before: ["ann", "bo"] }]),
+      plan(["ann", "bo"], [first, Landing { ..last, left_before: ["bo", "ann"] }]),
+    ]
+
+    paths = bookings.map(sent => path_of(gus.post("/trips", sent)))
+    expect bookings.map(sent => path_of_repeated(gus.post("/trips", sent))) == paths
+  })
+}
+
+test "a reroute may make a double, and a repeat is told of the oldest that isn't canceled" {
+  with_server(() => {
+    (_, gus) = open_for_business(allotment: 9)
+    (early, late) = (plan(["ann"], [lunch("park", 1)]), plan(["ann"], [lunch("park", 2)]))
+    older = path_of(gus.post("/trips", early))
+    newer = path_of(gus.post("/trips", late))
+    expect gus.put(older, late).status() == 200
+    kill()
+    start([])
+
+    expect path_of_repeated(gus.post("/trips", late)) == older
+    expect gus.post("{older}/cancel", "").status() == 200
+    expect path_of_repeated(gus.post("/trips", late)) == newer
+    expect gus.post("/trips", early).status() == 201
+  })
+}
+
+test "whatever fails, a booking that's sent at once and again with no key is one trip" {
+  set_time_limit(5m)
+  with_server(() => {
+    (owner, gus) = open_for_business(allotment: 1)
+    booking = plan(["ann"], [lunch("park", 1)])
+    var replies = simulate(() => tasks.map([gus, owner], sender => sender.post("/trips", booking)))
+    replies.push(gus.post("/trips", booking))
+
+    saved = gus.get("/trips")
+    expect saved.int_at("items.size") == 1
+    expect replies.count(reply => reply.end is :status(201)) <= 1
+    for reply in replies {
+      if reply.end is :status(201 | 409) { expect reply.contains(saved.text_at("items.0.id")) }
+    }
   })
 }
 
