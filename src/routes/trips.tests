@@ -43,6 +43,18 @@ test "a route that makes no sense is a bad request" {
   })
 }
 
+test "a route on which clients land with no guide is refused" {
+  with_server(() => {
+    (_, gus) = open_for_business(allotment: 9)
+    trip = path_of(gus.post("/trips", plan(["ann"], [lunch("park", 9)])))
+    alone = plan(["ann", "bo", "cy"], [Landing { ..lunch("park", 1), left_before: ["gus"] }])
+    refused = if each(true, false) { gus.post("/trips", alone) } else { gus.put(trip, alone) }
+
+    expect refused.status() == 400 and refused.text_at("error") == "no_guide"
+    expect gus.get("/seasons/2027").int_at("permits.1.charged") == 1
+  })
+}
+
 test "a refused change leaves the booking as it was, and canceling frees its days" {
   with_server(() => {
     (_, gus) = open_for_business(allotment: 2)
