@@ -42,6 +42,13 @@ pub spec fn has_left(person: PersonId, landings: [Landing]) -> Bool {
   any landing in landings { landing.left_before.has(person) }
 }
 
+// At each landing, one of the guides who set out has yet to leave.
+pub spec fn Itinerary.is_guided(self) -> Bool {
+  every i in 0..@landings.size {
+    any guide in @party.guides { not has_left(guide, @landings[..i + 1]) }
+  }
+}
+
 pub fn Itinerary.visits(self) -> List<Visit> {
   claim @has_visits(result)
 

@@ -2,7 +2,7 @@
 // answer. The model is written from SPEC.md and NOTES.md, and calls none of the server's code.
 import json { Json }
 import random { Rng }
-import server/scenarios { TestClient }
+import server/scenarios { Reply, TestClient }
 import ./scenes { log_in_owner, path_of_repeated, person, terms, with_server }
 
 with scenarios
@@ -52,6 +52,14 @@ fn is_there(journey: Journey, who: Text, at: Int) -> Bool {
 }
 
 fn group_at(journey: Journey, at: Int) -> Int { people.count(who => is_there(journey, who, at)) }
+
+fn lacks_guide(journey: Journey) -> Bool {
+  for at in 0..journey.landings.size {
+    if not journey.party.guides.any(who => is_there(journey, who, at)) { return true }
+  }
+
+  false
+}
 
 fn counts(journey: Journey, permit: Text, date: Text, who: Text) -> Bool {
   if journey.party.guides.has(who) and permit != "tribal" { return false }
@@ -170,6 +178,7 @@ fn any_journey(edit rng: Rng, landing_count: Int) -> Journey {
   guide_count = 1 + rng.below(2)
   party = Group { guides: present[..guide_count], clients: present[guide_count..] }
 
+  rng.shuffle(edit present)  // Guides are as likely to leave first as clients.
   var landings = List<Stop>()
   for date in List.filled_by(landing_count, _ => pick(edit rng, dates)).sorted() {
     var left_before = List<Text>()
@@ -222,8 +231,13 @@ fn expect_trips_alone_fit(before: Model, after: Model) {
   }
 }
 
+fn expect_no_guide(reply: Reply) {
+  expect reply.status() == 400 and reply.text_at("error") == "no_guide"
+}
+
 fn submit(edit model: Model, owner: TestClient, name: Text, route: Journey) {
   reply = owner.post("/trips", route.body().put("name", name).finish())
+  if lacks_guide(route) { return expect_no_guide(reply) }
   for entry in model.entries {
     if not entry.is_dropped and entry.name == name and entry.route == route {
       expect path_of_repeated(reply) == entry.path
@@ -281,9 +295,11 @@ fn take_step(edit model: Model, edit rng: Rng, owner: TestClient) {
       if is_open { model.entries[at].is_dropped = true }
     }
     5 | 6 => {
+      reply = owner.put(entry.path, journey.body().put("name", name).finish())
+      if lacks_guide(journey) { return expect_no_guide(reply) }
+
       before = copy model
       fits = is_open and model.try_trip(at, Entry { ..entry, name, route: journey })
-      reply = owner.put(entry.path, journey.body().put("name", name).finish())
       expect reply.status() == if fits { 200 } else { 409 }
       expect_trips_alone_fit(before, model)
     }

@@ -129,6 +129,14 @@ pub State is saved_state.Stored {
         }
       }
 
+      // A route is accepted only with a guide at each landing. One that was saved without can
+      // still be logged or canceled.
+      proved require every id: Text {
+        if trips.row(id) is some(trip) and trip.status is :booked and before.trips.row(id) != trip {
+          trip.route.is_guided()
+        }
+      }
+
       // An emergency never makes room for a booking.
       proved require every id: Text, day: PersonDay { not limits.overbooks(before, after, id, day) }
 
