@@ -19,8 +19,6 @@ SPEC.md is silent on these. Each says what the service does until the owner deci
    keeps those days and the season stays over. The alternative is to refuse such a log.
 7. **Is a stand-in one of a trip's own guides?** No. Only the route's guides are, so someone who's
    named just in the log can't correct it. The alternative is to let the log's guides in too.
-8. **May every guide leave early?** Yes, even before the first landing, and the clients are then
-   counted without them. The alternative is to require a guide at each landing of a route.
 
 ## Rules that must always hold
 1. One person on one date counts at most once against a permit, however many landings they make,
@@ -34,6 +32,8 @@ SPEC.md is silent on these. Each says what the service does until the owner deci
 6. Only the owner changes a permit, and only the owner or a trip's own guides change that trip.
 7. Sending the same booking again never makes a second trip, even when the two arrive at once or the
    server restarts between them. README.md says which bookings are the same.
+8. Every route that's accepted has a guide at each landing.
+9. A booking or a reroute that's refused changes nothing.
 
 ## Other rules
 - A season can be over its allotment, after an emergency or because the owner cut it. It then takes
@@ -44,6 +44,8 @@ SPEC.md is silent on these. Each says what the service does until the owner deci
 - A trip needs terms for each permit and year that it lands in. A projection never becomes the terms.
 - A trip needs a guide, and nobody is in its party twice. Landings on land that needs no permit are
   left out. A site that's under two permits is listed once for each.
+- A route needs a guide even at a landing that all of its clients have left before. One that's
+  already saved without a guide stays, and can be logged, canceled, or rerouted to have one.
 - Any number of different trips may have the same person on the same day, which takes no more days.
   But each costs more time and disk than the last.
 - A log replaces the whole route, and sending another corrects it. A logged trip can't be rerouted
@@ -57,8 +59,8 @@ SPEC.md is silent on these. Each says what the service does until the owner deci
 - Once the data takes 70% of the server's memory (`STET_MEMORY`), new people, trips, reroutes and logs
   get 507, so that there's still room for emergencies. Those get 507 or 503 only when that room has
   been used up too, or the disk takes no writes, and then have to be sent again. While memory is that
-  full, canceling a very large trip may get 507, and a long page of emergencies may get 503. A repeated
-  booking still gets `already_booked`.
+  full, canceling a very large trip may get 507, and a long page of emergencies may get 503. A route
+  still gets its `no_guide` or `already_booked`.
 - Entering a permit charges its earlier emergencies in one change, which gets 422 if they come to
   more than about 100,000 days. The owner then has to void some first.
 - A permit's method can't change. Permits, people and trips are never deleted.

@@ -82,6 +82,8 @@ with the same `idempotency-key` header gets its first reply again. A paged list 
 - **A landing** has `date`, `permit`, `place?`, `overnight?` and `left_before?`, which names those
   who left early and miss this landing and all later ones. List landings in the order that they're
   made, with a camp for each night.
+- **A route needs a guide at each landing.** Otherwise a booking or a reroute gets 400 `no_guide`,
+  unless it has another 400. A log may have such a landing, since a guide can be taken off hurt.
 - **Days** are `charged` from the moment they're booked, and `landed` once a log or an emergency has
   them. A projection with `counting=landed` shows what happens if no more trips go out.
 - **A booking that's sent again** gets 409 `already_booked`, if a trip that isn't canceled has the
@@ -109,6 +111,8 @@ running out of memory or time, after which a change saves nothing.
   words. This holds of a store that started empty, and nothing checks data that's edited by hand.
 - A trip is saved only if its group fits at each landing. A log may also have a group as large as
   that trip's route or last log had on the same permit that year.
+- A booking or a reroute is saved only if one of its guides is still there at each landing. A route
+  that was already saved without one stays.
 - A new trip never has the name, party and landings of another that isn't canceled. Doubles that
   were already saved stay, and a reroute can make one.
 - Only an emergency raises a season's total past its allotment. A season can also be over because the
@@ -123,12 +127,13 @@ running out of memory or time, after which a change saves nothing.
 **Proved of the functions that the routes call:**
 - A season's `charged` counts each person on each date that's due just once, and `landed` does the
   same for logs and emergencies. The season report's numbers come from those counts.
+- A route is taken to lack a guide exactly when all of its guides have left by one of its landings.
 - A booking is taken for a repeat exactly when a trip that isn't canceled has its name and route.
   The trip that's found has the lowest id of those, which the store gives to the oldest.
-- A well-formed booking that's no repeat, or a reroute or log for a trip that its sender may still
+- Once it's past those two checks, a well-formed route or log, for a trip that its sender may still
   change, is accepted exactly when its people are registered, its groups fit, and each season that it
   lands in ends up within its allotment or no higher than it was, and no emergency made room for it.
-  One that's refused changes nothing.
+  One that doesn't fit changes nothing.
 - An emergency is saved just as it was sent, and is refused only if its trip doesn't exist. That
   starts from a signed-in request that has been read, and stops short of the store's memory and disk.
 - Each projected year is what the permit's rule gives for the allotment before it and the best use
@@ -142,6 +147,7 @@ running out of memory or time, after which a change saves nothing.
 **Only tested:**
 - That each route passes on what it was sent, and replies with what was worked out. Acceptances,
   totals and projections are compared with a plain model over random seasons.
+- That a request which is refused for any other reason changes nothing, and which refusal comes first.
 - Which itineraries are malformed, the `problems` and `warnings` in a reply, and the lists.
 - That bookings and emergencies survive races, crashes and retries, and that a repeat is known after
   a restart, and however its JSON is written.

@@ -72,6 +72,12 @@ pub fn Itinerary.visits(self) -> List<Visit> {
   visits
 }
 
+pub fn Itinerary.has_guide_at_each_landing(self) -> Bool {
+  claim result == @is_guided()
+
+  @visits().all(visit => not visit.party.guides.is_empty())
+}
+
 pub spec fn Itinerary.has_visits(self, visits: [Visit]) -> Bool {
   visits.size == @landings.size and every i, visit in visits { is_visit_of(self, i, visit) }
 }

@@ -5,9 +5,9 @@ import ./itinerary { Landings, People }
 import ./main
 import ./samples { gus_with, july }
 
-pub fn with_server(scene: fn()) {
-  scenarios.run(main.main, settings: ["OWNER_NAME=olga", "OWNER_PASSWORD=olga password"], scene)
-}
+pub const owner_settings: [Str] = ["OWNER_NAME=olga", "OWNER_PASSWORD=olga password"]
+
+pub fn with_server(scene: fn()) { scenarios.run(main.main, settings: owner_settings, scene) }
 
 pub fn log_in(name: Str) -> TestClient {
   as_user(name)

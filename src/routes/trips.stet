@@ -84,6 +84,8 @@ fn submit(caller: Employee, request: Request, plan: Plan) -> Response {
   route = plan.route()
   was_full = room.is_full()
   database.write(request, caller, (state, tx) => {
+    check_guided(route)
+
     // A guide is told that the trip is booked, even if there would be no room for it now.
     if booking.already_booked(state, plan.name, route) is some(trip) { return repeated(trip) }
     room.refuse_if(was_full)
@@ -96,7 +98,11 @@ fn submit(caller: Employee, request: Request, plan: Plan) -> Response {
 
 fn reroute(caller: Employee, request: Request, id: Str, plan: Plan) -> Response {
   route = plan.route()
-  room.write(request, caller, (state, tx) => {
+  was_full = room.is_full()
+  database.write(request, caller, (state, tx) => {
+    check_guided(route)
+    room.refuse_if(was_full)
+
     trip = trip_to_replan(state, tx, id)
     save(edit state, id, Trip { ..trip, name: plan.name, route }, 200)
   })
@@ -164,6 +170,14 @@ fn checked(take itinerary: Itinerary) -> Itinerary {
       "someone in left_before isn't in the party, or has already left",
       code: "leaver_not_in_party",
     )
+  }
+}
+
+// A log isn't held to this, since a guide can be taken off hurt. It's checked inside the change, so
+// that a retry of any route that was saved still gets its first reply.
+fn check_guided(route: Itinerary) {
+  if not route.has_guide_at_each_landing() {
+    fail error.bad_request("a route needs a guide at each landing", code: "no_guide")
   }
 }
 

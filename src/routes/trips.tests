@@ -1,10 +1,14 @@
 import tasks
+import server/rules
+import server/saved_state
 import server/scenarios { Reply, TestClient, kill, start }
 import ../itinerary { Landing }
+import ../main
 import ../samples { camp, gus_with, lunch }
 import ../scenes {
   hire, log_of, open_for_business, path_of, path_of_repeated, plan, terms, with_server,
 }
+import ../trips { Author }
 
 with scenarios
 
@@ -52,6 +56,81 @@ test "a route on which clients land with no guide is refused" {
 
     expect refused.status() == 400 and refused.text_at("error") == "no_guide"
     expect gus.get("/seasons/2027").int_at("permits.1.charged") == 1
+  })
+}
+
+test "a route's other flaws are reported before a landing with no guide" {
+  with_server(() => {
+    (_, gus) = open_for_business(allotment: 9)
+    trip = path_of(gus.post("/trips", plan([], [])))
+    alone = Landing { ..lunch("park", 2), left_before: ["gus"] }
+    crowd: People = List.filled_by(100, i => "client-{i}")
+    flawed: List<(Text, Text)> = [
+      ("too_large", plan(crowd, [alone] + List.filled(50, lunch("park", 2)))),
+      ("listed_twice", plan(["ann", "ann"], [alone])),
+      ("out_of_order", plan(["ann"], [alone, lunch("park", 1)])),
+      ("leaver_not_in_party", plan(["ann"], [alone, alone])),
+      ("no_guide", plan([], [alone])),
+    ]
+
+    for (flaw, route) in flawed {
+      for refused in [gus.post("/trips", route), gus.put(trip, route)] {
+        expect refused.status() == 400 and refused.text_at("error") == flaw
+      }
+    }
+  })
+}
+
+test "a log or an emergency may have clients ashore with no guide" {
+  with_server(() => {
+    (_, gus) = open_for_business(allotment: 9)
+    trip = path_of(gus.post("/trips", plan(["ann"], [lunch("park", 1)])))
+    alone = Landing { ..lunch("park", 1), left_before: ["gus"] }
+    expect gus.put("{trip}/log", log_of([alone])).status() == 200
+
+    report = `{"date":"2027-07-02","permit":"park","party":{"guides":[],"clients":["ann"]}}`
+    expect gus.post("{trip}/emergencies", report).status() == 201
+    expect gus.get("/seasons/2027").int_at("permits.1.landed") == 2
+  })
+}
+
+// Saves a route that has no guide, as earlier releases could.
+fn save_old_trip() {
+  landings: Landings = [Landing { ..lunch("park", 1), left_before: ["gus"] }]
+  route = Itinerary { party: gus_with(["ann"]), landings }
+  trip = Trip { name: "Outer coast", submitted_by: Author { account: "", name: "gus" }, route }
+  with saved_state.Store = database.open() {
+    database.change(rules.no_caller(), (state, tx) => {
+      tx.skip_proof()
+      booking.book(edit state, "old", trip) catch _ { panic("the old trip doesn't fit") }
+    })
+  }
+}
+
+fn main_with_old_trip() -> u8 {
+  if Env.get("OLD_TRIP") is not none {
+    save_old_trip() catch _ { return 1 }
+  }
+
+  main.main()
+}
+
+test "a saved route with no guide can be logged, canceled, or rerouted to have one" {
+  scenarios.run(main_with_old_trip, settings: scenes.owner_settings, () => {
+    (_, gus) = open_for_business(allotment: 9)
+    kill()
+    start(["OLD_TRIP=yes"])
+    alone = Landing { ..lunch("park", 1), left_before: ["gus"] }
+    expect gus.put("/trips/old", plan(["ann"], [alone])).text_at("error") == "no_guide"
+    expect gus.post("/trips", plan(["ann"], [alone])).text_at("error") == "no_guide"
+
+    changed = match each(0..3) {
+      0 => gus.put("/trips/old/log", log_of([alone]))
+      1 => gus.post("/trips/old/cancel", "")
+      else => gus.put("/trips/old", plan(["ann"], [lunch("park", 1)]))
+    }
+
+    expect changed.status() == 200
   })
 }
 
