@@ -1,24 +1,7 @@
 # Notes
 
 ## Open questions
-SPEC.md is silent on these. Each says what the service does until the owner decides otherwise.
-
-1. **How does underuse shrink a permit?** Each permit has its own rule, which the owner enters. If
-   the best of the last few seasons used less than a set share of the allotment, the allotment falls
-   to that use plus some headroom. A permit without a rule never shrinks, and none ever grows.
-2. **May an ordinary landing be logged over a limit?** No, since SPEC.md allows that only for an
-   emergency. The log is refused until the owner raises the limit, or the guide takes that landing
-   out and records it as an emergency. Until then the trip is charged by its route.
-3. **Do guides count toward group size?** Yes, always. Group size also applies to a landing that
-   isn't charged, such as lunch on a permit that only counts camps.
-4. **Does a camp also count on the next morning's date?** No. It counts on the date that its night
-   begins. If a manager charges for the morning too, list a landing on that date.
-5. **What is a season?** A calendar year, with no opening or closing date.
-6. **May a log have an emergency's days in a season that's over?** Yes, since it adds nothing to the
-   total, and a guide will often list that landing. If the owner then voids the emergency, the log
-   keeps those days and the season stays over. The alternative is to refuse such a log.
-7. **Is a stand-in one of a trip's own guides?** No. Only the route's guides are, so someone who's
-   named just in the log can't correct it. The alternative is to let the log's guides in too.
+None.
 
 ## Rules that must always hold
 1. One person on one date counts at most once against a permit, however many landings they make,
@@ -36,9 +19,17 @@ SPEC.md is silent on these. Each says what the service does until the owner deci
 9. A booking or a reroute that's refused changes nothing.
 
 ## Other rules
+- A season is a calendar year, with no opening or closing date.
+- A camp counts on the date that its night begins. If a manager charges for the morning too, list a
+  landing on that date.
+- Guides always count toward group size. Group size also applies to a landing that isn't charged,
+  such as lunch on a permit that only counts camps.
+- A log that's over a limit is refused until the owner raises the limit, or the guide takes that
+  landing out and records it as an emergency. Until then the trip is charged as it was.
 - A season can be over its allotment, after an emergency or because the owner cut it. It then takes
   only a trip, reroute or log that doesn't raise its total. Nor may a trip or a reroute then take a
-  day that's charged just for an emergency, since the owner may void that. A log may.
+  day that's charged just for an emergency, since the owner may void that. A log may, and if
+  the emergency is then voided, the log keeps those days and the season stays over.
 - If the owner cuts a group size, booked trips stand and can be logged with a group as large as was
   accepted. A reroute has to meet the new size.
 - A trip needs terms for each permit and year that it lands in. A projection never becomes the terms.
@@ -52,6 +43,7 @@ SPEC.md is silent on these. Each says what the service does until the owner deci
   or canceled, and a canceled one can't be changed. A trip that's never logged stays charged as booked.
 - A log without a `party` has the route's, even if the log that it corrects had another. The list of
   trips shows the route's guides and first landing, even once there's a log.
+- A stand-in who's named only in the log isn't one of the trip's own guides, so can't correct it.
 - Dates aren't compared with today's, so past seasons can be entered as trips.
 - An emergency needs only a well-formed request and a trip, even a canceled one. It's charged to the
   party that it names. On a permit that hasn't been entered, it's charged once that permit is.
@@ -64,6 +56,8 @@ SPEC.md is silent on these. Each says what the service does until the owner deci
 - Entering a permit charges its earlier emergencies in one change, which gets 422 if they come to
   more than about 100,000 days. The owner then has to void some first.
 - A permit's method can't change. Permits, people and trips are never deleted.
+- Each permit shrinks by its own underuse rule, which the owner enters. A permit without one never
+  shrinks, and none ever grows.
 - A projection leaves out a permit that has no terms for the year asked about. An earlier season with
   nothing on record counts as unused.
 - A projection supposes that each later season uses as much as this one, as far as its allotment
