@@ -62,6 +62,13 @@ fn check_other_writes(guide: web.Client, trip: Text) {
   ]
 
   if statuses != [507, 507, 507, 201, 409, 200] { panic("the other writes got {statuses}") }
+
+  unguided = `{"name": "Alone", "party": {"guides": ["gus"], "clients": []},`
+    + `"landings": [{"date": "2027-07-01", "permit": "park", "left_before": ["gus"]}]}`
+  if send(guide, "POST", "/trips", "alone", unguided).0 != 400
+      or send(guide, "PUT", "/trips/{trip}", "alone", unguided).0 != 400 {
+    panic("a route with no guide wasn't a bad request")
+  }
 }
 
 fn main() {
