@@ -24,7 +24,7 @@ None.
   landing on that date.
 - Guides always count toward group size. Group size also applies to a landing that isn't charged,
   such as lunch on a permit that only counts camps.
-- A log that's over a limit is refused until the owner raises the limit, or the guide takes that
+- A log that doesn't fit is refused until the owner raises the limit, or the guide takes that
   landing out and records it as an emergency. Until then the trip is charged as it was.
 - A season can be over its allotment, after an emergency or because the owner cut it. It then takes
   only a trip, reroute or log that doesn't raise its total. Nor may a trip or a reroute then take a
