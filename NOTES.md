@@ -1,7 +1,12 @@
 # Notes
 
 ## Open questions
-None.
+1. May a client be taken off a route that an old release saved with no guide at a landing? For now
+   they may, since that accepts no new route and leaves fewer clients unguided. Their seat is given
+   up, and asking for more seats gets `no_guide`, as a reroute would.
+2. When a seat is given up, should a log still be able to match the group that was first accepted?
+   For now it can't. It may match the route as it stands, as after a reroute to a smaller group. This
+   only matters once the group size has been cut.
 
 ## Rules that must always hold
 1. One person on one date counts at most once against a permit, however many landings they make,
@@ -9,14 +14,19 @@ None.
 2. Each permit is charged by its own method, for just the people who were there. A client who left
    early isn't charged for what came after.
 3. A trip is accepted only if it fits every permit's season total and group size, and a trip that's
-   refused takes no days. An emergency never makes room for a booking.
+   refused takes no days. An emergency never makes room for a booking. Selling a seat, taking a
+   client off and lowering the seats take nothing more, so they aren't judged again.
 4. An emergency landing is always recorded, even over the limit, and is never erased.
 5. A projection never promises more days than we hold, and never cuts below what we used.
 6. Only the owner changes a permit, and only the owner or a trip's own guides change that trip.
 7. Sending the same booking again never makes a second trip, even when the two arrive at once or the
    server restarts between them. README.md says which bookings are the same.
 8. Every route that's accepted has a guide at each landing.
-9. A booking or a reroute that's refused changes nothing.
+9. A booking, a reroute or a change of seats that's refused changes nothing.
+10. Each open seat can be sold, whatever has since happened to the permits, and is sold just once,
+    however many ask at the same time.
+11. Selling a seat never raises a season's total or a landing's group.
+12. Holding seats never takes a season past its allotment, and an unsold seat never counts as use.
 
 ## Other rules
 - A season is a calendar year, with no opening or closing date.
@@ -31,7 +41,13 @@ None.
   day that's charged just for an emergency, since the owner may void that. A log may, and if
   the emergency is then voided, the log keeps those days and the season stays over.
 - If the owner cuts a group size, booked trips stand and can be logged with a group as large as was
-  accepted. A reroute has to meet the new size.
+  accepted, open seats included. A reroute has to meet the new size, and so does a seat that's added
+  or reopened.
+- A reroute that leaves out `open_seats` has none. A logged or canceled trip's `route` still shows
+  the seats that it had, though it no longer holds them.
+- Selling a seat, taking a client off and setting the seats aren't reroutes, so the booking that
+  came before them is still a repeat. The routes in between aren't remembered.
+- A `:person` that isn't a well-formed id gets 404, as in any other path.
 - A trip needs terms for each permit and year that it lands in. A projection never becomes the terms.
 - A trip needs a guide, and nobody is in its party twice. Landings on land that needs no permit are
   left out. A site that's under two permits is listed once for each.
@@ -41,8 +57,8 @@ None.
   But each costs more time and disk than the last.
 - A log replaces the whole route, and sending another corrects it. A logged trip can't be rerouted
   or canceled, and a canceled one can't be changed. A trip that's never logged stays charged as booked.
-- A log without a `party` has the route's, even if the log that it corrects had another. The list of
-  trips shows the route's guides and first landing, even once there's a log.
+- A log without a `party` has the route's named people, even if the log that it corrects had another.
+  The list of trips shows the route's guides and first landing, even once there's a log.
 - A stand-in who's named only in the log isn't one of the trip's own guides, so can't correct it.
 - Dates aren't compared with today's, so past seasons can be entered as trips.
 - An emergency needs only a well-formed request and a trip, even a canceled one. It's charged to the
@@ -53,6 +69,8 @@ None.
   been used up too, or the disk takes no writes, and then have to be sent again. While memory is that
   full, canceling a very large trip may get 507, and a long page of emergencies may get 503. A route
   still gets its `no_guide` or `already_booked`.
+- Any change to a trip's clients or seats gets that 507 too, since the trip then keeps a copy of its
+  route as it was booked. One that would change nothing still gets 200.
 - Entering a permit charges its earlier emergencies in one change, which gets 422 if they come to
   more than about 100,000 days. The owner then has to void some first.
 - A permit's method can't change. Permits, people and trips are never deleted.
@@ -64,5 +82,5 @@ None.
   allows, or what's already charged to it if that's more. Where a later season's terms have been
   entered, it goes on from those. Emergency days count as use.
 - Sizes: 1,000 permits, 1,000,000 days in an allotment, 100 guides and 100 clients in a party, and
-  200 landings in a route or a log, where people times landings is at most 5,000. A review or a
-  projection covers up to 20 seasons.
+  200 landings in a route or a log, where people times landings is at most 5,000. Open seats count
+  as clients in these. A review or a projection covers up to 20 seasons.
