@@ -3,7 +3,7 @@ import ./dues { due, is_settled }
 import ./emergencies { Emergency }
 import ./ids { Name, PermitId }
 import ./itinerary { Itinerary, Visit }
-import ./ledger { Basis, Ledger, PersonDay }
+import ./ledger { Basis, Ledger, PersonDay, SeatDay }
 import ./limits { Problem }
 import ./permits { Permit, Season }
 import ./state { State }
@@ -79,6 +79,12 @@ fn with_trip(state: State, id: Text, trip: Trip) -> State {
       }
   }
 
+  claim every seat: SeatDay {
+    result.ledger.holds(seat)
+      == (is_seat_due(state, id, trip.visits(), seat)
+        or state.ledger.holds(seat) and not is_seat_among(id, held_visits(state, id), seat))
+  }
+
   claim every season: Season {
     result.ledger.day_count(season) <= state.ledger.day_count(season)
       or any visit in trip.visits() { visit.season() == season }
@@ -88,6 +94,10 @@ fn with_trip(state: State, id: Text, trip: Trip) -> State {
   claim identical(result, State { ..state, trips: result.trips, ledger: result.ledger })
   claim if is_settled(state) and state.emergencies.row(id) is none {
     every day: PersonDay { result.ledger.basis(id, day) == due(result, id, day) }
+  }
+
+  claim if is_settled(state) {
+    every seat: SeatDay { result.ledger.holds(seat) == dues.is_seat_due(result, seat) }
   }
 
   (held, visits) = (held_visits(state, id), trip.visits())
@@ -208,6 +218,17 @@ spec fn is_among(visits: [Visit], day: PersonDay) -> Bool {
   any visit in visits { ledger.is_present(visit, day) }
 }
 
+spec fn is_seat_due(state: State, trip: Text, visits: [Visit], seat: SeatDay) -> Bool {
+  any visit in visits {
+    state.permits.row(visit.permit) is some(permit)
+      and ledger.is_seat_charged(permit.method, trip, visit, seat)
+  }
+}
+
+spec fn is_seat_among(trip: Text, visits: [Visit], seat: SeatDay) -> Bool {
+  any visit in visits { ledger.is_seat_at(trip, visit, seat) }
+}
+
 fn charge(edit state: State, holder: Text, basis: Basis, visits: [Visit]) {
   claim every id: Text, day: PersonDay {
     state.ledger.basis(id, day)
@@ -216,6 +237,11 @@ fn charge(edit state: State, holder: Text, basis: Basis, visits: [Visit]) {
       } else {
         (old state).ledger.basis(id, day)
       }
+  }
+
+  claim every seat: SeatDay {
+    state.ledger.holds(seat)
+      == ((old state).ledger.holds(seat) or is_seat_due(old state, holder, visits, seat))
   }
 
   claim every season: Season {
@@ -240,6 +266,11 @@ fn release(edit state: State, holder: Text, visits: [Visit]) {
       } else {
         (old state).ledger.basis(id, day)
       }
+  }
+
+  claim every seat: SeatDay {
+    state.ledger.holds(seat)
+      == ((old state).ledger.holds(seat) and not is_seat_among(holder, visits, seat))
   }
 
   claim every season: Season {

@@ -103,6 +103,38 @@ test "after a cut, a trip can be logged as it was accepted, but not with a large
   expect state.ledger.landed(season("park")) == 2
 }
 
+fn with_seats(take booked: Trip, open_seats: itinerary.Seats) -> Trip {
+  Trip { ..booked, route: Itinerary { ..booked.route, open_seats } }
+}
+
+test "open seats count toward the group and the total, even after every client has left" {
+  var state = outfitter(allotment: 3, max_group: 3)
+  emptied = trip(["ann"], [Landing { ..lunch("forest", 1), left_before: ["ann"] }])
+  too_large = GroupTooLarge { permit: "forest", date: july(1), group: 4, max_group: 3 }
+  expect try_saving(edit state, "a", with_seats(emptied, 3)) == [:group_too_large(too_large)]
+
+  departure = with_seats(trip([], [lunch("park", 1)]), 2)
+  expect try_saving(edit state, "a", departure) == []
+  expect try_saving(edit state, "b", departure) == [over("park", 4, 3)]
+  expect try_saving(edit state, "a", Trip { ..departure, status: :canceled }) == []
+  expect try_saving(edit state, "b", departure) == []
+}
+
+test "after a cut, a log may fill the seats that were open, and gives back the rest" {
+  var state = outfitter(allotment: 9, max_group: 4)
+  booked = with_seats(trip([], [lunch("park", 1), lunch("park", 2)]), 2)
+  expect try_saving(edit state, "a", booked) == []
+  state.seasons.put(season("park"), Terms { allotment: 0, max_group: 1 })
+
+  overfull = trip(["ann", "bo", "cy"], [lunch("park", 1)]).route
+  too_large = GroupTooLarge { permit: "park", date: july(1), group: 4, max_group: 1 }
+  expect try_saving(edit state, "a", Trip { ..booked, status: :logged(overfull) })
+    == [:group_too_large(too_large)]
+  full = trip(["ann", "bo"], [lunch("park", 1)]).route
+  expect try_saving(edit state, "a", Trip { ..booked, status: :logged(full) }) == []
+  expect state.ledger.charged(season("park")) == 2 and state.ledger.held(season("park")) == 0
+}
+
 type Paddler = Int where 0 <= it <= 3
 type Paddlers = List<Paddler> where it.size <= 6
 type SmallLimit = Int where 1 <= it <= 5

@@ -4,7 +4,7 @@ import time
 import ./emergencies { Emergency }
 import ./ids { PermitId }
 import ./itinerary { Itinerary, Party }
-import ./ledger { Basis, PersonDay }
+import ./ledger { Basis, PersonDay, SeatDay }
 import ./permits { Method, Season }
 import ./state { State }
 import ./trips { Trip }
@@ -13,17 +13,19 @@ import ./trips { Trip }
 pub spec fn is_settled(state: State) -> Bool {
   (every holder: Text, day: PersonDay {
     state.ledger.basis(holder, day) == due(state, holder, day)
-  }) and is_well_formed(state)
+  })
+    and (every seat: SeatDay { state.ledger.holds(seat) == is_seat_due(state, seat) })
+    and is_well_formed(state)
 }
 
 pub proof fn new_state_is_settled() { claim is_settled(State {}) }
 
-// A season's total counts each person on each date once, if any trip or emergency is due that day.
-pub proof fn charged_counts_what_is_due(state: State, season: Season) {
+// A season's use counts each person on each date once, if any trip or emergency is due that day.
+pub proof fn used_counts_what_is_due(state: State, season: Season) {
   require is_settled(state)
 
   spec days = state.ledger.days.keys_in(:under(season))
-  claim state.ledger.day_count(season) == days.size and days.all_distinct(day => day)
+  claim state.ledger.used_count(season) == days.size and days.all_distinct(day => day)
   claim every day: PersonDay {
     days.has(day) == (day.0 == season and any id: Text { due(state, id, day) is not none })
   }
@@ -48,6 +50,35 @@ pub proof fn landed_counts_what_is_due(state: State, season: Season) {
   claim every day: PersonDay {
     days.has(day) == (day.0 == season and any id: Text { due(state, id, day) is some(:landed) })
   }
+}
+
+// Its held days are just those that open seats are due, each seat once on a date.
+pub proof fn held_counts_what_is_due(state: State, season: Season) {
+  require is_settled(state)
+
+  spec seats = state.ledger.seats.keys_in(:under(season))
+  claim state.ledger.held_count(season) == seats.size and seats.all_distinct(seat => seat)
+  claim every seat: SeatDay {
+    seats.has(seat) == (seat.0 == season and is_seat_due(state, seat))
+  }
+}
+
+pub spec fn is_seat_due(state: State, seat: SeatDay) -> Bool {
+  state.permits.row(seat.0.permit) is some(permit)
+    and state.trips.row(seat.2) is some(trip)
+    and is_seat_due_for_trip(permit.method, trip, seat)
+}
+
+// An open seat makes every landing, for as long as its trip is booked.
+pub spec fn is_seat_due_for_trip(method: Method, trip: Trip, seat: SeatDay) -> Bool {
+  trip.status is :booked
+    and 0 <= seat.3 < trip.route.open_seats
+    and any landing in trip.route.landings {
+      seat.0.permit == landing.permit
+        and seat.0.year == landing.date.year
+        and seat.1 == landing.date
+        and (method.counts is :any_landing or landing.overnight)
+    }
 }
 
 // How a day is due for the trip or the emergency that has this id, or none if it isn't.

@@ -7,6 +7,8 @@ import ./permits { Season }
 
 pub type People = List<PersonId> where it.size <= 100, "can have at most 100 people"
 
+pub type Seats = Int where 0 <= it <= 100
+
 pub data Party is Json { guides: People, clients: People }
 
 pub fn Party.everyone(self) -> List<PersonId> { @guides + @clients }
@@ -30,11 +32,19 @@ pub data Landing is Json {
 
 pub type Landings = List<Landing> where it.size <= 200, "can have at most 200 landings"
 
-// `party` is everyone who set out.
-pub data Itinerary is Json { party: Party, landings: Landings }
+// `party` is everyone who set out. An open seat stands for a client who makes every landing.
+pub data Itinerary is Json { party: Party, landings: Landings, open_seats: Seats = 0 }
 
-// A landing, with just the people who were there.
-pub data Visit { permit: PermitId, date: time.Date, overnight: Bool, party: Party }
+// A landing, with just the people who were there, and the seats that are held for it.
+pub data Visit {
+  permit: PermitId,
+  date: time.Date,
+  overnight: Bool,
+  party: Party,
+  open_seats: Seats = 0,
+}
+
+pub fn Visit.group(self) -> Int { @party.size() + @open_seats }
 
 pub fn Visit.season(self) -> Season { Season { permit: @permit, year: @date.year } }
 
@@ -66,6 +76,7 @@ pub fn Itinerary.visits(self) -> List<Visit> {
       date: landing.date,
       overnight: landing.overnight,
       party,
+      open_seats: @open_seats,
     })
   }
 
@@ -88,6 +99,7 @@ spec fn is_visit_of(itinerary: Itinerary, i: Int, visit: Visit) -> Bool {
     and visit.permit == landing.permit
     and visit.date == landing.date
     and visit.overnight == landing.overnight
+    and visit.open_seats == itinerary.open_seats
     and is_remainder(visit.party, itinerary.party, itinerary.landings[..i + 1])
 }
 

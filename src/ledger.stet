@@ -1,5 +1,6 @@
 // The days that are charged to each permit. There's one row for a person on a date, so they count
-// once however many landings and trips they're on.
+// once however many landings and trips they're on. Open seats have a table of their own, so they
+// never share a day with a person or pass for one.
 import time
 import server/store
 import ./ids { PersonId }
@@ -7,6 +8,11 @@ import ./itinerary { Visit }
 import ./permits { Method, Season }
 
 pub type PersonDay = (Season, time.Date, PersonId)
+
+// A trip's id and the number of one of its open seats, on a date. Seats are numbered from 0.
+pub type SeatDay = (Season, time.Date, Text, Int)
+
+pub data Held {}
 
 // Whether a day is only planned, or has really been used.
 pub type Basis = booked | landed
@@ -26,20 +32,41 @@ pub DayIndexes is store.Indexes<PersonDay, Holders> {
 
 pub type Ledger {
   pub readonly days: store.Table<PersonDay, Holders, store.InMemory, DayIndexes> = store.Table(),
+  pub readonly seats: store.Table<SeatDay, Held> = store.Table(),
 }
 
 pub Ledger is store.Tables
 
 pub fn Ledger.new() -> Ledger { Ledger {} }
 
-// The days that count against a season's allotment, whether they're booked or landed.
+// The days that count against a season's allotment, whether they're held, booked or landed.
 pub fn Ledger.charged(self, season: Season) -> Int {
   claim result == @day_count(season)
+
+  @used(season) + @held(season)
+}
+
+pub spec fn Ledger.day_count(self, season: Season) -> Int {
+  @used_count(season) + @held_count(season)
+}
+
+// The days of named people, whether they're booked or landed.
+pub fn Ledger.used(self, season: Season) -> Size {
+  claim result == @used_count(season)
 
   @days.count_under(season)
 }
 
-pub spec fn Ledger.day_count(self, season: Season) -> Int { @days.count_in(:under(season)) }
+pub spec fn Ledger.used_count(self, season: Season) -> Int { @days.count_in(:under(season)) }
+
+// The days of open seats.
+pub fn Ledger.held(self, season: Season) -> Size {
+  claim result == @held_count(season)
+
+  @seats.count_under(season)
+}
+
+pub spec fn Ledger.held_count(self, season: Season) -> Int { @seats.count_in(:under(season)) }
 
 pub fn Ledger.landed(self, season: Season) -> Int {
   claim result == @landed_count(season)
@@ -67,6 +94,21 @@ spec fn is_day_of(visit: Visit, day: PersonDay) -> Bool {
   day.0.permit == visit.permit and day.0.year == visit.date.year and day.1 == visit.date
 }
 
+// Whether this is one of the open seats that a trip has at a visit.
+pub spec fn is_seat_at(trip: Text, visit: Visit, seat: SeatDay) -> Bool {
+  seat.0.permit == visit.permit
+    and seat.0.year == visit.date.year
+    and seat.1 == visit.date
+    and seat.2 == trip
+    and 0 <= seat.3 < visit.open_seats
+}
+
+pub spec fn is_seat_charged(method: Method, trip: Text, visit: Visit, seat: SeatDay) -> Bool {
+  is_seat_at(trip, visit, seat) and (method.counts is :any_landing or visit.overnight)
+}
+
+pub spec fn Ledger.holds(self, seat: SeatDay) -> Bool { @seats.row(seat) is not none }
+
 // How a trip or an emergency holds a day, or none if it doesn't.
 pub spec fn Ledger.basis(self, holder: Text, day: PersonDay) -> Basis? {
   (try @days.row(day)).by_id.get(holder)
@@ -79,13 +121,11 @@ pub spec fn Ledger.changed_only_for(self, holder: Text, before: Ledger) -> Bool 
   }
 }
 
-fn charged_people(method: Method, visit: Visit) -> List<PersonId> {
+fn is_counted(method: Method, visit: Visit) -> Bool {
   match method.counts {
-    :any_landing => {}
-    :overnight_camps => if not visit.overnight { return [] }
+    :any_landing => true
+    :overnight_camps => visit.overnight
   }
-
-  if method.counts_guides { visit.party.everyone() } else { visit.party.clients }
 }
 
 // Charges a visit to its permit, whether or not there's room.
@@ -99,13 +139,18 @@ pub fn Ledger.charge(edit self, holder: Text, basis: Basis, method: Method, visi
       }
   }
 
+  claim every seat: SeatDay {
+    @holds(seat) == ((old self).holds(seat) or is_seat_charged(method, holder, visit, seat))
+  }
+
   claim every season: Season {
     season == visit.season() or @day_count(season) == (old self).day_count(season)
   }
 
   claim @changed_only_for(holder, old self)
 
-  people = charged_people(method, visit)
+  if not is_counted(method, visit) { return }
+  people = if method.counts_guides { visit.party.everyone() } else { visit.party.clients }
   for at, person in people {
     invariant every id: Text, day: PersonDay {
       @basis(id, day)
@@ -118,6 +163,10 @@ pub fn Ledger.charge(edit self, holder: Text, basis: Basis, method: Method, visi
 
     @hold(holder, basis, (visit.season(), visit.date, person))
   }
+
+  for number in 0..visit.open_seats {
+    @seats.put((visit.season(), visit.date, holder, number), Held {})
+  }
 }
 
 // Lets go of a visit's days. Those that nothing else holds go back to the permit.
@@ -125,6 +174,10 @@ pub fn Ledger.release(edit self, holder: Text, visit: Visit) {
   claim every id: Text, day: PersonDay {
     @basis(id, day)
       == if id == holder and is_present(visit, day) { none } else { (old self).basis(id, day) }
+  }
+
+  claim every seat: SeatDay {
+    @holds(seat) == ((old self).holds(seat) and not is_seat_at(holder, visit, seat))
   }
 
   claim every season: Season { @day_count(season) <= (old self).day_count(season) }
@@ -142,6 +195,8 @@ pub fn Ledger.release(edit self, holder: Text, visit: Visit) {
 
     @let_go(holder, (visit.season(), visit.date, person))
   }
+
+  for number in 0..visit.open_seats { @seats.remove((visit.season(), visit.date, holder, number)) }
 }
 
 fn Ledger.hold(edit self, holder: Text, basis: Basis, day: PersonDay) {

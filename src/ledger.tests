@@ -34,3 +34,20 @@ test "a day that two trips share is charged once, until both let go of it" {
   ledger.release("evening", visit)
   expect ledger.charged(park) == 0
 }
+
+test "each method charges an open seat as it would a client, and no two share a day" {
+  landings: Landings = [lunch("park", 1), lunch("park", 1), camp("park", 1), lunch("park", 2)]
+  visits = Itinerary { party: gus_with([]), landings, open_seats: 3 }.visits()
+  (method, held, used) = each((any_landing, 6, 0), (camps_only, 3, 0), (with_guides, 6, 2))
+  var ledger = Ledger {}
+  for trip in ["morning", "evening"] {
+    for visit in visits { ledger.charge(trip, :booked, method, visit) }
+  }
+
+  expect ledger.held(park) == 2 * held and ledger.used(park) == used
+  expect ledger.charged(park) == 2 * held + used and ledger.landed(park) == 0
+
+  for visit in visits { ledger.release("morning", visit) }
+
+  expect ledger.charged(park) == held + used
+}

@@ -22,8 +22,11 @@ pub data OverAllotment { permit: Text, year: Int, charged: Int, allotment: Int }
 pub Problem is Json { tag = :member("kind") }
 
 pub spec fn group_fits(state: State, visit: Visit) -> Bool {
-  state.seasons.row(visit.season()) is some(terms)
-    and visit.party.guides.size + visit.party.clients.size <= terms.max_group
+  state.seasons.row(visit.season()) is some(terms) and group_size(visit) <= terms.max_group
+}
+
+pub spec fn group_size(visit: Visit) -> Int {
+  visit.party.guides.size + visit.party.clients.size + visit.open_seats
 }
 
 // Whether the group fits at each landing of a new version of a trip. A log may also have one as
@@ -62,13 +65,13 @@ pub spec fn overbooks(before: State, after: State, id: Text, day: PersonDay) -> 
 pub fn group_problem(state: State, visit: Visit) -> Problem? {
   claim (result is none) == group_fits(state, visit)
 
-  Visit { permit, date, party, .. } = visit
+  Visit { permit, date, .. } = visit
   terms = state.seasons.get(visit.season()) else {
     if state.permits.has(permit) { return :no_terms(visit.season()) }
     return :unknown_permit(UnknownPermit { permit })
   }
 
-  group = party.size()
+  group = visit.group()
   if group <= terms.max_group { return none }
   :group_too_large(GroupTooLarge { permit, date, group, max_group: terms.max_group })
 }
@@ -134,17 +137,14 @@ pub spec fn is_within(visit: Visit, accepted: [Visit]) -> Bool {
   any earlier in accepted {
     earlier.permit == visit.permit
       and earlier.date.year == visit.date.year
-      and visit.party.guides.size + visit.party.clients.size
-        <= earlier.party.guides.size + earlier.party.clients.size
+      and group_size(visit) <= group_size(earlier)
   }
 }
 
 fn was_accepted(visit: Visit, accepted: [Visit]) -> Bool {
   claim result == is_within(visit, accepted)
 
-  accepted.any(
-    earlier => earlier.season() == visit.season() and visit.party.size() <= earlier.party.size()
-  )
+  accepted.any(earlier => earlier.season() == visit.season() and visit.group() <= earlier.group())
 }
 
 // Returns each limit that the visits break, now that they've been charged. A group that's no

@@ -7,6 +7,7 @@ import ./state { State }
 import ./underuse { Known, Outlook, Rule, use_at }
 
 // `charged` supposes that every booked trip goes as planned, and `landed` that none of them goes.
+// Neither counts an unsold seat.
 pub type Counting = charged | landed
 
 pub data LaterSeason is Json { year: Int, projected: Int, granted: Int?, assumed_use: Int }
@@ -106,7 +107,7 @@ fn seasons(permit: PermitId, first: time.Year, last: time.Year) -> List<Season> 
 
 fn use_in(state: State, season: Season, counting: Counting) -> Size {
   match counting {
-    :charged => state.ledger.charged(season)
+    :charged => state.ledger.used(season)
     :landed => state.ledger.landed(season)
   }
 }
@@ -118,7 +119,7 @@ spec fn Facts.recorded_use(self, year: Int) -> Int {
   if not 0 <= year <= 9999 { return 0 }
   season = Season { permit: @season.permit, year }
   match @counting {
-    :charged => @state.ledger.day_count(season)
+    :charged => @state.ledger.used_count(season)
     :landed => @state.ledger.landed_count(season)
   }
 }

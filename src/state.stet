@@ -117,6 +117,13 @@ pub State is saved_state.Stored {
       tx.keeps_rule("only an emergency takes a season past its allotment", within_allotments)
     proved require kept_within_allotments
 
+    seats_fit = ledger.seats.all_changes(before.ledger.seats, ((season, _, _, _), _, now) => {
+      now is none or limits.total_problem(after, before.ledger, season) is none
+    })
+
+    kept_seats_fit = tx.keeps_rule("no open seat takes a season past its allotment", seats_fit)
+    proved require kept_seats_fit
+
     // What follows is proved for every route, and never runs. Only the tests skip it.
     if not tx.skips_proof {
       // A change of method was refused above, so it's never saved.

@@ -134,6 +134,20 @@ test "only an emergency takes a season past its allotment" {
   expect is_allowed(guide, state => charge(edit state, "storm", ["ann", "bo"]))
 }
 
+fn hold(edit state: State, holder: Text, open_seats: itinerary.Seats) {
+  visit = Visit { permit: "park", date: july(1), overnight: false, party: gus_with([]), open_seats }
+  state.ledger.charge(holder, :booked, park.method, visit)
+}
+
+test "no open seat takes a season past its allotment" {
+  expect is_allowed(guide, state => hold(edit state, "trip", 1))
+  expect not is_allowed(owner, state => hold(edit state, each("trip", "storm"), 2))
+  expect not is_allowed(owner, state => {
+    hold(edit state, "trip", 1)
+    charge(edit state, "storm", ["ann"])
+  })
+}
+
 test "an emergency stays as recorded, unless the owner voids it" {
   voided = Emergency { ..storm(), is_void: true }
   moved = Emergency { ..voided, date: july(2) }

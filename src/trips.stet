@@ -8,7 +8,9 @@ import ./itinerary { Itinerary, Visit }
 // Who recorded something. `account` is their member id, and `name` is what they log in with.
 pub data Author { account: Text, name: Text }
 
-pub type Status = booked | logged(Itinerary) | canceled
+pub type Log = Itinerary where it.open_seats == 0
+
+pub type Status = booked | logged(Log) | canceled
 
 pub fn Status.label(self) -> Text {
   match self {

@@ -28,13 +28,16 @@ pub fn add_routes(edit router: http.Router<Text>) {
   })
 }
 
+// A log has no open seats.
+data LogView is Json { party: Party, landings: Landings }
+
 data TripView is Json {
   id: Text,
   name: Text,
   status: Text,
   submitted_by: Text,
   route: Itinerary,
-  log: Itinerary?,
+  log: LogView?,
 }
 
 fn view(id: Text, trip: Trip) -> TripView {
@@ -44,7 +47,7 @@ fn view(id: Text, trip: Trip) -> TripView {
     status: trip.status.label(),
     submitted_by: trip.submitted_by.name,
     route: trip.route,
-    log: trip.log(),
+    log: trip.log().map(log => LogView { party: log.party, landings: log.landings }),
   }
 }
 
@@ -64,7 +67,7 @@ fn list_trips(_: Employee, request: Request, wanted: PageWanted) -> Page<ListedT
   database.read(request, state => {
     newest_first = state.trips.all().reversed()
     paging.reply(newest_first.page(wanted.from, wanted.limit, (id, trip) => {
-      Itinerary { party, landings } = trip.route
+      Itinerary { party, landings, .. } = trip.route
       ListedTrip {
         id,
         name: trip.name,
@@ -122,7 +125,8 @@ data SentLog is Json { party: Party? = none, landings: Landings }
 fn put_log(caller: Employee, request: Request, id: Str, sent: SentLog) -> Response {
   room.write(request, caller, (state, tx) => {
     trip = trip_to_change(state, tx, id)
-    log = checked(Itinerary { party: sent.party else trip.route.party, landings: sent.landings })
+    party = sent.party else trip.route.party
+    log = checked(Itinerary { party, landings: sent.landings, open_seats: 0 })
     save(edit state, id, Trip { ..trip, status: :logged(log) }, 200)
   })
 }
