@@ -5,9 +5,11 @@ import time
 import ./ids { Name, PermitId, PersonId }
 import ./permits { Season }
 
-pub type People = List<PersonId> where it.size <= 100, "can have at most 100 people"
+const max_people = 100
 
-pub type Seats = Int where 0 <= it <= 100
+pub type People = List<PersonId> where it.size <= max_people, "can have at most 100 people"
+
+pub type Seats = Int where 0 <= it <= max_people
 
 pub data Party is Json { guides: People, clients: People }
 
@@ -128,11 +130,18 @@ proof fn leave_in_turn(people: [PersonId], landings: [Landing], at: Int) {
 // of this size takes a fraction of that.
 const max_person_landings = 5_000
 
-pub type Flaw = too_large | no_guide | listed_twice | out_of_order | leaver_not_in_party
+pub type Flaw =
+  | too_many_seats
+  | too_large
+  | no_guide
+  | listed_twice
+  | out_of_order
+  | leaver_not_in_party
 
 // Returns the first reason that this can't be taken as a trip.
 pub fn Itinerary.flaw(self) -> Flaw? {
-  if @party.size() * @landings.size > max_person_landings { return :too_large }
+  if @party.clients.size + @open_seats > max_people { return :too_many_seats }
+  if (@party.size() + @open_seats) * @landings.size > max_person_landings { return :too_large }
   if @party.guides.is_empty() { return :no_guide }
 
   var present = Set<Text>()

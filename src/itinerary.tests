@@ -32,3 +32,13 @@ test "people times landings can be 5,000, and no more" {
   expect flaw_of(party, List.filled(100, lunch("park", 1))) is none
   expect flaw_of(party, List.filled(101, lunch("park", 1))) == :too_large
 }
+
+test "open seats count as clients in the limits on size" {
+  route = Itinerary { party: gus_with(["ann"]), landings: [], open_seats: 99 }
+  expect route.flaw() is none
+  expect Itinerary { ..route, open_seats: 100 }.flaw() == :too_many_seats
+
+  long = Itinerary { ..route, landings: List.filled(100, lunch("park", 1)), open_seats: 48 }
+  expect long.flaw() is none
+  expect Itinerary { ..long, open_seats: 49 }.flaw() == :too_large
+}

@@ -15,7 +15,7 @@ const names: List<Text> = ["Trip", "trip"]
 
 data Group is Json { guides: List<Text>, clients: List<Text> }
 data Stop is Json { date: Text, permit: Text, overnight: Bool, left_before: List<Text> }
-data Journey { party: Group, landings: List<Stop> }
+data Journey is Json { party: Group, landings: List<Stop>, open_seats: Int = 0 }
 
 // `path` and `name` are empty for an emergency, and `void_path` for a trip.
 data Entry {
@@ -51,7 +51,9 @@ fn is_there(journey: Journey, who: Text, at: Int) -> Bool {
     and not journey.landings[..at + 1].any(stop => stop.left_before.has(who))
 }
 
-fn group_at(journey: Journey, at: Int) -> Int { people.count(who => is_there(journey, who, at)) }
+fn group_at(journey: Journey, at: Int) -> Int {
+  people.count(who => is_there(journey, who, at)) + journey.open_seats
+}
 
 fn lacks_guide(journey: Journey) -> Bool {
   for at in 0..journey.landings.size {
@@ -71,6 +73,26 @@ fn counts(journey: Journey, permit: Text, date: Text, who: Text) -> Bool {
   false
 }
 
+fn Entry.is_open(self) -> Bool { not @is_dropped and @actual is none }
+
+// Each open seat is a client of its own, who never leaves.
+fn Model.held(self, permit: Text, year: Text) -> Int {
+  @entries.filter(entry => entry.is_open()).sum(entry => {
+    alone = Journey {
+      party: Group { guides: [], clients: ["seat"] },
+      landings: entry.route.landings,
+    }
+
+    entry.route.open_seats
+      * dates.count(date => date.starts_with(year) and counts(alone, permit, date, "seat"))
+  })
+}
+
+fn Model.charged(self, permit: Text, year: Text) -> Int {
+  @days(permit, year) + @held(permit, year)
+}
+
+// The days that named people use.
 fn Model.days(self, permit: Text, year: Text, only_landed: Bool = false) -> Int {
   live =
     @entries.filter(entry => not entry.is_dropped and (entry.actual is not none or not only_landed))
@@ -113,8 +135,8 @@ fn Model.try_trip(edit self, at: Int, entry: Entry) -> Bool {
   if at == @entries.size { next.entries.push(entry) } else { next.entries[at] = entry }
 
   for (permit, year), limit in @limits {
-    if next.days(permit, year) > max(limit.allotment, @days(permit, year)) { return false }
-    is_over = next.days(permit, year) > limit.allotment
+    if next.charged(permit, year) > max(limit.allotment, @charged(permit, year)) { return false }
+    is_over = next.charged(permit, year) > limit.allotment
     if is_over and entry.actual is none and @takes_emergency_day(entry.route, permit, year) {
       return false
     }
@@ -197,7 +219,10 @@ fn any_journey(edit rng: Rng, landing_count: Int) -> Journey {
 // Half are new. The rest are an earlier route or log again, some with one small difference.
 fn next_journey(model: Model, edit rng: Rng) -> Journey {
   landing_count = rng.below(5)
-  if model.entries.is_empty() or rng.below(2) == 0 { return any_journey(edit rng, landing_count) }
+  if model.entries.is_empty() or rng.below(2) == 0 {
+    fresh = any_journey(edit rng, landing_count)
+    return Journey { ..fresh, open_seats: rng.below(2) * rng.below(4) }
+  }
 
   earlier = model.entries[rng.below(model.entries.size)]
   var journey = if rng.below(4) == 0 { earlier.actual else earlier.route } else { earlier.route }
@@ -206,6 +231,7 @@ fn next_journey(model: Model, edit rng: Rng) -> Journey {
     1 => journey.party.clients.reverse()
     2 => _ = journey.landings.pop()
     3 => for edit stop in journey.landings { stop.overnight = true }
+    4 => journey.open_seats = rng.below(3)
     else => {}
   }
 
@@ -214,6 +240,10 @@ fn next_journey(model: Model, edit rng: Rng) -> Journey {
 
 fn Journey.body(self) -> json.Writer {
   json.object().put("party", @party).put("landings", @landings)
+}
+
+fn Journey.plan(self, name: Text) -> Text {
+  @body().put("name", name).put("open_seats", @open_seats).finish()
 }
 
 fn set_limit(edit model: Model, edit rng: Rng, owner: TestClient, permit: Text, year: Text) {
@@ -227,7 +257,7 @@ fn set_limit(edit model: Model, edit rng: Rng, owner: TestClient, permit: Text, 
 fn expect_trips_alone_fit(before: Model, after: Model) {
   (was, now) = (before.without_emergencies(), after.without_emergencies())
   for (permit, year), limit in after.limits {
-    expect now.days(permit, year) <= max(limit.allotment, was.days(permit, year))
+    expect now.charged(permit, year) <= max(limit.allotment, was.charged(permit, year))
   }
 }
 
@@ -236,7 +266,7 @@ fn expect_no_guide(reply: Reply) {
 }
 
 fn submit(edit model: Model, owner: TestClient, name: Text, route: Journey) {
-  reply = owner.post("/trips", route.body().put("name", name).finish())
+  reply = owner.post("/trips", route.plan(name))
   if lacks_guide(route) { return expect_no_guide(reply) }
   for entry in model.entries {
     if not entry.is_dropped and entry.name == name and entry.route == route {
@@ -287,7 +317,7 @@ fn take_step(edit model: Model, edit rng: Rng, owner: TestClient) {
     return
   }
 
-  is_open = not entry.is_dropped and entry.actual is none
+  is_open = entry.is_open()
   match kind {
     3 => record_emergency(edit model, edit rng, owner, entry.path)
     4 => {
@@ -295,7 +325,7 @@ fn take_step(edit model: Model, edit rng: Rng, owner: TestClient) {
       if is_open { model.entries[at].is_dropped = true }
     }
     5 | 6 => {
-      reply = owner.put(entry.path, journey.body().put("name", name).finish())
+      reply = owner.put(entry.path, journey.plan(name))
       if lacks_guide(journey) { return expect_no_guide(reply) }
 
       before = copy model
@@ -304,7 +334,7 @@ fn take_step(edit model: Model, edit rng: Rng, owner: TestClient) {
       expect_trips_alone_fit(before, model)
     }
     else => {
-      log = if kind == 7 { entry.route } else { journey }
+      log = Journey { ..if kind == 7 { entry.route } else { journey }, open_seats: 0 }
       fits = not entry.is_dropped and model.try_trip(at, Entry { ..entry, actual: log })
       reply = owner.put("{entry.path}/log", log.body().finish())
       expect reply.status() == if fits { 200 } else { 409 }
@@ -365,7 +395,8 @@ test "the server accepts, refuses, counts and projects just as a plain model doe
       for year in years {
         report = owner.get("/seasons/{year}")
         for i, permit in permits {
-          expect report.int_at("permits.{i}.charged") == model.days(permit, year)
+          expect report.int_at("permits.{i}.charged") == model.charged(permit, year)
+          expect report.int_at("permits.{i}.held") == model.held(permit, year)
           expect report.int_at("permits.{i}.landed") == model.days(permit, year, only_landed: true)
         }
       }

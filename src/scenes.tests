@@ -59,6 +59,11 @@ pub fn plan(take clients: People, landings: Landings) -> Text {
     .finish()
 }
 
+// The same, with open seats.
+pub fn departure(take clients: People, open_seats: Int, landings: Landings) -> Text {
+  plan(clients, landings).replace(`"party"`, "\"open_seats\":{open_seats},\"party\"")
+}
+
 pub fn path_of(booked: Reply) -> Text {
   expect booked.status() == 201
   "/trips/{booked.text_at("id")}"

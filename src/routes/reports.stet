@@ -20,6 +20,7 @@ data Usage is Json {
   permit: Text,
   allotment: Int,
   charged: Int,
+  held: Int,
   landed: Int,
   remaining: Int,
   over_by: Int,
@@ -29,6 +30,7 @@ fn usage(state: State, season: Season) -> Usage {
   claim result.permit == season.permit
     and result.allotment == (state.seasons.row(season)?.allotment else 0)
     and result.charged == state.ledger.day_count(season)
+    and result.held == state.ledger.held_count(season)
     and result.landed == state.ledger.landed_count(season)
   claim result.charged + result.remaining - result.over_by == result.allotment
     and min(result.remaining, result.over_by) == 0
@@ -39,6 +41,7 @@ fn usage(state: State, season: Season) -> Usage {
     permit: season.permit,
     allotment,
     charged,
+    held: state.ledger.held(season),
     landed: state.ledger.landed(season),
     remaining: max(allotment - charged, 0),
     over_by: max(charged - allotment, 0),
@@ -62,7 +65,7 @@ data ChargedDay is Json {
   emergencies: List<Text>,
 }
 
-// Lists the days behind a season's total, for a land manager who asks.
+// Lists the days that a season has used, for a land manager who asks. Open seats aren't among them.
 fn list_days(
   _: Employee,
   request: Request,

@@ -1,6 +1,7 @@
 import server/scenarios
+import ../itinerary { Landings }
 import ../samples { camp, lunch }
-import ../scenes { emergency, log_of, open_for_business, path_of, plan, with_server }
+import ../scenes { departure, emergency, log_of, open_for_business, path_of, plan, with_server }
 
 with scenarios
 
@@ -9,11 +10,11 @@ test "the season's report follows a trip from its booking to its log" {
     (_, gus) = open_for_business(allotment: 3)
     trip = path_of(gus.post("/trips", plan(["ann", "bo"], [lunch("park", 1), camp("forest", 1)])))
     expect gus.get("/seasons/2027").json_at("permits.0")
-      == `{"permit":"forest","allotment":3,"charged":2,"landed":0,"remaining":1,"over_by":0}`
+      == `{"permit":"forest","allotment":3,"charged":2,"held":0,"landed":0,"remaining":1,"over_by":0}`
 
     expect gus.post("{trip}/emergencies", emergency("park", 2, ["ann", "bo"])).status() == 201
     expect gus.get("/seasons/2027").json_at("permits.1")
-      == `{"permit":"park","allotment":3,"charged":4,"landed":2,"remaining":0,"over_by":1}`
+      == `{"permit":"park","allotment":3,"charged":4,"held":0,"landed":2,"remaining":0,"over_by":1}`
 
     expect gus.put("{trip}/log", log_of([lunch("park", 1), lunch("forest", 1)])).status() == 200
     report = gus.get("/seasons/2027")
@@ -35,5 +36,20 @@ test "each charged day is listed once, with what it was charged for" {
     expect days.text_at("items.0.date") == "2027-07-01" and days.text_at("items.0.person") == "ann"
     expect days.int_at("items.0.trips.size") == 2 and days.text_at("items.0.emergencies.0") == id
     expect gus.get("/permits/parc/seasons/2027/days").status() == 404
+  })
+}
+
+test "open seats are charged and held, but aren't listed or projected as use" {
+  with_server(() => {
+    (owner, gus) = open_for_business(allotment: 5)
+    landings: Landings = [lunch("park", 1), lunch("park", 1), lunch("forest", 1)]
+    trip = path_of(gus.post("/trips", departure(["ann"], 2, landings)))
+    expect gus.get("/seasons/2027").json_at("permits.1")
+      == `{"permit":"park","allotment":5,"charged":3,"held":2,"landed":0,"remaining":2,"over_by":0}`
+    expect gus.get("/permits/park/seasons/2027/days").int_at("items.size") == 1
+    expect owner.get("/seasons/2027/projection").int_at("permits.1.use") == 1
+
+    warned = gus.post("{trip}/emergencies", emergency("park", 2, ["ann", "bo", "cy"]))
+    expect warned.int_at("warnings.0.charged") == 6
   })
 }

@@ -8,7 +8,7 @@ import server/verbs { Verbs }
 import ../access { Employee }
 import ../booking { Refusal }
 import ../ids { Name }
-import ../itinerary { Flaw, Itinerary, Landings, Party, People }
+import ../itinerary { Flaw, Itinerary, Landings, Party, People, Seats }
 import ../limits { Problem }
 import ../state { database, State }
 import ../trips { Trip }
@@ -61,27 +61,31 @@ data ListedTrip is Json {
   status: Text,
   first_landing: time.Date?,
   guides: People,
+  open_seats: Int,
 }
 
 fn list_trips(_: Employee, request: Request, wanted: PageWanted) -> Page<ListedTrip> {
   database.read(request, state => {
     newest_first = state.trips.all().reversed()
     paging.reply(newest_first.page(wanted.from, wanted.limit, (id, trip) => {
-      Itinerary { party, landings, .. } = trip.route
+      Itinerary { party, landings, open_seats } = trip.route
       ListedTrip {
         id,
         name: trip.name,
         status: trip.status.label(),
         first_landing: landings.first()?.date,
         guides: party.guides,
+        open_seats: if trip.status is :booked { open_seats } else { 0 },
       }
     }))
   })
 }
 
-data Plan is Json { name: Name, party: Party, landings: Landings }
+data Plan is Json { name: Name, party: Party, landings: Landings, open_seats: Seats = 0 }
 
-fn Plan.route(self) -> Itinerary { checked(Itinerary { party: @party, landings: @landings }) }
+fn Plan.route(self) -> Itinerary {
+  checked(Itinerary { party: @party, landings: @landings, open_seats: @open_seats })
+}
 
 fn submit(caller: Employee, request: Request, plan: Plan) -> Response {
   route = plan.route()
@@ -166,6 +170,8 @@ fn save(edit state: State, id: Text, trip: Trip, status: http.Success) -> Respon
 fn checked(take itinerary: Itinerary) -> Itinerary {
   flaw = itinerary.flaw() else return itinerary
   fail match flaw {
+    :too_many_seats =>
+      error.bad_request("clients and open seats can be at most 100", code: "too_large")
     :too_large => error.bad_request("people times landings can be at most 5,000", code: "too_large")
     :no_guide => error.bad_request("a trip needs a guide", code: "no_guide")
     :listed_twice => error.bad_request("someone is in the party twice", code: "listed_twice")

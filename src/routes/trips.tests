@@ -6,7 +6,7 @@ import ../itinerary { Landing }
 import ../main
 import ../samples { camp, gus_with, lunch }
 import ../scenes {
-  hire, log_of, open_for_business, path_of, path_of_repeated, plan, terms, with_server,
+  departure, hire, log_of, open_for_business, path_of, path_of_repeated, plan, terms, with_server,
 }
 import ../trips { Author }
 
@@ -199,6 +199,48 @@ test "a log may have another party, and land where the route didn't" {
   })
 }
 
+test "a booking or a reroute holds open seats, until it's logged or canceled" {
+  with_server(() => {
+    (_, gus) = open_for_business(allotment: 9)
+    trip = path_of(gus.post("/trips", departure(["ann"], 1, [lunch("park", 1)])))
+    expect gus.put(trip, plan(["ann"], [lunch("park", 1)])).int_at("route.open_seats") == 0
+    expect gus.put(trip, departure(["ann"], 2, [lunch("park", 1)])).int_at("route.open_seats") == 2
+    expect gus.get("/trips").int_at("items.0.open_seats") == 2
+
+    is_logged = each(true, false)
+    ended = if is_logged {
+      gus.put("{trip}/log", log_of([lunch("park", 1)]))
+    } else {
+      gus.post("{trip}/cancel", "")
+    }
+
+    expect ended.int_at("route.open_seats") == 2
+    if is_logged { expect not ended.json_at("log").contains("open_seats") }
+    expect gus.get("/trips").int_at("items.0.open_seats") == 0
+    expect gus.get("/seasons/2027").int_at("permits.1.charged") == if is_logged { 1 } else { 0 }
+  })
+}
+
+test "open seats are a whole number within a trip's size, and only a route has them" {
+  with_server(() => {
+    (_, gus) = open_for_business(allotment: 9)
+    trip = path_of(gus.post("/trips", departure([], 100, [])))
+    for route in [
+      departure([], -1, []),
+      departure([], 101, []),
+      departure([], 1, []).replace(":1,", ":1.5,"),
+      departure(["ann"], 100, []),
+      departure([], 25, List.filled(200, lunch("park", 1))),
+    ] {
+      expect gus.post("/trips", route).status() == 400 and gus.put(trip, route).status() == 400
+    }
+
+    expect gus.put("{trip}/log", `{"landings":[],"open_seats":1}`).status() == 400
+    report = scenes.emergency("park", 1, []).replace(`"party"`, `"open_seats":1,"party"`)
+    expect gus.post("{trip}/emergencies", report).status() == 400
+  })
+}
+
 test "a booking that's sent twice is one trip, so its log gives back the days that went unused" {
   with_server(() => {
     (_, gus) = open_for_business(allotment: 10)
@@ -222,6 +264,8 @@ test "a repeat is known whoever sends it and however it's written, even if it wo
     start([])
 
     expect path_of_repeated(owner.post("/trips", booking)) == trip
+    expect path_of_repeated(gus.post("/trips", departure(["ann", "bo"], 0, [lunch("park", 1)])))
+      == trip
     for defaults in ["", `,"place":null`, `,"overnight":false`, `,"left_before":[]`] {
       reworded = `{"landings":[{"permit":"park","date":"2027-07-01"`
         + defaults
@@ -242,6 +286,7 @@ test "any difference makes a booking another trip" {
       booking.replace("Outer coast", "Outer coast "),
       booking.replace("gus", "cy"),
       plan(["bo", "ann"], [first, last]),
+      departure(["ann", "bo"], 1, [first, last]),
       plan(["ann", "bo"], [last, first]),
       plan(["ann", "bo"], [first, last, last]),
       plan(["ann", "bo"], [first, lunch("forest", 2)]),
