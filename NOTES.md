@@ -69,8 +69,8 @@
   been used up too, or the disk takes no writes, and then have to be sent again. While memory is that
   full, canceling a very large trip may get 507, and a long page of emergencies may get 503. A route
   still gets its `no_guide` or `already_booked`.
-- Any change to a trip's clients or seats gets that 507 too, since the trip then keeps a copy of its
-  route as it was booked. One that would change nothing still gets 200.
+- Selling a seat, taking a client off and setting the seats get that 507 too, since the trip then
+  keeps a copy of its route as it was booked.
 - Entering a permit charges its earlier emergencies in one change, which gets 422 if they come to
   more than about 100,000 days. The owner then has to void some first.
 - A permit's method can't change. Permits, people and trips are never deleted.

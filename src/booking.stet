@@ -20,7 +20,8 @@ pub fn already_booked(state: State, name: Name, route: Itinerary) -> Text? {
 
   alike = state.trips.all_with_key(it => it.booking, trips.fingerprint(name, route))
   for id in alike.keys() {
-    if state.trips.get(id) is some(trip) and trip.name == name and trip.route == route { return id }
+    trip = state.trips.get(id) else continue
+    if trip.name == name and (trip.route == route or trip.as_booked == route) { return id }
   }
 
   none
@@ -30,7 +31,7 @@ spec fn is_repeat_of(state: State, id: Text, name: Name, route: Itinerary) -> Bo
   state.trips.row(id) is some(trip)
     and trip.status is not :canceled
     and trip.name == name
-    and trip.route == route
+    and (trip.route == route or trip.as_booked == route)
 }
 
 // Saves a new trip, or a new version of one, whose charges replace the last version's.

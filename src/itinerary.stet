@@ -32,6 +32,8 @@ pub data Landing is Json {
   left_before: People = [],
 }
 
+pub fn Landing.season(self) -> Season { Season { permit: @permit, year: @date.year } }
+
 pub type Landings = List<Landing> where it.size <= 200, "can have at most 200 landings"
 
 // `party` is everyone who set out. An open seat stands for a client who makes every landing.
@@ -59,6 +61,13 @@ pub spec fn Itinerary.is_guided(self) -> Bool {
   every i in 0..@landings.size {
     any guide in @party.guides { not has_left(guide, @landings[..i + 1]) }
   }
+}
+
+// The size of the group at a landing, counting its open seats.
+pub spec fn Itinerary.group_at(self, i: Int) -> Int {
+  if not 0 <= i < @landings.size { return 0 }
+  so_far = @landings[..i + 1]
+  remaining(@party.guides, so_far).size + remaining(@party.clients, so_far).size + @open_seats
 }
 
 pub fn Itinerary.visits(self) -> List<Visit> {

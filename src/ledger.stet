@@ -199,6 +199,26 @@ pub fn Ledger.release(edit self, holder: Text, visit: Visit) {
   for number in 0..visit.open_seats { @seats.remove((visit.season(), visit.date, holder, number)) }
 }
 
+// Turns an open seat's day into a person's, if the seat is charged for that day.
+pub fn Ledger.fill(edit self, seat: SeatDay, person: PersonId) {
+  claim every id: Text, day: PersonDay {
+    @basis(id, day)
+      == if (old self).holds(seat) and id == seat.2 and day == (seat.0, seat.1, person) {
+        some(Basis.booked)
+      } else {
+        (old self).basis(id, day)
+      }
+  }
+
+  claim every other: SeatDay { @holds(other) == ((old self).holds(other) and other != seat) }
+  claim every season: Season { @day_count(season) <= (old self).day_count(season) }
+
+  if not @seats.has(seat) { return }
+  (season, date, trip, _) = seat
+  @seats.remove(seat)
+  @hold(trip, :booked, (season, date, person))
+}
+
 fn Ledger.hold(edit self, holder: Text, basis: Basis, day: PersonDay) {
   claim every id: Text, other: PersonDay {
     @basis(id, other)

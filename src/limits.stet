@@ -62,6 +62,15 @@ pub spec fn overbooks(before: State, after: State, id: Text, day: PersonDay) -> 
     and not is_within_allotment(after, day.0)
 }
 
+// Whether a day was an open seat's, which the trip has just sold to that person.
+pub spec fn is_sold(before: State, after: State, id: Text, day: PersonDay) -> Bool {
+  before.trips.row(id) is some(was)
+    and after.trips.row(id) is some(now)
+    and trips.is_reseating(was, now)
+    and trips.is_sale(was, now, day.2)
+    and before.ledger.holds((day.0, day.1, id, now.route.open_seats))
+}
+
 pub fn group_problem(state: State, visit: Visit) -> Problem? {
   claim (result is none) == group_fits(state, visit)
 

@@ -23,6 +23,7 @@ data Entry {
   name: Text = "",
   void_path: Text = "",
   route: Journey,
+  as_booked: Journey,
   actual: Journey? = none,
   is_dropped: Bool = false,
 }
@@ -225,7 +226,12 @@ fn next_journey(model: Model, edit rng: Rng) -> Journey {
   }
 
   earlier = model.entries[rng.below(model.entries.size)]
-  var journey = if rng.below(4) == 0 { earlier.actual else earlier.route } else { earlier.route }
+  var journey = match rng.below(4) {
+    0 => earlier.actual else earlier.route
+    1 => earlier.as_booked
+    else => earlier.route
+  }
+
   match rng.below(8) {
     0 => journey.party.guides.reverse()
     1 => journey.party.clients.reverse()
@@ -269,14 +275,16 @@ fn submit(edit model: Model, owner: TestClient, name: Text, route: Journey) {
   reply = owner.post("/trips", route.plan(name))
   if lacks_guide(route) { return expect_no_guide(reply) }
   for entry in model.entries {
-    if not entry.is_dropped and entry.name == name and entry.route == route {
+    if not entry.is_dropped
+        and entry.name == name
+        and (entry.route == route or entry.as_booked == route) {
       expect path_of_repeated(reply) == entry.path
       return
     }
   }
 
   before = copy model
-  fits = model.try_trip(model.entries.size, Entry { name, route })
+  fits = model.try_trip(model.entries.size, Entry { name, route, as_booked: route })
   expect reply.status() == if fits { 201 } else { 409 }
   expect_trips_alone_fit(before, model)
   if fits {
@@ -294,7 +302,7 @@ fn record_emergency(edit model: Model, edit rng: Rng, owner: TestClient, trip: T
   reply = owner.post("{trip}/emergencies", body.put("party", journey.party).finish())
   expect reply.status() == 201
   void_path = "/emergencies/{reply.text_at("emergency.id")}/void"
-  model.entries.push(Entry { void_path, route: journey, actual: journey })
+  model.entries.push(Entry { void_path, route: journey, as_booked: journey, actual: journey })
 }
 
 fn take_step(edit model: Model, edit rng: Rng, owner: TestClient) {
@@ -329,7 +337,8 @@ fn take_step(edit model: Model, edit rng: Rng, owner: TestClient) {
       if lacks_guide(journey) { return expect_no_guide(reply) }
 
       before = copy model
-      fits = is_open and model.try_trip(at, Entry { ..entry, name, route: journey })
+      fits =
+        is_open and model.try_trip(at, Entry { ..entry, name, route: journey, as_booked: journey })
       expect reply.status() == if fits { 200 } else { 409 }
       expect_trips_alone_fit(before, model)
     }
@@ -343,6 +352,34 @@ fn take_step(edit model: Model, edit rng: Rng, owner: TestClient) {
       if kind == 7 and is_open { expect fits }
     }
   }
+}
+
+fn sell(edit model: Model, owner: TestClient, at: Int, who: Text) {
+  edit entry = model.entries[at]
+  reply = owner.put("{entry.path}/clients/{who}", "")
+  if entry.route.party.clients.has(who) {
+    expect reply.status() == 200
+  } else if entry.route.party.guides.has(who) {
+    expect reply.status() == 400 and reply.text_at("error") == "listed_twice"
+  } else if entry.route.open_seats == 0 {
+    expect reply.status() == 409 and reply.text_at("error") == "trip_full"
+  } else {
+    expect reply.status() == 200
+    entry.route.party.clients.push(who)
+    entry.route.open_seats -= 1
+  }
+}
+
+// Changes who is on one of the booked trips, if there is one.
+fn change_seats(edit model: Model, edit rng: Rng, owner: TestClient) {
+  booked = List.filled_by(model.entries.size, at => at).filter(at => model.entries[at].is_open())
+  at = rng.choice(booked) else return
+  before = copy model
+  sell(edit model, owner, at, pick(edit rng, people))
+
+  entry = model.entries[at]
+  expect json.decode<Journey>(owner.get(entry.path).json_at("route")) == entry.route
+  expect_trips_alone_fit(before, model)
 }
 
 // Enters a permit, or changes its rule. A few have no rule.
@@ -386,6 +423,7 @@ test "the server accepts, refuses, counts and projects just as a plain model doe
 
     for _ in 0..72 {
       take_step(edit model, edit rng, owner)
+      if rng.below(2) == 0 { change_seats(edit model, edit rng, owner) }
       if rng.below(10) == 0 {
         permit = pick(edit rng, permits)
         expect set_permit(edit model, edit rng, owner, permit) == 200

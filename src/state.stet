@@ -8,7 +8,7 @@ import ./ids { Name, PermitId, PersonId }
 import ./ledger { Ledger, PersonDay }
 import ./limits
 import ./permits { Permit, Season, Terms }
-import ./trips { Trip, TripIndexes }
+import ./trips { Trip, TripIndexes, is_reseating }
 
 // Clients and guides share one register, since someone may guide one trip and pay for another.
 // `account` is the member id of a guide who has been given a login.
@@ -87,7 +87,7 @@ pub State is saved_state.Stored {
       match (was?.status, now?.status) {
         (none | some(:booked), some(:booked)) => true
         (some(:booked), some(:canceled)) | (some(:booked | :logged(_)), some(:logged(_))) =>
-          was?.route == now?.route
+          was?.route == now?.route and was?.as_booked == now?.as_booked
         else => false
       }
     })
@@ -129,10 +129,12 @@ pub State is saved_state.Stored {
       // A change of method was refused above, so it's never saved.
       proved require if keeps_method and dues.is_settled(before) { dues.is_settled(after) }
 
-      // A trip is saved only if its group fits at each landing.
+      // A trip is saved only if its group fits at each landing, or a change of seats makes none
+      // larger.
       proved require every id: Text {
         if trips.row(id) is some(trip) and before.trips.row(id) != trip {
           limits.groups_fit(before, id, trip)
+            or before.trips.row(id) is some(saved) and is_reseating(saved, trip)
         }
       }
 
@@ -144,16 +146,21 @@ pub State is saved_state.Stored {
         }
       }
 
-      // An emergency never makes room for a booking.
-      proved require every id: Text, day: PersonDay { not limits.overbooks(before, after, id, day) }
+      // An emergency never makes room for a booking. A seat that's sold had its room already.
+      proved require every id: Text, day: PersonDay {
+        not limits.overbooks(before, after, id, day) or limits.is_sold(before, after, id, day)
+      }
 
-      // A new trip never has the name and the route of another, unless that one was canceled.
+      // A new trip never has the name and the route of another, as it stands or as it was booked,
+      // unless that one was canceled.
       proved require every id: Text, other_id: Text {
         if before.trips.row(id) is none
             and trips.row(id) is some(trip)
             and other_id != id
             and trips.row(other_id) is some(other) {
-          other.status is :canceled or other.name != trip.name or other.route != trip.route
+          other.status is :canceled
+            or other.name != trip.name
+            or other.route != trip.route and other.as_booked != trip.route
         }
       }
     }

@@ -121,6 +121,7 @@ test "a trip is booked, and then logged or canceled for good" {
   expect may_replace(booked, ended)
   expect not may_replace(none, ended) and not may_replace(ended, booked)
   expect not may_replace(each(booked, ended), Trip { ..ended, route: other })
+  expect not may_replace(each(booked, ended), Trip { ..ended, as_booked: other })
 }
 
 fn charge(edit state: State, holder: Text, take clients: People) {

@@ -2,8 +2,8 @@
 import json
 import xxh
 import server/store
-import ./ids { Name }
-import ./itinerary { Itinerary, Visit }
+import ./ids { Name, PersonId }
+import ./itinerary { Itinerary, Landing, Visit }
 
 // Who recorded something. `account` is their member id, and `name` is what they log in with.
 pub data Author { account: Text, name: Text }
@@ -20,7 +20,40 @@ pub fn Status.label(self) -> Text {
   }
 }
 
-pub data Trip { name: Name, submitted_by: Author, route: Itinerary, status: Status = :booked }
+// `as_booked` is the route as it was last booked or rerouted, if its clients or seats have changed
+// since.
+pub data Trip {
+  name: Name,
+  submitted_by: Author,
+  route: Itinerary,
+  status: Status = :booked,
+  as_booked: Itinerary? = none,
+}
+
+// Returns the trip with a route that differs only in its clients and open seats.
+pub fn Trip.reseated(self, route: Itinerary) -> Trip {
+  Trip { ..self, route, as_booked: @as_booked else @route }
+}
+
+// Whether `now` is a booked trip with other clients or seats, and no larger a group at any landing.
+// Unlike a reroute, it remembers how it was booked.
+pub spec fn is_reseating(was: Trip, now: Trip) -> Bool {
+  was.status is :booked
+    and now == Trip { ..was, route: now.route, as_booked: was.as_booked else was.route }
+    and now.route.party.guides == was.route.party.guides
+    and now.route.landings.size == was.route.landings.size
+    and every i, landing in now.route.landings {
+      landing == Landing { ..was.route.landings[i], left_before: landing.left_before }
+        and now.route.group_at(i) <= was.route.group_at(i)
+    }
+}
+
+// Whether `now` has this person last among its clients, in place of one open seat.
+pub spec fn is_sale(was: Trip, now: Trip, person: PersonId) -> Bool {
+  now.route.party.clients == was.route.party.clients + [person]
+    and now.route.open_seats == was.route.open_seats - 1
+    and now.route.landings == was.route.landings
+}
 
 pub fn Trip.log(self) -> Itinerary? {
   if @status is :logged(log) { log } else { none }
@@ -53,6 +86,8 @@ pub data TripIndexes { booking: store.Index<u64> }
 
 pub TripIndexes is store.Indexes<Text, Trip> {
   fn add_keys(edit self, _id: Text, trip: Trip) {
-    if trip.status is not :canceled { @booking.add(fingerprint(trip.name, trip.route)) }
+    if trip.status is :canceled { return }
+    @booking.add(fingerprint(trip.name, trip.route))
+    if trip.as_booked is some(route) { @booking.add(fingerprint(trip.name, route)) }
   }
 }

@@ -7,9 +7,10 @@ import server/saved_state { Tx }
 import server/verbs { Verbs }
 import ../access { Employee }
 import ../booking { Refusal }
-import ../ids { Name }
+import ../ids { Name, PersonId }
 import ../itinerary { Flaw, Itinerary, Landings, Party, People, Seats }
-import ../limits { Problem }
+import ../limits { Problem, UnknownPerson }
+import ../seats
 import ../state { database, State }
 import ../trips { Trip }
 import ./paging { Page, PageWanted }
@@ -25,6 +26,7 @@ pub fn add_routes(edit router: http.Router<Text>) {
     group.write("PUT /trips/:id", reroute)
     group.write("POST /trips/:id/cancel", cancel)
     group.write("PUT /trips/:id/log", put_log)
+    group.write("PUT /trips/:id/clients/:person", put_client)
   })
 }
 
@@ -111,7 +113,7 @@ fn reroute(caller: Employee, request: Request, id: Str, plan: Plan) -> Response 
     room.refuse_if(was_full)
 
     trip = trip_to_replan(state, tx, id)
-    save(edit state, id, Trip { ..trip, name: plan.name, route }, 200)
+    save(edit state, id, Trip { ..trip, name: plan.name, route, as_booked: none }, 200)
   })
 }
 
@@ -132,6 +134,22 @@ fn put_log(caller: Employee, request: Request, id: Str, sent: SentLog) -> Respon
     party = sent.party else trip.route.party
     log = checked(Itinerary { party, landings: sent.landings, open_seats: 0 })
     save(edit state, id, Trip { ..trip, status: :logged(log) }, 200)
+  })
+}
+
+fn put_client(caller: Employee, request: Request, id: Str, person: PersonId) -> Response {
+  room.write(request, caller, (state, tx) => {
+    trip = trip_to_replan(state, tx, id)
+    sold = seats.sell(edit state, id, trip, person) catch reason {
+      match reason {
+        :listed_twice => fail error.bad_request("that's one of its guides", code: "listed_twice")
+        :unknown_person =>
+          return refused(Refusal { problems: [:unknown_person(UnknownPerson { person })] })
+        :trip_full => fail error.conflict("the trip has no open seat", code: "trip_full")
+      }
+    }
+
+    http.json_of(200, view(id, sold))
   })
 }
 

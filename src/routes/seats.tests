@@ -1,0 +1,121 @@
+// Tests the routes in trips.stet that change who is on a trip.
+import tasks
+import server/scenarios { Reply, TestClient, kill, start }
+import ../itinerary { Landings }
+import ../samples { camp, lunch }
+import ../scenes {
+  departure, emergency, hire, log_of, open_for_business, path_of, path_of_repeated, terms,
+  with_server,
+}
+
+with scenarios
+
+fn sell(client: TestClient, trip: Text, person: Str) -> Reply {
+  client.put("{trip}/clients/{person}", "")
+}
+
+fn refusal(reply: Reply) -> Text { "{reply.status()} {reply.text_at("error")}" }
+
+// The park's days that are charged, and how many of those are held.
+fn park_days(client: TestClient) -> (Int, Int) {
+  report = client.get("/seasons/2027")
+  (report.int_at("permits.1.charged"), report.int_at("permits.1.held"))
+}
+
+test "a seat's days become its client's, on just the dates that each permit charges" {
+  with_server(() => {
+    (_, gus) = open_for_business(allotment: 3)
+    landings: Landings = [lunch("park", 1), lunch("park", 1), camp("forest", 1), lunch("forest", 2)]
+    trip = path_of(gus.post("/trips", departure(["cy"], 2, landings)))
+    sold = sell(gus, trip, "ann")
+    expect sold.status() == 200 and sold.int_at("route.open_seats") == 1
+    expect sold.json_at("route.party.clients") == `["cy","ann"]`
+    expect sell(gus, trip, "ann").body == sold.body and gus.get(trip).body == sold.body
+
+    expect park_days(gus) == (3, 1)
+    expect gus.get("/permits/forest/seasons/2027/days").int_at("items.size") == 2
+  })
+}
+
+test "a sale's refusals come in order, and a client who's aboard gets none" {
+  with_server(() => {
+    (_, gus) = open_for_business(allotment: 3)
+    trip = path_of(gus.post("/trips", departure(["ann"], 0, [lunch("park", 1)])))
+    expect sell(gus, trip, "ann").status() == 200
+    expect refusal(sell(gus, trip, "gus")) == "400 listed_twice"
+    expect refusal(sell(gus, trip, "zed")) == "409 does_not_fit"
+    expect sell(gus, trip, "zed").json_at("problems")
+      == `[{"kind":"unknown_person","person":"zed"}]`
+    expect refusal(sell(gus, trip, "bo")) == "409 trip_full"
+    expect sell(gus, trip, "Bo").status() == 404
+  })
+}
+
+test "a seat is sold after any cut and on an emergency's day, which makes no room for more" {
+  with_server(() => {
+    (owner, gus) = open_for_business(allotment: 2)
+    trip = path_of(gus.post("/trips", departure([], 2, [lunch("park", 1)])))
+    storm = gus.post("{trip}/emergencies", emergency("park", 1, ["ann"])).text_at("emergency.id")
+    expect owner.put("/permits/park/seasons/2027", terms(0, 1)).status() == 200
+    expect park_days(gus) == (3, 2)
+
+    expect sell(gus, trip, "ann").status() == 200 and park_days(gus) == (2, 1)
+    expect sell(gus, trip, "bo").status() == 200 and park_days(gus) == (2, 0)
+    expect owner.post("/emergencies/{storm}/void", "").status() == 200 and park_days(gus) == (2, 0)
+  })
+}
+
+test "only its own guides change who is on a trip, and only while it's booked" {
+  with_server(() => {
+    (owner, gus) = open_for_business(allotment: 3)
+    trip = path_of(owner.post("/trips", departure(["ann"], 1, [lunch("park", 1)])))
+    expect refusal(sell(hire(owner, "hal"), trip, "ann")) == "403 not_your_trip"
+    expect sell(gus, "/trips/unknown", "ann").status() == 404
+
+    ended = if each(true, false) {
+      gus.put("{trip}/log", log_of([]))
+    } else {
+      gus.post("{trip}/cancel", "")
+    }
+
+    expect refusal(sell(gus, trip, "ann")) == "409 {ended.text_at("status")}"
+  })
+}
+
+test "a booking repeats a trip as it stands, or as it was last booked or rerouted" {
+  with_server(() => {
+    (_, gus) = open_for_business(allotment: 9)
+    trip = path_of(gus.post("/trips", departure([], 3, [])))
+    expect sell(gus, trip, "ann").status() == 200
+    expect gus.put(trip, departure([], 2, [])).status() == 200
+    for person in ["ann", "bo"] { expect sell(gus, trip, person).status() == 200 }
+
+    if each(true, false) { expect gus.put("{trip}/log", log_of([])).status() == 200 }
+    kill()
+    start([])
+    expect path_of_repeated(gus.post("/trips", departure([], 2, []))) == trip
+    expect path_of_repeated(gus.post("/trips", departure(["ann", "bo"], 0, []))) == trip
+    for earlier in [departure([], 3, []), departure(["ann"], 2, []), departure(["ann"], 1, [])] {
+      expect gus.post("/trips", earlier).status() == 201
+    }
+  })
+}
+
+test "whatever fails, two seats that three people ask for at once are each sold once" {
+  set_time_limit(5m)
+  with_server(() => {
+    (_, gus) = open_for_business(allotment: 2)
+    trip = path_of(gus.post("/trips", departure([], 2, [lunch("park", 1)])))
+    people: List<Text> = ["ann", "bo", "cy"]
+    replies = simulate(() => tasks.map(people, person => sell(gus, trip, person)))
+    saved = gus.get(trip)
+    for i, reply in replies {
+      if reply.end is :status(200) { expect saved.contains("\"{people[i]}\"") }
+    }
+
+    expect saved.int_at("route.party.clients.size") + saved.int_at("route.open_seats") == 2
+    expect park_days(gus) == (2, saved.int_at("route.open_seats"))
+    expect people.map(person => sell(gus, trip, person).status()).sorted() == [200, 200, 409]
+    expect park_days(gus) == (2, 0)
+  })
+}

@@ -1,0 +1,55 @@
+// Changes to who is on a booked trip. None takes more from the permits than the trip had, so they
+// edit its days in place and aren't judged as a reroute is.
+import ./dues { is_settled }
+import ./ids { PersonId }
+import ./itinerary { Itinerary }
+import ./permits { Season }
+import ./state { State }
+import ./trips { Trip }
+
+pub type NotSold = listed_twice | unknown_person | trip_full
+
+// Puts someone in an open seat, unless they're a client already. Returns the trip as it now is.
+pub fn sell(edit state: State, id: Text, trip: Trip, person: PersonId) -> Trip {
+  proved require state.trips.row(id) == trip and trip.status is :booked
+
+  // The permits have no say in it.
+  claim succeeds
+    == (trip.route.party.clients.has(person)
+      or not trip.route.party.guides.has(person)
+        and state.people.row(person) is not none
+        and trip.route.open_seats > 0)
+  claim if fails or trip.route.party.clients.has(person) { identical(state, old state) }
+  claim if succeeds { state.trips.row(id) == result }
+  claim if succeeds and not trip.route.party.clients.has(person) {
+    trips.is_sale(trip, result, person) and trips.is_reseating(trip, result)
+  }
+
+  claim no_total_rises(state, old state)
+  claim if is_settled(old state) { is_settled(state) }
+
+  Itinerary { party, landings, open_seats } = trip.route
+  if party.clients.has(person) { return trip }
+  if party.guides.has(person) { fail NotSold.listed_twice }
+  if not state.people.has(person) { fail NotSold.unknown_person }
+  if open_seats == 0 { fail NotSold.trip_full }
+  if landings.any(landing => landing.left_before.has(person)) {
+    panic("only those in a party can leave it")
+  }
+
+  var route = Itinerary { ..trip.route, open_seats: open_seats - 1 }
+  route.party.clients.push(person)
+  for landing in landings {
+    state.ledger.fill((landing.season(), landing.date, id, route.open_seats), person)
+  }
+
+  sold = trip.reseated(route)
+  state.trips.put(id, sold)
+  sold
+}
+
+spec fn no_total_rises(state: State, before: State) -> Bool {
+  every season: Season {
+    state.ledger.day_count(season) <= before.ledger.day_count(season)
+  }
+}
