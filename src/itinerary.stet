@@ -63,6 +63,18 @@ pub spec fn Itinerary.is_guided(self) -> Bool {
   }
 }
 
+// Takes a client out of the party, and out of any `left_before`.
+pub fn Itinerary.without_client(self, person: PersonId) -> Itinerary {
+  Itinerary {
+    ..self,
+    party: Party { ..@party, clients: @party.clients.filter(client => client != person) },
+    landings: @landings.map(landing => Landing {
+      ..landing,
+      left_before: landing.left_before.filter(leaver => leaver != person),
+    }),
+  }
+}
+
 // The size of the group at a landing, counting its open seats.
 pub spec fn Itinerary.group_at(self, i: Int) -> Int {
   if not 0 <= i < @landings.size { return 0 }

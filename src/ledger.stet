@@ -236,7 +236,7 @@ fn Ledger.hold(edit self, holder: Text, basis: Basis, day: PersonDay) {
   @days.put(day, Holders { by_id })
 }
 
-fn Ledger.let_go(edit self, holder: Text, day: PersonDay) {
+pub fn Ledger.let_go(edit self, holder: Text, day: PersonDay) {
   claim every id: Text, other: PersonDay {
     @basis(id, other)
       == if id == holder and other == day { none } else { (old self).basis(id, other) }

@@ -370,12 +370,29 @@ fn sell(edit model: Model, owner: TestClient, at: Int, who: Text) {
   }
 }
 
+fn take_off(edit model: Model, owner: TestClient, at: Int, who: Text) {
+  var entry = model.entries[at]
+  reply = owner.delete("{entry.path}/clients/{who}")
+  is_client = entry.route.party.clients.has(who)
+  expect reply.status() == if is_client { 200 } else { 404 }
+  if not is_client { return }
+
+  entry.route.party.clients.retain(client => client != who)
+  for edit stop in entry.route.landings { stop.left_before.retain(leaver => leaver != who) }
+
+  reopened = Journey { ..entry.route, open_seats: entry.route.open_seats + 1 }
+  if not model.try_trip(at, Entry { ..entry, route: reopened }) { model.entries[at] = entry }
+}
+
 // Changes who is on one of the booked trips, if there is one.
 fn change_seats(edit model: Model, edit rng: Rng, owner: TestClient) {
   booked = List.filled_by(model.entries.size, at => at).filter(at => model.entries[at].is_open())
   at = rng.choice(booked) else return
   before = copy model
-  sell(edit model, owner, at, pick(edit rng, people))
+  match rng.below(2) {
+    0 => sell(edit model, owner, at, pick(edit rng, people))
+    else => take_off(edit model, owner, at, pick(edit rng, people))
+  }
 
   entry = model.entries[at]
   expect json.decode<Journey>(owner.get(entry.path).json_at("route")) == entry.route

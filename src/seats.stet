@@ -1,5 +1,6 @@
-// Changes to who is on a booked trip. None takes more from the permits than the trip had, so they
-// edit its days in place and aren't judged as a reroute is.
+// Changes to who is on a booked trip. Those that take nothing more from the permits edit its days
+// in place, and can't be refused by them. A seat that's added goes through `booking.book`.
+import ./booking
 import ./dues { is_settled }
 import ./ids { PersonId }
 import ./itinerary { Itinerary }
@@ -46,6 +47,37 @@ pub fn sell(edit state: State, id: Text, trip: Trip, person: PersonId) -> Trip {
   sold = trip.reseated(route)
   state.trips.put(id, sold)
   sold
+}
+
+// Takes a client off. Their seat reopens if a reroute could have it, and otherwise it's given up.
+pub fn take_off(edit state: State, id: Text, trip: Trip, person: PersonId) -> Trip {
+  proved require state.trips.row(id) == trip and trip.status is :booked
+  require trip.route.party.clients.has(person) and not trip.route.party.guides.has(person)
+
+  claim never fails
+  claim state.trips.row(id) == result
+  claim if is_settled(old state) { is_settled(state) }
+
+  route = trip.route.without_client(person)
+  reopened = trip.reseated(Itinerary { ..route, open_seats: route.open_seats + 1 })
+  if reopened.route.has_guide_at_each_landing() and try_to_book(edit state, id, reopened) {
+    return reopened
+  }
+
+  for landing in route.landings {
+    state.ledger.let_go(id, (landing.season(), landing.date, person))
+  }
+
+  smaller = trip.reseated(route)
+  state.trips.put(id, smaller)
+  smaller
+}
+
+fn try_to_book(edit state: State, id: Text, trip: Trip) -> Bool {
+  proved require trip.status is :booked
+
+  booking.book(edit state, id, trip) catch _ { return false }
+  true
 }
 
 spec fn no_total_rises(state: State, before: State) -> Bool {

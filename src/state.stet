@@ -139,10 +139,13 @@ pub State is saved_state.Stored {
       }
 
       // A route is accepted only with a guide at each landing. One that was saved without can
-      // still be logged or canceled.
+      // still be logged or canceled, or lose a client.
       proved require every id: Text {
         if trips.row(id) is some(trip) and trip.status is :booked and before.trips.row(id) != trip {
           trip.route.is_guided()
+            or before.trips.row(id) is some(saved)
+              and not saved.route.is_guided()
+              and is_reseating(saved, trip)
         }
       }
 

@@ -1,7 +1,7 @@
 // Tests the routes in trips.stet that change who is on a trip.
 import tasks
 import server/scenarios { Reply, TestClient, kill, start }
-import ../itinerary { Landings }
+import ../itinerary { Landing, Landings }
 import ../samples { camp, lunch }
 import ../scenes {
   departure, emergency, hire, log_of, open_for_business, path_of, path_of_repeated, terms,
@@ -12,6 +12,10 @@ with scenarios
 
 fn sell(client: TestClient, trip: Text, person: Str) -> Reply {
   client.put("{trip}/clients/{person}", "")
+}
+
+fn take_off(client: TestClient, trip: Text, person: Str) -> Reply {
+  client.delete("{trip}/clients/{person}")
 }
 
 fn refusal(reply: Reply) -> Text { "{reply.status()} {reply.text_at("error")}" }
@@ -65,12 +69,52 @@ test "a seat is sold after any cut and on an emergency's day, which makes no roo
   })
 }
 
+test "a client who's taken off leaves an open seat, which makes every landing if it fits" {
+  with_server(() => {
+    (allotment, open_seats) = each((4, 1), (3, 0))
+    (_, gus) = open_for_business(allotment)
+    second = Landing { ..lunch("park", 2), left_before: ["ann"] }
+    booking = departure(["ann", "bo"], 0, [lunch("park", 1), second])
+    trip = path_of(gus.post("/trips", booking))
+    left = take_off(gus, trip, "ann")
+    expect left.status() == 200 and left.int_at("route.open_seats") == open_seats
+    expect left.json_at("route.party.clients") == `["bo"]`
+    expect left.json_at("route.landings.1.left_before") == "[]"
+    expect park_days(gus) == (2 + 2 * open_seats, 2 * open_seats)
+
+    for person in ["ann", "gus", "zed"] { expect take_off(gus, trip, person).status() == 404 }
+
+    expect path_of_repeated(gus.post("/trips", booking)) == trip
+  })
+}
+
+test "after a cut, a client's seat reopens unless the group is too large or the total would rise" {
+  with_server(() => {
+    (owner, gus) = open_for_business(allotment: 9)
+    trip = path_of(gus.post("/trips", departure(["ann", "bo", "cy"], 0, [lunch("park", 1)])))
+    expect gus.post("{trip}/emergencies", emergency("park", 1, ["bo"])).status() == 201
+    expect owner.put("/permits/park/seasons/2027", terms(0, 4)).status() == 200
+    expect take_off(gus, trip, "ann").int_at("route.open_seats") == 1
+    expect take_off(gus, trip, "bo").int_at("route.open_seats") == 1 and park_days(gus) == (3, 1)
+
+    expect owner.put("/permits/park/seasons/2027", terms(9, 1)).status() == 200
+    expect take_off(gus, trip, "cy").int_at("route.open_seats") == 1 and park_days(gus) == (2, 1)
+  })
+}
+
+// Each of these would succeed on a booked trip that has Ann.
+fn change_seats(client: TestClient, trip: Text) -> List<Reply> {
+  [sell(client, trip, "ann"), take_off(client, trip, "ann")]
+}
+
 test "only its own guides change who is on a trip, and only while it's booked" {
   with_server(() => {
     (owner, gus) = open_for_business(allotment: 3)
     trip = path_of(owner.post("/trips", departure(["ann"], 1, [lunch("park", 1)])))
-    expect refusal(sell(hire(owner, "hal"), trip, "ann")) == "403 not_your_trip"
-    expect sell(gus, "/trips/unknown", "ann").status() == 404
+    expect change_seats(hire(owner, "hal"), trip)
+      .all(reply => refusal(reply) == "403 not_your_trip")
+    expect change_seats(gus, "/trips/unknown").all(reply => reply.status() == 404)
+    expect change_seats(gus, trip).all(reply => reply.status() == 200)
 
     ended = if each(true, false) {
       gus.put("{trip}/log", log_of([]))
@@ -78,7 +122,7 @@ test "only its own guides change who is on a trip, and only while it's booked" {
       gus.post("{trip}/cancel", "")
     }
 
-    expect refusal(sell(gus, trip, "ann")) == "409 {ended.text_at("status")}"
+    expect change_seats(gus, trip).all(reply => refusal(reply) == "409 {ended.text_at("status")}")
   })
 }
 

@@ -27,6 +27,7 @@ pub fn add_routes(edit router: http.Router<Text>) {
     group.write("POST /trips/:id/cancel", cancel)
     group.write("PUT /trips/:id/log", put_log)
     group.write("PUT /trips/:id/clients/:person", put_client)
+    group.write("DELETE /trips/:id/clients/:person", delete_client)
   })
 }
 
@@ -150,6 +151,14 @@ fn put_client(caller: Employee, request: Request, id: Str, person: PersonId) -> 
     }
 
     http.json_of(200, view(id, sold))
+  })
+}
+
+fn delete_client(caller: Employee, request: Request, id: Str, person: PersonId) -> Response {
+  room.write(request, caller, (state, tx) => {
+    trip = trip_to_replan(state, tx, id)
+    if not trip.route.party.clients.has(person) { fail error.not_found() }
+    http.json_of(200, view(id, seats.take_off(edit state, id, trip, person)))
   })
 }
 

@@ -134,6 +134,17 @@ test "a saved route with no guide can be logged, canceled, or rerouted to have o
   })
 }
 
+test "a saved route with no guide can lose a client, but their seat doesn't reopen" {
+  scenarios.run(main_with_old_trip, settings: scenes.owner_settings, () => {
+    (_, gus) = open_for_business(allotment: 9)
+    kill()
+    start(["OLD_TRIP=yes"])
+    emptied = gus.delete("/trips/old/clients/ann")
+    expect emptied.status() == 200 and emptied.int_at("route.open_seats") == 0
+    expect gus.get("/seasons/2027").int_at("permits.1.charged") == 0
+  })
+}
+
 test "a refused change leaves the booking as it was, and canceling frees its days" {
   with_server(() => {
     (_, gus) = open_for_business(allotment: 2)
