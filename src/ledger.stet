@@ -4,7 +4,7 @@
 import time
 import server/store
 import ./ids { PersonId }
-import ./itinerary { Visit }
+import ./itinerary { Seats, Visit }
 import ./permits { Method, Season }
 
 pub type PersonDay = (Season, time.Date, PersonId)
@@ -196,7 +196,19 @@ pub fn Ledger.release(edit self, holder: Text, visit: Visit) {
     @let_go(holder, (visit.season(), visit.date, person))
   }
 
-  for number in 0..visit.open_seats { @seats.remove((visit.season(), visit.date, holder, number)) }
+  @release_seats(holder, visit, keep: 0)
+}
+
+// Lets go of a trip's open seats at a visit, but for the first `keep` of them.
+pub fn Ledger.release_seats(edit self, trip: Text, visit: Visit, keep: Seats) {
+  claim every seat: SeatDay {
+    @holds(seat)
+      == ((old self).holds(seat) and not (is_seat_at(trip, visit, seat) and seat.3 >= keep))
+  }
+
+  claim every season: Season { @day_count(season) <= (old self).day_count(season) }
+
+  for number in keep..visit.open_seats { @seats.remove((visit.season(), visit.date, trip, number)) }
 }
 
 // Turns an open seat's day into a person's, if the seat is charged for that day.

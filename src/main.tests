@@ -27,6 +27,7 @@ fn set_up_customer(name: Str) -> Customer {
   party = Party { guides: [name], clients: ["{name}-client"] }
   trip = json.object().put("name", name).put("party", party).put("landings", [lunch(name, 1)])
   path = scenes.path_of(guide.post("/trips", trip.put("open_seats", 1).finish()))
+  expect guide.put("{path}/seats", scenes.seats(0)).status() == 200
   expect guide.delete("{path}/clients/{name}-client").status() == 200
   expect guide.put("{path}/clients/{name}-client", "").status() == 200
   expect guide.post("{path}/emergencies", scenes.emergency(name, 2, [])).status() == 201

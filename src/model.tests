@@ -384,14 +384,28 @@ fn take_off(edit model: Model, owner: TestClient, at: Int, who: Text) {
   if not model.try_trip(at, Entry { ..entry, route: reopened }) { model.entries[at] = entry }
 }
 
+fn set_seats(edit model: Model, owner: TestClient, at: Int, open_seats: Int) {
+  var entry = model.entries[at]
+  reply = owner.put("{entry.path}/seats", scenes.seats(open_seats))
+  is_higher = open_seats > entry.route.open_seats
+  entry.route.open_seats = open_seats
+  if is_higher {
+    expect reply.status() == if model.try_trip(at, entry) { 200 } else { 409 }
+  } else {
+    expect reply.status() == 200
+    model.entries[at] = entry
+  }
+}
+
 // Changes who is on one of the booked trips, if there is one.
 fn change_seats(edit model: Model, edit rng: Rng, owner: TestClient) {
   booked = List.filled_by(model.entries.size, at => at).filter(at => model.entries[at].is_open())
   at = rng.choice(booked) else return
   before = copy model
-  match rng.below(2) {
+  match rng.below(3) {
     0 => sell(edit model, owner, at, pick(edit rng, people))
-    else => take_off(edit model, owner, at, pick(edit rng, people))
+    1 => take_off(edit model, owner, at, pick(edit rng, people))
+    else => set_seats(edit model, owner, at, rng.below(4))
   }
 
   entry = model.entries[at]

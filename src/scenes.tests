@@ -64,6 +64,8 @@ pub fn departure(take clients: People, open_seats: Int, landings: Landings) -> T
   plan(clients, landings).replace(`"party"`, "\"open_seats\":{open_seats},\"party\"")
 }
 
+pub fn seats(open_seats: Int) -> Text { json.object().put("open_seats", open_seats).finish() }
+
 pub fn path_of(booked: Reply) -> Text {
   expect booked.status() == 201
   "/trips/{booked.text_at("id")}"

@@ -3,7 +3,7 @@
 import ./booking
 import ./dues { is_settled }
 import ./ids { PersonId }
-import ./itinerary { Itinerary }
+import ./itinerary { Itinerary, Seats }
 import ./permits { Season }
 import ./state { State }
 import ./trips { Trip }
@@ -69,6 +69,24 @@ pub fn take_off(edit state: State, id: Text, trip: Trip, person: PersonId) -> Tr
   }
 
   smaller = trip.reseated(route)
+  state.trips.put(id, smaller)
+  smaller
+}
+
+// Gives up all but this many of a trip's open seats.
+pub fn keep_only(edit state: State, id: Text, trip: Trip, open_seats: Seats) -> Trip {
+  proved require state.trips.row(id) == trip and trip.status is :booked
+  proved require open_seats <= trip.route.open_seats
+
+  claim never fails
+  claim state.trips.row(id) == result and result.route == Itinerary { ..trip.route, open_seats }
+  claim no_total_rises(state, old state)
+  claim if is_settled(old state) { is_settled(state) }
+
+  if open_seats == trip.route.open_seats { return trip }
+  for visit in trip.route.visits() { state.ledger.release_seats(id, visit, keep: open_seats) }
+
+  smaller = trip.reseated(Itinerary { ..trip.route, open_seats })
   state.trips.put(id, smaller)
   smaller
 }

@@ -18,6 +18,10 @@ fn take_off(client: TestClient, trip: Text, person: Str) -> Reply {
   client.delete("{trip}/clients/{person}")
 }
 
+fn set_seats(client: TestClient, trip: Text, open_seats: Int) -> Reply {
+  client.put("{trip}/seats", scenes.seats(open_seats))
+}
+
 fn refusal(reply: Reply) -> Text { "{reply.status()} {reply.text_at("error")}" }
 
 // The park's days that are charged, and how many of those are held.
@@ -102,9 +106,49 @@ test "after a cut, a client's seat reopens unless the group is too large or the 
   })
 }
 
+test "more seats have to fit, and as many or fewer are never refused" {
+  with_server(() => {
+    (owner, gus) = open_for_business(allotment: 9)
+    booking = departure([], 1, [lunch("park", 1), lunch("park", 2)])
+    trip = path_of(gus.post("/trips", booking))
+    expect set_seats(gus, trip, 4).text_at("problems.0.kind") == "group_too_large"
+    expect set_seats(gus, trip, 3).int_at("route.open_seats") == 3 and park_days(gus) == (6, 6)
+
+    expect owner.put("/permits/park/seasons/2027", terms(0, 1)).status() == 200
+    expect set_seats(gus, trip, 3).status() == 200 and park_days(gus) == (6, 6)
+    expect set_seats(gus, trip, 2).status() == 200 and park_days(gus) == (4, 4)
+    expect refusal(set_seats(gus, trip, 3)) == "409 does_not_fit" and park_days(gus) == (4, 4)
+    expect path_of_repeated(gus.post("/trips", booking)) == trip
+  })
+}
+
+test "seats can't be set past a trip's size, and at that size they're still sold and reopened" {
+  with_server(() => {
+    (_, gus) = open_for_business(allotment: 9)
+    long = path_of(gus.post("/trips", departure([], 0, List.filled(200, lunch("park", 1)))))
+    expect refusal(set_seats(gus, long, 25)) == "400 too_large"
+
+    wide = path_of(gus.post("/trips", departure([], 100, [])))
+    expect sell(gus, wide, "ann").int_at("route.open_seats") == 99
+    for open_seats in [-1, 100, 101] { expect set_seats(gus, wide, open_seats).status() == 400 }
+
+    expect gus.put("{wide}/seats", `{}`).status() == 400
+    expect take_off(gus, wide, "ann").int_at("route.open_seats") == 100
+  })
+}
+
+test "when two trips race to hold the last day, one gets it" {
+  with_server(() => {
+    (_, gus) = open_for_business(allotment: 1)
+    paths = [1, 2].map(day => path_of(gus.post("/trips", departure([], 0, [lunch("park", day)]))))
+    statuses = simulate(only: [], () => tasks.map(paths, trip => set_seats(gus, trip, 1).status()))
+    expect statuses.sorted() == [200, 409] and park_days(gus) == (1, 1)
+  })
+}
+
 // Each of these would succeed on a booked trip that has Ann.
 fn change_seats(client: TestClient, trip: Text) -> List<Reply> {
-  [sell(client, trip, "ann"), take_off(client, trip, "ann")]
+  [sell(client, trip, "ann"), take_off(client, trip, "ann"), set_seats(client, trip, 0)]
 }
 
 test "only its own guides change who is on a trip, and only while it's booked" {

@@ -28,6 +28,7 @@ pub fn add_routes(edit router: http.Router<Text>) {
     group.write("PUT /trips/:id/log", put_log)
     group.write("PUT /trips/:id/clients/:person", put_client)
     group.write("DELETE /trips/:id/clients/:person", delete_client)
+    group.write("PUT /trips/:id/seats", put_seats)
   })
 }
 
@@ -159,6 +160,21 @@ fn delete_client(caller: Employee, request: Request, id: Str, person: PersonId) 
     trip = trip_to_replan(state, tx, id)
     if not trip.route.party.clients.has(person) { fail error.not_found() }
     http.json_of(200, view(id, seats.take_off(edit state, id, trip, person)))
+  })
+}
+
+data SentSeats is Json { open_seats: Seats }
+
+fn put_seats(caller: Employee, request: Request, id: Str, sent: SentSeats) -> Response {
+  room.write(request, caller, (state, tx) => {
+    trip = trip_to_replan(state, tx, id)
+    if sent.open_seats <= trip.route.open_seats {
+      return http.json_of(200, view(id, seats.keep_only(edit state, id, trip, sent.open_seats)))
+    }
+
+    route = checked(Itinerary { ..trip.route, open_seats: sent.open_seats })
+    check_guided(route)
+    save(edit state, id, trip.reseated(route), 200)
   })
 }
 

@@ -134,11 +134,13 @@ test "a saved route with no guide can be logged, canceled, or rerouted to have o
   })
 }
 
-test "a saved route with no guide can lose a client, but their seat doesn't reopen" {
+test "a saved route with no guide can lose a client, but gets no open seat" {
   scenarios.run(main_with_old_trip, settings: scenes.owner_settings, () => {
     (_, gus) = open_for_business(allotment: 9)
     kill()
     start(["OLD_TRIP=yes"])
+    expect gus.put("/trips/old/seats", scenes.seats(1)).text_at("error") == "no_guide"
+    expect gus.put("/trips/old/seats", scenes.seats(0)).status() == 200
     emptied = gus.delete("/trips/old/clients/ann")
     expect emptied.status() == 200 and emptied.int_at("route.open_seats") == 0
     expect gus.get("/seasons/2027").int_at("permits.1.charged") == 0
