@@ -56,12 +56,17 @@ fn check_other_writes(guide: web.Client, trip: Text) {
     send(guide, "POST", "/people", "person", `{"id": "ann", "name": "Ann"}`).0,
     send(guide, "PUT", "/trips/{trip}", "reroute", plan).0,
     send(guide, "PUT", "/trips/{trip}/log", "log", `{"landings": []}`).0,
+    send(guide, "PUT", "/trips/{trip}/clients/{longest_id(199)}", "sell", "").0,
+    send(guide, "DELETE", "/trips/{trip}/clients/{longest_id(199)}", "take-off", "").0,
+    send(guide, "PUT", "/trips/{trip}/seats", "seats", `{"open_seats": 0}`).0,
     book(guide, first_year, landings: 1).0,
     book(guide, first_year, landings: 1, key: "again").0,
     send(guide, "POST", "/trips/{trip}/cancel", "cancel", "").0,
   ]
 
-  if statuses != [507, 507, 507, 201, 409, 200] { panic("the other writes got {statuses}") }
+  if statuses != [507, 507, 507, 507, 507, 507, 201, 409, 200] {
+    panic("the other writes got {statuses}")
+  }
 
   unguided = `{"name": "Alone", "party": {"guides": ["gus"], "clients": []},`
     + `"landings": [{"date": "2027-07-01", "permit": "park", "left_before": ["gus"]}]}`

@@ -4,11 +4,11 @@ import exec
 import json { Json }
 import unix
 import web
-import ./support/built { Plan, daily_landings, longest_id, party_of, put }
+import ./support/built { Party, Plan, daily_landings, longest_id, party_of, put }
 
 data Trip is Json { id: Text }
 data Repeat is Json { trip: Text }
-data Usage is Json { charged: Int, landed: Int }
+data Usage is Json { charged: Int, landed: Int, held: Int = 0 }
 data Report is Json { permits: List<Usage> }
 data Later is Json { projected: Int }
 data Projection is Json { later: List<Later> }
@@ -49,6 +49,25 @@ fn run_trip(api: web.Client, people: Int, landings: Int) {
   )
 }
 
+// Holds every client's place as an open seat, in a year of its own, and ends with one seat sold.
+fn run_departure(api: web.Client, year: Int, guides: Int, open_seats: Int, landings: Int) {
+  built.enter_terms(api, longest_id(0), year)
+  plan = Plan {
+    name: "Open",
+    party: Party { guides: List.filled_by(guides, i => longest_id(i)), clients: [] },
+    landings: daily_landings(longest_id(0), year, landings),
+    open_seats,
+  }
+
+  id = api.post_json<Trip>("/trips", json.encode(plan)).id
+  put(api, "/trips/{id}/seats", `{"open_seats": 0}`)
+  put(api, "/trips/{id}/seats", json.object().put("open_seats", open_seats).finish())
+  for i in 100..102 { put(api, "/trips/{id}/clients/{longest_id(i)}", "") }
+
+  _ = api.request("/trips/{id}/clients/{longest_id(100)}", web.Request { method: "DELETE" })
+  check_repeat(api, plan, id)
+}
+
 fn main() {
   var server = built.start()
   api = built.log_in("olga")
@@ -60,6 +79,8 @@ fn main() {
 
   run_trip(api, people: 200, landings: 25)
   run_trip(api, people: 25, landings: 200)
+  run_departure(api, 2050, guides: 100, open_seats: 100, landings: 25)
+  run_departure(api, 2051, guides: 1, open_seats: 24, landings: 200)
 
   _ = exec.stop(server, :kill, 0s)
   server = built.start()
@@ -70,6 +91,13 @@ fn main() {
   report = api.get_json<Report>("/seasons/2027")
   if report.permits != [unused, unused, Usage { charged: days, landed: days }] {
     panic("the days are miscounted")
+  }
+
+  for (year, held) in [(2050, 99 * 25), (2051, 23 * 200)] {
+    if api.get_json<Report>("/seasons/{year}").permits[0]
+        != Usage { charged: 5_000, landed: 0, held } {
+      panic("the seats are miscounted")
+    }
   }
 
   projections = api.get_json<Projections>("/seasons/2027/projection?years=20")

@@ -10,7 +10,7 @@ data Session is Json { token: Text }
 
 pub data Party is Json { guides: List<Text>, clients: List<Text> }
 pub data Landing is Json { date: time.Date, permit: Text, place: Text }
-pub data Plan is Json { name: Text, party: Party, landings: List<Landing> }
+pub data Plan is Json { name: Text, party: Party, landings: List<Landing>, open_seats: Int = 0 }
 
 // Every account has this one.
 pub const password: Setting = "a long password"
