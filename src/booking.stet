@@ -171,6 +171,7 @@ pub fn void_emergency(edit state: State, id: Text) -> Emergency? {
 pub fn add_permit(edit state: State, id: PermitId, take permit: Permit) {
   claim state.permits.row(id) == old permit
   claim changed_only_for_emergencies(state, (old state).ledger)
+  claim every seat: SeatDay { state.ledger.holds(seat) == (old state).ledger.holds(seat) }
   claim every holder: Text, day: PersonDay {
     state.ledger.basis(holder, day) is some(:landed)
       or state.ledger.basis(holder, day) == (old state).ledger.basis(holder, day)

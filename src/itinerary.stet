@@ -65,7 +65,24 @@ pub spec fn Itinerary.is_guided(self) -> Bool {
 
 // Takes a client out of the party, and out of any `left_before`.
 pub fn Itinerary.without_client(self, person: PersonId) -> Itinerary {
-  Itinerary {
+  claim result.party.guides == @party.guides and result.open_seats == @open_seats
+  claim result.party.clients == @party.clients.filter(client => client != person)
+  claim result.landings.size == @landings.size and every i, landing in result.landings {
+    landing == Landing { ..@landings[i], left_before: landing.left_before }
+  }
+
+  claim every i in 0..@landings.size {
+    every other: PersonId {
+      has_left(other, result.landings[..i + 1])
+        == (other != person and has_left(other, @landings[..i + 1]))
+    }
+  }
+
+  claim if not @party.guides.has(person) {
+    every i in 0..@landings.size { result.group_at(i) <= @group_at(i) }
+  }
+
+  rest = Itinerary {
     ..self,
     party: Party { ..@party, clients: @party.clients.filter(client => client != person) },
     landings: @landings.map(landing => Landing {
@@ -73,6 +90,15 @@ pub fn Itinerary.without_client(self, person: PersonId) -> Itinerary {
       left_before: landing.left_before.filter(leaver => leaver != person),
     }),
   }
+
+  prove every i in 0..@landings.size {
+    if not @party.guides.has(person) { rest.group_at(i) <= @group_at(i) }
+  } by {
+    no_more_remain(@party.guides, person, @landings[..i + 1], rest.landings[..i + 1])
+    no_more_remain(@party.clients, person, @landings[..i + 1], rest.landings[..i + 1])
+  }
+
+  rest
 }
 
 // The size of the group at a landing, counting its open seats.
@@ -145,6 +171,18 @@ proof fn leave_in_turn(people: [PersonId], landings: [Landing], at: Int) {
     == remaining(people, landings[..at]).filter(person => not landings[at].left_before.has(person))
 
   if people.size > 0 { leave_in_turn(people[..people.size - 1], landings, at) }
+}
+
+// Forgetting that someone left adds nobody to a list that doesn't have them.
+proof fn no_more_remain(people: [PersonId], person: PersonId, was: [Landing], now: [Landing]) {
+  require every other: PersonId {
+    has_left(other, now) == (other != person and has_left(other, was))
+  }
+
+  claim remaining(people.filter(other => other != person), now).size <= remaining(people, was).size
+  claim if not people.has(person) { remaining(people, now).size <= remaining(people, was).size }
+
+  if people.size > 0 { no_more_remain(people[..people.size - 1], person, was, now) }
 }
 
 // A trip is charged in one change to the store, which has about a second. Rerouting or logging one

@@ -1,12 +1,14 @@
 // Changes to who is on a booked trip. Those that take nothing more from the permits edit its days
 // in place, and can't be refused by them. A seat that's added goes through `booking.book`.
+import time
 import ./booking
 import ./dues { is_settled }
 import ./ids { PersonId }
-import ./itinerary { Itinerary, Seats }
+import ./itinerary { Itinerary, Landing, Seats }
+import ./ledger { Basis, PersonDay, SeatDay }
 import ./permits { Season }
 import ./state { State }
-import ./trips { Trip }
+import ./trips { Trip, is_reseating }
 
 pub type NotSold = listed_twice | unknown_person | trip_full
 
@@ -23,7 +25,15 @@ pub fn sell(edit state: State, id: Text, trip: Trip, person: PersonId) -> Trip {
   claim if fails or trip.route.party.clients.has(person) { identical(state, old state) }
   claim if succeeds { state.trips.row(id) == result }
   claim if succeeds and not trip.route.party.clients.has(person) {
-    trips.is_sale(trip, result, person) and trips.is_reseating(trip, result)
+    trips.is_sale(trip, result, person) and is_reseating(trip, result)
+  }
+
+  // The only days that are new are the buyer's, where the seat had one.
+  claim every holder: Text, day: PersonDay {
+    state.ledger.basis(holder, day) == (old state).ledger.basis(holder, day)
+      or holder == id
+        and day.2 == person
+        and (old state).ledger.holds((day.0, day.1, id, trip.route.open_seats - 1))
   }
 
   claim no_total_rises(state, old state)
@@ -40,7 +50,27 @@ pub fn sell(edit state: State, id: Text, trip: Trip, person: PersonId) -> Trip {
 
   var route = Itinerary { ..trip.route, open_seats: open_seats - 1 }
   route.party.clients.push(person)
-  for landing in landings {
+  for at, landing in landings {
+    invariant every seat: SeatDay {
+      state.ledger.holds(seat)
+        == ((old state).ledger.holds(seat)
+          and not (seat.2 == id
+            and seat.3 == open_seats - 1
+            and lands(landings[..at], seat.0, seat.1)))
+    }
+
+    invariant every holder: Text, day: PersonDay {
+      state.ledger.basis(holder, day)
+        == if holder == id
+            and day.2 == person
+            and lands(landings[..at], day.0, day.1)
+            and (old state).ledger.holds((day.0, day.1, id, open_seats - 1)) {
+              some(Basis.booked)
+            } else {
+              (old state).ledger.basis(holder, day)
+            }
+    }
+
     state.ledger.fill((landing.season(), landing.date, id, route.open_seats), person)
   }
 
@@ -52,23 +82,41 @@ pub fn sell(edit state: State, id: Text, trip: Trip, person: PersonId) -> Trip {
 // Takes a client off. Their seat reopens if a reroute could have it, and otherwise it's given up.
 pub fn take_off(edit state: State, id: Text, trip: Trip, person: PersonId) -> Trip {
   proved require state.trips.row(id) == trip and trip.status is :booked
-  require trip.route.party.clients.has(person) and not trip.route.party.guides.has(person)
-
-  claim never fails
-  claim state.trips.row(id) == result
-  claim if is_settled(old state) { is_settled(state) }
+  proved require trip.route.party.clients.has(person)
 
   route = trip.route.without_client(person)
   reopened = trip.reseated(Itinerary { ..route, open_seats: route.open_seats + 1 })
-  if reopened.route.has_guide_at_each_landing() and try_to_book(edit state, id, reopened) {
-    return reopened
-  }
+  if not reopened.route.has_guide_at_each_landing() { return drop(edit state, id, trip, person) }
+  booking.book(edit state, id, reopened) catch _ { return drop(edit state, id, trip, person) }
+  reopened
+}
 
-  for landing in route.landings {
+// Takes a client off, and gives up their seat.
+fn drop(edit state: State, id: Text, trip: Trip, person: PersonId) -> Trip {
+  proved require state.trips.row(id) == trip and trip.status is :booked
+  require not trip.route.party.guides.has(person)
+
+  claim never fails
+  claim state.trips.row(id) == result and is_reseating(trip, result)
+  claim if trip.route.is_guided() { result.route.is_guided() }
+  claim takes_no_day(state, old state) and no_total_rises(state, old state)
+  claim if is_settled(old state) { is_settled(state) }
+
+  landings = trip.route.landings
+  for at, landing in landings {
+    invariant every holder: Text, day: PersonDay {
+      state.ledger.basis(holder, day)
+        == if holder == id and day.2 == person and lands(landings[..at], day.0, day.1) {
+          none
+        } else {
+          (old state).ledger.basis(holder, day)
+        }
+    }
+
     state.ledger.let_go(id, (landing.season(), landing.date, person))
   }
 
-  smaller = trip.reseated(route)
+  smaller = trip.reseated(trip.route.without_client(person))
   state.trips.put(id, smaller)
   smaller
 }
@@ -80,26 +128,43 @@ pub fn keep_only(edit state: State, id: Text, trip: Trip, open_seats: Seats) -> 
 
   claim never fails
   claim state.trips.row(id) == result and result.route == Itinerary { ..trip.route, open_seats }
+  claim result == trip or is_reseating(trip, result)
   claim no_total_rises(state, old state)
   claim if is_settled(old state) { is_settled(state) }
 
   if open_seats == trip.route.open_seats { return trip }
-  for visit in trip.route.visits() { state.ledger.release_seats(id, visit, keep: open_seats) }
+  visits = trip.route.visits()
+  for at, visit in visits {
+    invariant every seat: SeatDay {
+      state.ledger.holds(seat)
+        == ((old state).ledger.holds(seat)
+          and not (seat.3 >= open_seats
+            and any done in visits[..at] { ledger.is_seat_at(id, done, seat) }))
+    }
+
+    state.ledger.release_seats(id, visit, keep: open_seats)
+  }
 
   smaller = trip.reseated(Itinerary { ..trip.route, open_seats })
   state.trips.put(id, smaller)
   smaller
 }
 
-fn try_to_book(edit state: State, id: Text, trip: Trip) -> Bool {
-  proved require trip.status is :booked
-
-  booking.book(edit state, id, trip) catch _ { return false }
-  true
-}
-
 spec fn no_total_rises(state: State, before: State) -> Bool {
   every season: Season {
     state.ledger.day_count(season) <= before.ledger.day_count(season)
+  }
+}
+
+spec fn takes_no_day(state: State, before: State) -> Bool {
+  every holder: Text, day: PersonDay {
+    state.ledger.basis(holder, day) is none
+      or state.ledger.basis(holder, day) == before.ledger.basis(holder, day)
+  }
+}
+
+spec fn lands(landings: [Landing], season: Season, date: time.Date) -> Bool {
+  any landing in landings {
+    season.permit == landing.permit and season.year == landing.date.year and date == landing.date
   }
 }
