@@ -197,8 +197,15 @@ pub type Flaw =
   | out_of_order
   | leaver_not_in_party
 
+// The list of clients has a place for each open seat.
+pub spec fn Itinerary.has_room_for_seats(self) -> Bool {
+  @party.clients.size + @open_seats <= max_people
+}
+
 // Returns the first reason that this can't be taken as a trip.
 pub fn Itinerary.flaw(self) -> Flaw? {
+  claim if result is none { @has_room_for_seats() }
+
   if @party.clients.size + @open_seats > max_people { return :too_many_seats }
   if (@party.size() + @open_seats) * @landings.size > max_person_landings { return :too_large }
   if @party.guides.is_empty() { return :no_guide }

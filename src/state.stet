@@ -8,7 +8,7 @@ import ./ids { Name, PermitId, PersonId }
 import ./ledger { Ledger, PersonDay }
 import ./limits
 import ./permits { Permit, Season, Terms }
-import ./trips { Trip, TripIndexes, is_reseating }
+import ./trips { Trip, TripIndexes, is_reseating, is_sale }
 
 // Clients and guides share one register, since someone may guide one trip and pay for another.
 // `account` is the member id of a guide who has been given a login.
@@ -152,6 +152,23 @@ pub State is saved_state.Stored {
       // An emergency never makes room for a booking. A seat that's sold had its room already.
       proved require every id: Text, day: PersonDay {
         not limits.overbooks(before, after, id, day) or limits.is_sold(before, after, id, day)
+      }
+
+      // Selling a seat never raises a season's total.
+      proved require every id: Text, person: PersonId, season: Season {
+        if before.trips.row(id) is some(saved)
+            and trips.row(id) is some(trip)
+            and is_reseating(saved, trip)
+            and is_sale(saved, trip, person) {
+          ledger.day_count(season) <= before.ledger.day_count(season)
+        }
+      }
+
+      // No trip comes to have more open seats than its list of clients could take.
+      proved require every id: Text {
+        if trips.row(id) is some(trip) and not trip.route.has_room_for_seats() {
+          before.trips.row(id) is some(saved) and not saved.route.has_room_for_seats()
+        }
       }
 
       // A new trip never has the name and the route of another, as it stands or as it was booked,
