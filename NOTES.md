@@ -11,8 +11,8 @@
 ## Rules that must always hold
 1. One person on one date counts at most once against a permit, however many landings they make,
    and on however many trips.
-2. Each permit is charged by its own method, for just the people who were there. A client who left
-   early isn't charged for what came after.
+2. Each permit is charged by its own method, for just the people who were there and the seats that
+   are still open. A client who left early isn't charged for what came after.
 3. A trip is accepted only if it fits every permit's season total and group size, and a trip that's
    refused takes no days. An emergency never makes room for a booking. Selling a seat, taking a
    client off and lowering the seats take nothing more, so they aren't judged again.

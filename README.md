@@ -1,9 +1,10 @@
 # Guided Paddling Days
 
 An HTTP service that counts a sea kayaking outfitter's trips against its coastal permits. Guides
-submit routes, and then log what the weather allowed. It charges each permit by its manager's own
-method, refuses trips that don't fit, always records an emergency landing, and shows the owner how
-underuse would shrink the allotments. NOTES.md has the choices that were made where SPEC.md is silent.
+submit routes, sell their open seats, and then log what the weather allowed. It charges each permit
+by its manager's own method, refuses trips that don't fit, always records an emergency landing, and
+shows the owner how underuse would shrink the allotments. NOTES.md has the choices that were made
+where SPEC.md is silent.
 
 ## Running it
 
@@ -60,14 +61,17 @@ with the same `idempotency-key` header gets its first reply again. A paged list 
 | `PUT /permits/:id` | owner | `manager`, `method`, `underuse?` |
 | `PUT /permits/:id/seasons/:year` | owner | `allotment`, `max_group` |
 | `GET /permits`, `GET /permits/:id` | all staff | The second has each season's terms |
-| `POST /trips` | all staff | `name`, `party`, `landings` |
+| `POST /trips` | all staff | `name`, `party`, `landings`, `open_seats?` (0) |
 | `PUT /trips/:id`, `POST /trips/:id/cancel` | its guides | Reroutes it, with the same body, or cancels it |
+| `PUT /trips/:id/clients/:person` | its guides | Sells them an open seat |
+| `DELETE /trips/:id/clients/:person` | its guides | Takes a client off |
+| `PUT /trips/:id/seats` | its guides | `open_seats` |
 | `PUT /trips/:id/log` | its guides | `landings`, and `party?` if others set out |
 | `GET /trips`, `GET /trips/:id` | all staff | Paged, newest first |
 | `POST /trips/:id/emergencies` | all staff | `date`, `party`, `permit?`, `overnight?`, `what_happened?` |
 | `GET /emergencies`, `GET /trips/:id/emergencies` | all staff | Paged, newest first |
 | `POST /emergencies/:id/void` | owner | Stops charging one that was a mistake |
-| `GET /seasons/:year` | all staff | Each permit's `allotment`, `charged`, `landed`, `remaining` and `over_by` |
+| `GET /seasons/:year` | all staff | Each permit's `allotment`, `charged`, `held`, `landed`, `remaining` and `over_by` |
 | `GET /permits/:id/seasons/:year/days` | all staff | Each person and date that's charged. Paged |
 | `GET /seasons/:year/projection` | owner | `?years=` (5), `?counting=` (`charged` or `landed`) |
 | `GET /healthz` | anyone | |
@@ -86,11 +90,24 @@ with the same `idempotency-key` header gets its first reply again. A paged list 
   unless it has another 400. A log may have such a landing, since a guide can be taken off hurt.
 - **Days** are `charged` from the moment they're booked, and `landed` once a log or an emergency has
   them. A projection with `counting=landed` shows what happens if no more trips go out.
+- **An open seat** stands for a client who makes every landing. It counts toward group size and a
+  trip's size, and each permit charges it by its own method, at most once on a date. It never shares
+  a day with a person or another seat. Its days are `charged` and `held`, but they aren't use, so
+  `landed`, the list of days and every projection leave them out. A log or a cancellation gives them
+  back, and `GET /trips` then shows 0 `open_seats`.
+- **Selling a seat** puts the person at the end of `clients`, and changes nothing if they're there
+  already. Its refusals, in order, are 400 `listed_twice` for one of the trip's guides, 409
+  `does_not_fit` for someone who isn't registered, and 409 `trip_full`. The permits never refuse it.
+- **Taking a client off** also takes them out of `left_before`, and gets 404 if they aren't one. Their
+  seat reopens if a reroute to that effect would be accepted, and otherwise it's given up.
+- **Setting the seats** higher is judged as a reroute is. The permits never refuse as many or fewer.
+  All three of these return the trip, which mustn't be logged or canceled.
 - **A booking that's sent again** gets 409 `already_booked`, if a trip that isn't canceled has the
-  same name, and its route has the same party and landings. `trip` is that trip's id, or the oldest
-  one's. It doesn't matter who sent it, or whether it's been logged. Lists have to be in the same
-  order, and a field that's left out is the same as its default. This comes after any 400, and before
-  `does_not_fit`. Reroutes, logs and emergencies are never refused as repeats.
+  same name, and its route has the same party, open seats and landings, either as it stands or as it
+  was last booked or rerouted. `trip` is that trip's id, or the oldest one's. It doesn't matter who
+  sent it, or whether it's been logged. Lists have to be in the same order, and a field that's left
+  out is the same as its default. This comes after any 400, and before `does_not_fit`. Reroutes, logs
+  and emergencies are never refused as repeats.
 - **Only an exact repeat is caught.** Any difference makes another trip, so a real second outing just
   needs another name. But so does a slip in retyping one, or a repeat that arrives after its trip
   was changed by a reroute, or canceled. A client that retries should send an `idempotency-key` too.
@@ -109,27 +126,39 @@ running out of memory or time, after which a change saves nothing.
   logged one by its log alone, and a canceled one not at all. Nobody is charged after they've left.
   An emergency on a permit that's entered later is charged from then on. src/dues.stet has the exact
   words. This holds of a store that started empty, and nothing checks data that's edited by hand.
-- A trip is saved only if its group fits at each landing. A log may also have a group as large as
-  that trip's route or last log had on the same permit that year.
+- In the same way, each permit holds exactly the days that booked trips' open seats are due, and
+  none of those is among the people's days.
+- A trip is saved only if its group fits at each landing, open seats included. A log may also have a
+  group as large as that trip's route or last log had on the same permit that year. A change to just
+  its clients and seats may also leave each landing's group as large as it was.
+- A trip's clients and open seats never come to more than 100, so each seat has a place on the list.
 - A booking or a reroute is saved only if one of its guides is still there at each landing. A route
-  that was already saved without one stays.
-- A new trip never has the name, party and landings of another that isn't canceled. Doubles that
-  were already saved stay, and a reroute can make one.
-- Only an emergency raises a season's total past its allotment. A season can also be over because the
-  owner cut its allotment.
+  that was already saved without one stays, and may lose a client.
+- A new trip never has the name and route of another that isn't canceled, nor the route that that one
+  keeps from its last booking or reroute. Doubles that were already saved stay, and a reroute or a
+  change of seats can make one.
+- Only an emergency raises a season's total past its allotment, so holding seats never does. A season
+  can also be over because the owner cut its allotment.
 - An emergency doesn't make room for a booking: no route takes a day that only an emergency had,
-  unless the season is within its allotment. A log may, so voiding an emergency can leave it over.
+  unless the season is within its allotment, or a seat that held that date is sold to that person.
+  A log may, so voiding an emergency can leave it over.
 - An emergency stays as it was recorded, unless the owner voids it. No trip or person is removed.
 - A logged trip stays logged and a canceled one stays as it is, and neither's route changes.
 - Only the owner changes a permit or gives someone an account, and only the owner or a trip's own
   guides change that trip. Who counts as one of those, and signing in, are only tested.
 
 **Proved of the functions that the routes call:**
-- A season's `charged` counts each person on each date that's due just once, and `landed` does the
-  same for logs and emergencies. The season report's numbers come from those counts.
+- A season's use counts each person on each date that's due just once. `landed` does the same for
+  logs and emergencies, and `held` for open seats. `charged` is the use plus what's held. The season
+  report's numbers come from those counts, and a projection goes by the use or `landed` alone.
+- A sale succeeds exactly when the person is a client already, or else is registered, isn't one of
+  the trip's guides and finds a seat open. It takes one seat, puts them last among the clients, and
+  raises no season's total and no landing's group. A repeat or a refusal changes nothing.
+- Lowering the seats, or giving up a client's, is never refused and raises no total or group.
 - A route is taken to lack a guide exactly when all of its guides have left by one of its landings.
-- A booking is taken for a repeat exactly when a trip that isn't canceled has its name and route.
-  The trip that's found has the lowest id of those, which the store gives to the oldest.
+- A booking is taken for a repeat exactly when a trip that isn't canceled has its name, and that
+  route or keeps it as booked. The trip that's found has the lowest id of those, which the store
+  gives to the oldest.
 - Once it's past those two checks, a well-formed route or log, for a trip that its sender may still
   change, is accepted exactly when its people are registered, its groups fit, and each season that it
   lands in ends up within its allotment or no higher than it was, and no emergency made room for it.
@@ -143,14 +172,17 @@ running out of memory or time, after which a change saves nothing.
   More use never gives a smaller next allotment.
 
 **Only checked as each change runs:** a permit keeps its method, and there are at most 1,000.
+Someone who buys a seat isn't in `left_before`, and a client whose seat is given up isn't a guide too.
 
 **Only tested:**
 - That each route passes on what it was sent, and replies with what was worked out. Acceptances,
   totals and projections are compared with a plain model over random seasons.
 - That a request which is refused for any other reason changes nothing, and which refusal comes first.
+- That a client's seat reopens just when a reroute could have it, and that only a reroute forgets how
+  a trip was booked.
 - Which itineraries are malformed, the `problems` and `warnings` in a reply, and the lists.
-- That bookings and emergencies survive races, crashes and retries, and that a repeat is known after
-  a restart, and however its JSON is written.
+- That bookings, sales and emergencies survive races, crashes and retries, so that a seat is sold
+  just once, and that a repeat is known after a restart, and however its JSON is written.
 - That the largest trips and emergencies fit a request's limits.
 - That a server with 128 MB of memory, once trips have filled it, still records twenty of the largest
   emergencies. On a disk that takes no writes, an emergency gets 507 and can be sent again.
