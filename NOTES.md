@@ -14,8 +14,8 @@
 2. Each permit is charged by its own method, for just the people who were there and the seats that
    are still open. A client who left early isn't charged for what came after.
 3. A trip is accepted only if it fits every permit's season total and group size, and a trip that's
-   refused takes no days. An emergency never makes room for a booking. Selling a seat, taking a
-   client off and lowering the seats take nothing more, so they aren't judged again.
+   refused takes no days. An emergency never makes room for a booking. Selling a seat or giving
+   one up takes nothing more, so neither is judged again.
 4. An emergency landing is always recorded, even over the limit, and is never erased.
 5. A projection never promises more days than we hold, and never cuts below what we used.
 6. Only the owner changes a permit, and only the owner or a trip's own guides change that trip.
