@@ -1,12 +1,13 @@
 # Notes
 
 ## Open questions
-1. May a client be taken off a route that an old release saved with no guide at a landing? For now
-   they may, since that accepts no new route and leaves fewer clients unguided. Their seat is given
-   up, and asking for more seats gets `no_guide`, as a reroute would.
-2. When a seat is given up, should a log still be able to match the group that was first accepted?
-   For now it can't. It may match the route as it stands, as after a reroute to a smaller group. This
-   only matters once the group size has been cut.
+1. Should a trip be reinstated when it no longer fits, because its days have gone to others or the
+   terms were cut? For now it gets 409 `does_not_fit`, by rules 3 and 12, until the owner makes room.
+   That's so even if it was canceled by mistake, and would have stood through the cut.
+2. Should a trip be reinstated after it's been typed in again? For now it gets 409 `already_booked`,
+   by rule 7, until the other is canceled or renamed. That's so even if they were doubles before.
+3. Should a canceled route that an old release saved with no guide at a landing be reinstated? For
+   now it gets 400 `no_guide`, by rule 8, and has to be booked again with one.
 
 ## Rules that must always hold
 1. One person on one date counts at most once against a permit, however many landings they make,
@@ -15,18 +16,22 @@
    are still open. A client who left early isn't charged for what came after.
 3. A trip is accepted only if it fits every permit's season total and group size, and a trip that's
    refused takes no days. An emergency never makes room for a booking. Selling a seat or giving
-   one up takes nothing more, so neither is judged again.
+   one up takes nothing more, so neither is judged again. Reinstating a trip accepts it anew.
 4. An emergency landing is always recorded, even over the limit, and is never erased.
 5. A projection never promises more days than we hold, and never cuts below what we used.
 6. Only the owner changes a permit, and only the owner or a trip's own guides change that trip.
 7. Sending the same booking again never makes a second trip, even when the two arrive at once or the
-   server restarts between them. README.md says which bookings are the same.
+   server restarts between them. README.md says which bookings are the same. Nor is a trip
+   reinstated while another stands for the same booking.
 8. Every route that's accepted has a guide at each landing.
-9. A booking, a reroute or a change of seats that's refused changes nothing.
+9. A booking, a reroute, a reinstatement or a change of seats that's refused changes nothing.
 10. Each open seat can be sold, whatever has since happened to the permits, and is sold just once,
     however many ask at the same time.
 11. Selling a seat never raises a season's total or a landing's group.
 12. Holding seats never takes a season past its allotment, and an unsold seat never counts as use.
+13. A trip that's been reinstated is as it was when it was canceled, and is charged just as it would
+    be if it had never been canceled, however many times we ask.
+14. A logged trip never becomes booked again.
 
 ## Other rules
 - A season is a calendar year, with no opening or closing date.
@@ -42,21 +47,26 @@
   the emergency is then voided, the log keeps those days and the season stays over.
 - If the owner cuts a group size, booked trips stand and can be logged with a group as large as was
   accepted, open seats included. A reroute has to meet the new size, and so does a seat that's added
-  or reopened.
+  or reopened, and a trip that's reinstated.
+- Once a seat is given up, a log may match the route as it stands, as after a reroute to a smaller
+  group, and not the group that was first accepted.
 - A reroute that leaves out `open_seats` has none. A logged or canceled trip's `route` still shows
   the seats that it had, though it no longer holds them.
-- Selling a seat, taking a client off and setting the seats aren't reroutes, so the booking that
-  came before them is still a repeat. The routes in between aren't remembered.
+- Selling a seat, taking a client off, setting the seats and reinstating aren't reroutes, so the
+  booking that came before them is still a repeat. The routes in between aren't remembered.
 - A `:person` that isn't a well-formed id gets 404, as in any other path.
 - A trip needs terms for each permit and year that it lands in. A projection never becomes the terms.
 - A trip needs a guide, and nobody is in its party twice. Landings on land that needs no permit are
   left out. A site that's under two permits is listed once for each.
 - A route needs a guide even at a landing that all of its clients have left before. One that's
   already saved without a guide stays, and can be logged, canceled, or rerouted to have one.
+- A client may be taken off such a route. Their seat is given up, and asking for more seats gets
+  `no_guide`, as a reroute would.
 - Any number of different trips may have the same person on the same day, which takes no more days.
   But each costs more time and disk than the last.
 - A log replaces the whole route, and sending another corrects it. A logged trip can't be rerouted
-  or canceled, and a canceled one can't be changed. A trip that's never logged stays charged as booked.
+  or canceled, and a canceled one can't be changed until it's reinstated. A trip that's never logged
+  stays charged as booked.
 - A log without a `party` has the route's named people, even if the log that it corrects had another.
   The list of trips shows the route's guides and first landing, even once there's a log.
 - A stand-in who's named only in the log isn't one of the trip's own guides, so can't correct it.
@@ -70,7 +80,8 @@
   full, canceling a very large trip may get 507, and a long page of emergencies may get 503. A route
   still gets its `no_guide` or `already_booked`.
 - Selling a seat, taking a client off and setting the seats get that 507 too, since the trip then
-  keeps a copy of its route as it was booked.
+  keeps a copy of its route as it was booked. So does reinstating a canceled trip, since its days
+  take memory again. One that's booked already still gets 200.
 - Entering a permit charges its earlier emergencies in one change, which gets 422 if they come to
   more than about 100,000 days. The owner then has to void some first.
 - A permit's method can't change. Permits, people and trips are never deleted.
