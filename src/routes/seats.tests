@@ -1,8 +1,9 @@
 // Tests the routes in trips.stet that change who is on a trip.
+import json
 import tasks
 import server/scenarios { Reply, TestClient, kill, start }
 import ../itinerary { Landing, Landings }
-import ../samples { camp, lunch }
+import ../samples { camp, gus_with, lunch }
 import ../scenes {
   departure, emergency, hire, log_of, open_for_business, path_of, path_of_repeated, terms,
   with_server,
@@ -119,6 +120,23 @@ test "more seats have to fit, and as many or fewer are never refused" {
     expect set_seats(gus, trip, 2).status() == 200 and park_days(gus) == (4, 4)
     expect refusal(set_seats(gus, trip, 3)) == "409 does_not_fit" and park_days(gus) == (4, 4)
     expect path_of_repeated(gus.post("/trips", booking)) == trip
+  })
+}
+
+test "after a cut, a log can't have back a seat that was given up" {
+  with_server(() => {
+    (owner, gus) = open_for_business(allotment: 9)
+    landings: Landings = [lunch("park", 1)]
+    trip = path_of(gus.post("/trips", departure(["ann", "bo"], 1, landings)))
+    expect owner.put("/permits/park/seasons/2027", terms(9, 1)).status() == 200
+    given_up = if each(true, false) { set_seats(gus, trip, 0) } else { take_off(gus, trip, "bo") }
+    expect given_up.status() == 200
+
+    log = json.object().put("landings", landings)
+    as_first_accepted = log.put("party", gus_with(["ann", "bo", "cy"])).finish()
+    expect gus.put("{trip}/log", as_first_accepted).text_at("problems.0.kind") == "group_too_large"
+    as_it_stands = log.put("party", gus_with(["ann", "cy"])).finish()
+    expect gus.put("{trip}/log", as_it_stands).status() == 200
   })
 }
 
