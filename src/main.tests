@@ -30,6 +30,8 @@ fn set_up_customer(name: Str) -> Customer {
   expect guide.put("{path}/seats", scenes.seats(0)).status() == 200
   expect guide.delete("{path}/clients/{name}-client").status() == 200
   expect guide.put("{path}/clients/{name}-client", "").status() == 200
+  expect guide.post("{path}/cancel", "").status() == 200
+  expect guide.post("{path}/reinstate", "").status() == 200
   expect guide.post("{path}/emergencies", scenes.emergency(name, 2, [])).status() == 201
   spare = hire(owner, "{name}-spare")
   passwords =

@@ -83,17 +83,23 @@ pub State is saved_state.Stored {
     proved require kept_own_trip
 
     // A log's group is judged by the route, so that can only change while the trip is booked.
+    // Canceling and reinstating change nothing but the status.
     is_in_order = trips.all_changes(before.trips, (_, was, now) => {
       match (was?.status, now?.status) {
         (none | some(:booked), some(:booked)) => true
-        (some(:booked), some(:canceled)) | (some(:booked | :logged(_)), some(:logged(_))) =>
+        (some(:booked), some(:canceled)) =>
+          now == was.map(trip => Trip { ..trip, status: :canceled })
+        (some(:canceled), some(:booked)) => now == was.map(trip => Trip { ..trip, status: :booked })
+        (some(:booked | :logged(_)), some(:logged(_))) =>
           was?.route == now?.route and was?.as_booked == now?.as_booked
         else => false
       }
     })
 
-    kept_in_order =
-      tx.keeps_rule("a trip is booked, and then logged or canceled for good", is_in_order)
+    kept_in_order = tx.keeps_rule(
+      "a trip is logged for good, and reinstated just as it was canceled",
+      is_in_order,
+    )
     proved require kept_in_order
 
     keeps_emergencies = emergencies.all_changes(before.emergencies, (_, was, now) => {

@@ -108,7 +108,7 @@ fn may_replace(was: Trip?, now: Trip) -> Bool {
   tx.broken_rule is none
 }
 
-test "a trip is booked, and then logged or canceled for good" {
+test "a trip is logged for good, and reinstated just as it was canceled" {
   booked = trip_by("someone")
   other = Itinerary { party: gus_with(["ann", "bo"]), landings: [] }
   logged = Trip { ..booked, status: :logged(booked.route) }
@@ -116,10 +116,20 @@ test "a trip is booked, and then logged or canceled for good" {
   expect may_replace(none, booked) and may_replace(booked, Trip { ..booked, route: other })
   expect may_replace(logged, Trip { ..booked, status: :logged(other) })
   expect not may_replace(logged, canceled) and not may_replace(canceled, logged)
+  expect may_replace(canceled, booked) and not may_replace(logged, booked)
+  for changed in [
+    Trip { ..booked, name: "Inner coast" },
+    trip_by("someone else"),
+    Trip { ..booked, route: other },
+    Trip { ..booked, as_booked: other },
+  ] {
+    expect not may_replace(booked, Trip { ..changed, status: :canceled })
+    expect not may_replace(canceled, changed)
+  }
 
   ended = each(logged, canceled)
   expect may_replace(booked, ended)
-  expect not may_replace(none, ended) and not may_replace(ended, booked)
+  expect not may_replace(none, ended)
   expect not may_replace(each(booked, ended), Trip { ..ended, route: other })
   expect not may_replace(each(booked, ended), Trip { ..ended, as_booked: other })
 }

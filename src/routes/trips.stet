@@ -1,4 +1,4 @@
-// The routes by which guides submit trips, change or cancel them, and log what happened.
+// The routes by which guides submit trips, change, cancel or reinstate them, and log what happened.
 import error
 import json { Json }
 import time
@@ -25,6 +25,7 @@ pub fn add_routes(edit router: http.Router<Text>) {
     group.write("POST /trips", submit)
     group.write("PUT /trips/:id", reroute)
     group.write("POST /trips/:id/cancel", cancel)
+    group.write("POST /trips/:id/reinstate", reinstate)
     group.write("PUT /trips/:id/log", put_log)
     group.write("PUT /trips/:id/clients/:person", put_client)
     group.write("DELETE /trips/:id/clients/:person", delete_client)
@@ -126,6 +127,20 @@ fn cancel(caller: Employee, request: Request, id: Str) -> Response {
   })
 }
 
+// A canceled trip gave its days back, so it's judged as a booking is.
+fn reinstate(caller: Employee, request: Request, id: Str) -> Response {
+  was_full = room.is_full()
+  database.write(request, caller, (state, tx) => {
+    trip = own_trip(state, tx, id)
+    check_not_logged(trip)
+    if trip.status is :booked { return http.json_of(200, view(id, trip)) }
+
+    check_guided(trip.route)
+    room.refuse_if(was_full)
+    save(edit state, id, Trip { ..trip, status: :booked }, 200)
+  })
+}
+
 // `party` is only needed if those who set out weren't those on the route.
 data SentLog is Json { party: Party? = none, landings: Landings }
 
@@ -180,24 +195,32 @@ fn put_seats(caller: Employee, request: Request, id: Str, sent: SentSeats) -> Re
 
 fn trip_to_replan(state: State, tx: Tx, id: Str) -> Trip {
   trip = trip_to_change(state, tx, id)
+  check_not_logged(trip)
+  trip
+}
+
+fn check_not_logged(trip: Trip) {
   if trip.status is :logged(_) {
     fail error.conflict("the trip has been logged", code: "logged")
+  }
+}
+
+fn trip_to_change(state: State, tx: Tx, id: Str) -> Trip {
+  trip = own_trip(state, tx, id)
+  if trip.status is :canceled {
+    fail error.conflict("the trip was canceled", code: "canceled")
   }
 
   trip
 }
 
-fn trip_to_change(state: State, tx: Tx, id: Str) -> Trip {
+fn own_trip(state: State, tx: Tx, id: Str) -> Trip {
   trip = error.found(state.trips.get(id))
   if not access.may_change(state, tx, trip) {
     fail error.forbidden(
       "only the owner or this trip's guides can change it",
       code: "not_your_trip",
     )
-  }
-
-  if trip.status is :canceled {
-    fail error.conflict("the trip was canceled", code: "canceled")
   }
 
   trip

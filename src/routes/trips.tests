@@ -147,6 +147,19 @@ test "a saved route with no guide can lose a client, but gets no open seat" {
   })
 }
 
+test "a saved route with no guide isn't reinstated once it's been canceled" {
+  scenarios.run(main_with_old_trip, settings: scenes.owner_settings, () => {
+    (_, gus) = open_for_business(allotment: 9)
+    kill()
+    start(["OLD_TRIP=yes"])
+    expect gus.post("/trips/old/reinstate", "").status() == 200
+    canceled = gus.post("/trips/old/cancel", "")
+    refused = gus.post("/trips/old/reinstate", "")
+    expect refused.status() == 400 and refused.text_at("error") == "no_guide"
+    expect gus.get("/trips/old").body == canceled.body
+  })
+}
+
 test "a refused change leaves the booking as it was, and canceling frees its days" {
   with_server(() => {
     (_, gus) = open_for_business(allotment: 2)

@@ -1,0 +1,189 @@
+// Tests the route in trips.stet that puts a canceled trip back on.
+import json { Json }
+import tasks
+import server/scenarios { Reply, TestClient }
+import ../itinerary { Landing }
+import ../samples { camp, lunch }
+import ../scenes {
+  departure, emergency, hire, log_of, open_for_business, path_of, plan, terms, with_server,
+}
+
+with scenarios
+
+fn cancel(client: TestClient, trip: Text) {
+  expect client.post("{trip}/cancel", "").status() == 200
+}
+
+fn reinstate(client: TestClient, trip: Text) -> Reply { client.post("{trip}/reinstate", "") }
+
+fn park_charged(client: TestClient) -> Int {
+  client.get("/seasons/2027").int_at("permits.1.charged")
+}
+
+data Day is Json {
+  date: Text,
+  person: Text,
+  has_landed: Bool,
+  trips: List<Text>,
+  emergencies: List<Text>,
+}
+
+// A day's ids are listed in no set order, so they're sorted here.
+fn days_of(client: TestClient, permit: Text) -> Text {
+  days = json.decode<List<Day>>(client.get("/permits/{permit}/seasons/2027/days").json_at("items"))
+  json.encode(days.map(day => Day {
+    ..day,
+    trips: day.trips.sorted(),
+    emergencies: day.emergencies.sorted(),
+  }))
+}
+
+// All that staff can read of a trip, and of what's charged.
+fn records(client: TestClient, trip: Text) -> List<Text> {
+  [
+    client.get(trip).body,
+    client.get("{trip}/emergencies").body,
+    client.get("/trips").body,
+    client.get("/seasons/2027").body,
+    days_of(client, "park"),
+    days_of(client, "forest"),
+  ]
+}
+
+// Tries to reinstate a trip, which has to get this refusal and stay as it was.
+fn refused(client: TestClient, trip: Text, status: Int, code: Str) -> Reply {
+  before = records(client, trip)
+  reply = reinstate(client, trip)
+  expect reply.status() == status and reply.text_at("error") == code
+  expect records(client, trip) == before
+  reply
+}
+
+test "a trip comes back just as it was, however often it's canceled and reinstated" {
+  with_server(() => {
+    (owner, gus) = open_for_business(allotment: 9)
+    last = Landing { ..lunch("park", 2), left_before: ["ann"] }
+    trip = path_of(gus.post("/trips", departure(["ann"], 2, [
+      lunch("park", 1),
+      camp("forest", 1),
+      last,
+    ])))
+    expect gus.put("{trip}/clients/bo", "").status() == 200
+
+    // Ann's day is shared with a later trip, and Bo's with an emergency.
+    expect gus.post("/trips", plan(["ann"], [lunch("park", 1)])).status() == 201
+    expect gus.post("{trip}/emergencies", emergency("park", 2, ["bo"])).status() == 201
+    before = records(gus, trip)
+    for _ in 0..2 {
+      cancel(gus, trip)
+      expect park_charged(gus) == 2
+      for _ in 0..2 {
+        reply = reinstate(owner, trip)
+        expect reply.status() == 200 and reply.body == before[0]
+        expect records(gus, trip) == before and park_charged(gus) == 5
+      }
+    }
+
+    expect gus.put(trip, plan(["cy"], [])).status() == 200 and park_charged(gus) == 2
+  })
+}
+
+test "whoever could cancel a trip may reinstate it, and nobody else, whatever its status" {
+  with_server(() => {
+    (owner, gus) = open_for_business(allotment: 2)
+    (hal, ida) = (hire(owner, "hal"), hire(owner, "ida"))
+    trip = path_of(hal.post("/trips", plan(["ida"], [lunch("park", 1)])))
+    _ = refused(ida, trip, 403, "not_your_trip")
+    for allowed in [hal, gus, owner] {
+      cancel(owner, trip)
+      _ = refused(ida, trip, 403, "not_your_trip")
+      expect reinstate(allowed, trip).text_at("status") == "booked"
+    }
+
+    expect gus.put("{trip}/log", log_of([])).status() == 200
+    _ = refused(ida, trip, 403, "not_your_trip")
+    _ = refused(owner, trip, 409, "logged")
+    expect reinstate(ida, "/trips/unknown").status() == 404
+  })
+}
+
+test "a trip whose days or seats have gone to another isn't reinstated until there's room" {
+  with_server(() => {
+    (_, gus) = open_for_business(allotment: 2)
+    booking = each(plan(["ann", "bo"], [lunch("park", 1)]), departure([], 2, [lunch("park", 1)]))
+    trip = path_of(gus.post("/trips", booking))
+    cancel(gus, trip)
+    other = path_of(gus.post("/trips", plan(["cy"], [lunch("park", 2)])))
+    expect refused(gus, trip, 409, "does_not_fit").json_at("problems")
+      == `[{"kind":"over_allotment","permit":"park","year":2027,"charged":3,"allotment":2}]`
+
+    cancel(gus, other)
+    expect reinstate(gus, trip).status() == 200 and park_charged(gus) == 2
+  })
+}
+
+test "after a cut, a booked trip still gets 200, but a canceled one has to meet the new terms" {
+  with_server(() => {
+    (owner, gus) = open_for_business(allotment: 9)
+    trip = path_of(gus.post("/trips", departure(["ann"], 1, [lunch("park", 1)])))
+    (cut, kind) = each((terms(1, 3), "over_allotment"), (terms(2, 2), "group_too_large"))
+    expect owner.put("/permits/park/seasons/2027", cut).status() == 200
+    expect reinstate(gus, trip).status() == 200
+
+    cancel(gus, trip)
+    expect refused(gus, trip, 409, "does_not_fit").text_at("problems.0.kind") == kind
+    expect owner.put("/permits/park/seasons/2027", terms(2, 3)).status() == 200
+    expect reinstate(gus, trip).status() == 200
+  })
+}
+
+test "an emergency makes no room for a trip to be reinstated" {
+  with_server(() => {
+    (_, gus) = open_for_business(allotment: 1)
+    trip = path_of(gus.post("/trips", plan(["ann"], [lunch("park", 1)])))
+    cancel(gus, trip)
+    expect gus.post("/trips", plan(["bo"], [lunch("park", 2)])).status() == 201
+    expect gus.post("{trip}/emergencies", emergency("park", 1, ["ann"])).status() == 201
+    expect refused(gus, trip, 409, "does_not_fit").text_at("problems.0.kind") == "over_allotment"
+  })
+}
+
+test "when two canceled trips and a new one race for the last day, one gets it" {
+  with_server(() => {
+    (_, gus) = open_for_business(allotment: 1)
+    paths = [1, 2].map(day => {
+      trip = path_of(gus.post("/trips", plan(["ann"], [lunch("park", day)])))
+      cancel(gus, trip)
+      trip
+    })
+
+    replies = simulate(only: [], () => tasks.map_index(3, i => {
+      if i < 2 {
+        reinstate(gus, paths[i])
+      } else {
+        gus.post("/trips", plan(["bo"], [lunch("park", 3)]))
+      }
+    }))
+
+    expect replies.count(reply => reply.status() is 200 | 201) == 1
+    expect replies.count(reply => reply.status() == 409) == 2 and park_charged(gus) == 1
+  })
+}
+
+test "whatever fails, a trip that two people reinstate at once is charged once" {
+  set_time_limit(5m)
+  with_server(() => {
+    (owner, gus) = open_for_business(allotment: 2)
+    trip = path_of(gus.post("/trips", departure(["ann"], 1, [lunch("park", 1)])))
+    as_booked = records(gus, trip)
+    cancel(gus, trip)
+    as_canceled = records(gus, trip)
+
+    replies = simulate(() => tasks.map([gus, owner], sender => reinstate(sender, trip)))
+    saved = records(gus, trip)
+    expect replies.all(reply => reply.end is not :status(409))
+    expect saved == as_booked
+      or saved == as_canceled and replies.all(reply => reply.end is not :status(200))
+    expect reinstate(gus, trip).status() == 200 and records(gus, trip) == as_booked
+  })
+}
