@@ -27,6 +27,25 @@ pub fn already_booked(state: State, name: Name, route: Itinerary) -> Text? {
   none
 }
 
+// Returns the id of the oldest trip that a canceled one would double if it were reinstated. That's
+// one which its route repeats, either as it stands or as it was last booked or rerouted.
+pub fn booked_in_place_of(state: State, trip: Trip) -> Text? {
+  claim if result is some(id) { is_double_of(state, id, trip) }
+  claim every id: Text {
+    if is_double_of(state, id, trip) { result is some(oldest) and oldest <= id }
+  }
+
+  by_route = already_booked(state, trip.name, trip.route)
+  as_booked = trip.as_booked else return by_route
+  by_booking = already_booked(state, trip.name, as_booked) else return by_route
+  if by_route is some(id) and id < by_booking { id } else { by_booking }
+}
+
+spec fn is_double_of(state: State, id: Text, trip: Trip) -> Bool {
+  is_repeat_of(state, id, trip.name, trip.route)
+    or trip.as_booked is some(route) and is_repeat_of(state, id, trip.name, route)
+}
+
 spec fn is_repeat_of(state: State, id: Text, name: Name, route: Itinerary) -> Bool {
   state.trips.row(id) is some(trip)
     and trip.status is not :canceled

@@ -177,16 +177,19 @@ pub State is saved_state.Stored {
         }
       }
 
-      // A new trip never has the name and the route of another, as it stands or as it was booked,
-      // unless that one was canceled.
+      // A new or reinstated trip never has the name and a route of another, as either stands or as
+      // it was booked, unless that one is canceled.
       proved require every id: Text, other_id: Text {
-        if before.trips.row(id) is none
+        if before.trips.row(id)?.status is none | some(:canceled)
             and trips.row(id) is some(trip)
+            and trip.status is not :canceled
             and other_id != id
             and trips.row(other_id) is some(other) {
           other.status is :canceled
             or other.name != trip.name
-            or other.route != trip.route and other.as_booked != trip.route
+            or every route in [trip.route, trip.as_booked else trip.route] {
+              other.route != route and other.as_booked != route
+            }
         }
       }
     }

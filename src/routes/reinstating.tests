@@ -1,11 +1,12 @@
 // Tests the route in trips.stet that puts a canceled trip back on.
 import json { Json }
 import tasks
-import server/scenarios { Reply, TestClient }
+import server/scenarios { Reply, TestClient, kill, start }
 import ../itinerary { Landing }
 import ../samples { camp, lunch }
 import ../scenes {
-  departure, emergency, hire, log_of, open_for_business, path_of, plan, terms, with_server,
+  departure, emergency, hire, log_of, open_for_business, path_of, path_of_repeated, plan, terms,
+  with_server,
 }
 
 with scenarios
@@ -145,6 +146,65 @@ test "an emergency makes no room for a trip to be reinstated" {
     expect gus.post("/trips", plan(["bo"], [lunch("park", 2)])).status() == 201
     expect gus.post("{trip}/emergencies", emergency("park", 1, ["ann"])).status() == 201
     expect refused(gus, trip, 409, "does_not_fit").text_at("problems.0.kind") == "over_allotment"
+  })
+}
+
+test "a trip isn't reinstated while it's been typed in again, as it stood or as it was booked" {
+  with_server(() => {
+    (owner, gus) = open_for_business(allotment: 2)
+    as_booked = departure([], 2, [lunch("park", 1)])
+    trip = path_of(gus.post("/trips", as_booked))
+    expect gus.put("{trip}/clients/ann", "").status() == 200
+    cancel(gus, trip)
+
+    // There's no room for both either, but that's said second.
+    retyped = each(as_booked, departure(["ann"], 1, [lunch("park", 1)]))
+    other = path_of(owner.post("/trips", retyped))
+    if each(true, false) { expect gus.put("{other}/clients/bo", "").status() == 200 }
+    expect path_of_repeated(refused(gus, trip, 409, "already_booked")) == other
+
+    cancel(gus, other)
+    expect reinstate(gus, trip).status() == 200
+    kill()
+    start([])
+    expect path_of_repeated(gus.post("/trips", retyped)) == trip
+    expect path_of_repeated(refused(gus, other, 409, "already_booked")) == trip
+  })
+}
+
+test "a trip is told of its oldest double, even a logged one, but another name is another trip" {
+  with_server(() => {
+    (_, gus) = open_for_business(allotment: 9)
+    (open, sold) = (departure([], 1, [lunch("park", 1)]), plan(["ann"], [lunch("park", 1)]))
+    trip = path_of(gus.post("/trips", open))
+    expect gus.put("{trip}/clients/ann", "").status() == 200
+    cancel(gus, trip)
+    (first, second) = each((open, sold), (sold, open))
+    (older, newer) = (path_of(gus.post("/trips", first)), path_of(gus.post("/trips", second)))
+    expect path_of_repeated(reinstate(gus, trip)) == older
+
+    expect gus.put(older, first.replace("Outer", "Inner")).status() == 200
+    if each(true, false) {
+      expect gus.put("{newer}/log", log_of([])).status() == 200
+      expect path_of_repeated(reinstate(gus, trip)) == newer
+    } else {
+      cancel(gus, newer)
+      expect reinstate(gus, trip).status() == 200
+    }
+  })
+}
+
+test "a trip that's reinstated and typed in again at once is booked just once" {
+  with_server(() => {
+    (owner, gus) = open_for_business(allotment: 9)
+    booking = departure([], 2, [lunch("park", 1)])
+    trip = path_of(gus.post("/trips", booking))
+    cancel(gus, trip)
+    statuses = simulate(only: [], () => tasks.map_index(2, i => {
+      if i == 0 { reinstate(gus, trip).status() } else { owner.post("/trips", booking).status() }
+    }))
+
+    expect (statuses == [200, 409] or statuses == [409, 201]) and park_charged(gus) == 2
   })
 }
 

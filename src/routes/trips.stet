@@ -136,6 +136,7 @@ fn reinstate(caller: Employee, request: Request, id: Str) -> Response {
     if trip.status is :booked { return http.json_of(200, view(id, trip)) }
 
     check_guided(trip.route)
+    if booking.booked_in_place_of(state, trip) is some(other) { return repeated(other) }
     room.refuse_if(was_full)
     save(edit state, id, Trip { ..trip, status: :booked }, 200)
   })
