@@ -413,6 +413,44 @@ fn change_seats(edit model: Model, edit rng: Rng, owner: TestClient) {
   expect_trips_alone_fit(before, model)
 }
 
+// Asks for one of the trips to be reinstated. Half the time it's picked from the canceled ones.
+fn reinstate(edit model: Model, edit rng: Rng, owner: TestClient) {
+  only_canceled = rng.below(2) == 0
+  choices = List.filled_by(model.entries.size, at => at).filter(at => {
+    not model.entries[at].path.is_empty() and (model.entries[at].is_dropped or not only_canceled)
+  })
+
+  at = rng.choice(choices) else return
+  entry = copy model.entries[at]
+  reply = owner.post("{entry.path}/reinstate", "")
+  if entry.actual is not none {
+    expect reply.status() == 409 and reply.text_at("error") == "logged"
+    return
+  }
+
+  if entry.is_dropped {
+    for other in model.entries {
+      if not other.is_dropped
+          and other.name == entry.name
+          and [other.route, other.as_booked].any(it => it == entry.route or it == entry.as_booked) {
+        expect path_of_repeated(reply) == other.path
+        return
+      }
+    }
+
+    before = copy model
+    if not model.try_trip(at, Entry { ..entry, is_dropped: false }) {
+      expect reply.status() == 409 and reply.text_at("error") == "does_not_fit"
+      return
+    }
+
+    expect_trips_alone_fit(before, model)
+  }
+
+  expect reply.status() == 200 and reply.text_at("status") == "booked"
+  expect json.decode<Journey>(reply.json_at("route")) == entry.route
+}
+
 // Enters a permit, or changes its rule. A few have no rule.
 fn set_permit(edit model: Model, edit rng: Rng, owner: TestClient, permit: Text) -> Int {
   _ = model.rules.swap_remove(permit)
@@ -455,6 +493,7 @@ test "the server accepts, refuses, counts and projects just as a plain model doe
     for _ in 0..72 {
       take_step(edit model, edit rng, owner)
       if rng.below(2) == 0 { change_seats(edit model, edit rng, owner) }
+      if rng.below(4) == 0 { reinstate(edit model, edit rng, owner) }
       if rng.below(10) == 0 {
         permit = pick(edit rng, permits)
         expect set_permit(edit model, edit rng, owner, permit) == 200
