@@ -49,7 +49,7 @@ fn book_until_full(owner: web.Client, guide: web.Client, from_year: Int, landing
 
 // Nothing else that a guide sends may use up the emergencies' room. A short trip can still be
 // canceled, and its booking still gets its first reply, or 409 under another key. Canceling a long
-// one may need more memory than a request gets by now.
+// one may need more memory than a request gets by now. Reinstating needs no room while it's booked.
 fn check_other_writes(guide: web.Client, trip: Text) {
   plan = json.encode(Plan { name: "Short", party: party_of(2), landings: [] })
   statuses = [
@@ -61,10 +61,12 @@ fn check_other_writes(guide: web.Client, trip: Text) {
     send(guide, "PUT", "/trips/{trip}/seats", "seats", `{"open_seats": 0}`).0,
     book(guide, first_year, landings: 1).0,
     book(guide, first_year, landings: 1, key: "again").0,
+    send(guide, "POST", "/trips/{trip}/reinstate", "still-on", "").0,
     send(guide, "POST", "/trips/{trip}/cancel", "cancel", "").0,
+    send(guide, "POST", "/trips/{trip}/reinstate", "back-on", "").0,
   ]
 
-  if statuses != [507, 507, 507, 507, 507, 507, 201, 409, 200] {
+  if statuses != [507, 507, 507, 507, 507, 507, 201, 409, 200, 200, 507] {
     panic("the other writes got {statuses}")
   }
 

@@ -23,6 +23,11 @@ fn check_repeat(api: web.Client, plan: Plan, id: Text) {
   }
 }
 
+fn cancel_and_reinstate(api: web.Client, id: Text) {
+  _ = api.request("/trips/{id}/cancel", web.Request { method: "POST" })
+  _ = api.request("/trips/{id}/reinstate", web.Request { method: "POST" })
+}
+
 // Books a trip on one permit, and then reroutes and logs it onto others, so that every day moves.
 fn run_trip(api: web.Client, people: Int, landings: Int) {
   party = party_of(people)
@@ -34,6 +39,7 @@ fn run_trip(api: web.Client, people: Int, landings: Int) {
 
   id = api.post_json<Trip>("/trips", json.encode(plans[0])).id
   put(api, "/trips/{id}", json.encode(plans[1]))
+  cancel_and_reinstate(api, id)
   check_repeat(api, plans[1], id)
   put(
     api,
@@ -65,6 +71,7 @@ fn run_departure(api: web.Client, year: Int, guides: Int, open_seats: Int, landi
   for i in 100..102 { put(api, "/trips/{id}/clients/{longest_id(i)}", "") }
 
   _ = api.request("/trips/{id}/clients/{longest_id(100)}", web.Request { method: "DELETE" })
+  cancel_and_reinstate(api, id)
   check_repeat(api, plan, id)
 }
 
