@@ -63,6 +63,7 @@ with the same `idempotency-key` header gets its first reply again. A paged list 
 | `GET /permits`, `GET /permits/:id` | all staff | The second has each season's terms |
 | `POST /trips` | all staff | `name`, `party`, `landings`, `open_seats?` (0) |
 | `PUT /trips/:id`, `POST /trips/:id/cancel` | its guides | Reroutes it, with the same body, or cancels it |
+| `POST /trips/:id/reinstate` | its guides | Makes a canceled trip booked again |
 | `PUT /trips/:id/clients/:person` | its guides | Sells them an open seat |
 | `DELETE /trips/:id/clients/:person` | its guides | Takes a client off |
 | `PUT /trips/:id/seats` | its guides | `open_seats` |
@@ -111,6 +112,11 @@ with the same `idempotency-key` header gets its first reply again. A paged list 
 - **Only an exact repeat is caught.** Any difference makes another trip, so a real second outing just
   needs another name. But so does a slip in retyping one, or a repeat that arrives after its trip
   was changed by a reroute, or canceled. A client that retries should send an `idempotency-key` too.
+- **Reinstating a trip** brings it back as it was when it was canceled, and returns it. One that's
+  booked already gets 200 and doesn't change, and a logged one gets 409 `logged`. A canceled trip gave
+  its days back, so it's judged as a booking is, by today's terms. Its refusals, in order, are 400
+  `no_guide`, 409 `already_booked` and 409 `does_not_fit`, and it then stays canceled. It's a repeat
+  if a booking of its route would be, either as it stands or as it was last booked or rerouted.
 - **A trip that doesn't fit** gets 409 `does_not_fit`, with `problems`. Each has a `kind`:
   `over_allotment`, `group_too_large`, `no_terms`, `unknown_permit` or `unknown_person`. An
   emergency gets 201, with the same list as `warnings`.
@@ -132,18 +138,20 @@ running out of memory or time, after which a change saves nothing.
   group as large as that trip's route or last log had on the same permit that year. A change to just
   its clients and seats may also leave each landing's group as large as it was.
 - A trip's clients and open seats never come to more than 100, so each seat has a place on the list.
-- A booking or a reroute is saved only if one of its guides is still there at each landing. A route
-  that was already saved without one stays, and may lose a client.
-- A new trip never has the name and route of another that isn't canceled, nor the route that that one
-  keeps from its last booking or reroute. Doubles that were already saved stay, and a reroute or a
-  change of seats can make one.
+- A booking, a reroute or a reinstated trip is saved only if one of its guides is still there at each
+  landing. A route that was already saved without one stays, and may lose a client.
+- A new or reinstated trip never has the name and a route of another that isn't canceled, counting the
+  route that either keeps from its last booking or reroute. Doubles that were already saved stay, and
+  a reroute or a change of seats can make one.
 - Only an emergency raises a season's total past its allotment, so holding seats never does. A season
   can also be over because the owner cut its allotment.
 - An emergency doesn't make room for a booking: no route takes a day that only an emergency had,
   unless the season is within its allotment, or a seat that held that date is sold to that person.
   A log may, so voiding an emergency can leave it over.
 - An emergency stays as it was recorded, unless the owner voids it. No trip or person is removed.
-- A logged trip stays logged and a canceled one stays as it is, and neither's route changes.
+- A logged trip stays logged, and its route doesn't change. A canceled one stays as it is until it's
+  reinstated. Canceling and reinstating change nothing in a trip but its status, so a reinstated
+  trip is charged as if it had never been canceled.
 - Only the owner changes a permit or gives someone an account, and only the owner or a trip's own
   guides change that trip. Who counts as one of those, and signing in, are only tested.
 
@@ -158,7 +166,7 @@ running out of memory or time, after which a change saves nothing.
 - A route is taken to lack a guide exactly when all of its guides have left by one of its landings.
 - A booking is taken for a repeat exactly when a trip that isn't canceled has its name, and that
   route or keeps it as booked. The trip that's found has the lowest id of those, which the store
-  gives to the oldest.
+  gives to the oldest. The same goes for a trip that's to be reinstated, by either of its routes.
 - Once it's past those two checks, a well-formed route or log, for a trip that its sender may still
   change, is accepted exactly when its people are registered, its groups fit, and each season that it
   lands in ends up within its allotment or no higher than it was, and no emergency made room for it.
@@ -178,11 +186,13 @@ Someone who buys a seat isn't in `left_before`, and a client whose seat is given
 - That each route passes on what it was sent, and replies with what was worked out. Acceptances,
   totals and projections are compared with a plain model over random seasons.
 - That a request which is refused for any other reason changes nothing, and which refusal comes first.
+- That a canceled trip is reinstated whenever it fits, has a guide and is no repeat, and that asking
+  for a booked one gets 200 and changes nothing.
 - That a client's seat reopens just when a reroute could have it, and that only a reroute forgets how
   a trip was booked.
 - Which itineraries are malformed, the `problems` and `warnings` in a reply, and the lists.
-- That bookings, sales and emergencies survive races, crashes and retries, so that a seat is sold
-  just once, and that a repeat is known after a restart, and however its JSON is written.
+- That bookings, sales, reinstatements and emergencies survive races, crashes and retries, so that a
+  seat is sold just once, and that a repeat is known after a restart, and however its JSON is written.
 - That the largest trips and emergencies fit a request's limits.
 - That a server with 128 MB of memory, once trips have filled it, still records twenty of the largest
   emergencies. On a disk that takes no writes, an emergency gets 507 and can be sent again.
