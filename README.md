@@ -123,67 +123,72 @@ with the same `idempotency-key` header gets its first reply again. A paged list 
 
 ## What's proved, and what's tested
 
-The proofs trust the store library, and are about calls that return. They don't rule out a panic, or
-running out of memory or time, after which a change saves nothing.
+The proofs trust the store library, and data that only this server has written. They don't rule out
+a panic, or running out of memory, disk or time, after which a change saves nothing. Nor do they
+cover the 507 that most changes get once memory is 70% full, which NOTES.md describes.
 
-**Proved for every route,** including any that's added later:
-- After any request, each permit is charged for exactly the people and dates that the saved trips
-  and unvoided emergencies are due, by its own method. A booked trip is charged by its route, a
-  logged one by its log alone, and a canceled one not at all. Nobody is charged after they've left.
-  An emergency on a permit that's entered later is charged from then on. src/dues.stet has the exact
-  words. This holds of a store that started empty, and nothing checks data that's edited by hand.
-- In the same way, each permit holds exactly the days that booked trips' open seats are due, and
-  none of those is among the people's days.
-- A trip is saved only if its group fits at each landing, open seats included. A log may also have a
-  group as large as that trip's route or last log had on the same permit that year. A change to just
-  its clients and seats may also leave each landing's group as large as it was.
+**Proved for every request,** including any kind that's added later:
+- Each permit is charged, by its own method, for exactly the people and dates in the saved trips and
+  unvoided emergencies. A booked trip is charged by its route, a logged one by its log alone, and a
+  canceled one not at all. Nobody is charged after they've left. An emergency on a permit that's
+  entered later is charged from then on. src/dues.stet has the exact words.
+- In the same way, each permit holds exactly the days of booked trips' open seats, and keeps those
+  apart from people's days.
+- A trip is saved only if its group fits at each landing, open seats included. There are two
+  exceptions, for a size that has since been cut. A log may have a group as large as that trip's route
+  or last log had on the same permit that year. And its clients and seats may change, if no landing's
+  group grows.
 - A trip's clients and open seats never come to more than 100, so each seat has a place on the list.
 - A booking, a reroute or a reinstated trip is saved only if one of its guides is still there at each
   landing. A route that was already saved without one stays, and may lose a client.
-- A new or reinstated trip never has the name and a route of another that isn't canceled, counting the
-  route that either keeps from its last booking or reroute. Doubles that were already saved stay, and
-  a reroute or a change of seats can make one.
+- A new or reinstated trip never has the same name and route as another that isn't canceled. That
+  goes for each route as it stands, and as it was last booked or rerouted. Doubles that were already
+  saved stay, and a reroute or a change of seats can make one.
 - Only an emergency raises a season's total past its allotment, so holding seats never does. A season
   can also be over because the owner cut its allotment.
-- An emergency doesn't make room for a booking: no route takes a day that only an emergency had,
-  unless the season is within its allotment, or a seat that held that date is sold to that person.
-  A log may, so voiding an emergency can leave it over.
+- While a season is over, a trip can't book a day that only an emergency has, except by selling that
+  person a seat that it already held for that date. But a log may take such a day, and other trips
+  may then book it too. So the season can stay over once the emergency is voided.
 - An emergency stays as it was recorded, unless the owner voids it. No trip or person is removed.
 - A logged trip stays logged, and its route doesn't change. A canceled one stays as it is until it's
   reinstated. Canceling and reinstating change nothing in a trip but its status, so a reinstated
   trip is charged as if it had never been canceled.
-- Only the owner changes a permit or gives someone an account, and only the owner or a trip's own
-  guides change that trip. Who counts as one of those, and signing in, are only tested.
+- Only the owner changes a permit or its terms, or gives someone their first account. Only the owner
+  or a trip's own guides change that trip. Who counts as one of those is only tested, as are signing
+  in, and who may close an account, reopen it or reset its password.
 
-**Proved of the functions that the routes call:**
-- A season's use counts each person on each date that's due just once. `landed` does the same for
-  logs and emergencies, and `held` for open seats. `charged` is the use plus what's held. The season
-  report's numbers come from those counts, and a projection goes by the use or `landed` alone.
+**Proved of the functions that requests call.** Where these say that a change to a trip goes through,
+they suppose that it's well formed, that its sender may make it, and that the trip's status allows it.
+- A season's use counts each person on each date just once. `landed` does the same for logs and
+  emergencies, and `held` for open seats. `charged` is the use plus what's held. The season report's
+  numbers come from those counts, and a projection goes by the use or `landed` alone.
 - A sale succeeds exactly when the person is a client already, or else is registered, isn't one of
   the trip's guides and finds a seat open. It takes one seat, puts them last among the clients, and
   raises no season's total and no landing's group. A repeat or a refusal changes nothing.
-- Lowering the seats, or giving up a client's, is never refused and raises no total or group.
+- The permits never refuse fewer open seats, or taking a client off without reopening their seat, and
+  neither raises a total or a group. A seat that does reopen can take more days than its client did.
 - A route is taken to lack a guide exactly when all of its guides have left by one of its landings.
-- A booking is taken for a repeat exactly when a trip that isn't canceled has its name, and that
-  route or keeps it as booked. The trip that's found has the lowest id of those, which the store
-  gives to the oldest. The same goes for a trip that's to be reinstated, by either of its routes.
-- Once it's past those two checks, a well-formed route or log, for a trip that its sender may still
-  change, is accepted exactly when its people are registered, its groups fit, and each season that it
-  lands in ends up within its allotment or no higher than it was, and no emergency made room for it.
-  One that doesn't fit changes nothing.
-- An emergency is saved just as it was sent, and is refused only if its trip doesn't exist. That
-  starts from a signed-in request that has been read, and stops short of the store's memory and disk.
+- A booking is taken for a repeat exactly when a trip that isn't canceled has its name and its route,
+  either as that stands or as it was last booked or rerouted. The trip that's named has the lowest id
+  of those, which the store gives to the oldest. A trip that's to be reinstated is checked in the
+  same way, by both of its routes.
+- A booking or a reroute that isn't refused as unguided or as a repeat is accepted exactly when it
+  fits, and so is a log. It fits if its people are registered, its groups fit, it keeps the rule above
+  on emergencies' days, and each season that it lands in ends up within its allotment or no higher
+  than it was. One that doesn't fit changes nothing.
+- An emergency is saved just as it was sent, whatever limits of a permit it breaks, if its trip
+  exists. It can still be refused as malformed, or for lack of memory or disk.
 - Each projected year is what the permit's rule gives for the allotment before it and the best use
-  under review, going by the ledger, the terms on record and the assumed use that NOTES.md describes.
+  under review, going by the days and terms on record, and the assumed use that NOTES.md describes.
   Using `more_days_to_keep` more days keeps the allotment, and using fewer doesn't.
-- No projected allotment is above the season's before, or below the part of that which was used.
-  More use never gives a smaller next allotment.
+- No projected allotment is above the previous season's, or below as much of that as was used. More
+  use never gives a smaller next allotment.
 
 **Only checked as each change runs:** a permit keeps its method, and there are at most 1,000.
 Someone who buys a seat isn't in `left_before`, and a client whose seat is given up isn't a guide too.
 
 **Only tested:**
-- That each route passes on what it was sent, and replies with what was worked out. Acceptances,
+- That the server passes on what it was sent, and replies with what was worked out. Acceptances,
   totals and projections are compared with a plain model over random seasons.
 - That a request which is refused for any other reason changes nothing, and which refusal comes first.
 - That a canceled trip is reinstated whenever it fits, has a guide and is no repeat, and that asking
@@ -195,6 +200,8 @@ Someone who buys a seat isn't in `left_before`, and a client whose seat is given
   seat is sold just once, and that a repeat is known after a restart, and however its JSON is written.
 - That the largest trips and emergencies fit a request's limits.
 - That a server with 128 MB of memory, once trips have filled it, still records twenty of the largest
-  emergencies. On a disk that takes no writes, an emergency gets 507 and can be sent again.
+  emergencies. That can fail for a guide who has sent 1,000 idempotency keys that day: see the first
+  bug in REVIEWS.md.
+- That on a disk that takes no writes, an emergency gets 507 and can be sent again.
 
 Not tested: that an emergency can use the store's reserved space on a disk that's nearly full.
