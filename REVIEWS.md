@@ -66,3 +66,59 @@ README.md or NOTES.md allows each of these. Each was tried, and could hurt someo
 - README.md's first trip, as it's written.
 
 Not tried: a disk that's nearly full, since that needs a mount.
+
+## 2027-01-07, a second look at the same code
+This looked where the review above didn't, and found no new bug. The code hasn't changed, so that
+review's two bugs and six questions still stand.
+
+### For the owner to decide
+Nothing in SPEC.md, README.md or NOTES.md rules these out. Each was seen on the built server, and
+those that could do the most harm come first.
+1. Should a reroute be able to undo a sale that its sender hasn't seen? Gus has a copy of a trip with
+   client ann and 2 open seats. The office sells one to bo. Gus sends his copy back with a new date,
+   and gets 200. Bo is off the trip with no warning, and the seat is for sale again.
+2. Should a corrected log that has no `party` forget who really went? A trip for ann and cy was logged
+   with only di, which charged 1 day. A correction that only added a `place` charged 2, and the list
+   of days for the land manager then named ann and cy, and not di.
+3. Should a permit lose its underuse rule when that's left out? `PUT /permits/park`, with a new
+   `manager` and the same `method`, got 200. Next year's projection went from 4 days to all 20.
+4. Should a projection suppose more use than a finished season had? With allotments of 10 and
+   `keep_percent` 70, log 10 days in 2025 and 2 in 2026. Asked from 2026, it gives 2 days for 2027.
+   Asked from 2025 it gives 10, even with `counting=landed`.
+5. Should the owner's account be one that can't be reset or shut out? A new `OWNER_PASSWORD` is
+   ignored. A new `OWNER_NAME` adds a second owner, but the first one's token still works, and no
+   route closes that account. README.md doesn't say how to recover from a lost or stolen password.
+6. Should `GET /healthz` say `ok` while nothing can be saved? With the data folder removed or replaced
+   under the server, every emergency got 503, and `/healthz` got 200.
+7. Should an emergency be refused for a slip in its form? One got 400 for a `place`, which a landing
+   may have, and others for a client spelled `Ann`, or for a lone guide with no `clients` list.
+8. Should group size count trips that land together? With a `max_group` of 2, one guide booked three
+   trips of one client each, to the same place on the same date. All got 201, for a group of 4.
+9. After a group size is cut, should a log keep the old size on any date? A trip of 4 was booked for
+   one landing, and the size was cut to 2. A log of all 4 on twenty other dates got 200.
+
+NOTES.md says that any number of trips may have the same person on the same day. With 25 people and
+200 landings, the 362nd got 413, by when the data took 13 GB, and a restart 49 s. That isn't counted
+as a bug, since no outfitter would book those, and the owner has heard of the cost before.
+
+### What else was tried, and was right
+- Accounts for odd ids, such as `-`, `admin` and the owner's name, and odd passwords. Changing a
+  password ends the old sessions, and starting with a guide's name as `OWNER_NAME` doesn't promote them.
+- Signing in on a full server, at 128M and 256M, after a restart, and once the room that's kept for
+  emergencies had been used up. Voiding, canceling, changing terms and closing an account worked
+  then too, at 128M.
+- Filling 128M from up to 400 callers at once. At least 40 of the largest emergencies still fit.
+- Emergencies at 128M while 24 callers sent the longest pages, the largest bookings, wrong logins or
+  strangers' large bodies. All got 201, within 0.4 s.
+- 300 rounds of canceling and reinstating one of the largest trips at 128M, and 300 refused bookings.
+  Memory didn't fill, and the totals were right.
+- 50 emergencies whose sender hung up at once, and SIGTERM amid 4,000 more. Each of the 50 was
+  saved, as were just those of the 4,000 that got 201.
+- Replacing and removing the data folder while it was in use. No write was acknowledged after that.
+- The largest emergency on a day that 2,800 trips share, and emergencies in the years 0 and 9999.
+- Entering a permit after 50,000 days of emergencies. At 90,000 it got the 422 that NOTES.md gives.
+- A 20-year projection of 1,000 permits with 40 seasons each, which took 0.05 s.
+- Sending a trip's own `route` back as a booking and as a reroute, one list's cursor to another, and
+  a late retry of a cancellation under its key, after the trip was reinstated.
+
+Not tried: a clock that's set back, and a disk that's nearly full.
