@@ -1,13 +1,7 @@
 # Notes
 
 ## Open questions
-1. Should a trip be reinstated when it no longer fits, because its days have gone to others or the
-   terms were cut? For now it gets 409 `does_not_fit`, by rules 3 and 12, until the owner makes room.
-   That's so even if it was canceled by mistake, and would have stood through the cut.
-2. Should a trip be reinstated after it's been typed in again? For now it gets 409 `already_booked`,
-   by rule 7, until the other is canceled or renamed. That's so even if they were doubles before.
-3. Should a canceled route that an old release saved with no guide at a landing be reinstated? For
-   now it gets 400 `no_guide`, by rule 8, and has to be booked again with one.
+None.
 
 ## Rules that must always hold
 1. One person on one date counts at most once against a permit, however many landings they make,
@@ -48,6 +42,13 @@
 - If the owner cuts a group size, booked trips stand and can be logged with a group as large as was
   accepted, open seats included. A reroute has to meet the new size, and so does a seat that's added
   or reopened, and a trip that's reinstated.
+- A trip isn't reinstated if it no longer fits, because its days have gone to others or the terms
+  were cut. It gets 409 `does_not_fit` until the owner makes room, even if it was canceled by mistake
+  and would have stood through the cut.
+- A trip isn't reinstated after it's been typed in again. It gets 409 `already_booked` until the
+  other is canceled or renamed, even if they were doubles before.
+- A canceled route that an old release saved with no guide at a landing isn't reinstated. It gets 400
+  `no_guide`, and has to be booked again with one.
 - Once a seat is given up, a log may match the route as it stands, as after a reroute to a smaller
   group, and not the group that was first accepted.
 - A reroute that leaves out `open_seats` has none. A logged or canceled trip's `route` still shows
