@@ -3,7 +3,7 @@
 import exec
 import json { Json }
 import web
-import ./support/built { Plan, daily_landings, longest_id, party_of }
+import ./support/built { Plan, daily_landings, longest_id, party_of, send }
 
 data Trip is Json { id: Text }
 data Usage is Json { charged: Int, landed: Int }
@@ -12,18 +12,6 @@ data Report is Json { permits: List<Usage> }
 const permit: Text = longest_id(0)
 const first_year = 2999
 const emergency_count = 20
-
-// Returns the status and the body of the reply.
-fn send(api: web.Client, method: Literal, path: Url, key: Text, body: Str) -> (Int, List<u8>) {
-  request = web.Request {
-    method,
-    headers: [("idempotency-key", key)],
-    body: :bytes("application/json", copy body.bytes),
-  }
-
-  :response(reply) = api.send(path, request) else panic("the server didn't reply")
-  (reply.status, reply.full_body())
-}
 
 fn book(guide: web.Client, year: Int, landings: Int, key: Str = "trip") -> (Int, List<u8>) {
   plan = Plan {

@@ -59,6 +59,18 @@ pub fn put(api: web.Client, path: Url, body: Str) {
   })
 }
 
+// Makes a write under an idempotency key, and returns the status and the body of the reply.
+pub fn send(api: web.Client, method: Literal, path: Url, key: Text, body: Str) -> (Int, List<u8>) {
+  request = web.Request {
+    method,
+    headers: [("idempotency-key", key)],
+    body: :bytes("application/json", copy body.bytes),
+  }
+
+  :response(reply) = api.send(path, request) else panic("the server didn't reply")
+  (reply.status, reply.full_body())
+}
+
 pub fn longest_id(number: Int) -> Text { number.zero_pad(40) }
 
 // Registers everyone in the largest party.
