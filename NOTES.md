@@ -26,6 +26,8 @@ None.
 13. A trip that's been reinstated is as it was when it was canceled, and is charged just as it would
     be if it had never been canceled, however many times we ask.
 14. A logged trip never becomes booked again.
+15. While there's room for an emergency, it's recorded, with an idempotency key or without, and a
+    retry under that key never records it twice.
 
 ## Other rules
 - A season is a calendar year, with no opening or closing date.

@@ -47,9 +47,8 @@ api GET '/seasons/2027/projection?years=1'  # so 2028 would have 5. Three more w
 ## The API
 
 Bodies are JSON, and `?` marks a field that may be left out. The ids of permits and people are yours
-to choose, from lower-case letters, digits and hyphens. For a day after a write is saved, a repeat
-with the same `idempotency-key` header gets its first reply again. A paged list takes `?limit=` and
-`?from=`, which is the last page's `next`.
+to choose, from lower-case letters, digits and hyphens. A paged list takes `?limit=` and `?from=`,
+which is the last page's `next`.
 
 | Route | Who | Body, or what it does |
 |-|-|-|
@@ -121,6 +120,19 @@ with the same `idempotency-key` header gets its first reply again. A paged list 
   `over_allotment`, `group_too_large`, `no_terms`, `unknown_permit` or `unknown_person`. An
   emergency gets 201, with the same list as `warnings`.
 
+## Retries
+
+Send each write with an `idempotency-key` header of its own, and retry under the same one. For a day
+after the write is saved, a repeat gets its first reply again, and a different request under that key
+gets 409 `key_reused`.
+
+- **Each sender has only so many keys:** 100,000 a day, or 1,000 once memory is 70% full. A write
+  under another gets 429 or 507, and isn't saved.
+- **An emergency never runs out of keys,** and its retry is known for good. The same report for the
+  same trip, from the same sender and under the same key, is never recorded again.
+- **Nor does reinstating a booked trip** run out of keys. But past the limit its key isn't kept, so a
+  retry is a new request, which would undo a cancellation that came in between.
+
 ## What's proved, and what's tested
 
 The proofs trust the store library, and data that only this server has written. They don't rule out
@@ -149,7 +161,8 @@ cover the 507 that most changes get once memory is 70% full, which NOTES.md desc
 - While a season is over, a trip can't book a day that only an emergency has, except by selling that
   person a seat that it already held for that date. But a log may take such a day, and other trips
   may then book it too. So the season can stay over once the emergency is voided.
-- An emergency stays as it was recorded, unless the owner voids it. No trip or person is removed.
+- An emergency stays as it was recorded, unless the owner voids it, and the receipt by which its retry
+  is known is never changed or removed. No trip or person is removed.
 - A logged trip stays logged, and its route doesn't change. A canceled one stays as it is until it's
   reinstated. Canceling and reinstating change nothing in a trip but its status, so a reinstated
   trip is charged as if it had never been canceled.
@@ -177,7 +190,10 @@ they suppose that it's well formed, that its sender may make it, and that the tr
   on emergencies' days, and each season that it lands in ends up within its allotment or no higher
   than it was. One that doesn't fit changes nothing.
 - An emergency is saved just as it was sent, whatever limits of a permit it breaks, if its trip
-  exists. It can still be refused as malformed, or for lack of memory or disk.
+  exists. It can still be refused as malformed, for a key that's been used already, or for lack of
+  memory or disk.
+- An emergency that's saved under a key gets a receipt. While it has one, the same report from the
+  same sender under that key is answered and saves nothing.
 - Each projected year is what the permit's rule gives for the allotment before it and the best use
   under review, going by the days and terms on record, and the assumed use that NOTES.md describes.
   Using `more_days_to_keep` more days keeps the allotment, and using fewer doesn't.
@@ -198,10 +214,11 @@ Someone who buys a seat isn't in `left_before`, and a client whose seat is given
 - Which itineraries are malformed, the `problems` and `warnings` in a reply, and the lists.
 - That bookings, sales, reinstatements and emergencies survive races, crashes and retries, so that a
   seat is sold just once, and that a repeat is known after a restart, and however its JSON is written.
+- That an emergency is recorded however many keys its sender has used, that its key is read from the
+  request, and that its retry gets the first reply.
 - That the largest trips and emergencies fit a request's limits.
 - That a server with 128 MB of memory, once trips have filled it, still records twenty of the largest
-  emergencies. That can fail for a guide who has sent 1,000 idempotency keys that day: see the first
-  bug in REVIEWS.md.
+  emergencies.
 - That on a disk that takes no writes, an emergency gets 507 and can be sent again.
 
 Not tested: that an emergency can use the store's reserved space on a disk that's nearly full.

@@ -4,6 +4,7 @@ import time
 import server/store
 import ./ids { PermitId }
 import ./itinerary { Party, Visit }
+import ./limits { Problem }
 import ./trips { Author }
 
 pub type Story = Text where it.size <= 10_000, "can have at most 10,000 bytes"
@@ -27,6 +28,11 @@ pub fn Emergency.visits(self) -> List<Visit> {
   permit = @permit else return []
   [Visit { permit, date: @date, overnight: @overnight, party: @party }]
 }
+
+// An emergency that's sent under an idempotency key has a receipt, by which a retry is known and
+// answered. It's found by the sender's account, a hash of their key, and the emergency's id.
+pub type ReceiptId = (Text, Text, Text)
+pub data Receipt { recorded_at: Moment, warnings: List<Problem> }
 
 pub data EmergencyIndexes { trip: store.Index<Text>, permit: store.Index<PermitId> }
 

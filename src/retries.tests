@@ -2,7 +2,7 @@
 // each caller. A real one stops at 100,000 a day, or at 1,000 once its memory is 70% full.
 import tasks
 import server/saved_state
-import server/scenarios { Reply, TestClient, power_loss, start }
+import server/scenarios { Reply, TestClient, power_loss, start, wait }
 import ./main
 import ./scenes { emergency, hire, open_for_business, path_of, person, plan }
 
@@ -87,5 +87,67 @@ test "however many keys are used, each emergency is recorded once and a retry ge
     saved = owner.get("/emergencies")
     expect List.filled_by(saved.int_at("items.size"), i => saved.text_at("items.{i}.id"))
       == recorded.reversed()
+  })
+}
+
+// Returns Gus, whose one key has gone on booking a trip, and that trip.
+fn use_up_keys() -> (TestClient, Text) {
+  (_, gus) = open_for_business(allotment: 0)
+  trip = path_of(keyed(gus, "booking").post("/trips", plan([], [])))
+  expect keyed(gus, "person").post("/people", person("di")).status() == 429
+  (gus, trip)
+}
+
+test "whatever fails, an emergency that's sent twice at once with no keys left is recorded once" {
+  set_time_limit(5m)
+  with_key_limit(1, () => {
+    (gus, trip) = use_up_keys()
+    replies = simulate(() => tasks.map_index(2, _ => report(keyed(gus, "storm"), trip, 1)))
+    retry = report(keyed(gus, "storm"), trip, 1)
+    expect retry.status() == 201
+    for reply in replies {
+      if reply.end is :status(201) { expect reply.body == retry.body }
+    }
+
+    expect gus.get("/emergencies").int_at("items.size") == 1
+  })
+}
+
+test "a retry is known days later, though by then its key may be used for another emergency" {
+  with_key_limit(each(1, 9), () => {
+    (_, gus) = open_for_business(allotment: 0)
+    trip = path_of(keyed(gus, "booking").post("/trips", plan([], [])))
+    first = report(keyed(gus, "storm"), trip, 1)
+    wait(23h)
+    expect report(keyed(gus, "storm"), trip, 2).text_at("error") == "key_reused"
+
+    wait(2h)
+    retry = report(keyed(gus, "storm"), trip, 1)
+    expect retry.body == first.body and retry.header("x-already-done") == "1"
+
+    wait(25h)
+    expect report(keyed(gus, "storm"), trip, 2).status() == 201
+    expect gus.get("/emergencies").int_at("items.size") == 2
+  })
+}
+
+test "with no keys left, a trip that isn't booked or isn't the guide's own isn't reinstated" {
+  with_key_limit(1, () => {
+    (gus, trip) = use_up_keys()
+    others = path_of(scenes.log_in_owner().post("/trips", plan([], []).replace("gus", "ann")))
+    expect keyed(gus, "others").post("{others}/reinstate", "").status() == 403
+
+    expect gus.post("{trip}/cancel", "").status() == 200
+    expect keyed(gus, "back-on").post("{trip}/reinstate", "").status() == 429
+    expect gus.get(trip).text_at("status") == "canceled"
+  })
+}
+
+test "an emergency's key has to be well formed, and not one that another write has used" {
+  with_key_limit(1, () => {
+    (gus, trip) = use_up_keys()
+    expect report(keyed(gus, "booking"), trip, 1).text_at("error") == "key_reused"
+    expect report(keyed(gus, " "), trip, 1).text_at("error") == "odd_key"
+    expect gus.get("/emergencies").int_at("items.size") == 0
   })
 }

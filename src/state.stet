@@ -3,7 +3,7 @@ import server/saved_state { Tx }
 import server/store
 import ./access
 import ./dues
-import ./emergencies { Emergency, EmergencyIndexes }
+import ./emergencies { Emergency, EmergencyIndexes, Receipt, ReceiptId }
 import ./ids { Name, PermitId, PersonId }
 import ./ledger { Ledger, PersonDay }
 import ./limits
@@ -20,6 +20,7 @@ pub type State {
   pub people: store.Table<PersonId, Person> = store.Table(),
   pub trips: store.Table<Text, Trip, store.InMemory, TripIndexes> = store.Table(),
   pub emergencies: store.Table<Text, Emergency, store.InMemory, EmergencyIndexes> = store.Table(),
+  pub receipts: store.Table<ReceiptId, Receipt> = store.Table(),
   pub ledger: Ledger = Ledger(),
 }
 
@@ -39,7 +40,7 @@ pub State is saved_state.Stored {
 
   fn rules(before: State, after: State, edit tx: Tx) {
     // A new table won't compile until it's listed here.
-    State { permits, seasons, people, trips, emergencies, ledger } = after
+    State { permits, seasons, people, trips, emergencies, receipts, ledger } = after
 
     is_owners_change = permits.all_changes(before.permits, (_, _, _) => access.is_owner(tx))
       and seasons.all_changes(before.seasons, (_, _, _) => access.is_owner(tx))
@@ -110,6 +111,10 @@ pub State is saved_state.Stored {
     kept_emergencies =
       tx.keeps_rule("an emergency stays as recorded, unless the owner voids it", keeps_emergencies)
     proved require kept_emergencies
+
+    keeps_receipts = receipts.all_old_rows(before.receipts, _ => false)
+    kept_receipts = tx.keeps_rule("an emergency's receipt is kept for good", keeps_receipts)
+    proved require kept_receipts
 
     within_allotments = ledger.days.all_changes(before.ledger.days, ((season, _, _), _, now) => {
       holders = now else return true

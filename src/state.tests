@@ -21,6 +21,11 @@ fn starting_state() -> State {
   state.trips.put("trip", trip_by("someone"))
   state.trips.put("other", trip_by("someone else"))
   state.emergencies.put("storm", storm())
+  state.receipts.put(("someone", "key", "storm"), Receipt {
+    recorded_at: Moment.epoch(),
+    warnings: [],
+  })
+
   state
 }
 
@@ -166,4 +171,11 @@ test "an emergency stays as recorded, unless the owner voids it" {
   expect not is_allowed(guide, state => state.emergencies.put("storm", voided))
   expect not is_allowed(owner, state => state.emergencies.put("storm", moved))
   expect not is_allowed(owner, state => state.emergencies.remove("storm"))
+}
+
+test "an emergency's receipt is kept for good" {
+  later = Receipt { recorded_at: Moment.epoch() + 1s, warnings: [] }
+  expect is_allowed(guide, state => state.receipts.put(("someone", "other key", "storm"), later))
+  expect not is_allowed(owner, state => state.receipts.put(("someone", "key", "storm"), later))
+  expect not is_allowed(owner, state => state.receipts.remove(("someone", "key", "storm")))
 }

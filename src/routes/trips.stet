@@ -13,6 +13,7 @@ import ../limits { Problem, UnknownPerson }
 import ../seats
 import ../state { database, State }
 import ../trips { Trip }
+import ./keys
 import ./paging { Page, PageWanted }
 import ./room
 
@@ -139,7 +140,16 @@ fn reinstate(caller: Employee, request: Request, id: Str) -> Response {
     if booking.booked_in_place_of(state, trip) is some(other) { return repeated(other) }
     room.refuse_if(was_full)
     save(edit state, id, Trip { ..trip, status: :booked }, 200)
-  })
+  }) catch refusal {
+    if not keys.had_no_room(refusal) { fail refusal }
+
+    // One that's booked already has nothing to save, so it can do without its key.
+    database.change(caller, (state, tx) => {
+      trip = own_trip(state, tx, id)
+      if trip.status is not :booked { fail refusal }
+      http.json_of(200, view(id, trip))
+    })
+  }
 }
 
 // `party` is only needed if those who set out weren't those on the route.
