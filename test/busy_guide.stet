@@ -91,5 +91,11 @@ fn main() {
   check_emergency_count(gus, trip, 1)
   check_reinstating(gus, trip, "still-on-after-a-restart")
 
+  // By now the store keeps no reply of over 2,000 bytes.
+  (hal, long_story) = (built.log_in("hal"), "x".repeat(2_000))
+  long_reply = report_emergency(hal, trip, long_story)
+  if report_emergency(hal, trip, long_story) != long_reply { panic("a long reply wasn't kept") }
+  check_emergency_count(hal, trip, 2)
+
   _ = exec.stop(server, :kill, 0s)
 }
