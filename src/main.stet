@@ -34,14 +34,15 @@ fn sign_in(request: http.SignInRequest) -> auth.SignIn<Text> {
   members.identify_caller(request, database.members())
 }
 
-fn main() { serve(saved_state.Options {}) }
+fn main() { serve(saved_state.Options {}, http.Config {}) }
 
-// Tests pass smaller limits for the store.
-pub fn serve(store_options: saved_state.Options) {
+// Tests pass smaller limits for the keys and the replies that are kept.
+pub fn serve(store_options: saved_state.Options, http_limits: http.Config) {
   system.private_file_modes()  // so that this machine's other users can't read what it saves
   host = settings.host("HOST") else "127.0.0.1"
   port = settings.port("PORT") else 8080
   http_config = http.Config {
+    ..http_limits,
     max_body: 65_536,
     staff_role: access.owner_role,
     logged_params: ["id"],  // The log shows each write's :id, so it mustn't be a secret.

@@ -1,6 +1,8 @@
 // Tests writes that are sent under idempotency keys, on a store that takes only a few keys from
-// each caller. A real one stops at 100,000 a day, or at 1,000 once its memory is 70% full.
+// each caller. A real one stops at 100,000 a day, or at 1,000 once its memory is 70% full. Some
+// tests have it keep only short replies too, as a real one does once its memory is half full.
 import tasks
+import server/http
 import server/saved_state
 import server/scenarios { Reply, TestClient, power_loss, start, wait }
 import ./main
@@ -10,12 +12,15 @@ with scenarios
 
 fn main_with_few_keys() -> u8 {
   limit = Env.get("MAX_KEYS")?.to_int() else return 2
-  main.serve(saved_state.Options { max_idempotency_keys_per_caller: limit }) catch _ { return 1 }
+  kept_bytes = Env.get("KEPT_BYTES")?.to_int() else return 2
+  store_options = saved_state.Options { max_idempotency_keys_per_caller: limit }
+  main.serve(store_options, http.Config { max_kept_response: kept_bytes }) catch _ { return 1 }
   0
 }
 
-fn with_key_limit(limit: Int, scene: fn()) {
-  settings = scenes.owner_settings.map(setting => Text(setting)) + ["MAX_KEYS={limit}"]
+fn with_key_limit(limit: Int, scene: fn(), kept_bytes: Int = 1 << 20) {
+  settings = scenes.owner_settings.map(setting => Text(setting))
+    + ["MAX_KEYS={limit}", "KEPT_BYTES={kept_bytes}"]
   scenarios.run(main_with_few_keys, settings: settings.map(setting => setting[..]), scene)
 }
 
@@ -29,17 +34,21 @@ type Choice = Int where 0 <= it <= 1
 type KeyNumber = Int where 0 <= it <= 2
 type KeyLimit = Int where 1 <= it <= 4
 
+// An emergency's reply takes about 350 bytes.
+type KeptBytes = Int where 0 <= it <= 700
+
 data Sending { guide: Choice, key: KeyNumber?, trip: Choice, day: Choice }
 type Step = report(Sending) | reinstate(Choice) | add_person(Choice) | void_latest | restart
 type Steps = List<Step> where it.size <= 30
 
 // Each emergency's warnings depend on those before it, so a reply can't just be worked out again.
-test "however many keys are used, each emergency is recorded once and a retry gets its first reply" (
+test "whatever the store keeps, each emergency is recorded once and a retry gets its first reply" (
   limit: KeyLimit,
+  kept_bytes: KeptBytes,
   steps: Steps,
 ) {
   set_time_limit(5m)
-  with_key_limit(limit, () => {
+  with_key_limit(limit, kept_bytes: kept_bytes, () => {
     (owner, gus) = open_for_business(allotment: 0)
     guides = [gus, hire(owner, "hal")]
     trips = [0, 1].map(
@@ -82,6 +91,11 @@ test "however many keys are used, each emergency is recorded once and a retry ge
           start([])
         }
       }
+    }
+
+    for (guide, number), (sent, first_reply) in firsts {
+      retry = report(keyed(guides[guide], "storm-{number}"), trips[sent.trip], sent.day + 1)
+      expect retry.status() == 201 and retry.body == first_reply
     }
 
     saved = owner.get("/emergencies")
