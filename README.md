@@ -126,10 +126,19 @@ Send each write with an `idempotency-key` header of its own, and retry under the
 after the write is saved, a repeat gets its first reply again, and a different request under that key
 gets 409 `key_reused`.
 
+- **409 `already_done` means that the write was saved,** and only its reply wasn't kept. Don't send it
+  again under a new key, but fetch what you need. A repeat gets that in three cases:
+  - It's `PUT /people/:id/account`, on any server. Nothing is kept of a request that has a password,
+    so any other request under that key gets `already_done` too, and isn't carried out.
+  - Its reply was over 2,000 bytes, as a long trip's is, and memory was at least half full at the
+    time. This doesn't apply to recording an emergency, whose retry gets its first reply even then.
+  - It's an emergency with such a reply, and was recorded by an earlier release, which kept no receipts.
+- **Signing in and out go by the session.** A repeat of `POST /login` gets a new token. One of
+  `POST /logout` or `POST /password` gets 401, since the first ended the session that sent it.
 - **Each sender has only so many keys:** 100,000 a day, or 1,000 once memory is 70% full. A write
   under another gets 429 or 507, and isn't saved.
-- **An emergency never runs out of keys,** and its retry is known for good. The same report for the
-  same trip, from the same sender and under the same key, is never recorded again.
+- **An emergency never runs out of keys,** since the server saves a receipt with it, for good. The same
+  report for the same trip, from the same sender and under the same key, is never recorded again.
 - **Nor does reinstating a booked trip** run out of keys. But past the limit its key isn't kept, so a
   retry is a new request, which would undo a cancellation that came in between.
 
@@ -215,10 +224,10 @@ Someone who buys a seat isn't in `left_before`, and a client whose seat is given
 - That bookings, sales, reinstatements and emergencies survive races, crashes and retries, so that a
   seat is sold just once, and that a repeat is known after a restart, and however its JSON is written.
 - That an emergency is recorded however many keys its sender has used, that its key is read from the
-  request, and that its retry gets the first reply.
+  request, and that its retry gets the first reply. Also which repeats get `already_done`.
 - That the largest trips and emergencies fit a request's limits.
 - That a server with 128 MB of memory, once trips have filled it, still records twenty of the largest
-  emergencies.
+  emergencies, and answers their retries.
 - That on a disk that takes no writes, an emergency gets 507 and can be sent again.
 
 Not tested: that an emergency can use the store's reserved space on a disk that's nearly full.

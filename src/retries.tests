@@ -165,3 +165,29 @@ test "an emergency's key has to be well formed, and not one that another write h
     expect gus.get("/emergencies").int_at("items.size") == 0
   })
 }
+
+test "where no reply is kept, a repeat gets already_done, and the write was saved just once" {
+  with_key_limit(9, kept_bytes: 0, () => {
+    (_, gus) = open_for_business(allotment: 0)
+    trip = path_of(keyed(gus, "booking").post("/trips", plan([], [])))
+    expect gus.post("{trip}/cancel", "").status() == 200
+
+    repeat = keyed(gus, "booking").post("/trips", plan([], []))
+    expect repeat.status() == 409 and repeat.text_at("error") == "already_done"
+    expect gus.get("/trips").int_at("items.size") == 1
+  })
+}
+
+test "a repeat of setting a password gets already_done, and so does another under that key" {
+  with_key_limit(9, () => {
+    owner = keyed(scenes.log_in_owner(), "hiring")
+    expect scenes.log_in_owner().post("/people", person("gus")).status() == 201
+    expect owner.put("/people/gus/account", `{"password":"gus password"}`).status() == 204
+    for body in [`{"password":"gus password"}`, `{"password":"another password"}`] {
+      repeat = owner.put("/people/gus/account", body)
+      expect repeat.status() == 409 and repeat.text_at("error") == "already_done"
+    }
+
+    expect scenes.log_in("gus").get("/permits").status() == 200
+  })
+}

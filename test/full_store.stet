@@ -90,8 +90,12 @@ fn main() {
       .put("permit", permit)
       .put("party", party_of(200))
       .put("what_happened", "\u{1}".repeat(10_000))
-    (status, _) = send(guide, "POST", "/trips/{trip}/emergencies", "storm-{i}", report.finish())
-    if status != 201 { panic("emergency {i} got {status}") }
+      .finish()
+    first = send(guide, "POST", "/trips/{trip}/emergencies", "storm-{i}", report)
+    if first.0 != 201 { panic("emergency {i} got {first.0}") }
+    if send(guide, "POST", "/trips/{trip}/emergencies", "storm-{i}", report) != first {
+      panic("a retry of emergency {i} got another reply")
+    }
   }
 
   check_other_writes(guide, trip)
