@@ -336,6 +336,14 @@ fn take_step(edit model: Model, edit rng: Rng, owner: TestClient) {
       reply = owner.put(entry.path, journey.plan(name))
       if lacks_guide(journey) { return expect_no_guide(reply) }
 
+      sold = entry.route.party.clients.filter(who => not entry.as_booked.party.clients.has(who))
+      left_out = sold.filter(who => not journey.party.clients.has(who))
+      if is_open and not left_out.is_empty() {
+        expect reply.status() == 409 and reply.text_at("error") == "seat_sold"
+        expect json.decode<List<Text>>(reply.json_at("people")) == left_out
+        return
+      }
+
       before = copy model
       fits =
         is_open and model.try_trip(at, Entry { ..entry, name, route: journey, as_booked: journey })

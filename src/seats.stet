@@ -100,6 +100,7 @@ fn drop(edit state: State, id: Text, trip: Trip, person: PersonId) -> Trip {
   claim state.trips.row(id) == result and is_reseating(trip, result)
   claim result.route.party.clients == trip.route.party.clients.filter(client => client != person)
   claim result.route.open_seats == trip.route.open_seats
+    and trips.is_taking_off(trip, result, person)
   claim if trip.route.is_guided() { result.route.is_guided() }
   claim takes_no_day(state, old state) and no_total_rises(state, old state)
   claim if is_settled(old state) { is_settled(state) }

@@ -8,7 +8,7 @@ import ./ids { Name, PermitId, PersonId }
 import ./ledger { Ledger, PersonDay }
 import ./limits
 import ./permits { Permit, Season, Terms }
-import ./trips { Trip, TripIndexes, is_reseating, is_sale }
+import ./trips { Trip, TripIndexes, has_joined, is_reseating, is_sale, is_taking_off }
 
 // Clients and guides share one register, since someone may guide one trip and pay for another.
 // `account` is the member id of a guide who has been given a login.
@@ -172,6 +172,15 @@ pub State is saved_state.Stored {
             and is_reseating(saved, trip)
             and is_sale(saved, trip, person) {
           ledger.day_count(season) <= before.ledger.day_count(season)
+        }
+      }
+
+      // A client who has joined a trip stays on it, unless a change does nothing but take them off.
+      proved require every id: Text, person: PersonId {
+        if before.trips.row(id) is some(saved)
+            and trips.row(id) is some(trip)
+            and has_joined(saved, person) {
+          trip.route.party.clients.has(person) or is_taking_off(saved, trip, person)
         }
       }
 

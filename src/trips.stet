@@ -55,6 +55,19 @@ pub spec fn is_sale(was: Trip, now: Trip, person: PersonId) -> Bool {
     and now.route.landings == was.route.landings
 }
 
+// Whether this person is a client now, but wasn't when the trip was last booked or rerouted.
+pub spec fn has_joined(trip: Trip, person: PersonId) -> Bool {
+  trip.route.party.clients.has(person)
+    and trip.as_booked is some(route)
+    and not route.party.clients.has(person)
+}
+
+// Whether `now` is the trip with this person off it, and nothing else changed but its open seats.
+pub spec fn is_taking_off(was: Trip, now: Trip, person: PersonId) -> Bool {
+  route = Itinerary { ..was.route.without_client(person), open_seats: now.route.open_seats }
+  now == was.reseated(route)
+}
+
 pub fn Trip.log(self) -> Itinerary? {
   if @status is :logged(log) { log } else { none }
 }
