@@ -28,6 +28,7 @@ None.
 14. A logged trip never becomes booked again.
 15. While there's room for an emergency, it's recorded, with an idempotency key or without, and a
     retry under that key never records it twice.
+16. A reroute never takes off a client who has joined since the trip was last booked or rerouted.
 
 ## Other rules
 - A season is a calendar year, with no opening or closing date.

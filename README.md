@@ -102,6 +102,14 @@ which is the last page's `next`.
   seat reopens if a reroute to that effect would be accepted, and otherwise it's given up.
 - **Setting the seats** higher is judged as a reroute is. The permits never refuse as many or fewer.
   All three of these return the trip, which mustn't be logged or canceled.
+- **A reroute that would undo a sale** gets 409 `seat_sold`, and changes nothing. That's one whose
+  `clients` leaves out anyone who's a client now, but wasn't when the trip was last booked or
+  rerouted. `people` lists them, in the trip's order. This comes after a reroute's other refusals, but
+  before `does_not_fit`. To drop such a client, take them off first. Logs are never refused for it.
+- **That doesn't catch every stale copy.** Once a reroute has included a buyer, the next may drop them
+  like any other client. So may one that leaves out someone who was a client when the trip was last
+  booked or rerouted, and has since been taken off and sold a seat again. An old copy can also put
+  back a client who was taken off, or bring back old dates or seats. So fetch a trip before rerouting it.
 - **A booking that's sent again** gets 409 `already_booked`, if a trip that isn't canceled has the
   same name, and its route has the same party, open seats and landings, either as it stands or as it
   was last booked or rerouted. `trip` is that trip's id, or the oldest one's. It doesn't matter who
@@ -160,6 +168,8 @@ cover the 507 that most changes get once memory is 70% full, which NOTES.md desc
   or last log had on the same permit that year. And its clients and seats may change, if no landing's
   group grows.
 - A trip's clients and open seats never come to more than 100, so each seat has a place on the list.
+- A client who has joined since a trip was last booked or rerouted stays on its route, unless a change
+  takes just them off and alters nothing else but the open seats. So a reroute never drops them.
 - A booking, a reroute or a reinstated trip is saved only if one of its guides is still there at each
   landing. A route that was already saved without one stays, and may lose a client.
 - A new or reinstated trip never has the same name and route as another that isn't canceled. That
@@ -194,10 +204,11 @@ they suppose that it's well formed, that its sender may make it, and that the tr
   either as that stands or as it was last booked or rerouted. The trip that's named has the lowest id
   of those, which the store gives to the oldest. A trip that's to be reinstated is checked in the
   same way, by both of its routes.
-- A booking or a reroute that isn't refused as unguided or as a repeat is accepted exactly when it
-  fits, and so is a log. It fits if its people are registered, its groups fit, it keeps the rule above
-  on emergencies' days, and each season that it lands in ends up within its allotment or no higher
-  than it was. One that doesn't fit changes nothing.
+- A reroute is taken to undo a sale for exactly the clients who have joined and whom it leaves out.
+- A booking or a reroute that isn't refused as unguided, as a repeat or for undoing a sale is accepted
+  exactly when it fits, and so is a log. It fits if its people are registered, its groups fit, it
+  keeps the rule above on emergencies' days, and each season that it lands in ends up within its
+  allotment or no higher than it was. One that doesn't fit changes nothing.
 - An emergency is saved just as it was sent, whatever limits of a permit it breaks, if its trip
   exists. It can still be refused as malformed, for a key that's been used already, or for lack of
   memory or disk.
@@ -220,7 +231,7 @@ Someone who buys a seat isn't in `left_before`, and a client whose seat is given
   for a booked one gets 200 and changes nothing.
 - That a client's seat reopens just when a reroute could have it, and that only a reroute forgets how
   a trip was booked.
-- Which itineraries are malformed, the `problems` and `warnings` in a reply, and the lists.
+- Which itineraries are malformed, the `problems`, `people` and `warnings` in a reply, and the lists.
 - That bookings, sales, reinstatements and emergencies survive races, crashes and retries, so that a
   seat is sold just once, and that a repeat is known after a restart, and however its JSON is written.
 - That an emergency is recorded however many keys its sender has used, that its key is read from the

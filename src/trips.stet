@@ -62,6 +62,18 @@ pub spec fn has_joined(trip: Trip, person: PersonId) -> Bool {
     and not route.party.clients.has(person)
 }
 
+// Returns the clients who have joined and aren't among these, in the trip's order.
+pub fn Trip.joiners_missing_from(self, clients: [PersonId]) -> List<PersonId> {
+  claim every person: PersonId {
+    result.has(person) == (has_joined(self, person) and not clients.has(person))
+  }
+
+  booked = @as_booked else return []
+  @route.party.clients.filter(
+    client => not booked.party.clients.has(client) and not clients.has(client)
+  )
+}
+
 // Whether `now` is the trip with this person off it, and nothing else changed but its open seats.
 pub spec fn is_taking_off(was: Trip, now: Trip, person: PersonId) -> Bool {
   route = Itinerary { ..was.route.without_client(person), open_seats: now.route.open_seats }

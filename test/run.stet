@@ -8,6 +8,7 @@ import ./support/built { Party, Plan, daily_landings, longest_id, party_of, put 
 
 data Trip is Json { id: Text }
 data Repeat is Json { trip: Text }
+data Sold is Json { people: List<Text> }
 data Usage is Json { charged: Int, landed: Int, held: Int = 0 }
 data Report is Json { permits: List<Usage> }
 data Later is Json { projected: Int }
@@ -73,6 +74,11 @@ fn run_departure(api: web.Client, year: Int, guides: Int, open_seats: Int, landi
   _ = api.request("/trips/{id}/clients/{longest_id(100)}", web.Request { method: "DELETE" })
   cancel_and_reinstate(api, id)
   check_repeat(api, plan, id)
+
+  (status, body) = built.send(api, "PUT", "/trips/{id}", "stale-{year}", json.encode(plan))
+  if status != 409 or json.decode<Sold>(body).people != [longest_id(101)] {
+    panic("a reroute that leaves out a buyer wasn't refused")
+  }
 }
 
 fn main() {

@@ -85,6 +85,7 @@ test "a trip comes back just as it was, however often it's canceled and reinstat
       }
     }
 
+    expect gus.delete("{trip}/clients/bo").status() == 200
     expect gus.put(trip, plan(["cy"], [])).status() == 200 and park_charged(gus) == 2
   })
 }

@@ -193,6 +193,7 @@ test "a booking repeats a trip as it stands, or as it was last booked or reroute
     (_, gus) = open_for_business(allotment: 9)
     trip = path_of(gus.post("/trips", departure([], 3, [])))
     expect sell(gus, trip, "ann").status() == 200
+    expect take_off(gus, trip, "ann").status() == 200
     expect gus.put(trip, departure([], 2, [])).status() == 200
     for person in ["ann", "bo"] { expect sell(gus, trip, person).status() == 200 }
 
@@ -203,6 +204,68 @@ test "a booking repeats a trip as it stands, or as it was last booked or reroute
     expect path_of_repeated(gus.post("/trips", departure(["ann", "bo"], 0, []))) == trip
     for earlier in [departure([], 3, []), departure(["ann"], 2, []), departure(["ann"], 1, [])] {
       expect gus.post("/trips", earlier).status() == 201
+    }
+  })
+}
+
+test "a reroute can't leave out those who have joined, though it may leave out anyone else" {
+  with_server(() => {
+    (_, gus) = open_for_business(allotment: 9)
+    trip = path_of(gus.post("/trips", departure(["ann"], 2, [])))
+    expect take_off(gus, trip, "ann").status() == 200
+    for person in ["cy", "ann", "bo"] { expect sell(gus, trip, person).status() == 200 }
+
+    expect gus.put(trip, departure([], 3, [])).json_at("people") == `["cy","bo"]`
+    as_a_guide = departure(["cy"], 0, []).replace(`["gus"]`, `["gus","bo"]`)
+    expect gus.put(trip, as_a_guide).json_at("people") == `["bo"]`
+
+    // Ann was a client when it was booked.
+    expect gus.put(trip, departure(["bo", "cy"], 0, [])).status() == 200
+  })
+}
+
+test "seat_sold comes after a reroute's other refusals but before does_not_fit, and no log gets it" {
+  with_server(() => {
+    (owner, gus) = open_for_business(allotment: 9)
+    stale = departure([], 1, [lunch("park", 1)])
+    trip = path_of(gus.post("/trips", stale))
+    expect sell(gus, trip, "ann").status() == 200
+
+    unguided = departure([], 1, [Landing { ..lunch("park", 1), left_before: ["gus"] }])
+    expect refusal(gus.put(trip, unguided)) == "400 no_guide"
+    expect refusal(gus.put(trip, departure(["bo", "bo"], 0, []))) == "400 listed_twice"
+    expect refusal(hire(owner, "hal").put(trip, stale)) == "403 not_your_trip"
+    expect refusal(gus.put(trip, departure(["zed"], 0, []))) == "409 seat_sold"
+
+    ended = if each(true, false) {
+      gus.put("{trip}/log", log_of([]).replace("}", `,"party":{"guides":["gus"],"clients":[]}}`))
+    } else {
+      gus.post("{trip}/cancel", "")
+    }
+
+    expect refusal(gus.put(trip, stale)) == "409 {ended.text_at("status")}"
+  })
+}
+
+test "when a sale and a reroute race, the buyer keeps the seat whichever is first" {
+  with_server(() => {
+    (_, gus) = open_for_business(allotment: 9)
+    trip = path_of(gus.post("/trips", departure([], 1, [lunch("park", 1)])))
+    replies = simulate(only: [], () => tasks.map_index(2, i => {
+      if i == 0 {
+        sell(gus, trip, "ann")
+      } else {
+        gus.put(trip, departure([], 1, [lunch("park", 2)]))
+      }
+    }))
+
+    expect replies[0].status() == 200
+    saved = gus.get(trip)
+    expect saved.json_at("route.party.clients") == `["ann"]` and park_days(gus) == (1, 0)
+    if saved.text_at("route.landings.0.date") == "2027-07-02" {
+      expect replies[1].status() == 200
+    } else {
+      expect refusal(replies[1]) == "409 seat_sold"
     }
   })
 }

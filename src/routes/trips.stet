@@ -117,6 +117,8 @@ fn reroute(caller: Employee, request: Request, id: Str, plan: Plan) -> Response 
     room.refuse_if(was_full)
 
     trip = trip_to_replan(state, tx, id)
+    left_out = trip.joiners_missing_from(route.party.clients)
+    if not left_out.is_empty() { return seat_sold(left_out) }
     save(edit state, id, Trip { ..trip, name: plan.name, route, as_booked: none }, 200)
   })
 }
@@ -284,4 +286,11 @@ data RepeatView is Json { error: Text, message: Text, trip: Text }
 fn repeated(trip: Text) -> Response {
   message = "a trip with this name, party and landings is already booked"
   http.json(409, json.encode(RepeatView { error: "already_booked", message, trip }))
+}
+
+data SoldView is Json { error: Text, message: Text, people: List<PersonId> }
+
+fn seat_sold(people: List<PersonId>) -> Response {
+  message = "the route leaves out a client who has joined since it was last booked or rerouted"
+  http.json(409, json.encode(SoldView { error: "seat_sold", message, people }))
 }
