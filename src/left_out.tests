@@ -1,8 +1,9 @@
 // Follows the owner as she sends things again with something left out, all on one server.
+import json
 import server/scenarios { Reply, TestClient, kill, start }
-import ./itinerary { People }
-import ./samples { lunch }
-import ./scenes { departure, log_in_owner, path_of, person, terms, with_server }
+import ./itinerary { Landing, People }
+import ./samples { gus_with, lunch }
+import ./scenes { departure, log_in_owner, log_of, path_of, person, plan, terms, with_server }
 
 with scenarios
 
@@ -70,10 +71,31 @@ fn reroute_with_him_and_then_without(owner: TestClient, trip: Text) {
   expect owner.post("{trip}/cancel", "").status() == 200 and park_days(owner) == (0, 0)
 }
 
+fn correct_a_log_without_its_party(owner: TestClient) {
+  landing = lunch("park", 5)
+  trip = path_of(
+    owner.post("/trips", plan(["ann", "cy"], [landing]).replace("Outer coast", "Sea caves"))
+  )
+  log = json.object().put("landings", [landing])
+  expect owner.put("{trip}/log", log.put("party", gus_with(["di"])).finish()).status() == 200
+
+  corrected = owner.put("{trip}/log", log_of([Landing { ..landing, place: "Shell Beach" }]))
+  expect corrected.status() == 200 and corrected.text_at("log.landings.0.place") == "Shell Beach"
+  expect park_days(owner) == (1, 0)
+  days = owner.get("/permits/park/seasons/2027/days")
+  expect days.int_at("items.size") == 1 and days.text_at("items.0.person") == "di"
+
+  ann_left = log_of([Landing { ..landing, left_before: ["ann"] }])
+  expect refusal(owner.put("{trip}/log", ann_left)) == "400 leaver_not_in_party"
+  expect owner.put("{trip}/log", log.put("party", gus_with(["ann", "cy"])).finish()).status() == 200
+  expect park_days(owner) == (2, 0)
+}
+
 test "what's on record isn't lost by being left out of a later request" {
   with_server(() => {
     owner = set_up()
     trip = reroute_without_a_buyer(owner)
     reroute_with_him_and_then_without(owner, trip)
+    correct_a_log_without_its_party(owner)
   })
 }
