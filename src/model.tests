@@ -351,6 +351,10 @@ fn take_step(edit model: Model, edit rng: Rng, owner: TestClient) {
       expect_trips_alone_fit(before, model)
     }
     else => {
+      if kind != 7 and rng.below(2) == 0 {
+        return log_without_party(edit model, edit rng, owner, at, journey.landings)
+      }
+
       log = Journey { ..if kind == 7 { entry.route } else { journey }, open_seats: 0 }
       fits = not entry.is_dropped and model.try_trip(at, Entry { ..entry, actual: log })
       reply = owner.put("{entry.path}/log", log.body().finish())
@@ -359,6 +363,33 @@ fn take_step(edit model: Model, edit rng: Rng, owner: TestClient) {
       // Whatever has happened since it was booked, a trip that went to plan can be logged.
       if kind == 7 and is_open { expect fits }
     }
+  }
+}
+
+// The party is left out or null, and it's judged as if the one on record had been sent.
+fn log_without_party(
+  edit model: Model,
+  edit rng: Rng,
+  owner: TestClient,
+  at: Int,
+  landings: List<Stop>,
+) {
+  entry = copy model.entries[at]
+  var body = json.object().put("landings", landings)
+  no_party: Group? = none
+  if rng.below(2) == 0 { body = body.put("party", no_party) }
+  reply = owner.put("{entry.path}/log", body.finish())
+
+  party = (entry.actual else entry.route).party
+  leavers = landings.flat_map(stop => stop.left_before)
+  if entry.is_dropped {
+    expect reply.status() == 409 and reply.text_at("error") == "canceled"
+  } else if leavers.any(who => not (party.guides + party.clients).has(who)) {
+    expect reply.status() == 400 and reply.text_at("error") == "leaver_not_in_party"
+  } else if model.try_trip(at, Entry { ..entry, actual: Journey { party, landings } }) {
+    expect reply.status() == 200 and json.decode<Group>(reply.json_at("log.party")) == party
+  } else {
+    expect reply.status() == 409 and reply.text_at("error") == "does_not_fit"
   }
 }
 
