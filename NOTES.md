@@ -29,6 +29,7 @@ None.
 15. While there's room for an emergency, it's recorded, with an idempotency key or without, and a
     retry under that key never records it twice.
 16. A reroute never takes off a client who has joined since the trip was last booked or rerouted.
+17. Leaving out a log's party never changes the one on record.
 
 ## Other rules
 - A season is a calendar year, with no opening or closing date.
@@ -71,8 +72,7 @@ None.
 - A log replaces the whole route, and sending another corrects it. A logged trip can't be rerouted
   or canceled, and a canceled one can't be changed until it's reinstated. A trip that's never logged
   stays charged as booked.
-- A log without a `party` has the route's named people, even if the log that it corrects had another.
-  The list of trips shows the route's guides and first landing, even once there's a log.
+- The list of trips shows the route's guides and first landing, even once there's a log.
 - A stand-in who's named only in the log isn't one of the trip's own guides, so can't correct it.
 - Dates aren't compared with today's, so past seasons can be entered as trips.
 - An emergency needs only a well-formed request and a trip, even a canceled one. It's charged to the

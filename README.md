@@ -88,6 +88,8 @@ which is the last page's `next`.
   made, with a camp for each night.
 - **A route needs a guide at each landing.** Otherwise a booking or a reroute gets 400 `no_guide`,
   unless it has another 400. A log may have such a landing, since a guide can be taken off hurt.
+- **A log with no `party`,** or a null one, keeps the party of the log that it corrects, and is judged
+  as if that had been sent. A trip's first log then has the route's named people.
 - **Days** are `charged` from the moment they're booked, and `landed` once a log or an emergency has
   them. A projection with `counting=landed` shows what happens if no more trips go out.
 - **An open seat** stands for a client who makes every landing. It counts toward group size and a
@@ -229,6 +231,7 @@ Someone who buys a seat isn't in `left_before`, and a client whose seat is given
 - That a request which is refused for any other reason changes nothing, and which refusal comes first.
 - That a canceled trip is reinstated whenever it fits, has a guide and is no repeat, and that asking
   for a booked one gets 200 and changes nothing.
+- That a correction which leaves out a log's party keeps the one on record.
 - That a client's seat reopens just when a reroute could have it, and that only a reroute forgets how
   a trip was booked.
 - Which itineraries are malformed, the `problems`, `people` and `warnings` in a reply, and the lists.

@@ -174,7 +174,8 @@ fn log_the_islands(owner: TestClient, islands: Text) {
   expect owner.put("{islands}/log", log.finish()).status() == 200
   expect charged_and_held(owner) == (8, 1) and count(owner, "park", "landed") == 4
 
-  expect owner.put("{islands}/log", log_of(island_landings())).status() == 200
+  correction = json.object().put("party", gus_with(["ann"])).put("landings", island_landings())
+  expect owner.put("{islands}/log", correction.finish()).status() == 200
   expect permits.map(permit => count(owner, permit, "charged")) == [1, 6, 2]
   late = owner.put("{islands}/clients/bo", "")
   expect late.status() == 409 and late.text_at("error") == "logged"

@@ -29,7 +29,8 @@ fn cancel_and_reinstate(api: web.Client, id: Text) {
   _ = api.request("/trips/{id}/reinstate", web.Request { method: "POST" })
 }
 
-// Books a trip on one permit, and then reroutes and logs it onto others, so that every day moves.
+// Books a trip on one permit, and then reroutes it, logs it and corrects that, each time onto
+// another permit, so that every day moves.
 fn run_trip(api: web.Client, people: Int, landings: Int) {
   party = party_of(people)
   plans = List.filled_by(2, i => Plan {
@@ -42,11 +43,10 @@ fn run_trip(api: web.Client, people: Int, landings: Int) {
   put(api, "/trips/{id}", json.encode(plans[1]))
   cancel_and_reinstate(api, id)
   check_repeat(api, plans[1], id)
-  put(
-    api,
-    "/trips/{id}/log",
-    json.object().put("landings", daily_landings(longest_id(2), 2027, landings)).finish(),
-  )
+  for i in [0, 2] {
+    log = json.object().put("landings", daily_landings(longest_id(i), 2027, landings))
+    put(api, "/trips/{id}/log", log.finish())
+  }
 
   emergency =
     json.object().put("date", "2027-12-01").put("permit", longest_id(2)).put("party", party)

@@ -154,14 +154,14 @@ fn reinstate(caller: Employee, request: Request, id: Str) -> Response {
   }
 }
 
-// `party` is only needed if those who set out weren't those on the route.
+// `party` is only needed if those who set out weren't those in the last log, or else on the route.
 data SentLog is Json { party: Party? = none, landings: Landings }
 
 // Sending a log again corrects it.
 fn put_log(caller: Employee, request: Request, id: Str, sent: SentLog) -> Response {
   room.write(request, caller, (state, tx) => {
     trip = trip_to_change(state, tx, id)
-    party = sent.party else trip.route.party
+    party = sent.party else (trip.log() else trip.route).party
     log = checked(Itinerary { party, landings: sent.landings, open_seats: 0 })
     save(edit state, id, Trip { ..trip, status: :logged(log) }, 200)
   })
