@@ -91,11 +91,28 @@ fn correct_a_log_without_its_party(owner: TestClient) {
   expect park_days(owner) == (2, 0)
 }
 
+fn days_in_2028(owner: TestClient) -> Int {
+  owner.get("/seasons/2027/projection").int_at("permits.0.later.0.projected")
+}
+
+fn rename_a_manager_without_the_rule(owner: TestClient) {
+  expect days_in_2028(owner) == 2
+  for (manager, more) in [("State Parks", ""), ("Coast Parks", `,"underuse":null`)] {
+    renamed = owner.put("/permits/park", park(manager, more))
+    expect renamed.status() == 200 and renamed.text_at("manager") == manager
+    expect days_in_2028(owner) == 2 and renamed.int_at("underuse.keep_percent") == 70
+  }
+
+  never_shrinks = park("Coast Parks", `,"underuse":{"keep_percent":0}`)
+  expect owner.put("/permits/park", never_shrinks).status() == 200 and days_in_2028(owner) == 20
+}
+
 test "what's on record isn't lost by being left out of a later request" {
   with_server(() => {
     owner = set_up()
     trip = reroute_without_a_buyer(owner)
     reroute_with_him_and_then_without(owner, trip)
     correct_a_log_without_its_party(owner)
+    rename_a_manager_without_the_rule(owner)
   })
 }
