@@ -189,6 +189,7 @@ pub fn void_emergency(edit state: State, id: Text) -> Emergency? {
 // Adds a permit, and charges it for any emergencies that were recorded there before it was entered.
 pub fn add_permit(edit state: State, id: PermitId, take permit: Permit) {
   claim state.permits.row(id) == old permit
+    and state.permits.differs_only_at((old state).permits, id)
   claim changed_only_for_emergencies(state, (old state).ledger)
   claim every seat: SeatDay { state.ledger.holds(seat) == (old state).ledger.holds(seat) }
   claim every holder: Text, day: PersonDay {

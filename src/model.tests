@@ -30,6 +30,7 @@ data Entry {
 
 data Limit { allotment: Int, max_group: Int }
 data Underuse is Json { keep_percent: Int, headroom_percent: Int, review_seasons: Int }
+data ShownPermit is Json { underuse: Underuse? = none }
 
 data Model {
   entries: List<Entry> = [],
@@ -490,22 +491,36 @@ fn reinstate(edit model: Model, edit rng: Rng, owner: TestClient) {
   expect json.decode<Journey>(reply.json_at("route")) == entry.route
 }
 
-// Enters a permit, or changes its rule. A few have no rule.
+// Enters a permit, or sends it again. A rule that's left out or null stays as it was, and one
+// that's sent replaces the whole of the last.
 fn set_permit(edit model: Model, edit rng: Rng, owner: TestClient, permit: Text) -> Int {
-  _ = model.rules.swap_remove(permit)
-  if rng.below(5) > 0 {
-    model.rules[permit] = Underuse {
-      keep_percent: 50 + rng.below(51),
-      headroom_percent: rng.below(3) * 25,
-      review_seasons: 1 + rng.below(3),
-    }
-  }
-
   method = json.object()
     .put("counts", if permit == "forest" { "overnight_camps" } else { "any_landing" })
     .put("counts_guides", permit == "tribal")
-  body = json.object().put("manager", "Manager").object("method", method)
-  owner.put("/permits/{permit}", body.put("underuse", model.rules.get(permit)).finish()).status()
+  var body = json.object().put("manager", "Manager").object("method", method)
+  no_rule: Underuse? = none
+  match rng.below(8) {
+    0 => {}
+    1 => body = body.put("underuse", no_rule)
+    2 => {
+      keep_percent = rng.below(2) * 70
+      model.rules[permit] = Underuse { keep_percent, headroom_percent: 0, review_seasons: 1 }
+      body = body.object("underuse", json.object().put("keep_percent", keep_percent))
+    }
+    else => {
+      model.rules[permit] = Underuse {
+        keep_percent: 50 + rng.below(51),
+        headroom_percent: rng.below(3) * 25,
+        review_seasons: 1 + rng.below(3),
+      }
+
+      body = body.put("underuse", model.rules[permit])
+    }
+  }
+
+  reply = owner.put("/permits/{permit}", body.finish())
+  expect json.decode<ShownPermit>(reply.body).underuse == model.rules.get(permit)
+  reply.status()
 }
 
 fn compare_projection(model: Model, edit rng: Rng, owner: TestClient) {

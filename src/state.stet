@@ -58,6 +58,14 @@ pub State is saved_state.Stored {
       message: "A permit's method can't change. Add a new permit instead.",
     )
 
+    // Losing it would hide the next cut. The owner stops a permit shrinking by a rule that says so.
+    keeps_underuse = permits.all_changes(
+      before.permits,
+      (_, was, now) => was?.underuse is none or now?.underuse is not none,
+    )
+    kept_underuse = tx.keeps_rule("a permit never loses its underuse rule", keeps_underuse)
+    proved require kept_underuse
+
     tx.guard_rule(
       "there are at most 1,000 permits",
       permits.size() <= max_permits,

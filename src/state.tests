@@ -4,6 +4,7 @@ import ./itinerary { Itinerary, People, Visit }
 import ./permits { Method }
 import ./samples { gus_with, july }
 import ./trips { Author }
+import ./underuse
 
 const guide = 0
 const owner = access.owner_role
@@ -16,6 +17,7 @@ const park = Permit {
 fn starting_state() -> State {
   var state = State {}
   state.permits.put("park", park)
+  state.permits.put("tribal", Permit { ..park, underuse: underuse.Rule { keep_percent: 70 } })
   state.people.put("ann", Person { name: "Ann" })
   state.seasons.put(samples.season("park"), Terms { allotment: 1, max_group: 9 })
   state.trips.put("trip", trip_by("someone"))
@@ -73,9 +75,15 @@ test "a permit keeps its method, and isn't removed" {
   expect not is_allowed(owner, state => state.permits.remove("park"))
 }
 
+test "a permit never loses its underuse rule" {
+  never_shrinks = Permit { ..park, underuse: underuse.never_shrinks }
+  expect is_allowed(owner, state => state.permits.put("tribal", never_shrinks))
+  expect not is_allowed(owner, state => state.permits.put("tribal", park))
+}
+
 test "there are at most 1,000 permits" {
-  expect is_allowed(owner, state => for i in 1..1_000 { state.permits.put("p{i}", park) })
-  expect not is_allowed(owner, state => for i in 1..1_001 { state.permits.put("p{i}", park) })
+  expect is_allowed(owner, state => for i in 2..1_000 { state.permits.put("p{i}", park) })
+  expect not is_allowed(owner, state => for i in 2..1_001 { state.permits.put("p{i}", park) })
 }
 
 test "nobody is removed from the register" {
