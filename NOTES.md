@@ -29,7 +29,7 @@ None.
 15. While there's room for an emergency, it's recorded, with an idempotency key or without, and a
     retry under that key never records it twice.
 16. A reroute never takes off a client who has joined since the trip was last booked or rerouted.
-17. Leaving out a log's party never changes the one on record.
+17. Leaving out a log's party or a permit's underuse rule never changes the one on record.
 
 ## Other rules
 - A season is a calendar year, with no opening or closing date.

@@ -82,6 +82,9 @@ which is the last page's `next`.
 - **An underuse rule** has `keep_percent`, `headroom_percent?` (0) and `review_seasons?` (1). If the
   best use in that many seasons is under `keep_percent` of the allotment, the next allotment is that
   use plus the headroom, rounded up, and never more than it was.
+- **Leaving out `underuse`,** or sending null, keeps the permit's rule, and the reply shows it. A rule
+  that's sent wholly replaces the old one, so its own fields go back to their defaults if they're left
+  out. To stop a permit shrinking, send `keep_percent` 0. A new permit with no rule never shrinks.
 - **A party** has `guides` and `clients`, which are lists of ids.
 - **A landing** has `date`, `permit`, `place?`, `overnight?` and `left_before?`, which names those
   who left early and miss this landing and all later ones. List landings in the order that they're
@@ -187,6 +190,7 @@ cover the 507 that most changes get once memory is 70% full, which NOTES.md desc
 - A logged trip stays logged, and its route doesn't change. A canceled one stays as it is until it's
   reinstated. Canceling and reinstating change nothing in a trip but its status, so a reinstated
   trip is charged as if it had never been canceled.
+- A permit that has an underuse rule always has one.
 - Only the owner changes a permit or its terms, or gives someone their first account. Only the owner
   or a trip's own guides change that trip. Who counts as one of those is only tested, as are signing
   in, and who may close an account, reopen it or reset its password.
@@ -231,7 +235,7 @@ Someone who buys a seat isn't in `left_before`, and a client whose seat is given
 - That a request which is refused for any other reason changes nothing, and which refusal comes first.
 - That a canceled trip is reinstated whenever it fits, has a guide and is no repeat, and that asking
   for a booked one gets 200 and changes nothing.
-- That a correction which leaves out a log's party keeps the one on record.
+- That leaving out a log's party, or a permit's underuse rule, keeps the very one that's on record.
 - That a client's seat reopens just when a reroute could have it, and that only a reroute forgets how
   a trip was booked.
 - Which itineraries are malformed, the `problems`, `people` and `warnings` in a reply, and the lists.

@@ -46,8 +46,10 @@ fn show_permit(_: Employee, request: Request, id: PermitId) -> PermitView {
   })
 }
 
-fn put_permit(caller: Owner, request: Request, id: PermitId, permit: Permit) -> Response {
+// An underuse rule that's left out stays as it was.
+fn put_permit(caller: Owner, request: Request, id: PermitId, sent: Permit) -> Response {
   database.write(request, caller, (state, _) => {
+    permit = Permit { ..sent, underuse: sent.underuse else state.permits.get(id)?.underuse }
     is_new = not state.permits.has(id)
     if is_new { booking.add_permit(edit state, id, permit) } else { state.permits.put(id, permit) }
     http.json_of(if is_new { 201 } else { 200 }, permit)
