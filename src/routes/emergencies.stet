@@ -95,15 +95,15 @@ fn record(caller: Employee, request: Request, id: Str, report: Report) -> Respon
     caller,
     (state, tx) => respond(edit state, edit tx, id, report, key),
   ) catch refusal {
-    hash = key else fail refusal
     if keys.had_no_room(refusal) {
-      // This leaves the key out of the store's own table. The receipt is enough to know a retry by.
+      // This leaves any key out of the store's own table. The receipt is enough to know a retry by.
       return database.change(caller, (state, tx) => respond(edit state, edit tx, id, report, key))
     }
 
     // The store knows the key, but may not have kept the reply. Nothing is recorded here, since an
     // emergency that an earlier release saved has no receipt.
     if refusal.status != 409 { fail refusal }
+    hash = key else fail refusal
     database.change(caller, (state, tx) => {
       first = first_reply(state, access.author(tx), hash, id, report) else fail refusal
       http.json_of(201, first).as_repeat()
