@@ -92,7 +92,7 @@ which is the last page's `next`.
 - **A route needs a guide at each landing.** Otherwise a booking or a reroute gets 400 `no_guide`,
   unless it has another 400. A log may have such a landing, since a guide can be taken off hurt.
 - **A log with no `party`,** or a null one, keeps the party of the log that it corrects, and is judged
-  as if that had been sent. A trip's first log then has the route's named people.
+  as if that had been sent. If it's the trip's first log, it has the route's named people.
 - **Days** are `charged` from the moment they're booked, and `landed` once a log or an emergency has
   them. A projection with `counting=landed` shows what happens if no more trips go out.
 - **An open seat** stands for a client who makes every landing. It counts toward group size and a
@@ -111,10 +111,10 @@ which is the last page's `next`.
   `clients` leaves out anyone who's a client now, but wasn't when the trip was last booked or
   rerouted. `people` lists them, in the trip's order. This comes after a reroute's other refusals, but
   before `does_not_fit`. To drop such a client, take them off first. Logs are never refused for it.
-- **That doesn't catch every stale copy.** Once a reroute has included a buyer, the next may drop them
-  like any other client. So may one that leaves out someone who was a client when the trip was last
-  booked or rerouted, and has since been taken off and sold a seat again. An old copy can also put
-  back a client who was taken off, or bring back old dates or seats. So fetch a trip before rerouting it.
+- **That doesn't catch every stale copy.** A reroute may drop anyone who was a client when the trip
+  was last booked or rerouted. That includes a buyer whom an earlier reroute kept, and a client who has
+  since been taken off and sold a seat again. An old copy can also put back a client who was taken off,
+  or bring back old dates or seats. So fetch a trip before you reroute it.
 - **A booking that's sent again** gets 409 `already_booked`, if a trip that isn't canceled has the
   same name, and its route has the same party, open seats and landings, either as it stands or as it
   was last booked or rerouted. `trip` is that trip's id, or the oldest one's. It doesn't matter who
@@ -145,7 +145,7 @@ gets 409 `key_reused`.
     so any other request under that key gets `already_done` too, and isn't carried out.
   - Its reply was over 2,000 bytes, as a long trip's is, and memory was at least half full at the
     time. This doesn't apply to recording an emergency, whose retry gets its first reply even then.
-  - It's an emergency with such a reply, and was recorded by an earlier release, which kept no receipts.
+  - It's an emergency with such a reply, and was recorded by an earlier release, which kept less.
 - **Signing in and out go by the session.** A repeat of `POST /login` gets a new token. One of
   `POST /logout` or `POST /password` gets 401, since the first ended the session that sent it.
 - **Each sender has only so many keys:** 100,000 a day, or 1,000 once memory is 70% full. A write
