@@ -2,11 +2,10 @@
 import json
 import tasks
 import server/scenarios { Reply, TestClient, kill, start }
+import ./bodies { person, seats, terms }
 import ./itinerary { Landings, Party, People }
-import ./samples { camp, gus_with, lunch }
-import ./scenes {
-  hire, log_in_owner, log_of, path_of, path_of_repeated, person, seats, terms, with_server,
-}
+import ./samples { any_landing, camp, camps_only, gus_with, lunch, with_guides }
+import ./scenes { hire, log_in_owner, path_of, path_of_repeated, with_server }
 
 with scenarios
 
@@ -66,9 +65,9 @@ fn listed_seats(owner: TestClient) -> Text {
 // Returns the owner and Hal.
 fn set_up() -> (TestClient, TestClient) {
   owner = log_in_owner()
-  park = scenes.park.replace(`"method"`, `"underuse":{"keep_percent":70},"method"`)
-  tribe = `{"manager":"Tribe","method":{"counts":"any_landing","counts_guides":true}}`
-  for (id, permit) in [("park", park[..]), ("forest", scenes.forest), ("tribe", tribe)] {
+  park = bodies.permit(any_landing, underuse: `{"keep_percent":70}`)
+  tribe = bodies.permit(with_guides)
+  for (id, permit) in [("park", park), ("forest", bodies.permit(camps_only)), ("tribe", tribe)] {
     expect owner.put("/permits/{id}", permit).status() == 201
     expect owner.put("/permits/{id}/seasons/2027", terms(10, 6)).status() == 201
   }

@@ -1,9 +1,10 @@
 // Follows the owner as she sends things again with something left out, all on one server.
 import json
 import server/scenarios { Reply, TestClient, kill, start }
+import ./bodies { log_of, permit, person, plan, terms }
 import ./itinerary { Landing, People }
-import ./samples { gus_with, lunch }
-import ./scenes { departure, log_in_owner, log_of, path_of, person, plan, terms, with_server }
+import ./samples { any_landing, gus_with, lunch }
+import ./scenes { log_in_owner, path_of, with_server }
 
 with scenarios
 
@@ -15,14 +16,9 @@ fn park_days(owner: TestClient) -> (Int, Int) {
   (report.int_at("permits.0.charged"), report.int_at("permits.0.held"))
 }
 
-// `more` is the end of the body, after the method.
-fn park(manager: Str, more: Str) -> Text {
-  scenes.park.replace("Parks", manager).replace("}}", "}{more}}")
-}
-
 fn set_up() -> TestClient {
   owner = log_in_owner()
-  expect owner.put("/permits/park", park("Parks", `,"underuse":{"keep_percent":70}`)).status()
+  expect owner.put("/permits/park", permit(any_landing, underuse: `{"keep_percent":70}`)).status()
     == 201
   expect owner.put("/permits/park/seasons/2027", terms(20, 6)).status() == 201
   for id in ["gus", "ann", "bo", "cy", "di"] {
@@ -33,7 +29,7 @@ fn set_up() -> TestClient {
 }
 
 fn outer_islands(day: Int, take clients: People, open_seats: Int) -> Text {
-  departure(clients, open_seats, [lunch("park", day)]).replace("Outer coast", "Outer islands")
+  plan(clients, [lunch("park", day)], open_seats: open_seats, name: "Outer islands")
 }
 
 fn expect_bos_seat_sold(reply: Reply) {
@@ -73,9 +69,7 @@ fn reroute_with_him_and_then_without(owner: TestClient, trip: Text) {
 
 fn correct_a_log_without_its_party(owner: TestClient) {
   landing = lunch("park", 5)
-  trip = path_of(
-    owner.post("/trips", plan(["ann", "cy"], [landing]).replace("Outer coast", "Sea caves"))
-  )
+  trip = path_of(owner.post("/trips", plan(["ann", "cy"], [landing], name: "Sea caves")))
   log = json.object().put("landings", [landing])
   expect owner.put("{trip}/log", log.put("party", gus_with(["di"])).finish()).status() == 200
 
@@ -97,13 +91,13 @@ fn days_in_2028(owner: TestClient) -> Int {
 
 fn rename_a_manager_without_the_rule(owner: TestClient) {
   expect days_in_2028(owner) == 2
-  for (manager, more) in [("State Parks", ""), ("Coast Parks", `,"underuse":null`)] {
-    renamed = owner.put("/permits/park", park(manager, more))
+  for (manager, underuse) in [("State Parks", ""), ("Coast Parks", "null")] {
+    renamed = owner.put("/permits/park", permit(any_landing, manager, underuse))
     expect renamed.status() == 200 and renamed.text_at("manager") == manager
     expect days_in_2028(owner) == 2 and renamed.int_at("underuse.keep_percent") == 70
   }
 
-  never_shrinks = park("Coast Parks", `,"underuse":{"keep_percent":0}`)
+  never_shrinks = permit(any_landing, "Coast Parks", `{"keep_percent":0}`)
   expect owner.put("/permits/park", never_shrinks).status() == 200 and days_in_2028(owner) == 20
 }
 

@@ -4,35 +4,29 @@ import json
 import server/access_test { Customer }
 import server/request_search
 import server/scenarios
-import ./itinerary { Party }
-import ./samples { lunch }
-import ./scenes { hire, log_in_owner, with_server }
+import ./bodies { emergency, permit, person, plan, seats, terms }
+import ./samples { any_landing, camps_only, lunch }
+import ./scenes { hire, log_in_owner, path_of, with_server }
 
 with scenarios
 
 // There's only one outfitter, so each "customer" is a guide who works for it.
 fn set_up_customer(name: Str) -> Customer {
   owner = log_in_owner()
-  _ = owner.put("/permits/{name}", scenes.park)
-  _ = owner.put("/permits/{name}/seasons/2027", scenes.terms(6, 3))
+  _ = owner.put("/permits/{name}", permit(any_landing))
+  _ = owner.put("/permits/{name}/seasons/2027", terms(6, 3))
   guide = hire(owner, name)
-  _ = owner.put(
-    "/permits/{name}-camps",
-    scenes.forest.replace(
-      `"method"`,
-      `"underuse":{"keep_percent":70,"headroom_percent":15,"review_seasons":2},"method"`,
-    ),
-  )
-  _ = guide.post("/people", scenes.person("{name}-client"))
-  party = Party { guides: [name], clients: ["{name}-client"] }
-  trip = json.object().put("name", name).put("party", party).put("landings", [lunch(name, 1)])
-  path = scenes.path_of(guide.post("/trips", trip.put("open_seats", 1).finish()))
-  expect guide.put("{path}/seats", scenes.seats(0)).status() == 200
+  underuse = `{"keep_percent":70,"headroom_percent":15,"review_seasons":2}`
+  _ = owner.put("/permits/{name}-camps", permit(camps_only, underuse: underuse))
+  _ = guide.post("/people", person("{name}-client"))
+  trip = plan(["{name}-client"], [lunch(name, 1)], open_seats: 1, name: name, guides: [name])
+  path = path_of(guide.post("/trips", trip))
+  expect guide.put("{path}/seats", seats(0)).status() == 200
   expect guide.delete("{path}/clients/{name}-client").status() == 200
   expect guide.put("{path}/clients/{name}-client", "").status() == 200
   expect guide.post("{path}/cancel", "").status() == 200
   expect guide.post("{path}/reinstate", "").status() == 200
-  expect guide.post("{path}/emergencies", scenes.emergency(name, 2, [])).status() == 201
+  expect guide.post("{path}/emergencies", emergency(name, 2, [])).status() == 201
   spare = hire(owner, "{name}-spare")
   passwords =
     json.object().put("old_password", "{name}-spare password").put("password", "a new password")

@@ -3,7 +3,8 @@
 import json { Json }
 import random { Rng }
 import server/scenarios { Reply, TestClient }
-import ./scenes { log_in_owner, path_of_repeated, person, terms, with_server }
+import ./bodies { person, seats, terms }
+import ./scenes { log_in_owner, path_of_repeated, with_server }
 
 with scenarios
 
@@ -426,7 +427,7 @@ fn take_off(edit model: Model, owner: TestClient, at: Int, who: Text) {
 
 fn set_seats(edit model: Model, owner: TestClient, at: Int, open_seats: Int) {
   var entry = model.entries[at]
-  reply = owner.put("{entry.path}/seats", scenes.seats(open_seats))
+  reply = owner.put("{entry.path}/seats", seats(open_seats))
   is_higher = open_seats > entry.route.open_seats
   entry.route.open_seats = open_seats
   if is_higher {

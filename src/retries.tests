@@ -5,8 +5,9 @@ import tasks
 import server/http
 import server/saved_state
 import server/scenarios { Reply, TestClient, power_loss, start, wait }
+import ./bodies { emergency, person, plan }
 import ./main
-import ./scenes { emergency, hire, open_for_business, path_of, person, plan }
+import ./scenes { hire, open_for_business, path_of }
 
 with scenarios
 
@@ -148,7 +149,7 @@ test "a retry is known days later, though by then its key may be used for anothe
 test "with no keys left, a trip that isn't booked or isn't the guide's own isn't reinstated" {
   with_key_limit(1, () => {
     (gus, trip) = use_up_keys()
-    others = path_of(scenes.log_in_owner().post("/trips", plan([], []).replace("gus", "ann")))
+    others = path_of(scenes.log_in_owner().post("/trips", plan([], [], guides: ["ann"])))
     expect keyed(gus, "others").post("{others}/reinstate", "").status() == 403
 
     expect gus.post("{trip}/cancel", "").status() == 200

@@ -9,7 +9,9 @@ pub const any_landing = Method { counts: :any_landing, counts_guides: false }
 pub const camps_only = Method { counts: :overnight_camps, counts_guides: false }
 pub const with_guides = Method { counts: :any_landing, counts_guides: true }
 
-pub fn july(day: Int) -> time.Date { time.Date.of(2027, 7, day) else panic("July has that day") }
+pub fn july(day: Int, year: Int = 2027) -> time.Date {
+  time.Date.of(year, 7, day) else panic("July has that day")
+}
 
 pub fn lunch(permit: PermitId, day: Int) -> Landing { Landing { date: july(day), permit } }
 

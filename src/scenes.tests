@@ -1,9 +1,9 @@
 // Helpers for the tests that run the real server on a simulated network, disk and clock.
 import json
 import server/scenarios { Reply, TestClient, anonymous, as_user }
-import ./itinerary { Landings, People }
+import ./bodies { permit, person, terms }
 import ./main
-import ./samples { gus_with, july }
+import ./samples { any_landing, camps_only }
 
 pub const owner_settings: [Str] = ["OWNER_NAME=olga", "OWNER_PASSWORD=olga password"]
 
@@ -16,19 +16,6 @@ pub fn log_in(name: Str) -> TestClient {
 
 pub fn log_in_owner() -> TestClient { log_in("olga") }
 
-pub const park: Str = `{"manager":"Parks","method":{"counts":"any_landing","counts_guides":false}}`
-
-pub const forest: Str =
-  `{"manager":"Forests","method":{"counts":"overnight_camps","counts_guides":false}}`
-
-pub fn terms(allotment: Int, max_group: Int) -> Text {
-  json.object().put("allotment", allotment).put("max_group", max_group).finish()
-}
-
-pub fn person(id: Str) -> Text {
-  json.object().put("id", id).put("name", "Paddler {id}").finish()
-}
-
 // Registers a guide, gives them an account and logs them in.
 pub fn hire(owner: TestClient, id: Str) -> TestClient {
   expect owner.post("/people", person(id)).status() == 201
@@ -40,8 +27,8 @@ pub fn hire(owner: TestClient, id: Str) -> TestClient {
 // Enters two permits for 2027 and three clients. Returns the owner, and the guide Gus.
 pub fn open_for_business(allotment: Int) -> (TestClient, TestClient) {
   owner = log_in_owner()
-  for (id, permit) in [("park", park), ("forest", forest)] {
-    expect owner.put("/permits/{id}", permit).status() == 201
+  for (id, method) in [("park", any_landing), ("forest", camps_only)] {
+    expect owner.put("/permits/{id}", permit(method)).status() == 201
     expect owner.put("/permits/{id}/seasons/2027", terms(allotment, 4)).status() == 201
   }
 
@@ -49,22 +36,6 @@ pub fn open_for_business(allotment: Int) -> (TestClient, TestClient) {
 
   (owner, hire(owner, "gus"))
 }
-
-// The body for a trip that Gus guides.
-pub fn plan(take clients: People, landings: Landings) -> Text {
-  json.object()
-    .put("name", "Outer coast")
-    .put("party", gus_with(clients))
-    .put("landings", landings)
-    .finish()
-}
-
-// The same, with open seats.
-pub fn departure(take clients: People, open_seats: Int, landings: Landings) -> Text {
-  plan(clients, landings).replace(`"party"`, "\"open_seats\":{open_seats},\"party\"")
-}
-
-pub fn seats(open_seats: Int) -> Text { json.object().put("open_seats", open_seats).finish() }
 
 pub fn path_of(booked: Reply) -> Text {
   expect booked.status() == 201
@@ -75,15 +46,4 @@ pub fn path_of(booked: Reply) -> Text {
 pub fn path_of_repeated(refused: Reply) -> Text {
   expect refused.status() == 409 and refused.text_at("error") == "already_booked"
   "/trips/{refused.text_at("trip")}"
-}
-
-pub fn log_of(landings: Landings) -> Text { json.object().put("landings", landings).finish() }
-
-// The body for an emergency landing by Gus and these clients, on a day in July.
-pub fn emergency(permit: Text?, day: Int, take clients: People) -> Text {
-  json.object()
-    .put("date", july(day))
-    .put("permit", permit)
-    .put("party", gus_with(clients))
-    .finish()
 }

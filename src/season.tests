@@ -2,9 +2,10 @@
 import json
 import tasks
 import server/scenarios { TestClient, kill, start }
+import ./bodies { log_of, person, terms }
 import ./itinerary { Landing, Landings, Party }
-import ./samples { gus_with, lunch }
-import ./scenes { log_in_owner, log_of, path_of, path_of_repeated, person, terms, with_server }
+import ./samples { any_landing, gus_with, lunch, with_guides }
+import ./scenes { log_in_owner, path_of, path_of_repeated, with_server }
 
 with scenarios
 
@@ -24,9 +25,9 @@ fn charged(owner: TestClient, permit: Str) -> Int {
 
 fn set_up() -> TestClient {
   owner = log_in_owner()
-  park = scenes.park.replace(`"method"`, `"underuse":{"keep_percent":70},"method"`)
-  tribe = `{"manager":"Tribe","method":{"counts":"any_landing","counts_guides":true}}`
-  for (id, permit) in [("park", park[..]), ("tribe", tribe)] {
+  park = bodies.permit(any_landing, underuse: `{"keep_percent":70}`)
+  tribe = bodies.permit(with_guides)
+  for (id, permit) in [("park", park), ("tribe", tribe)] {
     expect owner.put("/permits/{id}", permit).status() == 201
     expect owner.put("/permits/{id}/seasons/2027", terms(10, 3)).status() == 201
   }

@@ -1,10 +1,9 @@
 // Follows one trip as it's called off and put back on three times, and then logged, on one server.
 import server/scenarios { Reply, TestClient, anonymous, kill, start }
+import ./bodies { emergency, log_of, person, plan, terms }
 import ./itinerary { Landings }
-import ./samples { lunch }
-import ./scenes {
-  departure, emergency, hire, log_in_owner, log_of, path_of, person, terms, with_server,
-}
+import ./samples { any_landing, lunch, with_guides }
+import ./scenes { hire, log_in_owner, path_of, with_server }
 
 with scenarios
 
@@ -25,8 +24,8 @@ fn refusal(reply: Reply) -> Text { "{reply.status()} {reply.text_at("error")}" }
 // Returns the owner, Gus and Hal.
 fn set_up() -> (TestClient, TestClient, TestClient) {
   owner = log_in_owner()
-  tribe = `{"manager":"Tribe","method":{"counts":"any_landing","counts_guides":true}}`
-  for (id, permit) in [("park", scenes.park), ("tribe", tribe)] {
+  tribe = bodies.permit(with_guides)
+  for (id, permit) in [("park", bodies.permit(any_landing)), ("tribe", tribe)] {
     expect owner.put("/permits/{id}", permit).status() == 201
     expect owner.put("/permits/{id}/seasons/2027", terms(20, 6)).status() == 201
   }
@@ -38,7 +37,7 @@ fn set_up() -> (TestClient, TestClient, TestClient) {
 
 // Returns the trip's path, and the reply to reinstating it.
 fn book_cancel_and_reinstate(owner: TestClient) -> (Text, Reply) {
-  booking = departure(["ann"], 2, landings()).replace("Outer coast", "Outer islands")
+  booking = plan(["ann"], landings(), open_seats: 2, name: "Outer islands")
   trip = path_of(owner.post("/trips", booking))
   expect owner.put("{trip}/clients/bo", "").status() == 200
   cancel(owner, trip)

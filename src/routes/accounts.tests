@@ -1,12 +1,14 @@
 import server/scenarios { anonymous, as_user }
-import ../scenes { hire, log_in_owner, park, person, terms, with_server }
+import ../bodies { permit, person, terms }
+import ../samples { any_landing }
+import ../scenes { hire, log_in_owner, with_server }
 
 with scenarios
 
 test "a guide reads permits and adds clients, but can't do the owner's work" {
   with_server(() => {
     owner = log_in_owner()
-    expect owner.put("/permits/park", park).status() == 201
+    expect owner.put("/permits/park", permit(any_landing)).status() == 201
     gus = hire(owner, "gus")
 
     expect gus.get("/permits/park").status() == 200

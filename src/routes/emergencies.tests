@@ -1,9 +1,8 @@
 import tasks
 import server/scenarios { Reply, TestClient, power_loss, set_disk_fault, start }
-import ../samples { lunch }
-import ../scenes {
-  emergency, hire, log_of, open_for_business, park, path_of, plan, terms, with_server,
-}
+import ../bodies { emergency, log_of, permit, plan, terms }
+import ../samples { any_landing, july, lunch }
+import ../scenes { hire, open_for_business, path_of, with_server }
 
 with scenarios
 
@@ -40,8 +39,7 @@ test "nothing that would refuse a trip refuses an emergency" {
     (hal, path) = (hire(owner, "hal"), "{trip}/emergencies")
     with_stranger = emergency("park", 1, ["ann", "bo", "cy", "stranger"])
     expect warnings(hal.post(path, with_stranger)) == ["unknown_person", "group_too_large"]
-    expect warnings(hal.post(path, emergency("park", 1, ["ann"]).replace("2027", "2028")))
-      == ["no_terms"]
+    expect warnings(hal.post(path, emergency("park", 1, ["ann"], year: 2028))) == ["no_terms"]
     expect warnings(hal.post(path, emergency("reserve", 1, ["ann"]))) == ["unknown_permit"]
     expect warnings(hal.post(path, emergency(none, 1, ["ann"]))) == []
     expect owner.get("/emergencies").int_at("items.size") == 4
@@ -62,7 +60,7 @@ test "an emergency on land with no permit yet is charged once the permit is ente
     (owner, gus) = open_for_business(allotment: 9)
     trip = path_of(gus.post("/trips", plan([], [])))
     expect gus.post("{trip}/emergencies", emergency("reserve", 1, ["ann"])).status() == 201
-    expect owner.put("/permits/reserve", park).status() == 201
+    expect owner.put("/permits/reserve", permit(any_landing)).status() == 201
     expect owner.put("/permits/reserve/seasons/2027", terms(1, 4)).status() == 201
     expect gus.post("/trips", plan(["bo"], [lunch("reserve", 2)])).int_at("problems.0.charged") == 2
   })
@@ -128,9 +126,13 @@ test "the largest party and account are recorded, however their JSON is written"
     ids = List.filled_by(200, i => "\"{escaped(i.zero_pad(40))}\"")
     party = "\{\"guides\":[{ids[..100].join(",")}],\"clients\":[{ids[100..].join(",")}]}"
     story = "x".repeat(10_000)
-    report = `{"date":"2027-07-01","permit":"park","party":PARTY,"what_happened":"STORY"}`
-      .replace("PARTY", party)
-      .replace("STORY", escaped(story))
+    report = json.object()
+      .put("date", july(1))
+      .put("permit", "park")
+      .raw("party", party)
+      .raw("what_happened", "\"{escaped(story)}\"")
+      .finish()
+    expect report.size > 100_000
 
     expect warnings(gus.post("{trip}/emergencies", report))
       == List.filled(200, Text("unknown_person")) + ["group_too_large", "over_allotment"]
@@ -189,7 +191,7 @@ test "whichever is first, a new permit is charged for its emergencies and not fo
     path = "{trip}/emergencies"
     mistake = gus.post(path, emergency("reserve", 1, ["ann", "bo"])).text_at("emergency.id")
     statuses = simulate(only: [], () => tasks.map_index(3, i => match i {
-      0 => owner.put("/permits/reserve", park).status()
+      0 => owner.put("/permits/reserve", permit(any_landing)).status()
       1 => owner.post("/emergencies/{mistake}/void", "").status()
       else => gus.post(path, emergency("reserve", 1, ["ann"])).status()
     }))

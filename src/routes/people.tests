@@ -1,5 +1,6 @@
 import server/scenarios
-import ../scenes { log_in_owner, person, with_server }
+import ../bodies { person }
+import ../scenes { log_in_owner, with_server }
 
 with scenarios
 

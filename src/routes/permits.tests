@@ -1,18 +1,20 @@
 import server/scenarios { anonymous, kill, start }
-import ../scenes { forest, log_in_owner, park, terms, with_server }
+import ../bodies { permit, terms }
+import ../samples { any_landing, camps_only }
+import ../scenes { log_in_owner, with_server }
 
 with scenarios
 
 test "a permit outlasts a crash, and can be renamed but not given another method" {
   with_server(() => {
     owner = log_in_owner()
-    expect anonymous().put("/permits/park", park).status() == 401
-    expect owner.put("/permits/park", park).status() == 201
+    expect anonymous().put("/permits/park", permit(any_landing)).status() == 401
+    expect owner.put("/permits/park", permit(any_landing)).status() == 201
 
     kill()
     start([])
-    expect owner.put("/permits/park", park.replace("Parks", "State Parks")).status() == 200
-    expect owner.put("/permits/park", forest).status() == 409
+    expect owner.put("/permits/park", permit(any_landing, manager: "State Parks")).status() == 200
+    expect owner.put("/permits/park", permit(camps_only)).status() == 409
   })
 }
 
@@ -21,7 +23,7 @@ test "a permit has terms for each season" {
     owner = log_in_owner()
     expect owner.put("/permits/park/seasons/2027", terms(100, 8)).status() == 404
     for id in ["park", "park-2"] {
-      expect owner.put("/permits/{id}", park).status() == 201
+      expect owner.put("/permits/{id}", permit(any_landing)).status() == 201
       expect owner.put("/permits/{id}/seasons/2027", terms(100, 8)).status() == 201
     }
 

@@ -1,18 +1,20 @@
 import server/scenarios { Reply, TestClient }
-import ../samples { lunch }
-import ../scenes { log_of, open_for_business, park, path_of, plan, terms, with_server }
+import ../bodies { log_of, permit, plan, terms }
+import ../itinerary { Landing, Landings }
+import ../samples { any_landing, july, lunch }
+import ../scenes { open_for_business, path_of, with_server }
 
 with scenarios
 
 fn set_park_rule(owner: TestClient, rule: Str) {
-  permit = park.replace(`"method"`, `"underuse":` + rule + `,"method"`)
-  expect owner.put("/permits/park", permit).status() == 200
+  expect owner.put("/permits/park", permit(any_landing, underuse: rule)).status() == 200
 }
 
 // Books one client on the park for this many days of a year.
 fn book_days(guide: TestClient, year: Int, days: Int) -> Text {
-  route = plan(["ann"], List.filled_by(days, i => lunch("park", i + 1)))
-  path_of(guide.post("/trips", route.replace("2027", "{year}")))
+  landings: Landings =
+    List.filled_by(days, i => Landing { date: july(i + 1, year), permit: "park" })
+  path_of(guide.post("/trips", plan(["ann"], landings)))
 }
 
 fn park_allotments(projection: Reply) -> List<Int> {

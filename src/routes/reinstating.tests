@@ -2,12 +2,10 @@
 import json { Json }
 import tasks
 import server/scenarios { Reply, TestClient, kill, start }
-import ../itinerary { Landing }
+import ../bodies { emergency, log_of, plan, terms }
+import ../itinerary { Landing, Landings }
 import ../samples { camp, lunch }
-import ../scenes {
-  departure, emergency, hire, log_of, open_for_business, path_of, path_of_repeated, plan, terms,
-  with_server,
-}
+import ../scenes { hire, open_for_business, path_of, path_of_repeated, with_server }
 
 with scenarios
 
@@ -64,11 +62,9 @@ test "a trip comes back just as it was, however often it's canceled and reinstat
   with_server(() => {
     (owner, gus) = open_for_business(allotment: 9)
     last = Landing { ..lunch("park", 2), left_before: ["ann"] }
-    trip = path_of(gus.post("/trips", departure(["ann"], 2, [
-      lunch("park", 1),
-      camp("forest", 1),
-      last,
-    ])))
+    trip = path_of(
+      gus.post("/trips", plan(["ann"], [lunch("park", 1), camp("forest", 1), last], open_seats: 2))
+    )
     expect gus.put("{trip}/clients/bo", "").status() == 200
 
     // Ann's day is shared with a later trip, and Bo's with an emergency.
@@ -112,7 +108,8 @@ test "whoever could cancel a trip may reinstate it, and nobody else, whatever it
 test "a trip whose days or seats have gone to another isn't reinstated until there's room" {
   with_server(() => {
     (_, gus) = open_for_business(allotment: 2)
-    booking = each(plan(["ann", "bo"], [lunch("park", 1)]), departure([], 2, [lunch("park", 1)]))
+    booking =
+      each(plan(["ann", "bo"], [lunch("park", 1)]), plan([], [lunch("park", 1)], open_seats: 2))
     trip = path_of(gus.post("/trips", booking))
     cancel(gus, trip)
     other = path_of(gus.post("/trips", plan(["cy"], [lunch("park", 2)])))
@@ -127,7 +124,7 @@ test "a trip whose days or seats have gone to another isn't reinstated until the
 test "after a cut, a booked trip still gets 200, but a canceled one has to meet the new terms" {
   with_server(() => {
     (owner, gus) = open_for_business(allotment: 9)
-    trip = path_of(gus.post("/trips", departure(["ann"], 1, [lunch("park", 1)])))
+    trip = path_of(gus.post("/trips", plan(["ann"], [lunch("park", 1)], open_seats: 1)))
     (cut, kind) = each((terms(1, 3), "over_allotment"), (terms(2, 2), "group_too_large"))
     expect owner.put("/permits/park/seasons/2027", cut).status() == 200
     expect reinstate(gus, trip).status() == 200
@@ -153,13 +150,13 @@ test "an emergency makes no room for a trip to be reinstated" {
 test "a trip isn't reinstated while it's been typed in again, as it stood or as it was booked" {
   with_server(() => {
     (owner, gus) = open_for_business(allotment: 2)
-    as_booked = departure([], 2, [lunch("park", 1)])
+    as_booked = plan([], [lunch("park", 1)], open_seats: 2)
     trip = path_of(gus.post("/trips", as_booked))
     expect gus.put("{trip}/clients/ann", "").status() == 200
     cancel(gus, trip)
 
     // There's no room for both either, but that's said second.
-    retyped = each(as_booked, departure(["ann"], 1, [lunch("park", 1)]))
+    retyped = each(as_booked, plan(["ann"], [lunch("park", 1)], open_seats: 1))
     other = path_of(owner.post("/trips", retyped))
     if each(true, false) { expect gus.put("{other}/clients/bo", "").status() == 200 }
     expect path_of_repeated(refused(gus, trip, 409, "already_booked")) == other
@@ -176,15 +173,19 @@ test "a trip isn't reinstated while it's been typed in again, as it stood or as 
 test "a trip is told of its oldest double, even a logged one, but another name is another trip" {
   with_server(() => {
     (_, gus) = open_for_business(allotment: 9)
-    (open, sold) = (departure([], 1, [lunch("park", 1)]), plan(["ann"], [lunch("park", 1)]))
+    landings: Landings = [lunch("park", 1)]
+    (open, sold) = (plan([], landings, open_seats: 1), plan(["ann"], landings))
     trip = path_of(gus.post("/trips", open))
     expect gus.put("{trip}/clients/ann", "").status() == 200
     cancel(gus, trip)
-    (first, second) = each((open, sold), (sold, open))
+    (first, second, first_renamed) = each(
+      (open, sold, plan([], landings, open_seats: 1, name: "Inner coast")),
+      (sold, open, plan(["ann"], landings, name: "Inner coast")),
+    )
     (older, newer) = (path_of(gus.post("/trips", first)), path_of(gus.post("/trips", second)))
     expect path_of_repeated(reinstate(gus, trip)) == older
 
-    expect gus.put(older, first.replace("Outer", "Inner")).status() == 200
+    expect gus.put(older, first_renamed).status() == 200
     if each(true, false) {
       expect gus.put("{newer}/log", log_of([])).status() == 200
       expect path_of_repeated(reinstate(gus, trip)) == newer
@@ -198,7 +199,7 @@ test "a trip is told of its oldest double, even a logged one, but another name i
 test "a trip that's reinstated and typed in again at once is booked just once" {
   with_server(() => {
     (owner, gus) = open_for_business(allotment: 9)
-    booking = departure([], 2, [lunch("park", 1)])
+    booking = plan([], [lunch("park", 1)], open_seats: 2)
     trip = path_of(gus.post("/trips", booking))
     cancel(gus, trip)
     statuses = simulate(only: [], () => tasks.map_index(2, i => {
@@ -235,7 +236,7 @@ test "whatever fails, a trip that two people reinstate at once is charged once" 
   set_time_limit(5m)
   with_server(() => {
     (owner, gus) = open_for_business(allotment: 2)
-    trip = path_of(gus.post("/trips", departure(["ann"], 1, [lunch("park", 1)])))
+    trip = path_of(gus.post("/trips", plan(["ann"], [lunch("park", 1)], open_seats: 1)))
     as_booked = records(gus, trip)
     cancel(gus, trip)
     as_canceled = records(gus, trip)

@@ -1,7 +1,8 @@
 import server/scenarios
+import ../bodies { emergency, log_of, plan }
 import ../itinerary { Landings }
 import ../samples { camp, lunch }
-import ../scenes { departure, emergency, log_of, open_for_business, path_of, plan, with_server }
+import ../scenes { open_for_business, path_of, with_server }
 
 with scenarios
 
@@ -26,9 +27,9 @@ test "the season's report follows a trip from its booking to its log" {
 test "each charged day is listed once, with what it was charged for" {
   with_server(() => {
     (_, gus) = open_for_business(allotment: 3)
-    route = plan(["ann"], [lunch("park", 1), lunch("park", 1), camp("forest", 1)])
-    trip = path_of(gus.post("/trips", route))
-    expect gus.post("/trips", route.replace("Outer", "Inner")).status() == 201
+    landings: Landings = [lunch("park", 1), lunch("park", 1), camp("forest", 1)]
+    trip = path_of(gus.post("/trips", plan(["ann"], landings)))
+    expect gus.post("/trips", plan(["ann"], landings, name: "Inner coast")).status() == 201
     id = gus.post("{trip}/emergencies", emergency("park", 1, ["ann"])).text_at("emergency.id")
 
     days = gus.get("/permits/park/seasons/2027/days")
@@ -43,7 +44,7 @@ test "open seats are charged and held, but aren't listed or projected as use" {
   with_server(() => {
     (owner, gus) = open_for_business(allotment: 5)
     landings: Landings = [lunch("park", 1), lunch("park", 1), lunch("forest", 1)]
-    trip = path_of(gus.post("/trips", departure(["ann"], 2, landings)))
+    trip = path_of(gus.post("/trips", plan(["ann"], landings, open_seats: 2)))
     expect gus.get("/seasons/2027").json_at("permits.1")
       == `{"permit":"park","allotment":5,"charged":3,"held":2,"landed":0,"remaining":2,"over_by":0}`
     expect gus.get("/permits/park/seasons/2027/days").int_at("items.size") == 1

@@ -1,13 +1,10 @@
 // Tests the routes in trips.stet that change who is on a trip.
-import json
 import tasks
 import server/scenarios { Reply, TestClient, kill, start }
+import ../bodies { emergency, log_of, plan, seats, terms }
 import ../itinerary { Landing, Landings }
 import ../samples { camp, gus_with, lunch }
-import ../scenes {
-  departure, emergency, hire, log_of, open_for_business, path_of, path_of_repeated, terms,
-  with_server,
-}
+import ../scenes { hire, open_for_business, path_of, path_of_repeated, with_server }
 
 with scenarios
 
@@ -20,7 +17,7 @@ fn take_off(client: TestClient, trip: Text, person: Str) -> Reply {
 }
 
 fn set_seats(client: TestClient, trip: Text, open_seats: Int) -> Reply {
-  client.put("{trip}/seats", scenes.seats(open_seats))
+  client.put("{trip}/seats", seats(open_seats))
 }
 
 fn refusal(reply: Reply) -> Text { "{reply.status()} {reply.text_at("error")}" }
@@ -35,7 +32,7 @@ test "a seat's days become its client's, on just the dates that each permit char
   with_server(() => {
     (_, gus) = open_for_business(allotment: 3)
     landings: Landings = [lunch("park", 1), lunch("park", 1), camp("forest", 1), lunch("forest", 2)]
-    trip = path_of(gus.post("/trips", departure(["cy"], 2, landings)))
+    trip = path_of(gus.post("/trips", plan(["cy"], landings, open_seats: 2)))
     sold = sell(gus, trip, "ann")
     expect sold.status() == 200 and sold.int_at("route.open_seats") == 1
     expect sold.json_at("route.party.clients") == `["cy","ann"]`
@@ -49,7 +46,7 @@ test "a seat's days become its client's, on just the dates that each permit char
 test "a sale's refusals come in order, and a client who's aboard gets none" {
   with_server(() => {
     (_, gus) = open_for_business(allotment: 3)
-    trip = path_of(gus.post("/trips", departure(["ann"], 0, [lunch("park", 1)])))
+    trip = path_of(gus.post("/trips", plan(["ann"], [lunch("park", 1)], open_seats: 0)))
     expect sell(gus, trip, "ann").status() == 200
     expect refusal(sell(gus, trip, "gus")) == "400 listed_twice"
     expect refusal(sell(gus, trip, "zed")) == "409 does_not_fit"
@@ -63,7 +60,7 @@ test "a sale's refusals come in order, and a client who's aboard gets none" {
 test "a seat is sold after any cut and on an emergency's day, which makes no room for more" {
   with_server(() => {
     (owner, gus) = open_for_business(allotment: 2)
-    trip = path_of(gus.post("/trips", departure([], 2, [lunch("park", 1)])))
+    trip = path_of(gus.post("/trips", plan([], [lunch("park", 1)], open_seats: 2)))
     storm = gus.post("{trip}/emergencies", emergency("park", 1, ["ann"])).text_at("emergency.id")
     expect owner.put("/permits/park/seasons/2027", terms(0, 1)).status() == 200
     expect park_days(gus) == (3, 2)
@@ -79,7 +76,7 @@ test "a client who's taken off leaves an open seat, which makes every landing if
     (allotment, open_seats) = each((4, 1), (3, 0))
     (_, gus) = open_for_business(allotment)
     second = Landing { ..lunch("park", 2), left_before: ["ann"] }
-    booking = departure(["ann", "bo"], 0, [lunch("park", 1), second])
+    booking = plan(["ann", "bo"], [lunch("park", 1), second], open_seats: 0)
     trip = path_of(gus.post("/trips", booking))
     left = take_off(gus, trip, "ann")
     expect left.status() == 200 and left.int_at("route.open_seats") == open_seats
@@ -96,7 +93,7 @@ test "a client who's taken off leaves an open seat, which makes every landing if
 test "after a cut, a client's seat reopens unless the group is too large or the total would rise" {
   with_server(() => {
     (owner, gus) = open_for_business(allotment: 9)
-    trip = path_of(gus.post("/trips", departure(["ann", "bo", "cy"], 0, [lunch("park", 1)])))
+    trip = path_of(gus.post("/trips", plan(["ann", "bo", "cy"], [lunch("park", 1)], open_seats: 0)))
     expect gus.post("{trip}/emergencies", emergency("park", 1, ["bo"])).status() == 201
     expect owner.put("/permits/park/seasons/2027", terms(0, 4)).status() == 200
     expect take_off(gus, trip, "ann").int_at("route.open_seats") == 1
@@ -110,7 +107,7 @@ test "after a cut, a client's seat reopens unless the group is too large or the 
 test "more seats have to fit, and as many or fewer are never refused" {
   with_server(() => {
     (owner, gus) = open_for_business(allotment: 9)
-    booking = departure([], 1, [lunch("park", 1), lunch("park", 2)])
+    booking = plan([], [lunch("park", 1), lunch("park", 2)], open_seats: 1)
     trip = path_of(gus.post("/trips", booking))
     expect set_seats(gus, trip, 4).text_at("problems.0.kind") == "group_too_large"
     expect set_seats(gus, trip, 3).int_at("route.open_seats") == 3 and park_days(gus) == (6, 6)
@@ -127,15 +124,14 @@ test "after a cut, a log can't have back a seat that was given up" {
   with_server(() => {
     (owner, gus) = open_for_business(allotment: 9)
     landings: Landings = [lunch("park", 1)]
-    trip = path_of(gus.post("/trips", departure(["ann", "bo"], 1, landings)))
+    trip = path_of(gus.post("/trips", plan(["ann", "bo"], landings, open_seats: 1)))
     expect owner.put("/permits/park/seasons/2027", terms(9, 1)).status() == 200
     given_up = if each(true, false) { set_seats(gus, trip, 0) } else { take_off(gus, trip, "bo") }
     expect given_up.status() == 200
 
-    log = json.object().put("landings", landings)
-    as_first_accepted = log.put("party", gus_with(["ann", "bo", "cy"])).finish()
+    as_first_accepted = log_of(landings, gus_with(["ann", "bo", "cy"]))
     expect gus.put("{trip}/log", as_first_accepted).text_at("problems.0.kind") == "group_too_large"
-    as_it_stands = log.put("party", gus_with(["ann", "cy"])).finish()
+    as_it_stands = log_of(landings, gus_with(["ann", "cy"]))
     expect gus.put("{trip}/log", as_it_stands).status() == 200
   })
 }
@@ -143,10 +139,10 @@ test "after a cut, a log can't have back a seat that was given up" {
 test "seats can't be set past a trip's size, and at that size they're still sold and reopened" {
   with_server(() => {
     (_, gus) = open_for_business(allotment: 9)
-    long = path_of(gus.post("/trips", departure([], 0, List.filled(200, lunch("park", 1)))))
+    long = path_of(gus.post("/trips", plan([], List.filled(200, lunch("park", 1)), open_seats: 0)))
     expect refusal(set_seats(gus, long, 25)) == "400 too_large"
 
-    wide = path_of(gus.post("/trips", departure([], 100, [])))
+    wide = path_of(gus.post("/trips", plan([], [], open_seats: 100)))
     expect sell(gus, wide, "ann").int_at("route.open_seats") == 99
     for open_seats in [-1, 100, 101] { expect set_seats(gus, wide, open_seats).status() == 400 }
 
@@ -158,7 +154,8 @@ test "seats can't be set past a trip's size, and at that size they're still sold
 test "when two trips race to hold the last day, one gets it" {
   with_server(() => {
     (_, gus) = open_for_business(allotment: 1)
-    paths = [1, 2].map(day => path_of(gus.post("/trips", departure([], 0, [lunch("park", day)]))))
+    paths =
+      [1, 2].map(day => path_of(gus.post("/trips", plan([], [lunch("park", day)], open_seats: 0))))
     statuses = simulate(only: [], () => tasks.map(paths, trip => set_seats(gus, trip, 1).status()))
     expect statuses.sorted() == [200, 409] and park_days(gus) == (1, 1)
   })
@@ -172,7 +169,7 @@ fn change_seats(client: TestClient, trip: Text) -> List<Reply> {
 test "only its own guides change who is on a trip, and only while it's booked" {
   with_server(() => {
     (owner, gus) = open_for_business(allotment: 3)
-    trip = path_of(owner.post("/trips", departure(["ann"], 1, [lunch("park", 1)])))
+    trip = path_of(owner.post("/trips", plan(["ann"], [lunch("park", 1)], open_seats: 1)))
     expect change_seats(hire(owner, "hal"), trip)
       .all(reply => refusal(reply) == "403 not_your_trip")
     expect change_seats(gus, "/trips/unknown").all(reply => reply.status() == 404)
@@ -191,18 +188,22 @@ test "only its own guides change who is on a trip, and only while it's booked" {
 test "a booking repeats a trip as it stands, or as it was last booked or rerouted" {
   with_server(() => {
     (_, gus) = open_for_business(allotment: 9)
-    trip = path_of(gus.post("/trips", departure([], 3, [])))
+    trip = path_of(gus.post("/trips", plan([], [], open_seats: 3)))
     expect sell(gus, trip, "ann").status() == 200
     expect take_off(gus, trip, "ann").status() == 200
-    expect gus.put(trip, departure([], 2, [])).status() == 200
+    expect gus.put(trip, plan([], [], open_seats: 2)).status() == 200
     for person in ["ann", "bo"] { expect sell(gus, trip, person).status() == 200 }
 
     if each(true, false) { expect gus.put("{trip}/log", log_of([])).status() == 200 }
     kill()
     start([])
-    expect path_of_repeated(gus.post("/trips", departure([], 2, []))) == trip
-    expect path_of_repeated(gus.post("/trips", departure(["ann", "bo"], 0, []))) == trip
-    for earlier in [departure([], 3, []), departure(["ann"], 2, []), departure(["ann"], 1, [])] {
+    expect path_of_repeated(gus.post("/trips", plan([], [], open_seats: 2))) == trip
+    expect path_of_repeated(gus.post("/trips", plan(["ann", "bo"], [], open_seats: 0))) == trip
+    for earlier in [
+      plan([], [], open_seats: 3),
+      plan(["ann"], [], open_seats: 2),
+      plan(["ann"], [], open_seats: 1),
+    ] {
       expect gus.post("/trips", earlier).status() == 201
     }
   })
@@ -211,34 +212,34 @@ test "a booking repeats a trip as it stands, or as it was last booked or reroute
 test "a reroute can't leave out those who have joined, though it may leave out anyone else" {
   with_server(() => {
     (_, gus) = open_for_business(allotment: 9)
-    trip = path_of(gus.post("/trips", departure(["ann"], 2, [])))
+    trip = path_of(gus.post("/trips", plan(["ann"], [], open_seats: 2)))
     expect take_off(gus, trip, "ann").status() == 200
     for person in ["cy", "ann", "bo"] { expect sell(gus, trip, person).status() == 200 }
 
-    expect gus.put(trip, departure([], 3, [])).json_at("people") == `["cy","bo"]`
-    as_a_guide = departure(["cy"], 0, []).replace(`["gus"]`, `["gus","bo"]`)
+    expect gus.put(trip, plan([], [], open_seats: 3)).json_at("people") == `["cy","bo"]`
+    as_a_guide = plan(["cy"], [], open_seats: 0, guides: ["gus", "bo"])
     expect gus.put(trip, as_a_guide).json_at("people") == `["bo"]`
 
     // Ann was a client when it was booked.
-    expect gus.put(trip, departure(["bo", "cy"], 0, [])).status() == 200
+    expect gus.put(trip, plan(["bo", "cy"], [], open_seats: 0)).status() == 200
   })
 }
 
 test "seat_sold comes after a reroute's other refusals but before does_not_fit, and no log gets it" {
   with_server(() => {
     (owner, gus) = open_for_business(allotment: 9)
-    stale = departure([], 1, [lunch("park", 1)])
+    stale = plan([], [lunch("park", 1)], open_seats: 1)
     trip = path_of(gus.post("/trips", stale))
     expect sell(gus, trip, "ann").status() == 200
 
-    unguided = departure([], 1, [Landing { ..lunch("park", 1), left_before: ["gus"] }])
+    unguided = plan([], [Landing { ..lunch("park", 1), left_before: ["gus"] }], open_seats: 1)
     expect refusal(gus.put(trip, unguided)) == "400 no_guide"
-    expect refusal(gus.put(trip, departure(["bo", "bo"], 0, []))) == "400 listed_twice"
+    expect refusal(gus.put(trip, plan(["bo", "bo"], [], open_seats: 0))) == "400 listed_twice"
     expect refusal(hire(owner, "hal").put(trip, stale)) == "403 not_your_trip"
-    expect refusal(gus.put(trip, departure(["zed"], 0, []))) == "409 seat_sold"
+    expect refusal(gus.put(trip, plan(["zed"], [], open_seats: 0))) == "409 seat_sold"
 
     ended = if each(true, false) {
-      gus.put("{trip}/log", log_of([]).replace("}", `,"party":{"guides":["gus"],"clients":[]}}`))
+      gus.put("{trip}/log", log_of([], gus_with([])))
     } else {
       gus.post("{trip}/cancel", "")
     }
@@ -250,12 +251,12 @@ test "seat_sold comes after a reroute's other refusals but before does_not_fit, 
 test "when a sale and a reroute race, the buyer keeps the seat whichever is first" {
   with_server(() => {
     (_, gus) = open_for_business(allotment: 9)
-    trip = path_of(gus.post("/trips", departure([], 1, [lunch("park", 1)])))
+    trip = path_of(gus.post("/trips", plan([], [lunch("park", 1)], open_seats: 1)))
     replies = simulate(only: [], () => tasks.map_index(2, i => {
       if i == 0 {
         sell(gus, trip, "ann")
       } else {
-        gus.put(trip, departure([], 1, [lunch("park", 2)]))
+        gus.put(trip, plan([], [lunch("park", 2)], open_seats: 1))
       }
     }))
 
@@ -274,7 +275,7 @@ test "whatever fails, two seats that three people ask for at once are each sold 
   set_time_limit(5m)
   with_server(() => {
     (_, gus) = open_for_business(allotment: 2)
-    trip = path_of(gus.post("/trips", departure([], 2, [lunch("park", 1)])))
+    trip = path_of(gus.post("/trips", plan([], [lunch("park", 1)], open_seats: 2)))
     people: List<Text> = ["ann", "bo", "cy"]
     replies = simulate(() => tasks.map(people, person => sell(gus, trip, person)))
     saved = gus.get(trip)

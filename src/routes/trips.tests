@@ -2,12 +2,11 @@ import tasks
 import server/rules
 import server/saved_state
 import server/scenarios { Reply, TestClient, kill, start }
+import ../bodies { emergency, log_of, plan, raw_plan, seats, terms }
 import ../itinerary { Landing }
 import ../main
 import ../samples { camp, gus_with, lunch }
-import ../scenes {
-  departure, hire, log_of, open_for_business, path_of, path_of_repeated, plan, terms, with_server,
-}
+import ../scenes { hire, open_for_business, path_of, path_of_repeated, with_server }
 import ../trips { Author }
 
 with scenarios
@@ -41,9 +40,13 @@ test "a route that makes no sense is a bad request" {
     expect twice.status() == 400 and twice.text_at("error") == "listed_twice"
 
     // A misspelled field mustn't turn a camp into a lunch stop.
-    route = plan(["ann"], [camp("forest", 1)])
-    expect gus.post("/trips", route.replace("overnight", "over_night")).status() == 400
-    expect gus.post("/trips", route.replace("07-01", "02-30")).status() == 400
+    for (landings, status) in [
+      (`[{"date":"2027-07-01","permit":"forest","over_night":true}]`, 400),
+      (`[{"date":"2027-02-30","permit":"forest","overnight":true}]`, 400),
+      (`[{"date":"2027-07-01","permit":"forest","overnight":true}]`, 201),
+    ] {
+      expect gus.post("/trips", raw_plan(["ann"], landings)).status() == status
+    }
   })
 }
 
@@ -88,7 +91,7 @@ test "a log or an emergency may have clients ashore with no guide" {
     alone = Landing { ..lunch("park", 1), left_before: ["gus"] }
     expect gus.put("{trip}/log", log_of([alone])).status() == 200
 
-    report = `{"date":"2027-07-02","permit":"park","party":{"guides":[],"clients":["ann"]}}`
+    report = emergency("park", 2, ["ann"], guides: [])
     expect gus.post("{trip}/emergencies", report).status() == 201
     expect gus.get("/seasons/2027").int_at("permits.1.landed") == 2
   })
@@ -139,8 +142,8 @@ test "a saved route with no guide can lose a client, but gets no open seat" {
     (_, gus) = open_for_business(allotment: 9)
     kill()
     start(["OLD_TRIP=yes"])
-    expect gus.put("/trips/old/seats", scenes.seats(1)).text_at("error") == "no_guide"
-    expect gus.put("/trips/old/seats", scenes.seats(0)).status() == 200
+    expect gus.put("/trips/old/seats", seats(1)).text_at("error") == "no_guide"
+    expect gus.put("/trips/old/seats", seats(0)).status() == 200
     emptied = gus.delete("/trips/old/clients/ann")
     expect emptied.status() == 200 and emptied.int_at("route.open_seats") == 0
     expect gus.get("/seasons/2027").int_at("permits.1.charged") == 0
@@ -215,11 +218,9 @@ test "a log may have another party, and land where the route didn't" {
   with_server(() => {
     (_, gus) = open_for_business(allotment: 2)
     trip = path_of(gus.post("/trips", plan(["ann"], [lunch("park", 1)])))
-    log = json.object()
-      .put("party", gus_with(["bo", "cy"]))
-      .put("landings", [camp("forest", 1)])
-      .finish()
-    expect gus.put("{trip}/log", log.replace("cy", "zed")).text_at("problems.0.person") == "zed"
+    with_stranger = log_of([camp("forest", 1)], gus_with(["bo", "zed"]))
+    expect gus.put("{trip}/log", with_stranger).text_at("problems.0.person") == "zed"
+    log = log_of([camp("forest", 1)], gus_with(["bo", "cy"]))
     expect gus.put("{trip}/log", log).status() == 200
     expect gus.post("/trips", plan(["ann"], [camp("forest", 1)])).int_at("problems.0.charged") == 3
   })
@@ -228,9 +229,11 @@ test "a log may have another party, and land where the route didn't" {
 test "a booking or a reroute holds open seats, until it's logged or canceled" {
   with_server(() => {
     (_, gus) = open_for_business(allotment: 9)
-    trip = path_of(gus.post("/trips", departure(["ann"], 1, [lunch("park", 1)])))
+    trip = path_of(gus.post("/trips", plan(["ann"], [lunch("park", 1)], open_seats: 1)))
     expect gus.put(trip, plan(["ann"], [lunch("park", 1)])).int_at("route.open_seats") == 0
-    expect gus.put(trip, departure(["ann"], 2, [lunch("park", 1)])).int_at("route.open_seats") == 2
+    expect gus.put(trip, plan(["ann"], [lunch("park", 1)], open_seats: 2))
+        .int_at("route.open_seats")
+      == 2
     expect gus.get("/trips").int_at("items.0.open_seats") == 2
 
     is_logged = each(true, false)
@@ -250,19 +253,19 @@ test "a booking or a reroute holds open seats, until it's logged or canceled" {
 test "open seats are a whole number within a trip's size, and only a route has them" {
   with_server(() => {
     (_, gus) = open_for_business(allotment: 9)
-    trip = path_of(gus.post("/trips", departure([], 100, [])))
+    trip = path_of(gus.post("/trips", plan([], [], open_seats: 100)))
     for route in [
-      departure([], -1, []),
-      departure([], 101, []),
-      departure([], 1, []).replace(":1,", ":1.5,"),
-      departure(["ann"], 100, []),
-      departure([], 25, List.filled(200, lunch("park", 1))),
+      plan([], [], open_seats: -1),
+      plan([], [], open_seats: 101),
+      raw_plan([], "[]", open_seats: "1.5"),
+      plan(["ann"], [], open_seats: 100),
+      plan([], List.filled(200, lunch("park", 1)), open_seats: 25),
     ] {
       expect gus.post("/trips", route).status() == 400 and gus.put(trip, route).status() == 400
     }
 
     expect gus.put("{trip}/log", `{"landings":[],"open_seats":1}`).status() == 400
-    report = scenes.emergency("park", 1, []).replace(`"party"`, `"open_seats":1,"party"`)
+    report = `{"date":"2027-07-01","open_seats":1,"party":{"guides":["gus"],"clients":[]}}`
     expect gus.post("{trip}/emergencies", report).status() == 400
   })
 }
@@ -290,8 +293,9 @@ test "a repeat is known whoever sends it and however it's written, even if it wo
     start([])
 
     expect path_of_repeated(owner.post("/trips", booking)) == trip
-    expect path_of_repeated(gus.post("/trips", departure(["ann", "bo"], 0, [lunch("park", 1)])))
-      == trip
+    expect path_of_repeated(
+      gus.post("/trips", plan(["ann", "bo"], [lunch("park", 1)], open_seats: 0))
+    ) == trip
     for defaults in ["", `,"place":null`, `,"overnight":false`, `,"left_before":[]`] {
       reworded = `{"landings":[{"permit":"park","date":"2027-07-01"`
         + defaults
@@ -305,14 +309,13 @@ test "any difference makes a booking another trip" {
   with_server(() => {
     (_, gus) = open_for_business(allotment: 9)
     (first, last) = (lunch("park", 1), lunch("forest", 1))
-    booking = plan(["ann", "bo"], [first, last])
     bookings = [
-      booking,
-      booking.replace("Outer coast", "outer coast"),
-      booking.replace("Outer coast", "Outer coast "),
-      booking.replace("gus", "cy"),
+      plan(["ann", "bo"], [first, last]),
+      plan(["ann", "bo"], [first, last], name: "outer coast"),
+      plan(["ann", "bo"], [first, last], name: "Outer coast "),
+      plan(["ann", "bo"], [first, last], guides: ["cy"]),
       plan(["bo", "ann"], [first, last]),
-      departure(["ann", "bo"], 1, [first, last]),
+      plan(["ann", "bo"], [first, last], open_seats: 1),
       plan(["ann", "bo"], [last, first]),
       plan(["ann", "bo"], [first, last, last]),
       plan(["ann", "bo"], [first, lunch("forest", 2)]),
