@@ -4,9 +4,11 @@ import json
 import server/access_test { Customer }
 import server/request_search
 import server/scenarios
-import ./bodies { emergency, permit, person, plan, seats, terms }
+import ./bodies { emergency, permit, person, plan, terms }
 import ./samples { any_landing, camps_only, lunch }
-import ./scenes { hire, log_in_owner, path_of, with_server }
+import ./scenes {
+  cancel, hire, log_in_owner, path_of, reinstate, sell, set_seats, take_off, with_server,
+}
 
 with scenarios
 
@@ -21,11 +23,11 @@ fn set_up_customer(name: Str) -> Customer {
   _ = guide.post("/people", person("{name}-client"))
   trip = plan(["{name}-client"], [lunch(name, 1)], open_seats: 1, name: name, guides: [name])
   path = path_of(guide.post("/trips", trip))
-  expect guide.put("{path}/seats", seats(0)).status() == 200
-  expect guide.delete("{path}/clients/{name}-client").status() == 200
-  expect guide.put("{path}/clients/{name}-client", "").status() == 200
-  expect guide.post("{path}/cancel", "").status() == 200
-  expect guide.post("{path}/reinstate", "").status() == 200
+  expect set_seats(guide, path, 0).status() == 200
+  expect take_off(guide, path, "{name}-client").status() == 200
+  expect sell(guide, path, "{name}-client").status() == 200
+  cancel(guide, path)
+  expect reinstate(guide, path).status() == 200
   expect guide.post("{path}/emergencies", emergency(name, 2, [])).status() == 201
   spare = hire(owner, "{name}-spare")
   passwords =

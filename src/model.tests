@@ -3,8 +3,11 @@
 import json { Json }
 import random { Rng }
 import server/scenarios { Reply, TestClient }
-import ./bodies { person, seats, terms }
-import ./scenes { log_in_owner, path_of_repeated, with_server }
+import ./bodies { terms }
+import ./scenes {
+  Counts, entry_for, log_in_owner, path_of_repeated, refusal, register, reinstate, sell, set_seats,
+  take_off, with_server,
+}
 
 with scenarios
 
@@ -66,7 +69,7 @@ fn lacks_guide(journey: Journey) -> Bool {
   false
 }
 
-fn counts(journey: Journey, permit: Text, date: Text, who: Text) -> Bool {
+fn uses_day(journey: Journey, permit: Text, date: Text, who: Text) -> Bool {
   if journey.party.guides.has(who) and permit != "tribal" { return false }
   for at, stop in journey.landings {
     if permit == "forest" and not stop.overnight { continue }
@@ -87,7 +90,7 @@ fn Model.held(self, permit: Text, year: Text) -> Int {
     }
 
     entry.route.open_seats
-      * dates.count(date => date.starts_with(year) and counts(alone, permit, date, "seat"))
+      * dates.count(date => date.starts_with(year) and uses_day(alone, permit, date, "seat"))
   })
 }
 
@@ -100,7 +103,9 @@ fn Model.days(self, permit: Text, year: Text, only_landed: Bool = false) -> Int 
   live =
     @entries.filter(entry => not entry.is_dropped and (entry.actual is not none or not only_landed))
   dates.filter(date => date.starts_with(year)).sum(date => {
-    people.count(who => live.any(entry => counts(entry.actual else entry.route, permit, date, who)))
+    people.count(
+      who => live.any(entry => uses_day(entry.actual else entry.route, permit, date, who))
+    )
   })
 }
 
@@ -123,10 +128,10 @@ fn largest_group(journey: Journey, permit: Text, year: Text) -> Int {
 fn Model.takes_emergency_day(self, route: Journey, permit: Text, year: Text) -> Bool {
   dates.filter(date => date.starts_with(year)).any(date => people.any(who => {
     holders = @entries.filter(entry => {
-      not entry.is_dropped and counts(entry.actual else entry.route, permit, date, who)
+      not entry.is_dropped and uses_day(entry.actual else entry.route, permit, date, who)
     })
 
-    counts(route, permit, date, who)
+    uses_day(route, permit, date, who)
       and not holders.is_empty()
       and holders.all(entry => not entry.void_path.is_empty())
   }))
@@ -269,9 +274,7 @@ fn expect_trips_alone_fit(before: Model, after: Model) {
   }
 }
 
-fn expect_no_guide(reply: Reply) {
-  expect reply.status() == 400 and reply.text_at("error") == "no_guide"
-}
+fn expect_no_guide(reply: Reply) { expect refusal(reply) == "400 no_guide" }
 
 fn submit(edit model: Model, owner: TestClient, name: Text, route: Journey) {
   reply = owner.post("/trips", route.plan(name))
@@ -341,7 +344,7 @@ fn take_step(edit model: Model, edit rng: Rng, owner: TestClient) {
       sold = entry.route.party.clients.filter(who => not entry.as_booked.party.clients.has(who))
       left_out = sold.filter(who => not journey.party.clients.has(who))
       if is_open and not left_out.is_empty() {
-        expect reply.status() == 409 and reply.text_at("error") == "seat_sold"
+        expect refusal(reply) == "409 seat_sold"
         expect json.decode<List<Text>>(reply.json_at("people")) == left_out
         return
       }
@@ -385,25 +388,25 @@ fn log_without_party(
   party = (entry.actual else entry.route).party
   leavers = landings.flat_map(stop => stop.left_before)
   if entry.is_dropped {
-    expect reply.status() == 409 and reply.text_at("error") == "canceled"
+    expect refusal(reply) == "409 canceled"
   } else if leavers.any(who => not (party.guides + party.clients).has(who)) {
-    expect reply.status() == 400 and reply.text_at("error") == "leaver_not_in_party"
+    expect refusal(reply) == "400 leaver_not_in_party"
   } else if model.try_trip(at, Entry { ..entry, actual: Journey { party, landings } }) {
     expect reply.status() == 200 and json.decode<Group>(reply.json_at("log.party")) == party
   } else {
-    expect reply.status() == 409 and reply.text_at("error") == "does_not_fit"
+    expect refusal(reply) == "409 does_not_fit"
   }
 }
 
-fn sell(edit model: Model, owner: TestClient, at: Int, who: Text) {
+fn sell_seat(edit model: Model, owner: TestClient, at: Int, who: Text) {
   edit entry = model.entries[at]
-  reply = owner.put("{entry.path}/clients/{who}", "")
+  reply = sell(owner, entry.path, who)
   if entry.route.party.clients.has(who) {
     expect reply.status() == 200
   } else if entry.route.party.guides.has(who) {
-    expect reply.status() == 400 and reply.text_at("error") == "listed_twice"
+    expect refusal(reply) == "400 listed_twice"
   } else if entry.route.open_seats == 0 {
-    expect reply.status() == 409 and reply.text_at("error") == "trip_full"
+    expect refusal(reply) == "409 trip_full"
   } else {
     expect reply.status() == 200
     entry.route.party.clients.push(who)
@@ -411,9 +414,9 @@ fn sell(edit model: Model, owner: TestClient, at: Int, who: Text) {
   }
 }
 
-fn take_off(edit model: Model, owner: TestClient, at: Int, who: Text) {
+fn remove_client(edit model: Model, owner: TestClient, at: Int, who: Text) {
   var entry = model.entries[at]
-  reply = owner.delete("{entry.path}/clients/{who}")
+  reply = take_off(owner, entry.path, who)
   is_client = entry.route.party.clients.has(who)
   expect reply.status() == if is_client { 200 } else { 404 }
   if not is_client { return }
@@ -425,9 +428,9 @@ fn take_off(edit model: Model, owner: TestClient, at: Int, who: Text) {
   if not model.try_trip(at, Entry { ..entry, route: reopened }) { model.entries[at] = entry }
 }
 
-fn set_seats(edit model: Model, owner: TestClient, at: Int, open_seats: Int) {
+fn change_open_seats(edit model: Model, owner: TestClient, at: Int, open_seats: Int) {
   var entry = model.entries[at]
-  reply = owner.put("{entry.path}/seats", seats(open_seats))
+  reply = set_seats(owner, entry.path, open_seats)
   is_higher = open_seats > entry.route.open_seats
   entry.route.open_seats = open_seats
   if is_higher {
@@ -444,9 +447,9 @@ fn change_seats(edit model: Model, edit rng: Rng, owner: TestClient) {
   at = rng.choice(booked) else return
   before = copy model
   match rng.below(3) {
-    0 => sell(edit model, owner, at, pick(edit rng, people))
-    1 => take_off(edit model, owner, at, pick(edit rng, people))
-    else => set_seats(edit model, owner, at, rng.below(4))
+    0 => sell_seat(edit model, owner, at, pick(edit rng, people))
+    1 => remove_client(edit model, owner, at, pick(edit rng, people))
+    else => change_open_seats(edit model, owner, at, rng.below(4))
   }
 
   entry = model.entries[at]
@@ -455,7 +458,7 @@ fn change_seats(edit model: Model, edit rng: Rng, owner: TestClient) {
 }
 
 // Asks for one of the trips to be reinstated. Half the time it's picked from the canceled ones.
-fn reinstate(edit model: Model, edit rng: Rng, owner: TestClient) {
+fn reinstate_one(edit model: Model, edit rng: Rng, owner: TestClient) {
   only_canceled = rng.below(2) == 0
   choices = List.filled_by(model.entries.size, at => at).filter(at => {
     not model.entries[at].path.is_empty() and (model.entries[at].is_dropped or not only_canceled)
@@ -463,9 +466,9 @@ fn reinstate(edit model: Model, edit rng: Rng, owner: TestClient) {
 
   at = rng.choice(choices) else return
   entry = copy model.entries[at]
-  reply = owner.post("{entry.path}/reinstate", "")
+  reply = reinstate(owner, entry.path)
   if entry.actual is not none {
-    expect reply.status() == 409 and reply.text_at("error") == "logged"
+    expect refusal(reply) == "409 logged"
     return
   }
 
@@ -481,7 +484,7 @@ fn reinstate(edit model: Model, edit rng: Rng, owner: TestClient) {
 
     before = copy model
     if not model.try_trip(at, Entry { ..entry, is_dropped: false }) {
-      expect reply.status() == 409 and reply.text_at("error") == "does_not_fit"
+      expect refusal(reply) == "409 does_not_fit"
       return
     }
 
@@ -538,7 +541,7 @@ test "the server accepts, refuses, counts and projects just as a plain model doe
   with_server(() => {
     owner = log_in_owner()
     var model = Model {}, rng = random.new(seed)
-    for id in people { expect owner.post("/people", person(id)).status() == 201 }
+    for id in people { register(owner, id) }
 
     for id in permits {
       expect set_permit(edit model, edit rng, owner, id) == 201
@@ -548,7 +551,7 @@ test "the server accepts, refuses, counts and projects just as a plain model doe
     for _ in 0..72 {
       take_step(edit model, edit rng, owner)
       if rng.below(2) == 0 { change_seats(edit model, edit rng, owner) }
-      if rng.below(4) == 0 { reinstate(edit model, edit rng, owner) }
+      if rng.below(4) == 0 { reinstate_one(edit model, edit rng, owner) }
       if rng.below(10) == 0 {
         permit = pick(edit rng, permits)
         expect set_permit(edit model, edit rng, owner, permit) == 200
@@ -557,10 +560,12 @@ test "the server accepts, refuses, counts and projects just as a plain model doe
       compare_projection(model, edit rng, owner)
       for year in years {
         report = owner.get("/seasons/{year}")
-        for i, permit in permits {
-          expect report.int_at("permits.{i}.charged") == model.charged(permit, year)
-          expect report.int_at("permits.{i}.held") == model.held(permit, year)
-          expect report.int_at("permits.{i}.landed") == model.days(permit, year, only_landed: true)
+        for permit in permits {
+          expect json.decode<Counts>(entry_for(report, permit)) == Counts {
+            charged: model.charged(permit, year),
+            held: model.held(permit, year),
+            landed: model.days(permit, year, only_landed: true),
+          }
         }
       }
     }

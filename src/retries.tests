@@ -7,7 +7,10 @@ import server/saved_state
 import server/scenarios { Reply, TestClient, power_loss, start, wait }
 import ./bodies { emergency, person, plan }
 import ./main
-import ./scenes { hire, open_for_business, path_of }
+import ./scenes {
+  cancel, hire, keyed, log_in, log_in_owner, open_for_business, owner_settings, path_of, refusal,
+  reinstate,
+}
 
 with scenarios
 
@@ -20,12 +23,10 @@ fn main_with_few_keys() -> u8 {
 }
 
 fn with_key_limit(limit: Int, scene: fn(), kept_bytes: Int = 1 << 20) {
-  settings = scenes.owner_settings.map(setting => Text(setting))
-    + ["MAX_KEYS={limit}", "KEPT_BYTES={kept_bytes}"]
+  settings =
+    owner_settings.map(setting => Text(setting)) + ["MAX_KEYS={limit}", "KEPT_BYTES={kept_bytes}"]
   scenarios.run(main_with_few_keys, settings: settings.map(setting => setting[..]), scene)
 }
-
-fn keyed(guide: TestClient, key: Str) -> TestClient { guide.with_header("idempotency-key", key) }
 
 fn report(guide: TestClient, trip: Text, day: Int) -> Reply {
   guide.post("{trip}/emergencies", emergency("park", day, ["ann"]))
@@ -71,7 +72,7 @@ test "whatever the store keeps, each emergency is recorded once and a retry gets
             if sending == first {
               expect reply.status() == 201 and reply.body == first_reply
             } else {
-              expect reply.status() == 409 and reply.text_at("error") == "key_reused"
+              expect refusal(reply) == "409 key_reused"
             }
           } else {
             expect reply.status() == 201
@@ -80,7 +81,7 @@ test "whatever the store keeps, each emergency is recorded once and a retry gets
           }
         }
         :reinstate(guide) => {
-          reply = keyed(guides[guide], "step-{at}").post("{trips[guide]}/reinstate", "")
+          reply = reinstate(keyed(guides[guide], "step-{at}"), trips[guide])
           expect reply.status() == 200 and reply.body == owner.get(trips[guide]).body
         }
         :add_person(guide) => _ = keyed(guides[guide], "step-{at}").post("/people", person("p{at}"))
@@ -149,11 +150,11 @@ test "a retry is known days later, though by then its key may be used for anothe
 test "with no keys left, a trip that isn't booked or isn't the guide's own isn't reinstated" {
   with_key_limit(1, () => {
     (gus, trip) = use_up_keys()
-    others = path_of(scenes.log_in_owner().post("/trips", plan([], [], guides: ["ann"])))
-    expect keyed(gus, "others").post("{others}/reinstate", "").status() == 403
+    others = path_of(log_in_owner().post("/trips", plan([], [], guides: ["ann"])))
+    expect reinstate(keyed(gus, "others"), others).status() == 403
 
-    expect gus.post("{trip}/cancel", "").status() == 200
-    expect keyed(gus, "back-on").post("{trip}/reinstate", "").status() == 429
+    cancel(gus, trip)
+    expect reinstate(keyed(gus, "back-on"), trip).status() == 429
     expect gus.get(trip).text_at("status") == "canceled"
   })
 }
@@ -171,24 +172,24 @@ test "where no reply is kept, a repeat gets already_done, and the write was save
   with_key_limit(9, kept_bytes: 0, () => {
     (_, gus) = open_for_business(allotment: 0)
     trip = path_of(keyed(gus, "booking").post("/trips", plan([], [])))
-    expect gus.post("{trip}/cancel", "").status() == 200
+    cancel(gus, trip)
 
     repeat = keyed(gus, "booking").post("/trips", plan([], []))
-    expect repeat.status() == 409 and repeat.text_at("error") == "already_done"
+    expect refusal(repeat) == "409 already_done"
     expect gus.get("/trips").int_at("items.size") == 1
   })
 }
 
 test "a repeat of setting a password gets already_done, and so does another under that key" {
   with_key_limit(9, () => {
-    owner = keyed(scenes.log_in_owner(), "hiring")
-    expect scenes.log_in_owner().post("/people", person("gus")).status() == 201
+    owner = keyed(log_in_owner(), "hiring")
+    expect log_in_owner().post("/people", person("gus")).status() == 201
     expect owner.put("/people/gus/account", `{"password":"gus password"}`).status() == 204
     for body in [`{"password":"gus password"}`, `{"password":"another password"}`] {
       repeat = owner.put("/people/gus/account", body)
-      expect repeat.status() == 409 and repeat.text_at("error") == "already_done"
+      expect refusal(repeat) == "409 already_done"
     }
 
-    expect scenes.log_in("gus").get("/permits").status() == 200
+    expect log_in("gus").get("/permits").status() == 200
   })
 }

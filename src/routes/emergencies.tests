@@ -2,7 +2,7 @@ import tasks
 import server/scenarios { Reply, TestClient, power_loss, set_disk_fault, start }
 import ../bodies { emergency, log_of, permit, plan, terms }
 import ../samples { any_landing, july, lunch }
-import ../scenes { hire, open_for_business, path_of, with_server }
+import ../scenes { cancel, counts, hire, keyed, open_for_business, path_of, with_server }
 
 with scenarios
 
@@ -34,7 +34,7 @@ test "nothing that would refuse a trip refuses an emergency" {
   with_server(() => {
     (owner, gus) = open_for_business(allotment: 9)
     trip = path_of(gus.post("/trips", plan([], [])))
-    expect gus.post("{trip}/cancel", "").status() == 200
+    cancel(gus, trip)
 
     (hal, path) = (hire(owner, "hal"), "{trip}/emergencies")
     with_stranger = emergency("park", 1, ["ann", "bo", "cy", "stranger"])
@@ -95,7 +95,7 @@ test "a trip that doesn't fit can't be booked on an emergency's days" {
     expect gus.post("/trips", longer).int_at("problems.size") == 1
 
     expect owner.post("/emergencies/{mistake.text_at("emergency.id")}/void", "").status() == 200
-    expect gus.get("/seasons/2027").int_at("permits.1.charged") == 2
+    expect counts(gus, "park").charged == 2
   })
 }
 
@@ -112,7 +112,7 @@ test "an emergency's day can be booked while there's room, and can always be log
     expect gus.put(trip, route).status() == 200  // It had the second day already.
     as_it_went = log_of([lunch("park", 1), lunch("park", 2), lunch("park", 3)])
     expect gus.put("{trip}/log", as_it_went).status() == 200
-    expect gus.get("/seasons/2027").int_at("permits.1.charged") == 3
+    expect counts(gus, "park").charged == 3
   })
 }
 
@@ -140,14 +140,13 @@ test "the largest party and account are recorded, however their JSON is written"
     power_loss()
     start([])
     expect gus.get("/emergencies").text_at("items.0.what_happened") == story
-    expect gus.get("/seasons/2027").int_at("permits.1.charged") == 100
+    expect counts(gus, "park").charged == 100
   })
 }
 
 // Each number is an emergency on a day of its own, which a retry doesn't repeat.
 fn report_day(guide: TestClient, trip: Text, number: Int) -> Reply {
-  guide.with_header("idempotency-key", "key-{number}")
-    .post("{trip}/emergencies", emergency("park", number + 1, ["ann"]))
+  keyed(guide, "key-{number}").post("{trip}/emergencies", emergency("park", number + 1, ["ann"]))
 }
 
 test "a disk that takes no writes says so, and the guide's retry is recorded once it does" {
@@ -156,12 +155,12 @@ test "a disk that takes no writes says so, and the guide's retry is recorded onc
     trip = path_of(gus.post("/trips", plan([], [])))
     set_disk_fault(:full)
     expect report_day(gus, trip, 0).status() == 507
-    expect gus.get("/seasons/2027").int_at("permits.1.charged") == 0
+    expect counts(gus, "park").charged == 0
 
     set_disk_fault(:ok)
     expect report_day(gus, trip, 0).status() == 201
     expect gus.get("/emergencies").int_at("items.size") == 1
-    expect gus.get("/seasons/2027").int_at("permits.1.charged") == 1
+    expect counts(gus, "park").charged == 1
   })
 }
 
@@ -176,11 +175,11 @@ test "whatever fails, a recorded emergency is kept and a retry doesn't record it
       if reply.end is :status(201) { expect saved.contains(reply.text_at("emergency.id")) }
     }
 
-    expect gus.get("/seasons/2027").int_at("permits.1.charged") == saved.int_at("items.size")
+    expect counts(gus, "park").charged == saved.int_at("items.size")
     for i in 0..2 { expect report_day(gus, trip, i).status() == 201 }
 
     expect gus.get("/emergencies").int_at("items.size") == 2
-    expect gus.get("/seasons/2027").int_at("permits.1.charged") == 2
+    expect counts(gus, "park").charged == 2
   })
 }
 

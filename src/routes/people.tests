@@ -1,6 +1,6 @@
 import server/scenarios
 import ../bodies { person }
-import ../scenes { log_in_owner, with_server }
+import ../scenes { log_in_owner, register, with_server }
 
 with scenarios
 
@@ -20,7 +20,7 @@ test "an id belongs to one person, and has one spelling" {
 test "people are listed in pages" {
   with_server(() => {
     owner = log_in_owner()
-    for id in ["cy", "ann", "bo"] { expect owner.post("/people", person(id)).status() == 201 }
+    for id in ["cy", "ann", "bo"] { register(owner, id) }
 
     first = owner.get("/people?limit=2")
     expect first.int_at("items.size") == 2 and first.text_at("items.1.id") == "bo"

@@ -1,14 +1,12 @@
-import server/scenarios { Reply, TestClient }
-import ../bodies { log_of, permit, plan, terms }
+import server/scenarios { TestClient }
+import ../bodies { log_of, plan, terms }
 import ../itinerary { Landing, Landings }
-import ../samples { any_landing, july, lunch }
-import ../scenes { open_for_business, path_of, with_server }
+import ../samples { july, lunch }
+import ../scenes {
+  entry_for, open_for_business, path_of, projection_of, set_park_rule, with_server,
+}
 
 with scenarios
-
-fn set_park_rule(owner: TestClient, rule: Str) {
-  expect owner.put("/permits/park", permit(any_landing, underuse: rule)).status() == 200
-}
 
 // Books one client on the park for this many days of a year.
 fn book_days(guide: TestClient, year: Int, days: Int) -> Text {
@@ -17,29 +15,22 @@ fn book_days(guide: TestClient, year: Int, days: Int) -> Text {
   path_of(guide.post("/trips", plan(["ann"], landings)))
 }
 
-fn park_allotments(projection: Reply) -> List<Int> {
-  expect projection.text_at("permits.1.permit") == "park"
-  List.filled_by(
-    projection.int_at("permits.1.later.size"),
-    i => projection.int_at("permits.1.later.{i}.projected"),
-  )
-}
+fn later_allotments(shown: Projection) -> List<Int> { shown.later.map(season => season.projected) }
 
 test "the owner sees next year's allotment fall when weather cuts a trip short" {
   with_server(() => {
     (owner, gus) = open_for_business(allotment: 10)
     set_park_rule(owner, `{"keep_percent":70,"headroom_percent":25}`)
     trip = book_days(gus, 2027, 7)
-    expect park_allotments(owner.get("/seasons/2027/projection?years=1")) == [10]
-    expect park_allotments(owner.get("/seasons/2027/projection?years=1&counting=landed")) == [0]
+    expect later_allotments(projection_of(owner, "park", "?years=1")) == [10]
+    expect later_allotments(projection_of(owner, "park", "?years=1&counting=landed")) == [0]
 
     expect gus.put("{trip}/log", log_of([lunch("park", 1), lunch("park", 2)])).status() == 200
-    projection = owner.get("/seasons/2027/projection?years=1")
-    expect projection.json_at("permits.1")
+    expect entry_for(owner.get("/seasons/2027/projection?years=1"), "park")
       == `{"permit":"park","allotment":10,"use":2,"more_days_to_keep":5,"later":[{"year":2028,"projected":3,"assumed_use":2}]}`
 
     // The forest has no rule, so it keeps days that were never used.
-    expect projection.int_at("permits.0.later.0.projected") == 10
+    expect later_allotments(projection_of(owner, "forest", "?years=1")) == [10]
     expect gus.get("/seasons/2027/projection").status() == 403
   })
 }
@@ -53,15 +44,15 @@ test "a projection looks back over the review, and ahead to what's been granted"
       _ = book_days(gus, year, days)
     }
 
-    projection = owner.get("/seasons/2027/projection")
-    expect park_allotments(projection) == [10, 6, 4, 4, 4]
-    expect projection.int_at("permits.1.more_days_to_keep") == 0
+    shown = projection_of(owner, "park")
+    expect later_allotments(shown) == [10, 6, 4, 4, 4]
+    expect shown.more_days_to_keep == 0
 
     expect owner.put("/permits/park/seasons/2028", terms(8, 4)).status() == 201
     _ = book_days(gus, 2028, 8)
-    with_grant = owner.get("/seasons/2027/projection")
-    expect park_allotments(with_grant) == [10, 8, 8, 8, 4]
-    expect with_grant.int_at("permits.1.later.0.granted") == 8
+    with_grant = projection_of(owner, "park")
+    expect later_allotments(with_grant) == [10, 8, 8, 8, 4]
+    expect with_grant.later[0].granted == 8
   })
 }
 

@@ -5,19 +5,12 @@ import server/scenarios { Reply, TestClient, kill, start }
 import ../bodies { emergency, log_of, plan, terms }
 import ../itinerary { Landing, Landings }
 import ../samples { camp, lunch }
-import ../scenes { hire, open_for_business, path_of, path_of_repeated, with_server }
+import ../scenes {
+  cancel, counts, hire, open_for_business, path_of, path_of_repeated, refusal, reinstate, sell,
+  take_off, with_server,
+}
 
 with scenarios
-
-fn cancel(client: TestClient, trip: Text) {
-  expect client.post("{trip}/cancel", "").status() == 200
-}
-
-fn reinstate(client: TestClient, trip: Text) -> Reply { client.post("{trip}/reinstate", "") }
-
-fn park_charged(client: TestClient) -> Int {
-  client.get("/seasons/2027").int_at("permits.1.charged")
-}
 
 data Day is Json {
   date: Text,
@@ -50,10 +43,10 @@ fn records(client: TestClient, trip: Text) -> List<Text> {
 }
 
 // Tries to reinstate a trip, which has to get this refusal and stay as it was.
-fn refused(client: TestClient, trip: Text, status: Int, code: Str) -> Reply {
+fn refused(client: TestClient, trip: Text, expected: Str) -> Reply {
   before = records(client, trip)
   reply = reinstate(client, trip)
-  expect reply.status() == status and reply.text_at("error") == code
+  expect refusal(reply) == expected
   expect records(client, trip) == before
   reply
 }
@@ -65,7 +58,7 @@ test "a trip comes back just as it was, however often it's canceled and reinstat
     trip = path_of(
       gus.post("/trips", plan(["ann"], [lunch("park", 1), camp("forest", 1), last], open_seats: 2))
     )
-    expect gus.put("{trip}/clients/bo", "").status() == 200
+    expect sell(gus, trip, "bo").status() == 200
 
     // Ann's day is shared with a later trip, and Bo's with an emergency.
     expect gus.post("/trips", plan(["ann"], [lunch("park", 1)])).status() == 201
@@ -73,16 +66,16 @@ test "a trip comes back just as it was, however often it's canceled and reinstat
     before = records(gus, trip)
     for _ in 0..2 {
       cancel(gus, trip)
-      expect park_charged(gus) == 2
+      expect counts(gus, "park").charged == 2
       for _ in 0..2 {
         reply = reinstate(owner, trip)
         expect reply.status() == 200 and reply.body == before[0]
-        expect records(gus, trip) == before and park_charged(gus) == 5
+        expect records(gus, trip) == before and counts(gus, "park").charged == 5
       }
     }
 
-    expect gus.delete("{trip}/clients/bo").status() == 200
-    expect gus.put(trip, plan(["cy"], [])).status() == 200 and park_charged(gus) == 2
+    expect take_off(gus, trip, "bo").status() == 200
+    expect gus.put(trip, plan(["cy"], [])).status() == 200 and counts(gus, "park").charged == 2
   })
 }
 
@@ -91,16 +84,16 @@ test "whoever could cancel a trip may reinstate it, and nobody else, whatever it
     (owner, gus) = open_for_business(allotment: 2)
     (hal, ida) = (hire(owner, "hal"), hire(owner, "ida"))
     trip = path_of(hal.post("/trips", plan(["ida"], [lunch("park", 1)])))
-    _ = refused(ida, trip, 403, "not_your_trip")
+    _ = refused(ida, trip, "403 not_your_trip")
     for allowed in [hal, gus, owner] {
       cancel(owner, trip)
-      _ = refused(ida, trip, 403, "not_your_trip")
+      _ = refused(ida, trip, "403 not_your_trip")
       expect reinstate(allowed, trip).text_at("status") == "booked"
     }
 
     expect gus.put("{trip}/log", log_of([])).status() == 200
-    _ = refused(ida, trip, 403, "not_your_trip")
-    _ = refused(owner, trip, 409, "logged")
+    _ = refused(ida, trip, "403 not_your_trip")
+    _ = refused(owner, trip, "409 logged")
     expect reinstate(ida, "/trips/unknown").status() == 404
   })
 }
@@ -113,11 +106,11 @@ test "a trip whose days or seats have gone to another isn't reinstated until the
     trip = path_of(gus.post("/trips", booking))
     cancel(gus, trip)
     other = path_of(gus.post("/trips", plan(["cy"], [lunch("park", 2)])))
-    expect refused(gus, trip, 409, "does_not_fit").json_at("problems")
+    expect refused(gus, trip, "409 does_not_fit").json_at("problems")
       == `[{"kind":"over_allotment","permit":"park","year":2027,"charged":3,"allotment":2}]`
 
     cancel(gus, other)
-    expect reinstate(gus, trip).status() == 200 and park_charged(gus) == 2
+    expect reinstate(gus, trip).status() == 200 and counts(gus, "park").charged == 2
   })
 }
 
@@ -130,7 +123,7 @@ test "after a cut, a booked trip still gets 200, but a canceled one has to meet 
     expect reinstate(gus, trip).status() == 200
 
     cancel(gus, trip)
-    expect refused(gus, trip, 409, "does_not_fit").text_at("problems.0.kind") == kind
+    expect refused(gus, trip, "409 does_not_fit").text_at("problems.0.kind") == kind
     expect owner.put("/permits/park/seasons/2027", terms(2, 3)).status() == 200
     expect reinstate(gus, trip).status() == 200
   })
@@ -143,7 +136,7 @@ test "an emergency makes no room for a trip to be reinstated" {
     cancel(gus, trip)
     expect gus.post("/trips", plan(["bo"], [lunch("park", 2)])).status() == 201
     expect gus.post("{trip}/emergencies", emergency("park", 1, ["ann"])).status() == 201
-    expect refused(gus, trip, 409, "does_not_fit").text_at("problems.0.kind") == "over_allotment"
+    expect refused(gus, trip, "409 does_not_fit").text_at("problems.0.kind") == "over_allotment"
   })
 }
 
@@ -152,21 +145,21 @@ test "a trip isn't reinstated while it's been typed in again, as it stood or as 
     (owner, gus) = open_for_business(allotment: 2)
     as_booked = plan([], [lunch("park", 1)], open_seats: 2)
     trip = path_of(gus.post("/trips", as_booked))
-    expect gus.put("{trip}/clients/ann", "").status() == 200
+    expect sell(gus, trip, "ann").status() == 200
     cancel(gus, trip)
 
     // There's no room for both either, but that's said second.
     retyped = each(as_booked, plan(["ann"], [lunch("park", 1)], open_seats: 1))
     other = path_of(owner.post("/trips", retyped))
-    if each(true, false) { expect gus.put("{other}/clients/bo", "").status() == 200 }
-    expect path_of_repeated(refused(gus, trip, 409, "already_booked")) == other
+    if each(true, false) { expect sell(gus, other, "bo").status() == 200 }
+    expect path_of_repeated(refused(gus, trip, "409 already_booked")) == other
 
     cancel(gus, other)
     expect reinstate(gus, trip).status() == 200
     kill()
     start([])
     expect path_of_repeated(gus.post("/trips", retyped)) == trip
-    expect path_of_repeated(refused(gus, other, 409, "already_booked")) == trip
+    expect path_of_repeated(refused(gus, other, "409 already_booked")) == trip
   })
 }
 
@@ -176,7 +169,7 @@ test "a trip is told of its oldest double, even a logged one, but another name i
     landings: Landings = [lunch("park", 1)]
     (open, sold) = (plan([], landings, open_seats: 1), plan(["ann"], landings))
     trip = path_of(gus.post("/trips", open))
-    expect gus.put("{trip}/clients/ann", "").status() == 200
+    expect sell(gus, trip, "ann").status() == 200
     cancel(gus, trip)
     (first, second, first_renamed) = each(
       (open, sold, plan([], landings, open_seats: 1, name: "Inner coast")),
@@ -206,7 +199,7 @@ test "a trip that's reinstated and typed in again at once is booked just once" {
       if i == 0 { reinstate(gus, trip).status() } else { owner.post("/trips", booking).status() }
     }))
 
-    expect (statuses == [200, 409] or statuses == [409, 201]) and park_charged(gus) == 2
+    expect (statuses == [200, 409] or statuses == [409, 201]) and counts(gus, "park").charged == 2
   })
 }
 
@@ -228,7 +221,7 @@ test "when two canceled trips and a new one race for the last day, one gets it" 
     }))
 
     expect replies.count(reply => reply.status() is 200 | 201) == 1
-    expect replies.count(reply => reply.status() == 409) == 2 and park_charged(gus) == 1
+    expect replies.count(reply => reply.status() == 409) == 2 and counts(gus, "park").charged == 1
   })
 }
 

@@ -1,32 +1,15 @@
 // Tests the routes in trips.stet that change who is on a trip.
 import tasks
 import server/scenarios { Reply, TestClient, kill, start }
-import ../bodies { emergency, log_of, plan, seats, terms }
+import ../bodies { emergency, log_of, plan, terms }
 import ../itinerary { Landing, Landings }
 import ../samples { camp, gus_with, lunch }
-import ../scenes { hire, open_for_business, path_of, path_of_repeated, with_server }
+import ../scenes {
+  charged_and_held, hire, open_for_business, path_of, path_of_repeated, refusal, sell, set_seats,
+  take_off, with_server,
+}
 
 with scenarios
-
-fn sell(client: TestClient, trip: Text, person: Str) -> Reply {
-  client.put("{trip}/clients/{person}", "")
-}
-
-fn take_off(client: TestClient, trip: Text, person: Str) -> Reply {
-  client.delete("{trip}/clients/{person}")
-}
-
-fn set_seats(client: TestClient, trip: Text, open_seats: Int) -> Reply {
-  client.put("{trip}/seats", seats(open_seats))
-}
-
-fn refusal(reply: Reply) -> Text { "{reply.status()} {reply.text_at("error")}" }
-
-// The park's days that are charged, and how many of those are held.
-fn park_days(client: TestClient) -> (Int, Int) {
-  report = client.get("/seasons/2027")
-  (report.int_at("permits.1.charged"), report.int_at("permits.1.held"))
-}
 
 test "a seat's days become its client's, on just the dates that each permit charges" {
   with_server(() => {
@@ -38,7 +21,7 @@ test "a seat's days become its client's, on just the dates that each permit char
     expect sold.json_at("route.party.clients") == `["cy","ann"]`
     expect sell(gus, trip, "ann").body == sold.body and gus.get(trip).body == sold.body
 
-    expect park_days(gus) == (3, 1)
+    expect charged_and_held(gus, "park") == (3, 1)
     expect gus.get("/permits/forest/seasons/2027/days").int_at("items.size") == 2
   })
 }
@@ -63,11 +46,12 @@ test "a seat is sold after any cut and on an emergency's day, which makes no roo
     trip = path_of(gus.post("/trips", plan([], [lunch("park", 1)], open_seats: 2)))
     storm = gus.post("{trip}/emergencies", emergency("park", 1, ["ann"])).text_at("emergency.id")
     expect owner.put("/permits/park/seasons/2027", terms(0, 1)).status() == 200
-    expect park_days(gus) == (3, 2)
+    expect charged_and_held(gus, "park") == (3, 2)
 
-    expect sell(gus, trip, "ann").status() == 200 and park_days(gus) == (2, 1)
-    expect sell(gus, trip, "bo").status() == 200 and park_days(gus) == (2, 0)
-    expect owner.post("/emergencies/{storm}/void", "").status() == 200 and park_days(gus) == (2, 0)
+    expect sell(gus, trip, "ann").status() == 200 and charged_and_held(gus, "park") == (2, 1)
+    expect sell(gus, trip, "bo").status() == 200 and charged_and_held(gus, "park") == (2, 0)
+    expect owner.post("/emergencies/{storm}/void", "").status() == 200
+      and charged_and_held(gus, "park") == (2, 0)
   })
 }
 
@@ -82,7 +66,7 @@ test "a client who's taken off leaves an open seat, which makes every landing if
     expect left.status() == 200 and left.int_at("route.open_seats") == open_seats
     expect left.json_at("route.party.clients") == `["bo"]`
     expect left.json_at("route.landings.1.left_before") == "[]"
-    expect park_days(gus) == (2 + 2 * open_seats, 2 * open_seats)
+    expect charged_and_held(gus, "park") == (2 + 2 * open_seats, 2 * open_seats)
 
     for person in ["ann", "gus", "zed"] { expect take_off(gus, trip, person).status() == 404 }
 
@@ -97,10 +81,12 @@ test "after a cut, a client's seat reopens unless the group is too large or the 
     expect gus.post("{trip}/emergencies", emergency("park", 1, ["bo"])).status() == 201
     expect owner.put("/permits/park/seasons/2027", terms(0, 4)).status() == 200
     expect take_off(gus, trip, "ann").int_at("route.open_seats") == 1
-    expect take_off(gus, trip, "bo").int_at("route.open_seats") == 1 and park_days(gus) == (3, 1)
+    expect take_off(gus, trip, "bo").int_at("route.open_seats") == 1
+      and charged_and_held(gus, "park") == (3, 1)
 
     expect owner.put("/permits/park/seasons/2027", terms(9, 1)).status() == 200
-    expect take_off(gus, trip, "cy").int_at("route.open_seats") == 1 and park_days(gus) == (2, 1)
+    expect take_off(gus, trip, "cy").int_at("route.open_seats") == 1
+      and charged_and_held(gus, "park") == (2, 1)
   })
 }
 
@@ -110,12 +96,14 @@ test "more seats have to fit, and as many or fewer are never refused" {
     booking = plan([], [lunch("park", 1), lunch("park", 2)], open_seats: 1)
     trip = path_of(gus.post("/trips", booking))
     expect set_seats(gus, trip, 4).text_at("problems.0.kind") == "group_too_large"
-    expect set_seats(gus, trip, 3).int_at("route.open_seats") == 3 and park_days(gus) == (6, 6)
+    expect set_seats(gus, trip, 3).int_at("route.open_seats") == 3
+      and charged_and_held(gus, "park") == (6, 6)
 
     expect owner.put("/permits/park/seasons/2027", terms(0, 1)).status() == 200
-    expect set_seats(gus, trip, 3).status() == 200 and park_days(gus) == (6, 6)
-    expect set_seats(gus, trip, 2).status() == 200 and park_days(gus) == (4, 4)
-    expect refusal(set_seats(gus, trip, 3)) == "409 does_not_fit" and park_days(gus) == (4, 4)
+    expect set_seats(gus, trip, 3).status() == 200 and charged_and_held(gus, "park") == (6, 6)
+    expect set_seats(gus, trip, 2).status() == 200 and charged_and_held(gus, "park") == (4, 4)
+    expect refusal(set_seats(gus, trip, 3)) == "409 does_not_fit"
+      and charged_and_held(gus, "park") == (4, 4)
     expect path_of_repeated(gus.post("/trips", booking)) == trip
   })
 }
@@ -157,7 +145,7 @@ test "when two trips race to hold the last day, one gets it" {
     paths =
       [1, 2].map(day => path_of(gus.post("/trips", plan([], [lunch("park", day)], open_seats: 0))))
     statuses = simulate(only: [], () => tasks.map(paths, trip => set_seats(gus, trip, 1).status()))
-    expect statuses.sorted() == [200, 409] and park_days(gus) == (1, 1)
+    expect statuses.sorted() == [200, 409] and charged_and_held(gus, "park") == (1, 1)
   })
 }
 
@@ -262,7 +250,8 @@ test "when a sale and a reroute race, the buyer keeps the seat whichever is firs
 
     expect replies[0].status() == 200
     saved = gus.get(trip)
-    expect saved.json_at("route.party.clients") == `["ann"]` and park_days(gus) == (1, 0)
+    expect saved.json_at("route.party.clients") == `["ann"]`
+      and charged_and_held(gus, "park") == (1, 0)
     if saved.text_at("route.landings.0.date") == "2027-07-02" {
       expect replies[1].status() == 200
     } else {
@@ -284,8 +273,8 @@ test "whatever fails, two seats that three people ask for at once are each sold 
     }
 
     expect saved.int_at("route.party.clients.size") + saved.int_at("route.open_seats") == 2
-    expect park_days(gus) == (2, saved.int_at("route.open_seats"))
+    expect charged_and_held(gus, "park") == (2, saved.int_at("route.open_seats"))
     expect people.map(person => sell(gus, trip, person).status()).sorted() == [200, 200, 409]
-    expect park_days(gus) == (2, 0)
+    expect charged_and_held(gus, "park") == (2, 0)
   })
 }

@@ -6,7 +6,10 @@ import ../bodies { emergency, log_of, plan, raw_plan, seats, terms }
 import ../itinerary { Landing }
 import ../main
 import ../samples { camp, gus_with, lunch }
-import ../scenes { hire, open_for_business, path_of, path_of_repeated, with_server }
+import ../scenes {
+  counts, hire, keyed, open_for_business, owner_settings, path_of, path_of_repeated, refusal,
+  with_server,
+}
 import ../trips { Author }
 
 with scenarios
@@ -18,7 +21,7 @@ test "a trip that fits is saved, and one that doesn't is told why and takes noth
       "/trips",
       plan(["ann", "bo"], [camp("forest", 1), lunch("park", 2), lunch("park", 3)]),
     )
-    expect too_long.status() == 409 and too_long.text_at("error") == "does_not_fit"
+    expect refusal(too_long) == "409 does_not_fit"
     expect too_long.json_at("problems")
       == `[{"kind":"over_allotment","permit":"park","year":2027,"charged":4,"allotment":3}]`
 
@@ -37,7 +40,7 @@ test "a route that makes no sense is a bad request" {
   with_server(() => {
     (_, gus) = open_for_business(allotment: 3)
     twice = gus.post("/trips", plan(["ann", "ann"], []))
-    expect twice.status() == 400 and twice.text_at("error") == "listed_twice"
+    expect refusal(twice) == "400 listed_twice"
 
     // A misspelled field mustn't turn a camp into a lunch stop.
     for (landings, status) in [
@@ -57,8 +60,8 @@ test "a route on which clients land with no guide is refused" {
     alone = plan(["ann", "bo", "cy"], [Landing { ..lunch("park", 1), left_before: ["gus"] }])
     refused = if each(true, false) { gus.post("/trips", alone) } else { gus.put(trip, alone) }
 
-    expect refused.status() == 400 and refused.text_at("error") == "no_guide"
-    expect gus.get("/seasons/2027").int_at("permits.1.charged") == 1
+    expect refusal(refused) == "400 no_guide"
+    expect counts(gus, "park").charged == 1
   })
 }
 
@@ -78,7 +81,7 @@ test "a route's other flaws are reported before a landing with no guide" {
 
     for (flaw, route) in flawed {
       for refused in [gus.post("/trips", route), gus.put(trip, route)] {
-        expect refused.status() == 400 and refused.text_at("error") == flaw
+        expect refusal(refused) == "400 {flaw}"
       }
     }
   })
@@ -93,7 +96,7 @@ test "a log or an emergency may have clients ashore with no guide" {
 
     report = emergency("park", 2, ["ann"], guides: [])
     expect gus.post("{trip}/emergencies", report).status() == 201
-    expect gus.get("/seasons/2027").int_at("permits.1.landed") == 2
+    expect counts(gus, "park").landed == 2
   })
 }
 
@@ -119,7 +122,7 @@ fn main_with_old_trip() -> u8 {
 }
 
 test "a saved route with no guide can be logged, canceled, or rerouted to have one" {
-  scenarios.run(main_with_old_trip, settings: scenes.owner_settings, () => {
+  scenarios.run(main_with_old_trip, settings: owner_settings, () => {
     (_, gus) = open_for_business(allotment: 9)
     kill()
     start(["OLD_TRIP=yes"])
@@ -138,7 +141,7 @@ test "a saved route with no guide can be logged, canceled, or rerouted to have o
 }
 
 test "a saved route with no guide can lose a client, but gets no open seat" {
-  scenarios.run(main_with_old_trip, settings: scenes.owner_settings, () => {
+  scenarios.run(main_with_old_trip, settings: owner_settings, () => {
     (_, gus) = open_for_business(allotment: 9)
     kill()
     start(["OLD_TRIP=yes"])
@@ -146,19 +149,19 @@ test "a saved route with no guide can lose a client, but gets no open seat" {
     expect gus.put("/trips/old/seats", seats(0)).status() == 200
     emptied = gus.delete("/trips/old/clients/ann")
     expect emptied.status() == 200 and emptied.int_at("route.open_seats") == 0
-    expect gus.get("/seasons/2027").int_at("permits.1.charged") == 0
+    expect counts(gus, "park").charged == 0
   })
 }
 
 test "a saved route with no guide isn't reinstated once it's been canceled" {
-  scenarios.run(main_with_old_trip, settings: scenes.owner_settings, () => {
+  scenarios.run(main_with_old_trip, settings: owner_settings, () => {
     (_, gus) = open_for_business(allotment: 9)
     kill()
     start(["OLD_TRIP=yes"])
     expect gus.post("/trips/old/reinstate", "").status() == 200
     canceled = gus.post("/trips/old/cancel", "")
     refused = gus.post("/trips/old/reinstate", "")
-    expect refused.status() == 400 and refused.text_at("error") == "no_guide"
+    expect refusal(refused) == "400 no_guide"
     expect gus.get("/trips/old").body == canceled.body
   })
 }
@@ -246,7 +249,7 @@ test "a booking or a reroute holds open seats, until it's logged or canceled" {
     expect ended.int_at("route.open_seats") == 2
     if is_logged { expect not ended.json_at("log").contains("open_seats") }
     expect gus.get("/trips").int_at("items.0.open_seats") == 0
-    expect gus.get("/seasons/2027").int_at("permits.1.charged") == if is_logged { 1 } else { 0 }
+    expect counts(gus, "park").charged == if is_logged { 1 } else { 0 }
   })
 }
 
@@ -278,7 +281,7 @@ test "a booking that's sent twice is one trip, so its log gives back the days th
     again = gus.post("/trips", booking)
 
     expect gus.put("{trip}/log", log_of([lunch("park", 1)])).status() == 200
-    expect gus.get("/seasons/2027").int_at("permits.1.charged") == 2
+    expect counts(gus, "park").charged == 2
     expect path_of_repeated(again) == trip
   })
 }
@@ -366,8 +369,7 @@ test "whatever fails, a booking that's sent at once and again with no key is one
 
 // Each number is a trip that takes one day of the park's.
 fn book_day(guide: TestClient, number: Int) -> Reply {
-  guide.with_header("idempotency-key", "key-{number}")
-    .post("/trips", plan(["ann"], [lunch("park", number + 1)]))
+  keyed(guide, "key-{number}").post("/trips", plan(["ann"], [lunch("park", number + 1)]))
 }
 
 test "when guides race for the last two days, exactly two get them" {
