@@ -1,15 +1,59 @@
-// Tests the routes in trips.stet that change who is on a trip.
+// Tests holding and selling open seats, and taking clients off.
 import tasks
-import server/scenarios { Reply, TestClient, kill, start }
-import ../bodies { emergency, log_of, plan, terms }
+import server/scenarios { Reply, TestClient }
+import ../bodies { emergency, log_of, plan, raw_plan, terms }
 import ../itinerary { Landing, Landings }
 import ../samples { camp, gus_with, lunch }
 import ../scenes {
-  charged_and_held, hire, open_for_business, path_of, path_of_repeated, refusal, sell, set_seats,
-  take_off, with_server,
+  charged_and_held, counts, hire, open_for_business, path_of, path_of_repeated, refusal, sell,
+  set_seats, take_off, with_server,
 }
 
 with scenarios
+
+test "a booking or a reroute holds open seats, until it's logged or canceled" {
+  with_server(() => {
+    (_, gus) = open_for_business(allotment: 9)
+    trip = path_of(gus.post("/trips", plan(["ann"], [lunch("park", 1)], open_seats: 1)))
+    expect gus.put(trip, plan(["ann"], [lunch("park", 1)])).int_at("route.open_seats") == 0
+    expect gus.put(trip, plan(["ann"], [lunch("park", 1)], open_seats: 2))
+        .int_at("route.open_seats")
+      == 2
+    expect gus.get("/trips").int_at("items.0.open_seats") == 2
+
+    is_logged = each(true, false)
+    ended = if is_logged {
+      gus.put("{trip}/log", log_of([lunch("park", 1)]))
+    } else {
+      gus.post("{trip}/cancel", "")
+    }
+
+    expect ended.int_at("route.open_seats") == 2
+    if is_logged { expect not ended.json_at("log").contains("open_seats") }
+    expect gus.get("/trips").int_at("items.0.open_seats") == 0
+    expect counts(gus, "park").charged == if is_logged { 1 } else { 0 }
+  })
+}
+
+test "open seats are a whole number within a trip's size, and only a route has them" {
+  with_server(() => {
+    (_, gus) = open_for_business(allotment: 9)
+    trip = path_of(gus.post("/trips", plan([], [], open_seats: 100)))
+    for route in [
+      plan([], [], open_seats: -1),
+      plan([], [], open_seats: 101),
+      raw_plan([], "[]", open_seats: "1.5"),
+      plan(["ann"], [], open_seats: 100),
+      plan([], List.filled(200, lunch("park", 1)), open_seats: 25),
+    ] {
+      expect gus.post("/trips", route).status() == 400 and gus.put(trip, route).status() == 400
+    }
+
+    expect gus.put("{trip}/log", `{"landings":[],"open_seats":1}`).status() == 400
+    report = `{"date":"2027-07-01","open_seats":1,"party":{"guides":["gus"],"clients":[]}}`
+    expect gus.post("{trip}/emergencies", report).status() == 400
+  })
+}
 
 test "a seat's days become its client's, on just the dates that each permit charges" {
   with_server(() => {
@@ -170,93 +214,6 @@ test "only its own guides change who is on a trip, and only while it's booked" {
     }
 
     expect change_seats(gus, trip).all(reply => refusal(reply) == "409 {ended.text_at("status")}")
-  })
-}
-
-test "a booking repeats a trip as it stands, or as it was last booked or rerouted" {
-  with_server(() => {
-    (_, gus) = open_for_business(allotment: 9)
-    trip = path_of(gus.post("/trips", plan([], [], open_seats: 3)))
-    expect sell(gus, trip, "ann").status() == 200
-    expect take_off(gus, trip, "ann").status() == 200
-    expect gus.put(trip, plan([], [], open_seats: 2)).status() == 200
-    for person in ["ann", "bo"] { expect sell(gus, trip, person).status() == 200 }
-
-    if each(true, false) { expect gus.put("{trip}/log", log_of([])).status() == 200 }
-    kill()
-    start([])
-    expect path_of_repeated(gus.post("/trips", plan([], [], open_seats: 2))) == trip
-    expect path_of_repeated(gus.post("/trips", plan(["ann", "bo"], [], open_seats: 0))) == trip
-    for earlier in [
-      plan([], [], open_seats: 3),
-      plan(["ann"], [], open_seats: 2),
-      plan(["ann"], [], open_seats: 1),
-    ] {
-      expect gus.post("/trips", earlier).status() == 201
-    }
-  })
-}
-
-test "a reroute can't leave out those who have joined, though it may leave out anyone else" {
-  with_server(() => {
-    (_, gus) = open_for_business(allotment: 9)
-    trip = path_of(gus.post("/trips", plan(["ann"], [], open_seats: 2)))
-    expect take_off(gus, trip, "ann").status() == 200
-    for person in ["cy", "ann", "bo"] { expect sell(gus, trip, person).status() == 200 }
-
-    expect gus.put(trip, plan([], [], open_seats: 3)).json_at("people") == `["cy","bo"]`
-    as_a_guide = plan(["cy"], [], open_seats: 0, guides: ["gus", "bo"])
-    expect gus.put(trip, as_a_guide).json_at("people") == `["bo"]`
-
-    // Ann was a client when it was booked.
-    expect gus.put(trip, plan(["bo", "cy"], [], open_seats: 0)).status() == 200
-  })
-}
-
-test "seat_sold comes after a reroute's other refusals but before does_not_fit, and no log gets it" {
-  with_server(() => {
-    (owner, gus) = open_for_business(allotment: 9)
-    stale = plan([], [lunch("park", 1)], open_seats: 1)
-    trip = path_of(gus.post("/trips", stale))
-    expect sell(gus, trip, "ann").status() == 200
-
-    unguided = plan([], [Landing { ..lunch("park", 1), left_before: ["gus"] }], open_seats: 1)
-    expect refusal(gus.put(trip, unguided)) == "400 no_guide"
-    expect refusal(gus.put(trip, plan(["bo", "bo"], [], open_seats: 0))) == "400 listed_twice"
-    expect refusal(hire(owner, "hal").put(trip, stale)) == "403 not_your_trip"
-    expect refusal(gus.put(trip, plan(["zed"], [], open_seats: 0))) == "409 seat_sold"
-
-    ended = if each(true, false) {
-      gus.put("{trip}/log", log_of([], gus_with([])))
-    } else {
-      gus.post("{trip}/cancel", "")
-    }
-
-    expect refusal(gus.put(trip, stale)) == "409 {ended.text_at("status")}"
-  })
-}
-
-test "when a sale and a reroute race, the buyer keeps the seat whichever is first" {
-  with_server(() => {
-    (_, gus) = open_for_business(allotment: 9)
-    trip = path_of(gus.post("/trips", plan([], [lunch("park", 1)], open_seats: 1)))
-    replies = simulate(only: [], () => tasks.map_index(2, i => {
-      if i == 0 {
-        sell(gus, trip, "ann")
-      } else {
-        gus.put(trip, plan([], [lunch("park", 2)], open_seats: 1))
-      }
-    }))
-
-    expect replies[0].status() == 200
-    saved = gus.get(trip)
-    expect saved.json_at("route.party.clients") == `["ann"]`
-      and charged_and_held(gus, "park") == (1, 0)
-    if saved.text_at("route.landings.0.date") == "2027-07-02" {
-      expect replies[1].status() == 200
-    } else {
-      expect refusal(replies[1]) == "409 seat_sold"
-    }
   })
 }
 

@@ -1,0 +1,40 @@
+// Tests logging what a trip really did, and correcting that.
+import server/scenarios
+import ../bodies { log_of, plan }
+import ../itinerary { Landing }
+import ../samples { camp, gus_with, lunch }
+import ../scenes { open_for_business, path_of, with_server }
+
+with scenarios
+
+test "a log gives back the days that weather or an early departure left unused" {
+  with_server(() => {
+    (_, gus) = open_for_business(allotment: 6)
+    route = plan(["ann", "bo"], [lunch("park", 1), lunch("park", 2), lunch("park", 3)])
+    trip = path_of(gus.post("/trips", route))
+
+    without_bo = Landing { ..lunch("park", 2), left_before: ["bo"] }
+    logged = gus.put("{trip}/log", log_of([lunch("park", 1), without_bo]))
+    expect logged.text_at("status") == "logged" and logged.int_at("log.landings.size") == 2
+    expect logged.int_at("route.landings.size") == 3
+    expect gus.post("/trips", plan(["ann", "bo", "cy"], [lunch("park", 9)])).status() == 201
+
+    // Those days are gone now, so a correction can't have them back.
+    corrected = gus.put("{trip}/log", log_of([lunch("park", 1), lunch("park", 2)]))
+    expect corrected.status() == 409 and corrected.int_at("problems.0.charged") == 7
+    expect gus.put(trip, route).text_at("error") == "logged"
+    expect gus.post("{trip}/cancel", "").text_at("error") == "logged"
+  })
+}
+
+test "a log may have another party, and land where the route didn't" {
+  with_server(() => {
+    (_, gus) = open_for_business(allotment: 2)
+    trip = path_of(gus.post("/trips", plan(["ann"], [lunch("park", 1)])))
+    with_stranger = log_of([camp("forest", 1)], gus_with(["bo", "zed"]))
+    expect gus.put("{trip}/log", with_stranger).text_at("problems.0.person") == "zed"
+    log = log_of([camp("forest", 1)], gus_with(["bo", "cy"]))
+    expect gus.put("{trip}/log", log).status() == 200
+    expect gus.post("/trips", plan(["ann"], [camp("forest", 1)])).int_at("problems.0.charged") == 3
+  })
+}
