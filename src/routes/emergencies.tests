@@ -55,6 +55,18 @@ test "someone who's named twice in an emergency doesn't make its group too large
   })
 }
 
+test "an emergency that's sent twice with no key is recorded twice, and its day is charged once" {
+  with_server(() => {
+    (owner, _) = open_for_business(allotment: 10)
+    trip = path_of(owner.post("/trips", plan(["cy"], [lunch("park", 3)])))
+    first = owner.post("{trip}/emergencies", emergency("park", 4, ["cy"]))
+    second = owner.post("{trip}/emergencies", emergency("park", 4, ["cy"]))
+    expect first.status() == 201 and second.status() == 201
+    expect first.text_at("emergency.id") != second.text_at("emergency.id")
+    expect counts(owner, "park").charged == 2
+  })
+}
+
 test "an emergency on land with no permit yet is charged once the permit is entered" {
   with_server(() => {
     (owner, gus) = open_for_business(allotment: 9)

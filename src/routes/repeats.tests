@@ -1,11 +1,12 @@
 // Tests that a booking that's sent again is refused as `already_booked`.
 import tasks
 import server/scenarios { kill, start }
-import ../bodies { log_of, plan, terms }
+import ../bodies { log_of, plan, raw_plan, terms }
 import ../itinerary { Landing, Landings }
 import ../samples { camp, lunch }
 import ../scenes {
-  cancel, counts, open_for_business, path_of, path_of_repeated, sell, take_off, with_server,
+  cancel, counts, keyed, open_for_business, path_of, path_of_repeated, projection_of, sell,
+  set_park_rule, take_off, with_server,
 }
 
 with scenarios
@@ -20,6 +21,55 @@ test "a booking that's sent twice is one trip, so its log gives back the days th
     expect gus.put("{trip}/log", log_of([lunch("park", 1)])).status() == 200
     expect counts(gus, "park").charged == 2
     expect path_of_repeated(again) == trip
+  })
+}
+
+test "a repeat is known after a restart and after the log, and adds nothing to the season" {
+  with_server(() => {
+    (owner, _) = open_for_business(allotment: 10, max_group: 3)
+    set_park_rule(owner, `{"keep_percent":70}`)
+    landings: Landings = List.filled_by(4, i => lunch("park", i + 1))
+    bare_landings = landings.map(landing => "\{\"date\":\"{landing.date}\",\"permit\":\"park\"}")
+    booking = raw_plan(["ann", "bo"], "[{bare_landings.join(",")}]")
+
+    trip = path_of(owner.post("/trips", booking))
+    expect counts(owner, "park").charged == 8
+    expect path_of_repeated(owner.post("/trips", booking)) == trip
+    expect path_of_repeated(owner.post("/trips", plan(["ann", "bo"], landings))) == trip
+    kill()
+    start([])
+    expect path_of_repeated(owner.post("/trips", booking)) == trip
+    expect owner.get("/trips").int_at("items.size") == 1
+
+    expect owner.put("{trip}/log", log_of([lunch("park", 1)])).status() == 200
+    expect counts(owner, "park").charged == 2
+    expect projection_of(owner, "park").later[0].projected == 2
+    expect path_of_repeated(owner.post("/trips", booking)) == trip
+  })
+}
+
+test "a second outing on one day needs another name, and a canceled one can be booked again" {
+  with_server(() => {
+    (owner, _) = open_for_business(allotment: 10)
+    morning = plan(["ann"], [lunch("park", 1)], name: "Morning")
+    first = path_of(owner.post("/trips", morning))
+    expect owner.post("/trips", plan(["ann"], [lunch("park", 1)], name: "Afternoon")).status()
+      == 201
+    expect counts(owner, "park").charged == 1
+
+    cancel(owner, first)
+    expect path_of(owner.post("/trips", morning)) != first
+    expect counts(owner, "park").charged == 1
+  })
+}
+
+test "a repeat under the booking's own key gets its first reply" {
+  with_server(() => {
+    (owner, _) = open_for_business(allotment: 10)
+    (sender, booking) = (keyed(owner, "dawn"), plan(["cy"], [lunch("park", 3)]))
+    trip = path_of(sender.post("/trips", booking))
+    expect path_of(sender.post("/trips", booking)) == trip
+    expect counts(owner, "park").charged == 1
   })
 }
 
@@ -108,6 +158,19 @@ test "a booking repeats a trip as it stands, or as it was last booked or reroute
     ] {
       expect gus.post("/trips", earlier).status() == 201
     }
+  })
+}
+
+test "of twenty bookings that are the same and arrive at once, just one is accepted" {
+  with_server(() => {
+    (owner, _) = open_for_business(allotment: 10)
+    booking = plan(["bo"], [lunch("park", 2)])
+    replies = tasks.map_index(20, _ => owner.post("/trips", booking))
+    accepted = replies.filter(reply => reply.status() == 201)
+    expect accepted.size == 1
+    expect replies.filter(reply => reply.status() != 201).map(reply => path_of_repeated(reply))
+      == List.filled(19, path_of(accepted[0]))
+    expect counts(owner, "park").charged == 1
   })
 }
 

@@ -8,8 +8,8 @@ import ../itinerary { Itinerary, Landing, Landings, People }
 import ../main
 import ../samples { gus_with, lunch }
 import ../scenes {
-  counts, open_for_business, owner_settings, path_of, refusal, reinstate, set_seats, take_off,
-  with_server,
+  counts, open_for_business, owner_settings, path_of, refusal, register, reinstate, set_seats,
+  take_off, with_server,
 }
 import ../state { database }
 import ../trips { Author, Trip }
@@ -25,6 +25,37 @@ test "a route on which clients land with no guide is refused" {
 
     expect refusal(refused) == "400 no_guide"
     expect counts(gus, "park").charged == 1
+  })
+}
+
+test "a landing with no guide is refused though its group fits, and charges nothing" {
+  with_server(() => {
+    (owner, _) = open_for_business(allotment: 10, max_group: 3)
+    alone = Landing { ..lunch("tribal", 1), left_before: ["gus"] }
+    expect refusal(owner.post("/trips", plan(["ann", "bo", "cy"], [alone]))) == "400 no_guide"
+    expect counts(owner, "tribal").charged == 0
+  })
+}
+
+test "one of two guides may leave a route, but both may leave only a log" {
+  with_server(() => {
+    (owner, _) = open_for_business(allotment: 10, max_group: 3)
+    register(owner, "hal")
+    var landings: Landings = [
+      lunch("tribal", 1),
+      Landing { ..lunch("tribal", 2), left_before: ["gus"] },
+    ]
+    booked = owner.post("/trips", plan(["ann"], landings, guides: ["gus", "hal"]))
+    trip = path_of(booked)
+    expect counts(owner, "tribal").charged == 5
+
+    landings.push(Landing { ..lunch("tribal", 3), left_before: ["hal"] })
+    rerouted = owner.put(trip, plan(["ann"], landings, guides: ["gus", "hal"]))
+    expect refusal(rerouted) == "400 no_guide"
+    expect owner.get(trip).body == booked.body and counts(owner, "tribal").charged == 5
+
+    expect owner.put("{trip}/log", log_of(landings)).status() == 200
+    expect counts(owner, "tribal").charged == 6 and counts(owner, "tribal").landed == 6
   })
 }
 
