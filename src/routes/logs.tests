@@ -3,7 +3,7 @@ import server/scenarios
 import ../bodies { log_of, plan }
 import ../itinerary { Landing }
 import ../samples { camp, gus_with, lunch }
-import ../scenes { open_for_business, path_of, with_server }
+import ../scenes { charged_and_held, open_for_business, path_of, refusal, register, with_server }
 
 with scenarios
 
@@ -36,5 +36,26 @@ test "a log may have another party, and land where the route didn't" {
     log = log_of([camp("forest", 1)], gus_with(["bo", "cy"]))
     expect gus.put("{trip}/log", log).status() == 200
     expect gus.post("/trips", plan(["ann"], [camp("forest", 1)])).int_at("problems.0.charged") == 3
+  })
+}
+
+test "a correction that leaves out its party keeps the people who went" {
+  with_server(() => {
+    (owner, _) = open_for_business(allotment: 20)
+    register(owner, "di")
+    landing = lunch("park", 5)
+    trip = path_of(owner.post("/trips", plan(["ann", "cy"], [landing])))
+    expect owner.put("{trip}/log", log_of([landing], gus_with(["di"]))).status() == 200
+
+    corrected = owner.put("{trip}/log", log_of([Landing { ..landing, place: "Shell Beach" }]))
+    expect corrected.status() == 200 and corrected.text_at("log.landings.0.place") == "Shell Beach"
+    expect charged_and_held(owner, "park") == (1, 0)
+    days = owner.get("/permits/park/seasons/2027/days")
+    expect days.int_at("items.size") == 1 and days.text_at("items.0.person") == "di"
+
+    ann_left = log_of([Landing { ..landing, left_before: ["ann"] }])
+    expect refusal(owner.put("{trip}/log", ann_left)) == "400 leaver_not_in_party"
+    expect owner.put("{trip}/log", log_of([landing], gus_with(["ann", "cy"]))).status() == 200
+    expect charged_and_held(owner, "park") == (2, 0)
   })
 }

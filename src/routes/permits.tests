@@ -1,7 +1,9 @@
-import server/scenarios { anonymous, kill, start }
-import ../bodies { permit, terms }
-import ../samples { any_landing, camps_only }
-import ../scenes { log_in_owner, with_server }
+import server/scenarios { TestClient, anonymous, kill, start }
+import ../bodies { log_of, permit, plan, terms }
+import ../samples { any_landing, camps_only, lunch }
+import ../scenes {
+  log_in_owner, open_for_business, path_of, projection_of, set_park_rule, with_server,
+}
 
 with scenarios
 
@@ -37,5 +39,26 @@ test "a permit has terms for each season" {
     listed = owner.get("/permits")
     expect listed.int_at("permits.size") == 2 and listed.text_at("permits.1.id") == "park-2"
     expect listed.text_at("permits.0.method.counts") == "any_landing"
+  })
+}
+
+fn park_days_in_2028(owner: TestClient) -> Int { projection_of(owner, "park").later[0].projected }
+
+test "a permit keeps its underuse rule when that's left out or null" {
+  with_server(() => {
+    (owner, _) = open_for_business(allotment: 20)
+    set_park_rule(owner, `{"keep_percent":70}`)
+    trip = path_of(owner.post("/trips", plan(["ann", "cy"], [lunch("park", 5)])))
+    expect owner.put("{trip}/log", log_of([lunch("park", 5)])).status() == 200
+    expect park_days_in_2028(owner) == 2
+
+    for (manager, underuse) in [("State Parks", ""), ("Coast Parks", "null")] {
+      renamed = owner.put("/permits/park", permit(any_landing, manager, underuse))
+      expect renamed.status() == 200 and renamed.text_at("manager") == manager
+      expect park_days_in_2028(owner) == 2 and renamed.int_at("underuse.keep_percent") == 70
+    }
+
+    set_park_rule(owner, `{"keep_percent":0}`)
+    expect park_days_in_2028(owner) == 20
   })
 }

@@ -1,14 +1,57 @@
 // Tests that a reroute never undoes the sale of a seat.
 import tasks
-import server/scenarios
+import server/scenarios { Reply, kill, start }
 import ../bodies { log_of, plan }
-import ../itinerary { Landing }
+import ../itinerary { Landing, People }
 import ../samples { gus_with, lunch }
 import ../scenes {
-  charged_and_held, hire, open_for_business, path_of, refusal, sell, take_off, with_server,
+  cancel, charged_and_held, hire, open_for_business, path_of, refusal, reinstate, sell, take_off,
+  with_server,
 }
 
 with scenarios
+
+fn day_trip(day: Int, take clients: People, open_seats: Int) -> Text {
+  plan(clients, [lunch("park", day)], open_seats: open_seats)
+}
+
+fn expect_bos_seat_sold(reply: Reply) {
+  expect refusal(reply) == "409 seat_sold" and reply.json_at("people") == `["bo"]`
+}
+
+test "a reroute without a buyer changes nothing, until one that has him has been accepted" {
+  with_server(() => {
+    (owner, _) = open_for_business(allotment: 20, max_group: 6)
+    trip = path_of(owner.post("/trips", day_trip(1, ["ann"], open_seats: 2)))
+    sold = sell(owner, trip, "bo")
+    expect sold.status() == 200
+    for open_seats in [2, 9] {
+      expect_bos_seat_sold(owner.put(trip, day_trip(2, ["ann"], open_seats)))
+    }
+
+    saved = owner.get(trip)
+    expect saved.body == sold.body and saved.text_at("route.landings.0.date") == "2027-07-01"
+    expect saved.json_at("route.party.clients") == `["ann","bo"]`
+    expect saved.int_at("route.open_seats") == 1 and charged_and_held(owner, "park") == (3, 1)
+
+    // Neither reinstating nor a restart forgets the sale.
+    cancel(owner, trip)
+    expect reinstate(owner, trip).status() == 200
+    kill()
+    start([])
+    expect_bos_seat_sold(owner.put(trip, day_trip(2, ["ann"], open_seats: 2)))
+
+    // Bo is then on the route as it was last rerouted, and Cy has been taken off.
+    expect owner.put(trip, day_trip(2, ["bo", "ann"], open_seats: 1)).status() == 200
+    expect sell(owner, trip, "cy").status() == 200
+    expect take_off(owner, trip, "cy").status() == 200
+    expect owner.put(trip, day_trip(2, ["ann"], open_seats: 2)).status() == 200
+    expect charged_and_held(owner, "park") == (3, 2)
+
+    cancel(owner, trip)
+    expect charged_and_held(owner, "park") == (0, 0)
+  })
+}
 
 test "a reroute can't leave out those who have joined, though it may leave out anyone else" {
   with_server(() => {
