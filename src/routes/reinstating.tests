@@ -1,13 +1,13 @@
-// Tests the route in trips.stet that puts a canceled trip back on.
+// Tests putting a canceled trip back on.
 import json { Json }
 import tasks
-import server/scenarios { Reply, TestClient, kill, start }
+import server/scenarios { Reply, TestClient, anonymous, kill, start }
 import ../bodies { emergency, log_of, plan, terms }
 import ../itinerary { Landing, Landings }
 import ../samples { camp, lunch }
 import ../scenes {
-  cancel, counts, hire, open_for_business, path_of, path_of_repeated, refusal, reinstate, sell,
-  take_off, with_server,
+  Counts, cancel, charged_and_held, counts, hire, open_for_business, path_of, path_of_repeated,
+  refusal, reinstate, sell, take_off, with_server,
 }
 
 with scenarios
@@ -49,6 +49,92 @@ fn refused(client: TestClient, trip: Text, expected: Str) -> Reply {
   expect refusal(reply) == expected
   expect records(client, trip) == before
   reply
+}
+
+// The counts on the park, which charges only clients, and on the tribal land, which charges guides.
+fn park_and_tribal(client: TestClient) -> (Counts, Counts) {
+  (counts(client, "park"), counts(client, "tribal"))
+}
+
+const nothing = Counts { charged: 0, held: 0, landed: 0 }
+
+const when_booked =
+  (Counts { charged: 3, held: 1, landed: 0 }, Counts { charged: 4, held: 1, landed: 0 })
+
+fn two_landings() -> Landings { [lunch("park", 1), lunch("tribal", 2)] }
+
+// Books a trip for Ann, sells Bo one of its two open seats, and cancels it.
+fn canceled_trip(owner: TestClient) -> Text {
+  trip = path_of(owner.post("/trips", plan(["ann"], two_landings(), open_seats: 2)))
+  expect sell(owner, trip, "bo").status() == 200
+  cancel(owner, trip)
+  expect park_and_tribal(owner) == (nothing, nothing)
+  trip
+}
+
+test "a reinstated trip has its clients and its open seat back, and asking again changes nothing" {
+  with_server(() => {
+    (owner, _) = open_for_business(allotment: 20, max_group: 6)
+    trip = canceled_trip(owner)
+    back = reinstate(owner, trip)
+    expect back.status() == 200 and "/trips/{back.text_at("id")}" == trip
+    expect back.text_at("status") == "booked" and back.int_at("route.open_seats") == 1
+    expect back.json_at("route.party.clients") == `["ann","bo"]`
+    expect park_and_tribal(owner) == when_booked
+    listed = owner.get("/trips")
+    expect listed.int_at("items.size") == 1 and listed.int_at("items.0.open_seats") == 1
+
+    again = reinstate(owner, trip)
+    expect again.status() == 200 and again.body == back.body
+    expect park_and_tribal(owner) == when_booked
+    expect reinstate(owner, "/trips/unknown").status() == 404
+  })
+}
+
+test "a canceled trip takes nothing until its guide reinstates it, and keeps its submitter" {
+  with_server(() => {
+    (owner, gus) = open_for_business(allotment: 20, max_group: 6)
+    trip = canceled_trip(owner)
+    expect refusal(reinstate(hire(owner, "hal"), trip)) == "403 not_your_trip"
+    expect reinstate(anonymous(), trip).status() == 401
+    expect refusal(sell(owner, trip, "cy")) == "409 canceled"
+    expect park_and_tribal(owner) == (nothing, nothing)
+
+    back = reinstate(gus, trip)
+    expect back.status() == 200 and back.text_at("submitted_by") == "olga"
+    expect park_and_tribal(owner) == when_booked
+  })
+}
+
+fn expect_back_with_emergency(owner: TestClient, trip: Text, id: Text) {
+  expect counts(owner, "park") == Counts { charged: 4, held: 1, landed: 1 }
+  expect counts(owner, "tribal") == Counts { charged: 4, held: 1, landed: 0 }
+  listed = owner.get("{trip}/emergencies")
+  expect listed.int_at("items.size") == 1 and listed.text_at("items.0.id") == id
+}
+
+test "a reinstated trip keeps an emergency from while it was canceled, and can be sold and logged" {
+  with_server(() => {
+    (owner, _) = open_for_business(allotment: 20, max_group: 6)
+    trip = canceled_trip(owner)
+    id = owner.post("{trip}/emergencies", emergency("park", 3, ["cy"])).text_at("emergency.id")
+    expect counts(owner, "park").charged == 1 and counts(owner, "tribal").charged == 0
+    expect reinstate(owner, trip).status() == 200
+    expect_back_with_emergency(owner, trip, id)
+    kill()
+    start([])
+    expect_back_with_emergency(owner, trip, id)
+
+    sold = sell(owner, trip, "cy")
+    expect sold.status() == 200 and sold.int_at("route.open_seats") == 0
+    expect charged_and_held(owner, "park") == (4, 0) and charged_and_held(owner, "tribal") == (4, 0)
+
+    expect owner.put("{trip}/log", log_of(two_landings())).status() == 200
+    all_landed = Counts { charged: 4, held: 0, landed: 4 }
+    expect park_and_tribal(owner) == (all_landed, all_landed)
+    expect refusal(reinstate(owner, trip)) == "409 logged"
+    expect owner.get(trip).text_at("status") == "logged"
+  })
 }
 
 test "a trip comes back just as it was, however often it's canceled and reinstated" {
