@@ -8,8 +8,8 @@ import server/scenarios { Reply, TestClient, power_loss, start, wait }
 import ./bodies { emergency, person, plan }
 import ./main
 import ./scenes {
-  cancel, hire, keyed, log_in, log_in_owner, open_for_business, owner_settings, path_of, refusal,
-  reinstate,
+  cancel, counts, hire, keyed, log_in, log_in_owner, open_for_business, owner_settings, path_of,
+  refusal, reinstate,
 }
 
 with scenarios
@@ -165,6 +165,16 @@ test "an emergency's key has to be well formed, and not one that another write h
     expect report(keyed(gus, "booking"), trip, 1).text_at("error") == "key_reused"
     expect report(keyed(gus, " "), trip, 1).text_at("error") == "odd_key"
     expect gus.get("/emergencies").int_at("items.size") == 0
+  })
+}
+
+test "an emergency that's sent to no trip doesn't use up its key, even with no keys left" {
+  with_key_limit(each(1, 9), () => {
+    (_, gus) = open_for_business(allotment: 20)
+    trip = path_of(keyed(gus, "booking").post("/trips", plan([], [])))
+    expect report(keyed(gus, "storm"), "/trips/unknown", 7).status() == 404
+    expect report(keyed(gus, "storm"), trip, 7).status() == 201
+    expect counts(gus, "park").charged == 1
   })
 }
 

@@ -90,6 +90,32 @@ test "the owner voids a mistake, which frees its days but stays on record" {
   })
 }
 
+test "a trip's own emergencies are listed newest first, and voiding one twice frees its day once" {
+  with_server(() => {
+    (owner, gus) = open_for_business(allotment: 20, max_group: 6)
+    islands = path_of(owner.post("/trips", plan(["ann"], [lunch("park", 2)])))
+    caves = path_of(owner.post("/trips", plan(["cy"], [lunch("park", 5)])))
+    cancel(owner, caves)
+    for (trip, day) in [(islands, 3), (caves, 4), (islands, 6)] {
+      expect gus.post("{trip}/emergencies", emergency("park", day, ["ann"])).status() == 201
+    }
+
+    expect counts(gus, "park").charged == 4
+    first = gus.get("{islands}/emergencies?limit=1")
+    expect first.int_at("items.size") == 1 and first.text_at("items.0.date") == "2027-07-06"
+    last = gus.get("{islands}/emergencies?limit=1&from={first.text_at("next")}")
+    expect last.text_at("items.0.date") == "2027-07-03" and last.json_at("next") == "null"
+
+    voiding = "/emergencies/{last.text_at("items.0.id")}/void"
+    (once, twice) = (owner.post(voiding, ""), owner.post(voiding, ""))
+    expect once.status() == 200 and twice.status() == 200 and once.body == twice.body
+    expect counts(gus, "park").charged == 3
+
+    expect owner.post("/emergencies/unknown/void", "").status() == 404
+    expect gus.get("/trips/unknown/emergencies").status() == 404
+  })
+}
+
 test "a trip that doesn't fit can't be booked on an emergency's days" {
   with_server(() => {
     (owner, gus) = open_for_business(allotment: 2)

@@ -1,9 +1,12 @@
 // Tests logging what a trip really did, and correcting that.
 import server/scenarios
 import ../bodies { log_of, plan }
-import ../itinerary { Landing }
+import ../itinerary { Landing, Party }
 import ../samples { camp, gus_with, lunch }
-import ../scenes { charged_and_held, open_for_business, path_of, refusal, register, with_server }
+import ../scenes {
+  cancel, charged_and_held, counts, hire, open_for_business, path_of, refusal, register,
+  with_server,
+}
 
 with scenarios
 
@@ -57,5 +60,37 @@ test "a correction that leaves out its party keeps the people who went" {
     expect refusal(owner.put("{trip}/log", ann_left)) == "400 leaver_not_in_party"
     expect owner.put("{trip}/log", log_of([landing], gus_with(["ann", "cy"]))).status() == 200
     expect charged_and_held(owner, "park") == (2, 0)
+  })
+}
+
+test "a stand-in who's named only in the log can't correct it, and the list still shows the route" {
+  with_server(() => {
+    (owner, gus) = open_for_business(allotment: 20, max_group: 6)
+    hal = hire(owner, "hal")
+    trip = path_of(owner.post("/trips", plan(["ann", "bo"], [lunch("park", 1)])))
+    log = log_of([lunch("park", 2)], Party { guides: ["hal"], clients: ["ann"] })
+    expect gus.put("{trip}/log", log).status() == 200
+    expect refusal(hal.put("{trip}/log", log)) == "403 not_your_trip"
+
+    listed = gus.get("/trips")
+    expect listed.text_at("items.0.status") == "logged"
+    expect listed.json_at("items.0.guides") == `["gus"]`
+    expect listed.text_at("items.0.first_landing") == "2027-07-01"
+    expect counts(gus, "park").charged == 1
+  })
+}
+
+test "a log's flaws are reported only once its trip is found, is the guide's and isn't canceled" {
+  with_server(() => {
+    (owner, gus) = open_for_business(allotment: 20, max_group: 6)
+    hal = hire(owner, "hal")
+    trip = path_of(owner.post("/trips", plan(["cy"], [lunch("park", 5)], guides: ["hal"])))
+    ann_twice = log_of([lunch("park", 5)], gus_with(["ann", "ann"]))
+    expect refusal(hal.put("{trip}/log", ann_twice)) == "400 listed_twice"
+
+    cancel(hal, trip)
+    expect refusal(gus.put("{trip}/log", ann_twice)) == "403 not_your_trip"
+    expect refusal(hal.put("{trip}/log", ann_twice)) == "409 canceled"
+    expect gus.put("/trips/unknown/log", ann_twice).status() == 404
   })
 }

@@ -77,6 +77,17 @@ test "a trip is changed by its submitter, its guides or the owner, and nobody el
   })
 }
 
+test "a guide who reroutes a trip to another guide can no longer change it" {
+  with_server(() => {
+    (owner, gus) = open_for_business(allotment: 20, max_group: 6)
+    hal = hire(owner, "hal")
+    trip = path_of(owner.post("/trips", plan(["cy"], [lunch("park", 5)])))
+    expect gus.put(trip, plan(["cy"], [lunch("park", 5)], guides: ["hal"])).status() == 200
+    expect refusal(gus.post("{trip}/cancel", "")) == "403 not_your_trip"
+    expect hal.post("{trip}/cancel", "").status() == 200
+  })
+}
+
 // Each number is a trip that takes one day of the park's.
 fn book_day(guide: TestClient, number: Int) -> Reply {
   keyed(guide, "key-{number}").post("/trips", plan(["ann"], [lunch("park", number + 1)]))

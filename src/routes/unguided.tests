@@ -8,8 +8,8 @@ import ../itinerary { Itinerary, Landing, Landings, People }
 import ../main
 import ../samples { gus_with, lunch }
 import ../scenes {
-  counts, open_for_business, owner_settings, path_of, refusal, register, reinstate, set_seats,
-  take_off, with_server,
+  cancel, counts, hire, open_for_business, owner_settings, path_of, refusal, register, reinstate,
+  set_seats, take_off, with_server,
 }
 import ../state { database }
 import ../trips { Author, Trip }
@@ -78,6 +78,17 @@ test "a route's other flaws are reported before a landing with no guide" {
         expect refusal(refused) == "400 {flaw}"
       }
     }
+  })
+}
+
+test "a reroute gets no_guide before its trip is looked at" {
+  with_server(() => {
+    (owner, gus) = open_for_business(allotment: 20, max_group: 6)
+    hal = hire(owner, "hal")
+    trip = path_of(owner.post("/trips", plan(["cy"], [lunch("park", 5)], guides: ["hal"])))
+    cancel(hal, trip)
+    alone = plan(["cy"], [Landing { ..lunch("park", 5), left_before: ["gus"] }])
+    for path in [trip, "/trips/unknown"] { expect refusal(gus.put(path, alone)) == "400 no_guide" }
   })
 }
 
