@@ -1,13 +1,9 @@
 // Books trips until the built server has no memory left for them, and checks that a guide can still
 // record the largest emergencies. A simulation has no real memory limit.
 import exec
-import json { Json }
+import json
 import web
-import ./support/built { Plan, daily_landings, longest_id, party_of, send }
-
-data Trip is Json { id: Text }
-data Usage is Json { charged: Int, landed: Int }
-data Report is Json { permits: List<Usage> }
+import ./support/built { Plan, Report, Row, Usage, daily_landings, longest_id, party_of, send }
 
 const permit: Text = longest_id(0)
 const first_year = 2999
@@ -67,17 +63,15 @@ fn check_other_writes(guide: web.Client, trip: Text) {
 }
 
 fn main() {
-  limit = [exec.EnvVar { name: "STET_MEMORY", value: "128M" }]
-  var server = built.start(limit)
+  var server = built.start_with_little_memory()
   owner = built.log_in("olga")
   built.enter_people(owner)
   built.enter_permit(owner, permit)
-  account = json.object().put("password", built.password).finish()
-  built.put(owner, "/people/{longest_id(0)}/account", account)
+  built.open_account(owner, longest_id(0))
 
   var guide = built.log_in(longest_id(0))
   built.enter_terms(owner, permit, first_year)
-  trip = json.decode<Trip>(book(guide, first_year, landings: 1).1).id
+  trip = json.decode<Row>(book(guide, first_year, landings: 1).1).id
 
   // The short trips take up what the long ones leave.
   book_until_full(owner, guide, 3000, landings: 25)
@@ -101,7 +95,7 @@ fn main() {
   check_other_writes(guide, trip)
 
   _ = exec.stop(server, :kill, 0s)
-  server = built.start(limit)
+  server = built.start_with_little_memory()
   days = 200 * emergency_count
   if guide.get_json<Report>("/seasons/2027").permits != [Usage { charged: days, landed: days }] {
     panic("the emergencies are miscounted")

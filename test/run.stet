@@ -4,13 +4,12 @@ import exec
 import json { Json }
 import unix
 import web
-import ./support/built { Party, Plan, daily_landings, longest_id, party_of, put }
+import ./support/built {
+  Party, Plan, Report, Row, Usage, daily_landings, longest_id, party_of, put,
+}
 
-data Trip is Json { id: Text }
 data Repeat is Json { trip: Text }
 data Sold is Json { people: List<Text> }
-data Usage is Json { charged: Int, landed: Int, held: Int = 0 }
-data Report is Json { permits: List<Usage> }
 data Later is Json { projected: Int }
 data Projection is Json { later: List<Later> }
 data Projections is Json { permits: List<Projection> }
@@ -39,7 +38,7 @@ fn run_trip(api: web.Client, people: Int, landings: Int) {
     landings: daily_landings(longest_id(i), 2027, landings),
   })
 
-  id = api.post_json<Trip>("/trips", json.encode(plans[0])).id
+  id = api.post_json<Row>("/trips", json.encode(plans[0])).id
   put(api, "/trips/{id}", json.encode(plans[1]))
   cancel_and_reinstate(api, id)
   check_repeat(api, plans[1], id)
@@ -66,7 +65,7 @@ fn run_departure(api: web.Client, year: Int, guides: Int, open_seats: Int, landi
     open_seats,
   }
 
-  id = api.post_json<Trip>("/trips", json.encode(plan)).id
+  id = api.post_json<Row>("/trips", json.encode(plan)).id
   put(api, "/trips/{id}/seats", `{"open_seats": 0}`)
   put(api, "/trips/{id}/seats", json.object().put("open_seats", open_seats).finish())
   for i in 100..102 { put(api, "/trips/{id}/clients/{longest_id(i)}", "") }

@@ -8,6 +8,12 @@ import web
 data Login is Json { name: Text, password: Text }
 data Session is Json { token: Text }
 
+// A trip, a person or an emergency, of which only the id is read.
+pub data Row is Json { id: Text }
+
+pub data Usage is Json { charged: Int, landed: Int, held: Int = 0 }
+pub data Report is Json { permits: List<Usage> }
+
 pub data Party is Json { guides: List<Text>, clients: List<Text> }
 pub data Landing is Json { date: time.Date, permit: Text, place: Text }
 pub data Plan is Json { name: Text, party: Party, landings: List<Landing>, open_seats: Int = 0 }
@@ -40,6 +46,10 @@ pub fn start(more_settings: [exec.EnvVar] = []) -> exec.Child {
   server
 }
 
+pub fn start_with_little_memory() -> exec.Child {
+  start([exec.EnvVar { name: "STET_MEMORY", value: "128M" }])
+}
+
 pub fn log_in(name: Text) -> web.Client {
   url = settings.url("URL") else panic("URL isn't set")
   var api = web.Client { site: web.site(url) }
@@ -57,6 +67,10 @@ pub fn put(api: web.Client, path: Url, body: Str) {
     method: "PUT",
     body: :bytes("application/json", copy body.bytes),
   })
+}
+
+pub fn open_account(owner: web.Client, id: Text) {
+  put(owner, "/people/{id}/account", json.object().put("password", password).finish())
 }
 
 // Makes a write under an idempotency key, and returns the status and the body of the reply.
