@@ -21,23 +21,26 @@ data Group is Json { guides: List<Text>, clients: List<Text> }
 data Stop is Json { date: Text, permit: Text, overnight: Bool, left_before: List<Text> }
 data Journey is Json { party: Group, landings: List<Stop>, open_seats: Int = 0 }
 
-// `path` and `name` are empty for an emergency, and `void_path` for a trip.
-data Entry {
+// `as_booked` is the route as it was last booked or rerouted.
+data Trip {
   path: Text = "",
-  name: Text = "",
-  void_path: Text = "",
+  name: Text,
   route: Journey,
   as_booked: Journey,
-  actual: Journey? = none,
-  is_dropped: Bool = false,
+  log: Journey? = none,
+  is_canceled: Bool = false,
 }
+
+// Its journey has just one landing.
+data Emergency { id: Text, journey: Journey, is_void: Bool = false }
 
 data Limit { allotment: Int, max_group: Int }
 data Underuse is Json { keep_percent: Int, headroom_percent: Int, review_seasons: Int }
 data ShownPermit is Json { underuse: Underuse? = none }
 
 data Model {
-  entries: List<Entry> = [],
+  trips: List<Trip> = [],
+  emergencies: List<Emergency> = [],
   limits: Map<(Text, Text), Limit> = Map(),
   rules: Map<Text, Underuse> = Map(),
 }
@@ -79,17 +82,31 @@ fn uses_day(journey: Journey, permit: Text, date: Text, who: Text) -> Bool {
   false
 }
 
-fn Entry.is_open(self) -> Bool { not @is_dropped and @actual is none }
+fn Trip.is_booked(self) -> Bool { not @is_canceled and @log is none }
+
+// A log replaces the route.
+fn Trip.journey(self) -> Journey { @log else @route }
+
+// The journeys that trips are charged for.
+fn Model.trip_journeys(self, only_landed: Bool = false) -> List<Journey> {
+  @trips
+    .filter(trip => not trip.is_canceled and (trip.log is not none or not only_landed))
+    .map(trip => trip.journey())
+}
+
+fn Model.emergency_journeys(self) -> List<Journey> {
+  @emergencies.filter(emergency => not emergency.is_void).map(emergency => emergency.journey)
+}
 
 // Each open seat is a client of its own, who never leaves.
 fn Model.held(self, permit: Text, year: Text) -> Int {
-  @entries.filter(entry => entry.is_open()).sum(entry => {
+  @trips.filter(trip => trip.is_booked()).sum(trip => {
     alone = Journey {
       party: Group { guides: [], clients: ["seat"] },
-      landings: entry.route.landings,
+      landings: trip.route.landings,
     }
 
-    entry.route.open_seats
+    trip.route.open_seats
       * dates.count(date => date.starts_with(year) and uses_day(alone, permit, date, "seat"))
   })
 }
@@ -100,18 +117,13 @@ fn Model.charged(self, permit: Text, year: Text) -> Int {
 
 // The days that named people use.
 fn Model.days(self, permit: Text, year: Text, only_landed: Bool = false) -> Int {
-  live =
-    @entries.filter(entry => not entry.is_dropped and (entry.actual is not none or not only_landed))
+  journeys = @trip_journeys(only_landed) + @emergency_journeys()
   dates.filter(date => date.starts_with(year)).sum(date => {
-    people.count(
-      who => live.any(entry => uses_day(entry.actual else entry.route, permit, date, who))
-    )
+    people.count(who => journeys.any(journey => uses_day(journey, permit, date, who)))
   })
 }
 
-fn Model.without_emergencies(self) -> Model {
-  Model { ..self, entries: @entries.filter(entry => entry.void_path.is_empty()) }
-}
+fn Model.without_emergencies(self) -> Model { Model { ..self, emergencies: [] } }
 
 fn largest_group(journey: Journey, permit: Text, year: Text) -> Int {
   var largest = 0
@@ -127,38 +139,34 @@ fn largest_group(journey: Journey, permit: Text, year: Text) -> Int {
 // Whether a route has a day that's only charged for emergencies so far.
 fn Model.takes_emergency_day(self, route: Journey, permit: Text, year: Text) -> Bool {
   dates.filter(date => date.starts_with(year)).any(date => people.any(who => {
-    holders = @entries.filter(entry => {
-      not entry.is_dropped and uses_day(entry.actual else entry.route, permit, date, who)
-    })
-
     uses_day(route, permit, date, who)
-      and not holders.is_empty()
-      and holders.all(entry => not entry.void_path.is_empty())
+      and @emergency_journeys().any(journey => uses_day(journey, permit, date, who))
+      and not @trip_journeys().any(journey => uses_day(journey, permit, date, who))
   }))
 }
 
-// Saves the entry and returns true if the limits allow it. `at` may be one past the last.
-fn Model.try_trip(edit self, at: Int, entry: Entry) -> Bool {
+// Saves the trip and returns true if the limits allow it. `at` may be one past the last.
+fn Model.try_trip(edit self, at: Int, trip: Trip) -> Bool {
   var next = copy self
-  if at == @entries.size { next.entries.push(entry) } else { next.entries[at] = entry }
+  if at == @trips.size { next.trips.push(trip) } else { next.trips[at] = trip }
 
   for (permit, year), limit in @limits {
     if next.charged(permit, year) > max(limit.allotment, @charged(permit, year)) { return false }
     is_over = next.charged(permit, year) > limit.allotment
-    if is_over and entry.actual is none and @takes_emergency_day(entry.route, permit, year) {
+    if is_over and trip.log is none and @takes_emergency_day(trip.route, permit, year) {
       return false
     }
 
     var max_group = limit.max_group
-    if entry.actual is not none {
-      last_log = @entries[at].actual else entry.route
+    if trip.log is not none {
+      last_log = @trips[at].log else trip.route
       max_group = max(
         max_group,
-        max(largest_group(entry.route, permit, year), largest_group(last_log, permit, year)),
+        max(largest_group(trip.route, permit, year), largest_group(last_log, permit, year)),
       )
     }
 
-    if largest_group(entry.actual else entry.route, permit, year) > max_group { return false }
+    if largest_group(trip.journey(), permit, year) > max_group { return false }
   }
 
   self = next
@@ -224,21 +232,26 @@ fn any_journey(edit rng: Rng, landing_count: Int) -> Journey {
   Journey { party, landings }
 }
 
-// Half are new. The rest are an earlier route or log again, some with one small difference.
+// One of the routes, logs or emergencies on record. There has to be a trip.
+fn earlier_journey(model: Model, edit rng: Rng) -> Journey {
+  at = rng.below(model.trips.size + model.emergencies.size)
+  trip = model.trips.get(at) else return model.emergencies[at - model.trips.size].journey
+  match rng.below(4) {
+    0 => trip.journey()
+    1 => trip.as_booked
+    else => trip.route
+  }
+}
+
+// Half are new. The rest are an earlier one again, some with one small difference.
 fn next_journey(model: Model, edit rng: Rng) -> Journey {
   landing_count = rng.below(5)
-  if model.entries.is_empty() or rng.below(2) == 0 {
+  if model.trips.is_empty() or rng.below(2) == 0 {
     fresh = any_journey(edit rng, landing_count)
     return Journey { ..fresh, open_seats: rng.below(2) * rng.below(4) }
   }
 
-  earlier = model.entries[rng.below(model.entries.size)]
-  var journey = match rng.below(4) {
-    0 => earlier.actual else earlier.route
-    1 => earlier.as_booked
-    else => earlier.route
-  }
-
+  var journey = earlier_journey(model, edit rng)
   match rng.below(8) {
     0 => journey.party.guides.reverse()
     1 => journey.party.clients.reverse()
@@ -279,21 +292,21 @@ fn expect_no_guide(reply: Reply) { expect refusal(reply) == "400 no_guide" }
 fn submit(edit model: Model, owner: TestClient, name: Text, route: Journey) {
   reply = owner.post("/trips", route.plan(name))
   if lacks_guide(route) { return expect_no_guide(reply) }
-  for entry in model.entries {
-    if not entry.is_dropped
-        and entry.name == name
-        and (entry.route == route or entry.as_booked == route) {
-      expect path_of_repeated(reply) == entry.path
+  for trip in model.trips {
+    if not trip.is_canceled
+        and trip.name == name
+        and (trip.route == route or trip.as_booked == route) {
+      expect path_of_repeated(reply) == trip.path
       return
     }
   }
 
   before = copy model
-  fits = model.try_trip(model.entries.size, Entry { name, route, as_booked: route })
+  fits = model.try_trip(model.trips.size, Trip { name, route, as_booked: route })
   expect reply.status() == if fits { 201 } else { 409 }
   expect_trips_alone_fit(before, model)
   if fits {
-    model.entries[model.entries.size - 1].path = "/trips/{reply.text_at("id")}"
+    model.trips[model.trips.size - 1].path = "/trips/{reply.text_at("id")}"
   } else {
     expect reply.text_at("error") == "does_not_fit"
   }
@@ -306,14 +319,13 @@ fn record_emergency(edit model: Model, edit rng: Rng, owner: TestClient, trip: T
   body = json.object().put("date", date).put("permit", permit).put("overnight", overnight)
   reply = owner.post("{trip}/emergencies", body.put("party", journey.party).finish())
   expect reply.status() == 201
-  void_path = "/emergencies/{reply.text_at("emergency.id")}/void"
-  model.entries.push(Entry { void_path, route: journey, as_booked: journey, actual: journey })
+  model.emergencies.push(Emergency { id: reply.text_at("emergency.id"), journey })
 }
 
 fn take_step(edit model: Model, edit rng: Rng, owner: TestClient) {
   (kind, name) = (rng.below(12), pick(edit rng, names))
   journey = next_journey(model, edit rng)
-  if kind is 0 | 1 | 10 | 11 or model.entries.is_empty() {
+  if kind is 0 | 1 | 10 | 11 or model.trips.is_empty() {
     return submit(edit model, owner, name, journey)
   }
 
@@ -322,28 +334,29 @@ fn take_step(edit model: Model, edit rng: Rng, owner: TestClient) {
     return set_limit(edit model, edit rng, owner, permit, year)
   }
 
-  at = rng.below(model.entries.size)
-  entry = copy model.entries[at]
-  if entry.path.is_empty() {
-    expect owner.post(entry.void_path, "").status() == 200
-    model.entries[at].is_dropped = true
+  at = rng.below(model.trips.size + model.emergencies.size)
+  if at >= model.trips.size {
+    edit mistake = model.emergencies[at - model.trips.size]
+    expect owner.post("/emergencies/{mistake.id}/void", "").status() == 200
+    mistake.is_void = true
     return
   }
 
-  is_open = entry.is_open()
+  trip = copy model.trips[at]
+  is_booked = trip.is_booked()
   match kind {
-    3 => record_emergency(edit model, edit rng, owner, entry.path)
+    3 => record_emergency(edit model, edit rng, owner, trip.path)
     4 => {
-      expect owner.post("{entry.path}/cancel", "").status() == if is_open { 200 } else { 409 }
-      if is_open { model.entries[at].is_dropped = true }
+      expect owner.post("{trip.path}/cancel", "").status() == if is_booked { 200 } else { 409 }
+      if is_booked { model.trips[at].is_canceled = true }
     }
     5 | 6 => {
-      reply = owner.put(entry.path, journey.plan(name))
+      reply = owner.put(trip.path, journey.plan(name))
       if lacks_guide(journey) { return expect_no_guide(reply) }
 
-      sold = entry.route.party.clients.filter(who => not entry.as_booked.party.clients.has(who))
+      sold = trip.route.party.clients.filter(who => not trip.as_booked.party.clients.has(who))
       left_out = sold.filter(who => not journey.party.clients.has(who))
-      if is_open and not left_out.is_empty() {
+      if is_booked and not left_out.is_empty() {
         expect refusal(reply) == "409 seat_sold"
         expect json.decode<List<Text>>(reply.json_at("people")) == left_out
         return
@@ -351,7 +364,7 @@ fn take_step(edit model: Model, edit rng: Rng, owner: TestClient) {
 
       before = copy model
       fits =
-        is_open and model.try_trip(at, Entry { ..entry, name, route: journey, as_booked: journey })
+        is_booked and model.try_trip(at, Trip { ..trip, name, route: journey, as_booked: journey })
       expect reply.status() == if fits { 200 } else { 409 }
       expect_trips_alone_fit(before, model)
     }
@@ -360,13 +373,13 @@ fn take_step(edit model: Model, edit rng: Rng, owner: TestClient) {
         return log_without_party(edit model, edit rng, owner, at, journey.landings)
       }
 
-      log = Journey { ..if kind == 7 { entry.route } else { journey }, open_seats: 0 }
-      fits = not entry.is_dropped and model.try_trip(at, Entry { ..entry, actual: log })
-      reply = owner.put("{entry.path}/log", log.body().finish())
+      log = Journey { ..if kind == 7 { trip.route } else { journey }, open_seats: 0 }
+      fits = not trip.is_canceled and model.try_trip(at, Trip { ..trip, log: log })
+      reply = owner.put("{trip.path}/log", log.body().finish())
       expect reply.status() == if fits { 200 } else { 409 }
 
       // Whatever has happened since it was booked, a trip that went to plan can be logged.
-      if kind == 7 and is_open { expect fits }
+      if kind == 7 and is_booked { expect fits }
     }
   }
 }
@@ -379,19 +392,19 @@ fn log_without_party(
   at: Int,
   landings: List<Stop>,
 ) {
-  entry = copy model.entries[at]
+  trip = copy model.trips[at]
   var body = json.object().put("landings", landings)
   no_party: Group? = none
   if rng.below(2) == 0 { body = body.put("party", no_party) }
-  reply = owner.put("{entry.path}/log", body.finish())
+  reply = owner.put("{trip.path}/log", body.finish())
 
-  party = (entry.actual else entry.route).party
+  party = trip.journey().party
   leavers = landings.flat_map(stop => stop.left_before)
-  if entry.is_dropped {
+  if trip.is_canceled {
     expect refusal(reply) == "409 canceled"
   } else if leavers.any(who => not (party.guides + party.clients).has(who)) {
     expect refusal(reply) == "400 leaver_not_in_party"
-  } else if model.try_trip(at, Entry { ..entry, actual: Journey { party, landings } }) {
+  } else if model.try_trip(at, Trip { ..trip, log: Journey { party, landings } }) {
     expect reply.status() == 200 and json.decode<Group>(reply.json_at("log.party")) == party
   } else {
     expect refusal(reply) == "409 does_not_fit"
@@ -399,51 +412,51 @@ fn log_without_party(
 }
 
 fn sell_seat(edit model: Model, owner: TestClient, at: Int, who: Text) {
-  edit entry = model.entries[at]
-  reply = sell(owner, entry.path, who)
-  if entry.route.party.clients.has(who) {
+  edit trip = model.trips[at]
+  reply = sell(owner, trip.path, who)
+  if trip.route.party.clients.has(who) {
     expect reply.status() == 200
-  } else if entry.route.party.guides.has(who) {
+  } else if trip.route.party.guides.has(who) {
     expect refusal(reply) == "400 listed_twice"
-  } else if entry.route.open_seats == 0 {
+  } else if trip.route.open_seats == 0 {
     expect refusal(reply) == "409 trip_full"
   } else {
     expect reply.status() == 200
-    entry.route.party.clients.push(who)
-    entry.route.open_seats -= 1
+    trip.route.party.clients.push(who)
+    trip.route.open_seats -= 1
   }
 }
 
 fn remove_client(edit model: Model, owner: TestClient, at: Int, who: Text) {
-  var entry = model.entries[at]
-  reply = take_off(owner, entry.path, who)
-  is_client = entry.route.party.clients.has(who)
+  var trip = model.trips[at]
+  reply = take_off(owner, trip.path, who)
+  is_client = trip.route.party.clients.has(who)
   expect reply.status() == if is_client { 200 } else { 404 }
   if not is_client { return }
 
-  entry.route.party.clients.retain(client => client != who)
-  for edit stop in entry.route.landings { stop.left_before.retain(leaver => leaver != who) }
+  trip.route.party.clients.retain(client => client != who)
+  for edit stop in trip.route.landings { stop.left_before.retain(leaver => leaver != who) }
 
-  reopened = Journey { ..entry.route, open_seats: entry.route.open_seats + 1 }
-  if not model.try_trip(at, Entry { ..entry, route: reopened }) { model.entries[at] = entry }
+  reopened = Journey { ..trip.route, open_seats: trip.route.open_seats + 1 }
+  if not model.try_trip(at, Trip { ..trip, route: reopened }) { model.trips[at] = trip }
 }
 
 fn change_open_seats(edit model: Model, owner: TestClient, at: Int, open_seats: Int) {
-  var entry = model.entries[at]
-  reply = set_seats(owner, entry.path, open_seats)
-  is_higher = open_seats > entry.route.open_seats
-  entry.route.open_seats = open_seats
+  var trip = model.trips[at]
+  reply = set_seats(owner, trip.path, open_seats)
+  is_higher = open_seats > trip.route.open_seats
+  trip.route.open_seats = open_seats
   if is_higher {
-    expect reply.status() == if model.try_trip(at, entry) { 200 } else { 409 }
+    expect reply.status() == if model.try_trip(at, trip) { 200 } else { 409 }
   } else {
     expect reply.status() == 200
-    model.entries[at] = entry
+    model.trips[at] = trip
   }
 }
 
 // Changes who is on one of the booked trips, if there is one.
 fn change_seats(edit model: Model, edit rng: Rng, owner: TestClient) {
-  booked = List.filled_by(model.entries.size, at => at).filter(at => model.entries[at].is_open())
+  booked = List.filled_by(model.trips.size, at => at).filter(at => model.trips[at].is_booked())
   at = rng.choice(booked) else return
   before = copy model
   match rng.below(3) {
@@ -452,38 +465,38 @@ fn change_seats(edit model: Model, edit rng: Rng, owner: TestClient) {
     else => change_open_seats(edit model, owner, at, rng.below(4))
   }
 
-  entry = model.entries[at]
-  expect json.decode<Journey>(owner.get(entry.path).json_at("route")) == entry.route
+  trip = model.trips[at]
+  expect json.decode<Journey>(owner.get(trip.path).json_at("route")) == trip.route
   expect_trips_alone_fit(before, model)
 }
 
 // Asks for one of the trips to be reinstated. Half the time it's picked from the canceled ones.
 fn reinstate_one(edit model: Model, edit rng: Rng, owner: TestClient) {
   only_canceled = rng.below(2) == 0
-  choices = List.filled_by(model.entries.size, at => at).filter(at => {
-    not model.entries[at].path.is_empty() and (model.entries[at].is_dropped or not only_canceled)
-  })
+  choices = List
+    .filled_by(model.trips.size, at => at)
+    .filter(at => { model.trips[at].is_canceled or not only_canceled })
 
   at = rng.choice(choices) else return
-  entry = copy model.entries[at]
-  reply = reinstate(owner, entry.path)
-  if entry.actual is not none {
+  trip = copy model.trips[at]
+  reply = reinstate(owner, trip.path)
+  if trip.log is not none {
     expect refusal(reply) == "409 logged"
     return
   }
 
-  if entry.is_dropped {
-    for other in model.entries {
-      if not other.is_dropped
-          and other.name == entry.name
-          and [other.route, other.as_booked].any(it => it == entry.route or it == entry.as_booked) {
+  if trip.is_canceled {
+    for other in model.trips {
+      if not other.is_canceled
+          and other.name == trip.name
+          and [other.route, other.as_booked].any(it => it == trip.route or it == trip.as_booked) {
         expect path_of_repeated(reply) == other.path
         return
       }
     }
 
     before = copy model
-    if not model.try_trip(at, Entry { ..entry, is_dropped: false }) {
+    if not model.try_trip(at, Trip { ..trip, is_canceled: false }) {
       expect refusal(reply) == "409 does_not_fit"
       return
     }
@@ -492,7 +505,7 @@ fn reinstate_one(edit model: Model, edit rng: Rng, owner: TestClient) {
   }
 
   expect reply.status() == 200 and reply.text_at("status") == "booked"
-  expect json.decode<Journey>(reply.json_at("route")) == entry.route
+  expect json.decode<Journey>(reply.json_at("route")) == trip.route
 }
 
 // Enters a permit, or sends it again. A rule that's left out or null stays as it was, and one
