@@ -73,7 +73,7 @@ pub fn book(edit state: State, id: Text, trip: Trip) {
   log = trip.log()
 
   // A trip that went as it was accepted can be logged, even if the group size has since been cut.
-  accepted = if log is none { List<Visit>() } else { trip.route.visits() + held_visits(state, id) }
+  accepted = if log is none { List<Visit>() } else { trip.route.visits() + saved_visits(state, id) }
   party = log?.party else trip.route.party
   visits = trip.visits()
   problems = limits.problems(after, state.ledger, party, visits, accepted)
@@ -87,22 +87,23 @@ pub fn book(edit state: State, id: Text, trip: Trip) {
 
 // Returns the state as it would be with this trip saved and charged, whether or not it fits.
 fn with_trip(state: State, id: Text, trip: Trip) -> State {
-  // The trip holds the days that are due for it in place of those it held, and no other's change.
-  claim every holder: Text, day: PersonDay {
-    result.ledger.basis(holder, day)
-      == if holder == id and is_due(state, trip.visits(), day) {
+  // The trip is charged for the days that are now due for it, in place of those it had. Nothing
+  // else's days change.
+  claim every source: Text, day: PersonDay {
+    result.ledger.basis(source, day)
+      == if source == id and is_due(state, trip.visits(), day) {
         some(if trip.status is :logged(_) { Basis.landed } else { Basis.booked })
-      } else if holder == id and is_among(held_visits(state, id), day) {
+      } else if source == id and is_among(saved_visits(state, id), day) {
         none
       } else {
-        state.ledger.basis(holder, day)
+        state.ledger.basis(source, day)
       }
   }
 
   claim every seat: SeatDay {
-    result.ledger.holds(seat)
+    result.ledger.holds_seat(seat)
       == (is_seat_due(state, id, trip.visits(), seat)
-        or state.ledger.holds(seat) and not is_seat_among(id, held_visits(state, id), seat))
+        or state.ledger.holds_seat(seat) and not is_seat_among(id, saved_visits(state, id), seat))
   }
 
   claim every season: Season {
@@ -117,25 +118,28 @@ fn with_trip(state: State, id: Text, trip: Trip) -> State {
   }
 
   claim if is_settled(state) {
-    every seat: SeatDay { result.ledger.holds(seat) == dues.is_seat_due(result, seat) }
+    every seat: SeatDay {
+      result.ledger.holds_seat(seat) == dues.is_seat_due(result, seat)
+    }
   }
 
-  (held, visits) = (held_visits(state, id), trip.visits())
+  (old_visits, visits) = (saved_visits(state, id), trip.visits())
   var draft = copy state
-  release(edit draft, id, held)
-  charge(edit draft, id, if trip.status is :logged(_) { :landed } else { :booked }, visits)
+  release_visits(edit draft, id, old_visits)
+  charge_visits(edit draft, id, if trip.status is :logged(_) { :landed } else { :booked }, visits)
   draft.trips.put(id, trip)
   prove if is_settled(state) and state.emergencies.row(id) is none {
     every day: PersonDay { draft.ledger.basis(id, day) == due(draft, id, day) }
   } by {
     visits_are_due(state, trip, visits)
-    if state.trips.row(id) is some(saved) { visits_are_due(state, saved, held) }
+    if state.trips.row(id) is some(saved) { visits_are_due(state, saved, old_visits) }
   }
 
   draft
 }
 
-fn held_visits(state: State, id: Text) -> List<Visit> { state.trips.get(id)?.visits() else [] }
+// The visits of the version of a trip that's saved now, if there is one.
+fn saved_visits(state: State, id: Text) -> List<Visit> { state.trips.get(id)?.visits() else [] }
 
 // Whether a version of a trip is within the limits. `draft` is `state` with that version charged.
 spec fn fits(state: State, draft: State, id: Text, trip: Trip) -> Bool {
@@ -164,7 +168,7 @@ pub fn record_emergency(edit state: State, id: Text, emergency: Emergency) -> Li
   if state.trips.has(id) { panic("no id is given out twice") }
   before = copy state.ledger
   visits = emergency.visits()
-  charge(edit state, id, :landed, visits)
+  charge_visits(edit state, id, :landed, visits)
   state.emergencies.insert(id, emergency)
 
   // Unlike a route, a report is accepted even if it names someone twice.
@@ -180,7 +184,7 @@ pub fn void_emergency(edit state: State, id: Text) -> Emergency? {
   claim if is_settled(old state) { is_settled(state) }
 
   var emergency = try state.emergencies.get(id)
-  release(edit state, id, emergency.visits())
+  release_visits(edit state, id, emergency.visits())
   emergency.is_void = true
   state.emergencies.put(id, emergency)
   emergency
@@ -191,10 +195,13 @@ pub fn add_permit(edit state: State, id: PermitId, take permit: Permit) {
   claim state.permits.row(id) == old permit
     and state.permits.differs_only_at((old state).permits, id)
   claim changed_only_for_emergencies(state, (old state).ledger)
-  claim every seat: SeatDay { state.ledger.holds(seat) == (old state).ledger.holds(seat) }
-  claim every holder: Text, day: PersonDay {
-    state.ledger.basis(holder, day) is some(:landed)
-      or state.ledger.basis(holder, day) == (old state).ledger.basis(holder, day)
+  claim every seat: SeatDay {
+    state.ledger.holds_seat(seat) == (old state).ledger.holds_seat(seat)
+  }
+
+  claim every source: Text, day: PersonDay {
+    state.ledger.basis(source, day) is some(:landed)
+      or state.ledger.basis(source, day) == (old state).ledger.basis(source, day)
   }
 
   claim if is_settled(old state) { is_settled(state) }
@@ -204,19 +211,19 @@ pub fn add_permit(edit state: State, id: PermitId, take permit: Permit) {
   for at, (emergency_id, emergency) in recorded {
     // All is settled, but for this permit's emergencies that are still to come.
     invariant if is_settled(old state) {
-      every holder: Text, day: PersonDay {
-        is_waiting = day.0.permit == id and not any done in recorded[..at] { done.0 == holder }
-        state.ledger.basis(holder, day) == if is_waiting { none } else { due(state, holder, day) }
+      every source: Text, day: PersonDay {
+        is_waiting = day.0.permit == id and not any done in recorded[..at] { done.0 == source }
+        state.ledger.basis(source, day) == if is_waiting { none } else { due(state, source, day) }
       }
     }
 
     prove state.emergencies.row(emergency_id) == emergency and emergency.permit == id
-    charge(edit state, emergency_id, :landed, emergency.visits())
+    charge_visits(edit state, emergency_id, :landed, emergency.visits())
   }
 
-  prove every holder: Text {
-    if state.emergencies.row(holder)?.permit == id {
-      any done in recorded { done.0 == holder }
+  prove every source: Text {
+    if state.emergencies.row(source)?.permit == id {
+      any done in recorded { done.0 == source }
     }
   }
 }
@@ -251,10 +258,10 @@ spec fn is_seat_among(trip: Text, visits: [Visit], seat: SeatDay) -> Bool {
   any visit in visits { ledger.is_seat_at(trip, visit, seat) }
 }
 
-fn charge(edit state: State, holder: Text, basis: Basis, visits: [Visit]) {
+fn charge_visits(edit state: State, source: Text, basis: Basis, visits: [Visit]) {
   claim every id: Text, day: PersonDay {
     state.ledger.basis(id, day)
-      == if id == holder and is_due(old state, visits, day) {
+      == if id == source and is_due(old state, visits, day) {
         some(basis)
       } else {
         (old state).ledger.basis(id, day)
@@ -262,8 +269,8 @@ fn charge(edit state: State, holder: Text, basis: Basis, visits: [Visit]) {
   }
 
   claim every seat: SeatDay {
-    state.ledger.holds(seat)
-      == ((old state).ledger.holds(seat) or is_seat_due(old state, holder, visits, seat))
+    state.ledger.holds_seat(seat)
+      == ((old state).ledger.holds_seat(seat) or is_seat_due(old state, source, visits, seat))
   }
 
   claim every season: Season {
@@ -271,19 +278,19 @@ fn charge(edit state: State, holder: Text, basis: Basis, visits: [Visit]) {
       or any visit in visits { visit.season() == season }
   }
 
-  claim state.ledger.changed_only_for(holder, (old state).ledger)
+  claim state.ledger.changed_only_for(source, (old state).ledger)
 
   for visit in visits {
     // There's no method for an unknown permit, and limits.problems reports it.
     permit = state.permits.get(visit.permit) else continue
-    state.ledger.charge(holder, basis, permit.method, visit)
+    state.ledger.charge_visit(source, basis, permit.method, visit)
   }
 }
 
-fn release(edit state: State, holder: Text, visits: [Visit]) {
+fn release_visits(edit state: State, source: Text, visits: [Visit]) {
   claim every id: Text, day: PersonDay {
     state.ledger.basis(id, day)
-      == if id == holder and is_among(visits, day) {
+      == if id == source and is_among(visits, day) {
         none
       } else {
         (old state).ledger.basis(id, day)
@@ -291,15 +298,15 @@ fn release(edit state: State, holder: Text, visits: [Visit]) {
   }
 
   claim every seat: SeatDay {
-    state.ledger.holds(seat)
-      == ((old state).ledger.holds(seat) and not is_seat_among(holder, visits, seat))
+    state.ledger.holds_seat(seat)
+      == ((old state).ledger.holds_seat(seat) and not is_seat_among(source, visits, seat))
   }
 
   claim every season: Season {
     state.ledger.day_count(season) <= (old state).ledger.day_count(season)
   }
 
-  for visit in visits { state.ledger.release(holder, visit) }
+  for visit in visits { state.ledger.release_visit(source, visit) }
 }
 
 // Charging a trip's visits one by one comes to what `dues` says of the whole trip.

@@ -11,10 +11,10 @@ import ./trips { Trip }
 
 // The ledger has just what's due. `State.rules` proves that every change keeps this true.
 pub spec fn is_settled(state: State) -> Bool {
-  (every holder: Text, day: PersonDay {
-    state.ledger.basis(holder, day) == due(state, holder, day)
+  (every source: Text, day: PersonDay {
+    state.ledger.basis(source, day) == due(state, source, day)
   })
-    and (every seat: SeatDay { state.ledger.holds(seat) == is_seat_due(state, seat) })
+    and (every seat: SeatDay { state.ledger.holds_seat(seat) == is_seat_due(state, seat) })
     and is_well_formed(state)
 }
 
@@ -34,8 +34,8 @@ pub proof fn used_counts_what_is_due(state: State, season: Season) {
     (state.ledger.days.row(day) is not none)
       == any id: Text { state.ledger.basis(id, day) is not none }
   } by {
-    if state.ledger.days.row(day) is some(holders) {
-      prove state.ledger.basis(holders.by_id.keys()[0], day) is not none
+    if state.ledger.days.row(day) is some(sources) {
+      prove state.ledger.basis(sources.by_id.keys()[0], day) is not none
     }
   }
 }

@@ -1,6 +1,9 @@
 // The days that are charged to each permit. There's one row for a person on a date, so they count
 // once however many landings and trips they're on. Open seats have a table of their own, so they
 // never share a day with a person or pass for one.
+//
+// A day is charged, and later released. Only an open seat's day is called held, as in the API. A
+// source is the id of a trip or an emergency that a person's day is charged for.
 import time
 import server/store
 import ./ids { PersonId }
@@ -17,21 +20,22 @@ pub data Held {}
 // Whether a day is only planned, or has really been used.
 pub type Basis = booked | landed
 
-// The ids of the trips and emergencies that use a day. It's charged until the last lets go of it.
-pub data Holders { by_id: Map<Text, Basis> } where not by_id.is_empty()
+// The trips and emergencies that use a day. It's charged until the last of them releases it.
+pub data Sources { by_id: Map<Text, Basis> } where not by_id.is_empty()
 
-pub fn Holders.has_landed(self) -> Bool { @by_id.any((_, basis) => basis is :landed) }
+pub fn Sources.has_landed(self) -> Bool { @by_id.any((_, basis) => basis is :landed) }
 
 pub data DayIndexes { landed: store.Index<Season> }
 
-pub DayIndexes is store.Indexes<PersonDay, Holders> {
-  fn add_keys(edit self, day: PersonDay, holders: Holders) {
-    if holders.has_landed() { @landed.add(day.0) }
+pub DayIndexes is store.Indexes<PersonDay, Sources> {
+  fn add_keys(edit self, day: PersonDay, sources: Sources) {
+    (season, _, _) = day
+    if sources.has_landed() { @landed.add(season) }
   }
 }
 
 pub type Ledger {
-  pub readonly days: store.Table<PersonDay, Holders, store.InMemory, DayIndexes> = store.Table(),
+  pub readonly days: store.Table<PersonDay, Sources, store.InMemory, DayIndexes> = store.Table(),
   pub readonly seats: store.Table<SeatDay, Held> = store.Table(),
 }
 
@@ -107,17 +111,17 @@ pub spec fn is_seat_charged(method: Method, trip: Text, visit: Visit, seat: Seat
   is_seat_at(trip, visit, seat) and (method.counts is :any_landing or visit.overnight)
 }
 
-pub spec fn Ledger.holds(self, seat: SeatDay) -> Bool { @seats.row(seat) is not none }
+pub spec fn Ledger.holds_seat(self, seat: SeatDay) -> Bool { @seats.row(seat) is not none }
 
-// How a trip or an emergency holds a day, or none if it doesn't.
-pub spec fn Ledger.basis(self, holder: Text, day: PersonDay) -> Basis? {
-  (try @days.row(day)).by_id.get(holder)
+// How a day is charged for a trip or an emergency, or none if it isn't.
+pub spec fn Ledger.basis(self, source: Text, day: PersonDay) -> Basis? {
+  (try @days.row(day)).by_id.get(source)
 }
 
-// Whether every row that isn't as it was `before` is one that the holder has.
-pub spec fn Ledger.changed_only_for(self, holder: Text, before: Ledger) -> Bool {
+// Whether every row that isn't as it was `before` is one that the source has.
+pub spec fn Ledger.changed_only_for(self, source: Text, before: Ledger) -> Bool {
   every day: PersonDay {
-    identical(@days.row(day), before.days.row(day)) or @basis(holder, day) is not none
+    identical(@days.row(day), before.days.row(day)) or @basis(source, day) is not none
   }
 }
 
@@ -129,10 +133,10 @@ fn is_counted(method: Method, visit: Visit) -> Bool {
 }
 
 // Charges a visit to its permit, whether or not there's room.
-pub fn Ledger.charge(edit self, holder: Text, basis: Basis, method: Method, visit: Visit) {
+pub fn Ledger.charge_visit(edit self, source: Text, basis: Basis, method: Method, visit: Visit) {
   claim every id: Text, day: PersonDay {
     @basis(id, day)
-      == if id == holder and is_charged(method, visit, day) {
+      == if id == source and is_charged(method, visit, day) {
         some(basis)
       } else {
         (old self).basis(id, day)
@@ -140,44 +144,45 @@ pub fn Ledger.charge(edit self, holder: Text, basis: Basis, method: Method, visi
   }
 
   claim every seat: SeatDay {
-    @holds(seat) == ((old self).holds(seat) or is_seat_charged(method, holder, visit, seat))
+    @holds_seat(seat)
+      == ((old self).holds_seat(seat) or is_seat_charged(method, source, visit, seat))
   }
 
   claim every season: Season {
     season == visit.season() or @day_count(season) == (old self).day_count(season)
   }
 
-  claim @changed_only_for(holder, old self)
+  claim @changed_only_for(source, old self)
 
   if not is_counted(method, visit) { return }
   people = if method.counts_guides { visit.party.everyone() } else { visit.party.clients }
   for at, person in people {
     invariant every id: Text, day: PersonDay {
       @basis(id, day)
-        == if id == holder and is_day_of(visit, day) and people[..at].has(day.2) {
+        == if id == source and is_day_of(visit, day) and people[..at].has(day.2) {
           some(basis)
         } else {
           (old self).basis(id, day)
         }
     }
 
-    @hold(holder, basis, (visit.season(), visit.date, person))
+    @charge_day(source, basis, (visit.season(), visit.date, person))
   }
 
   for number in 0..visit.open_seats {
-    @seats.put((visit.season(), visit.date, holder, number), Held {})
+    @seats.put((visit.season(), visit.date, source, number), Held {})
   }
 }
 
-// Lets go of a visit's days. Those that nothing else holds go back to the permit.
-pub fn Ledger.release(edit self, holder: Text, visit: Visit) {
+// Releases a visit's days and open seats. A day that has no other source goes back to the permit.
+pub fn Ledger.release_visit(edit self, source: Text, visit: Visit) {
   claim every id: Text, day: PersonDay {
     @basis(id, day)
-      == if id == holder and is_present(visit, day) { none } else { (old self).basis(id, day) }
+      == if id == source and is_present(visit, day) { none } else { (old self).basis(id, day) }
   }
 
   claim every seat: SeatDay {
-    @holds(seat) == ((old self).holds(seat) and not is_seat_at(holder, visit, seat))
+    @holds_seat(seat) == ((old self).holds_seat(seat) and not is_seat_at(source, visit, seat))
   }
 
   claim every season: Season { @day_count(season) <= (old self).day_count(season) }
@@ -186,24 +191,24 @@ pub fn Ledger.release(edit self, holder: Text, visit: Visit) {
   for at, person in people {
     invariant every id: Text, day: PersonDay {
       @basis(id, day)
-        == if id == holder and is_day_of(visit, day) and people[..at].has(day.2) {
+        == if id == source and is_day_of(visit, day) and people[..at].has(day.2) {
           none
         } else {
           (old self).basis(id, day)
         }
     }
 
-    @let_go(holder, (visit.season(), visit.date, person))
+    @release_day(source, (visit.season(), visit.date, person))
   }
 
-  @release_seats(holder, visit, keep: 0)
+  @release_seats(source, visit, keep: 0)
 }
 
-// Lets go of a trip's open seats at a visit, but for the first `keep` of them.
+// Releases a trip's open seats at a visit, but for the first `keep` of them.
 pub fn Ledger.release_seats(edit self, trip: Text, visit: Visit, keep: Seats) {
   claim every seat: SeatDay {
-    @holds(seat)
-      == ((old self).holds(seat) and not (is_seat_at(trip, visit, seat) and seat.3 >= keep))
+    @holds_seat(seat)
+      == ((old self).holds_seat(seat) and not (is_seat_at(trip, visit, seat) and seat.3 >= keep))
   }
 
   claim every season: Season { @day_count(season) <= (old self).day_count(season) }
@@ -212,51 +217,55 @@ pub fn Ledger.release_seats(edit self, trip: Text, visit: Visit, keep: Seats) {
 }
 
 // Turns an open seat's day into a person's, if the seat is charged for that day.
-pub fn Ledger.fill(edit self, seat: SeatDay, person: PersonId) {
+pub fn Ledger.fill_seat(edit self, seat: SeatDay, person: PersonId) {
   claim every id: Text, day: PersonDay {
     @basis(id, day)
-      == if (old self).holds(seat) and id == seat.2 and day == (seat.0, seat.1, person) {
+      == if (old self).holds_seat(seat) and id == seat.2 and day == (seat.0, seat.1, person) {
         some(Basis.booked)
       } else {
         (old self).basis(id, day)
       }
   }
 
-  claim every other: SeatDay { @holds(other) == ((old self).holds(other) and other != seat) }
+  claim every other: SeatDay {
+    @holds_seat(other) == ((old self).holds_seat(other) and other != seat)
+  }
+
   claim every season: Season { @day_count(season) <= (old self).day_count(season) }
 
   if not @seats.has(seat) { return }
   (season, date, trip, _) = seat
   @seats.remove(seat)
-  @hold(trip, :booked, (season, date, person))
+  @charge_day(trip, :booked, (season, date, person))
 }
 
-fn Ledger.hold(edit self, holder: Text, basis: Basis, day: PersonDay) {
+fn Ledger.charge_day(edit self, source: Text, basis: Basis, day: PersonDay) {
   claim every id: Text, other: PersonDay {
     @basis(id, other)
-      == if id == holder and other == day { some(basis) } else { (old self).basis(id, other) }
+      == if id == source and other == day { some(basis) } else { (old self).basis(id, other) }
   }
 
   claim every season: Season {
     season == day.0 or @day_count(season) == (old self).day_count(season)
   }
 
-  claim @changed_only_for(holder, old self)
+  claim @changed_only_for(source, old self)
 
   var by_id = @days.get(day)?.by_id else Map()
-  by_id[holder] = basis
-  @days.put(day, Holders { by_id })
+  by_id[source] = basis
+  @days.put(day, Sources { by_id })
 }
 
-pub fn Ledger.let_go(edit self, holder: Text, day: PersonDay) {
+// Releases one person's day, which stays charged if it has another source.
+pub fn Ledger.release_day(edit self, source: Text, day: PersonDay) {
   claim every id: Text, other: PersonDay {
     @basis(id, other)
-      == if id == holder and other == day { none } else { (old self).basis(id, other) }
+      == if id == source and other == day { none } else { (old self).basis(id, other) }
   }
 
   claim every season: Season { @day_count(season) <= (old self).day_count(season) }
 
   var by_id = @days.get(day)?.by_id else return
-  _ = by_id.swap_remove(holder)
-  if by_id.is_empty() { @days.remove(day) } else { @days.put(day, Holders { by_id }) }
+  _ = by_id.swap_remove(source)
+  if by_id.is_empty() { @days.remove(day) } else { @days.put(day, Sources { by_id }) }
 }

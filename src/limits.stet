@@ -56,8 +56,8 @@ pub spec fn overbooks(before: State, after: State, id: Text, day: PersonDay) -> 
   after.ledger.basis(id, day) is some(:booked)
     and before.ledger.basis(id, day) is none
     and before.ledger.days.row(day) is not none
-    and (every holder: Text {
-      before.ledger.basis(holder, day) is none or before.trips.row(holder) is none
+    and (every source: Text {
+      before.ledger.basis(source, day) is none or before.trips.row(source) is none
     })
     and not is_within_allotment(after, day.0)
 }
@@ -68,7 +68,7 @@ pub spec fn is_sold(before: State, after: State, id: Text, day: PersonDay) -> Bo
     and after.trips.row(id) is some(now)
     and trips.is_reseating(was, now)
     and trips.is_sale(was, now, day.2)
-    and before.ledger.holds((day.0, day.1, id, now.route.open_seats))
+    and before.ledger.holds_seat((day.0, day.1, id, now.route.open_seats))
 }
 
 pub fn group_problem(state: State, visit: Visit) -> Problem? {
@@ -127,7 +127,7 @@ fn books_emergency_day(before: State, after: State, id: Text, day: PersonDay) ->
   was = before.ledger.days.get(day) else return false
   now = after.ledger.days.get(day) else return false
   now.by_id.get(id) is some(:booked)
-    and was.by_id.all((holder, _) => holder != id and not before.trips.has(holder))
+    and was.by_id.all((source, _) => source != id and not before.trips.has(source))
 }
 
 fn allotment_problem(state: State, season: Season) -> Problem? {

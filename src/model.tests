@@ -173,14 +173,22 @@ pub fn Model.try_trip(edit self, at: Int, trip: Trip) -> Bool {
 }
 
 // `uses` has each year's use, and `year` is the one that has just ended.
-fn Model.next_allotment(self, permit: Text, held: Int, uses: Map<Int, Int>, year: Int) -> Int {
-  rule = @rules.get(permit) else return held
+fn Model.next_allotment(
+  self,
+  permit: Text,
+  last_allotment: Int,
+  uses: Map<Int, Int>,
+  year: Int,
+) -> Int {
+  rule = @rules.get(permit) else return last_allotment
   var best = 0
   for ago in 0..rule.review_seasons { best = max(best, uses.get(year - ago) else 0) }
 
-  if best * 100 >= held * rule.keep_percent { return held }
+  if best * 100 >= last_allotment * rule.keep_percent { return last_allotment }
   var days = 0
-  while days < held and days * 100 < best * 100 + best * rule.headroom_percent { days += 1 }
+  while days < last_allotment and days * 100 < best * 100 + best * rule.headroom_percent {
+    days += 1
+  }
 
   days
 }
@@ -194,12 +202,12 @@ pub fn Model.outlook(self, permit: Text, year: Int, ahead: Int, only_landed: Boo
   var busier = copy uses
   while @next_allotment(permit, allotment, busier, year) < allotment { busier[year] += 1 }
 
-  var later = List<Later>(), held = allotment
+  var later = List<Later>(), last_allotment = allotment
   for next in year + 1..=year + ahead {
-    projected = @next_allotment(permit, held, uses, next - 1)
+    projected = @next_allotment(permit, last_allotment, uses, next - 1)
     granted = @limits.get((permit, "{next}"))?.allotment
-    held = granted else projected
-    uses[next] = max(min(use, held), @days(permit, "{next}", only_landed))
+    last_allotment = granted else projected
+    uses[next] = max(min(use, last_allotment), @days(permit, "{next}", only_landed))
     later.push(Later { year: next, projected, granted, assumed_use: uses[next] })
   }
 

@@ -149,12 +149,14 @@ spec fn Facts.is_shortfall(self, shown: Projection) -> Bool {
 spec fn Facts.is_projected(self, shown: Projection, i: Int) -> Bool {
   LaterSeason { year, projected, granted, assumed_use } = shown.later.get(i) else return false
   last = shown.later.get(i - 1)
-  held = last?.granted else last?.projected else shown.allotment
+  last_allotment = last?.granted else last?.projected else shown.allotment
   year == @season.year + 1 + i
     and 0 <= year <= 9999
     and granted == @state.seasons.row(Season { permit: @season.permit, year })?.allotment
     and assumed_use == max(@recorded_use(year), min(shown.use, granted else projected))
     and every best: Int {
-      if @is_best(shown, year - 1, best) { @rule.gives(held, @use(shown, best), projected) }
+      if @is_best(shown, year - 1, best) {
+        @rule.gives(last_allotment, @use(shown, best), projected)
+      }
     }
 }

@@ -29,11 +29,11 @@ pub fn sell(edit state: State, id: Text, trip: Trip, person: PersonId) -> Trip {
   }
 
   // The only days that are new are the buyer's, where the seat had one.
-  claim every holder: Text, day: PersonDay {
-    state.ledger.basis(holder, day) == (old state).ledger.basis(holder, day)
-      or holder == id
+  claim every source: Text, day: PersonDay {
+    state.ledger.basis(source, day) == (old state).ledger.basis(source, day)
+      or source == id
         and day.2 == person
-        and (old state).ledger.holds((day.0, day.1, id, trip.route.open_seats - 1))
+        and (old state).ledger.holds_seat((day.0, day.1, id, trip.route.open_seats - 1))
   }
 
   claim no_total_rises(state, old state)
@@ -52,26 +52,26 @@ pub fn sell(edit state: State, id: Text, trip: Trip, person: PersonId) -> Trip {
   route.party.clients.push(person)
   for at, landing in landings {
     invariant every seat: SeatDay {
-      state.ledger.holds(seat)
-        == ((old state).ledger.holds(seat)
+      state.ledger.holds_seat(seat)
+        == ((old state).ledger.holds_seat(seat)
           and not (seat.2 == id
             and seat.3 == open_seats - 1
             and lands(landings[..at], seat.0, seat.1)))
     }
 
-    invariant every holder: Text, day: PersonDay {
-      state.ledger.basis(holder, day)
-        == if holder == id
+    invariant every source: Text, day: PersonDay {
+      state.ledger.basis(source, day)
+        == if source == id
             and day.2 == person
             and lands(landings[..at], day.0, day.1)
-            and (old state).ledger.holds((day.0, day.1, id, open_seats - 1)) {
+            and (old state).ledger.holds_seat((day.0, day.1, id, open_seats - 1)) {
               some(Basis.booked)
             } else {
-              (old state).ledger.basis(holder, day)
+              (old state).ledger.basis(source, day)
             }
     }
 
-    state.ledger.fill((landing.season(), landing.date, id, route.open_seats), person)
+    state.ledger.fill_seat((landing.season(), landing.date, id, route.open_seats), person)
   }
 
   sold = trip.reseated(route)
@@ -86,13 +86,19 @@ pub fn take_off(edit state: State, id: Text, trip: Trip, person: PersonId) -> Tr
 
   route = trip.route.without_client(person)
   reopened = trip.reseated(Itinerary { ..route, open_seats: route.open_seats + 1 })
-  if not reopened.route.has_guide_at_each_landing() { return drop(edit state, id, trip, person) }
-  booking.book(edit state, id, reopened) catch _ { return drop(edit state, id, trip, person) }
+  if not reopened.route.has_guide_at_each_landing() {
+    return take_off_without_reopening(edit state, id, trip, person)
+  }
+
+  booking.book(edit state, id, reopened) catch _ {
+    return take_off_without_reopening(edit state, id, trip, person)
+  }
+
   reopened
 }
 
 // Takes a client off, and gives up their seat.
-fn drop(edit state: State, id: Text, trip: Trip, person: PersonId) -> Trip {
+fn take_off_without_reopening(edit state: State, id: Text, trip: Trip, person: PersonId) -> Trip {
   proved require state.trips.row(id) == trip and trip.status is :booked
   require not trip.route.party.guides.has(person)
 
@@ -107,16 +113,16 @@ fn drop(edit state: State, id: Text, trip: Trip, person: PersonId) -> Trip {
 
   landings = trip.route.landings
   for at, landing in landings {
-    invariant every holder: Text, day: PersonDay {
-      state.ledger.basis(holder, day)
-        == if holder == id and day.2 == person and lands(landings[..at], day.0, day.1) {
+    invariant every source: Text, day: PersonDay {
+      state.ledger.basis(source, day)
+        == if source == id and day.2 == person and lands(landings[..at], day.0, day.1) {
           none
         } else {
-          (old state).ledger.basis(holder, day)
+          (old state).ledger.basis(source, day)
         }
     }
 
-    state.ledger.let_go(id, (landing.season(), landing.date, person))
+    state.ledger.release_day(id, (landing.season(), landing.date, person))
   }
 
   smaller = trip.reseated(trip.route.without_client(person))
@@ -139,8 +145,8 @@ pub fn keep_only(edit state: State, id: Text, trip: Trip, open_seats: Seats) -> 
   visits = trip.route.visits()
   for at, visit in visits {
     invariant every seat: SeatDay {
-      state.ledger.holds(seat)
-        == ((old state).ledger.holds(seat)
+      state.ledger.holds_seat(seat)
+        == ((old state).ledger.holds_seat(seat)
           and not (seat.3 >= open_seats
             and any done in visits[..at] { ledger.is_seat_at(id, done, seat) }))
     }
@@ -160,9 +166,9 @@ spec fn no_total_rises(state: State, before: State) -> Bool {
 }
 
 spec fn takes_no_day(state: State, before: State) -> Bool {
-  every holder: Text, day: PersonDay {
-    state.ledger.basis(holder, day) is none
-      or state.ledger.basis(holder, day) == before.ledger.basis(holder, day)
+  every source: Text, day: PersonDay {
+    state.ledger.basis(source, day) is none
+      or state.ledger.basis(source, day) == before.ledger.basis(source, day)
   }
 }
 

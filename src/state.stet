@@ -125,11 +125,11 @@ pub State is saved_state.Stored {
     proved require kept_receipts
 
     within_allotments = ledger.days.all_changes(before.ledger.days, ((season, _, _), _, now) => {
-      holders = now else return true
+      sources = now else return true
       charged = ledger.charged(season)
       charged <= before.ledger.charged(season)
         or seasons.get(season) is some(terms) and charged <= terms.allotment
-        or holders.by_id.any((id, _) => emergencies.has(id))
+        or sources.by_id.any((id, _) => emergencies.has(id))
     })
 
     kept_within_allotments =

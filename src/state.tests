@@ -147,9 +147,9 @@ test "a trip is logged for good, and reinstated just as it was canceled" {
   expect not may_replace(each(booked, ended), Trip { ..ended, as_booked: other })
 }
 
-fn charge(edit state: State, holder: Text, take clients: People) {
+fn charge(edit state: State, source: Text, take clients: People) {
   visit = Visit { permit: "park", date: july(1), overnight: false, party: gus_with(clients) }
-  state.ledger.charge(holder, :booked, park.method, visit)
+  state.ledger.charge_visit(source, :booked, park.method, visit)
 }
 
 test "only an emergency takes a season past its allotment" {
@@ -158,9 +158,9 @@ test "only an emergency takes a season past its allotment" {
   expect is_allowed(guide, state => charge(edit state, "storm", ["ann", "bo"]))
 }
 
-fn hold(edit state: State, holder: Text, open_seats: itinerary.Seats) {
+fn hold(edit state: State, source: Text, open_seats: itinerary.Seats) {
   visit = Visit { permit: "park", date: july(1), overnight: false, party: gus_with([]), open_seats }
-  state.ledger.charge(holder, :booked, park.method, visit)
+  state.ledger.charge_visit(source, :booked, park.method, visit)
 }
 
 test "no open seat takes a season past its allotment" {

@@ -20,7 +20,7 @@ pub const never_shrinks = Rule { keep_percent: 0 }
 pub spec fn Rule.gives(self, allotment: Int, best_use: Int, next: Int) -> Bool {
   if best_use * 100 >= allotment * @keep_percent { return next == allotment }
 
-  // It's the least number of days that covers the use and its headroom, if we held that many.
+  // It's the least number of days that covers the use and its headroom, if we had that many.
   covered = best_use * (100 + @headroom_percent)
   next <= allotment and (next - 1) * 100 < covered and (next == allotment or next * 100 >= covered)
 }
@@ -92,19 +92,19 @@ pub fn Rule.forecast(self, allotment: Days, uses: [Size], later: [Known]) -> Lis
   claim every i in 0..result.size { @is_followed(allotment, uses, result, i) }
 
   demand = uses[uses.size - 1]
-  var outlooks = List<Outlook>(), history = copy uses, held = allotment
+  var outlooks = List<Outlook>(), history = copy uses, last_allotment = allotment
   for known in later {
-    invariant held == (outlooks.last()?.allotment else allotment)
+    invariant last_allotment == (outlooks.last()?.allotment else allotment)
     invariant history[history.size - 1] == (outlooks.last()?.use else demand)
     invariant history.size == uses.size + outlooks.size
     invariant every i in 0..history.size { history[i] == use_at(uses, outlooks, i) }
     invariant every i in 0..outlooks.size { @is_followed(allotment, uses, outlooks, i) }
 
-    projected = @next_allotment(held, @best_use(history))
-    held = known.granted else projected
-    use = max(known.use, min(demand, held))
+    projected = @next_allotment(last_allotment, @best_use(history))
+    last_allotment = known.granted else projected
+    use = max(known.use, min(demand, last_allotment))
     history.push(use)
-    outlooks.push(Outlook { projected, allotment: held, use })
+    outlooks.push(Outlook { projected, allotment: last_allotment, use })
   }
 
   outlooks
@@ -124,22 +124,22 @@ pub spec fn Rule.is_followed(
   i: Int,
 ) -> Bool {
   outlook = outlooks.get(i) else return false
-  held = if outlooks.get(i - 1) is some(last) { Int(last.allotment) } else { allotment }
+  last_allotment = if outlooks.get(i - 1) is some(last) { Int(last.allotment) } else { allotment }
   (first, end) = (max(uses.size + i - @review_seasons, 0), uses.size + i)
   every best in first..end {
     if every other in first..end {
       use_at(uses, outlooks, other) <= use_at(uses, outlooks, best)
     } {
-      @gives(held, use_at(uses, outlooks, best), outlook.projected)
+      @gives(last_allotment, use_at(uses, outlooks, best), outlook.projected)
     }
   }
 }
 
-// No projection promises more days than the season before held, or cuts below what it used.
+// No projection promises more days than the season before had, or cuts below what it used.
 spec fn is_fair(outlooks: [Outlook], allotment: Int, use: Int) -> Bool {
   every i, outlook in outlooks {
-    held = if i == 0 { allotment } else { Int(outlooks[i - 1].allotment) }
+    last_allotment = if i == 0 { allotment } else { Int(outlooks[i - 1].allotment) }
     used = if i == 0 { use } else { Int(outlooks[i - 1].use) }
-    min(used, held) <= outlook.projected <= held
+    min(used, last_allotment) <= outlook.projected <= last_allotment
   }
 }

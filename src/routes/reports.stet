@@ -76,14 +76,14 @@ fn list_days(
   database.read(request, state => {
     if not state.permits.has(id) { fail error.not_found() }
     days = state.ledger.days.all().under(Season { permit: id, year })
-    paging.reply(days.page(wanted.from, wanted.limit, ((_, date, person), holders) => {
-      ids = holders.by_id.keys()
+    paging.reply(days.page(wanted.from, wanted.limit, ((_, date, person), sources) => {
+      ids = sources.by_id.keys()
       ChargedDay {
         date,
         person,
-        has_landed: holders.has_landed(),
-        trips: ids.filter(holder => state.trips.has(holder)),
-        emergencies: ids.filter(holder => state.emergencies.has(holder)),
+        has_landed: sources.has_landed(),
+        trips: ids.filter(source => state.trips.has(source)),
+        emergencies: ids.filter(source => state.emergencies.has(source)),
       }
     }))
   })

@@ -262,7 +262,7 @@ fn checked(take itinerary: Itinerary) -> Itinerary {
   }
 }
 
-// A log isn't held to this, since a guide can be taken off hurt. It's checked inside the change, so
+// A log needs no guide, since a guide can be taken off hurt. It's checked inside the change, so
 // that a retry of any route that was saved still gets its first reply.
 fn check_guided(route: Itinerary) {
   if not route.has_guide_at_each_landing() {
