@@ -212,7 +212,8 @@ pub fn add_permit(edit state: State, id: PermitId, take permit: Permit) {
     // All is settled, but for this permit's emergencies that are still to come.
     invariant if is_settled(old state) {
       every source: Text, day: PersonDay {
-        is_waiting = day.0.permit == id and not any done in recorded[..at] { done.0 == source }
+        (season, _, _) = day
+        is_waiting = season.permit == id and not is_listed(source, recorded[..at])
         state.ledger.basis(source, day) == if is_waiting { none } else { due(state, source, day) }
       }
     }
@@ -222,9 +223,14 @@ pub fn add_permit(edit state: State, id: PermitId, take permit: Permit) {
   }
 
   prove every source: Text {
-    if state.emergencies.row(source)?.permit == id {
-      any done in recorded { done.0 == source }
-    }
+    if state.emergencies.row(source)?.permit == id { is_listed(source, recorded) }
+  }
+}
+
+spec fn is_listed(id: Text, rows: [(Text, Emergency)]) -> Bool {
+  any row in rows {
+    (row_id, _) = row
+    row_id == id
   }
 }
 
@@ -313,8 +319,9 @@ fn release_visits(edit state: State, source: Text, visits: [Visit]) {
 proof fn visits_are_due(state: State, trip: Trip, visits: [Visit]) {
   require trip.has_visits(visits)
   claim every day: PersonDay {
+    (season, _, _) = day
     is_due(state, visits, day)
-      == (state.permits.row(day.0.permit) is some(permit)
+      == (state.permits.row(season.permit) is some(permit)
         and dues.due_for_trip(permit.method, trip, day) is not none)
   }
 }

@@ -27,7 +27,8 @@ pub proof fn used_counts_what_is_due(state: State, season: Season) {
   spec days = state.ledger.days.keys_in(:under(season))
   claim state.ledger.used_count(season) == days.size and days.all_distinct(day => day)
   claim every day: PersonDay {
-    days.has(day) == (day.0 == season and any id: Text { due(state, id, day) is not none })
+    (day_season, _, _) = day
+    days.has(day) == (day_season == season and any id: Text { due(state, id, day) is not none })
   }
 
   prove every day: PersonDay {
@@ -48,7 +49,9 @@ pub proof fn landed_counts_what_is_due(state: State, season: Season) {
   claim state.ledger.landed_count(season) == min(days.size, 1 << 50)
     and days.all_distinct(day => day)
   claim every day: PersonDay {
-    days.has(day) == (day.0 == season and any id: Text { due(state, id, day) is some(:landed) })
+    (day_season, _, _) = day
+    days.has(day)
+      == (day_season == season and any id: Text { due(state, id, day) is some(:landed) })
   }
 }
 
@@ -59,31 +62,35 @@ pub proof fn held_counts_what_is_due(state: State, season: Season) {
   spec seats = state.ledger.seats.keys_in(:under(season))
   claim state.ledger.held_count(season) == seats.size and seats.all_distinct(seat => seat)
   claim every seat: SeatDay {
-    seats.has(seat) == (seat.0 == season and is_seat_due(state, seat))
+    (seat_season, _, _, _) = seat
+    seats.has(seat) == (seat_season == season and is_seat_due(state, seat))
   }
 }
 
 pub spec fn is_seat_due(state: State, seat: SeatDay) -> Bool {
-  state.permits.row(seat.0.permit) is some(permit)
-    and state.trips.row(seat.2) is some(trip)
+  (season, _, trip_id, _) = seat
+  state.permits.row(season.permit) is some(permit)
+    and state.trips.row(trip_id) is some(trip)
     and is_seat_due_for_trip(permit.method, trip, seat)
 }
 
 // An open seat makes every landing, for as long as its trip is booked.
 pub spec fn is_seat_due_for_trip(method: Method, trip: Trip, seat: SeatDay) -> Bool {
+  (season, date, _, number) = seat
   trip.status is :booked
-    and 0 <= seat.3 < trip.route.open_seats
+    and 0 <= number < trip.route.open_seats
     and any landing in trip.route.landings {
-      seat.0.permit == landing.permit
-        and seat.0.year == landing.date.year
-        and seat.1 == landing.date
+      season.permit == landing.permit
+        and season.year == landing.date.year
+        and date == landing.date
         and (method.counts is :any_landing or landing.overnight)
     }
 }
 
 // How a day is due for the trip or the emergency that has this id, or none if it isn't.
 pub spec fn due(state: State, id: Text, day: PersonDay) -> Basis? {
-  method = (try state.permits.row(day.0.permit)).method
+  (season, _, _) = day
+  method = (try state.permits.row(season.permit)).method
   if state.trips.row(id) is some(trip) { return due_for_trip(method, trip, day) }
   if state.emergencies.row(id) is some(emergency) and is_due_for_emergency(method, emergency, day) {
     return :landed
@@ -102,9 +109,10 @@ pub spec fn due_for_trip(method: Method, trip: Trip, day: PersonDay) -> Basis? {
 }
 
 spec fn is_due_for_itinerary(method: Method, plan: Itinerary, day: PersonDay) -> Bool {
+  (_, _, person) = day
   any i, landing in plan.landings {
     counts(method, landing.permit, landing.date, landing.overnight, plan.party, day)
-      and not itinerary.has_left(day.2, plan.landings[..i + 1])
+      and not itinerary.has_left(person, plan.landings[..i + 1])
   }
 }
 
@@ -122,11 +130,12 @@ spec fn counts(
   party: Party,
   day: PersonDay,
 ) -> Bool {
-  day.0.permit == permit
-    and day.0.year == date.year
-    and day.1 == date
+  (season, day_date, person) = day
+  season.permit == permit
+    and season.year == date.year
+    and day_date == date
     and (method.counts is :any_landing or overnight)
-    and (party.clients.has(day.2) or method.counts_guides and party.guides.has(day.2))
+    and (party.clients.has(person) or method.counts_guides and party.guides.has(person))
 }
 
 // No id is both a trip's and an emergency's, and only an emergency can be on a permit that hasn't

@@ -10,6 +10,8 @@ import ./ids { PersonId }
 import ./itinerary { Seats, Visit }
 import ./permits { Method, Season }
 
+// These two are tuples because the store finds a season's rows by the first part of their key. Take
+// one apart to name its parts, as in `(season, date, person) = day`.
 pub type PersonDay = (Season, time.Date, PersonId)
 
 // A trip's id and the number of one of its open seats, on a date. Seats are numbered from 0.
@@ -85,26 +87,36 @@ pub spec fn Ledger.landed_count(self, season: Season) -> Int {
 
 // The managers' methods, as SPEC.md words them.
 pub spec fn is_charged(method: Method, visit: Visit, day: PersonDay) -> Bool {
+  (_, _, person) = day
   is_day_of(visit, day)
     and (method.counts is :any_landing or visit.overnight)
-    and (visit.party.clients.has(day.2) or method.counts_guides and visit.party.guides.has(day.2))
+    and (visit.party.clients.has(person) or method.counts_guides and visit.party.guides.has(person))
 }
 
 pub spec fn is_present(visit: Visit, day: PersonDay) -> Bool {
-  is_day_of(visit, day) and (visit.party.clients.has(day.2) or visit.party.guides.has(day.2))
+  (_, _, person) = day
+  is_day_of(visit, day) and (visit.party.clients.has(person) or visit.party.guides.has(person))
 }
 
 spec fn is_day_of(visit: Visit, day: PersonDay) -> Bool {
-  day.0.permit == visit.permit and day.0.year == visit.date.year and day.1 == visit.date
+  (season, date, _) = day
+  season.permit == visit.permit and season.year == visit.date.year and date == visit.date
+}
+
+// Whether this is the day of a visit for one of these people.
+spec fn is_day_for(people: [PersonId], visit: Visit, day: PersonDay) -> Bool {
+  (_, _, person) = day
+  is_day_of(visit, day) and people.has(person)
 }
 
 // Whether this is one of the open seats that a trip has at a visit.
 pub spec fn is_seat_at(trip: Text, visit: Visit, seat: SeatDay) -> Bool {
-  seat.0.permit == visit.permit
-    and seat.0.year == visit.date.year
-    and seat.1 == visit.date
-    and seat.2 == trip
-    and 0 <= seat.3 < visit.open_seats
+  (season, date, seat_trip, number) = seat
+  season.permit == visit.permit
+    and season.year == visit.date.year
+    and date == visit.date
+    and seat_trip == trip
+    and 0 <= number < visit.open_seats
 }
 
 pub spec fn is_seat_charged(method: Method, trip: Text, visit: Visit, seat: SeatDay) -> Bool {
@@ -159,7 +171,7 @@ pub fn Ledger.charge_visit(edit self, source: Text, basis: Basis, method: Method
   for at, person in people {
     invariant every id: Text, day: PersonDay {
       @basis(id, day)
-        == if id == source and is_day_of(visit, day) and people[..at].has(day.2) {
+        == if id == source and is_day_for(people[..at], visit, day) {
           some(basis)
         } else {
           (old self).basis(id, day)
@@ -191,7 +203,7 @@ pub fn Ledger.release_visit(edit self, source: Text, visit: Visit) {
   for at, person in people {
     invariant every id: Text, day: PersonDay {
       @basis(id, day)
-        == if id == source and is_day_of(visit, day) and people[..at].has(day.2) {
+        == if id == source and is_day_for(people[..at], visit, day) {
           none
         } else {
           (old self).basis(id, day)
@@ -207,8 +219,9 @@ pub fn Ledger.release_visit(edit self, source: Text, visit: Visit) {
 // Releases a trip's open seats at a visit, but for the first `keep` of them.
 pub fn Ledger.release_seats(edit self, trip: Text, visit: Visit, keep: Seats) {
   claim every seat: SeatDay {
+    (_, _, _, number) = seat
     @holds_seat(seat)
-      == ((old self).holds_seat(seat) and not (is_seat_at(trip, visit, seat) and seat.3 >= keep))
+      == ((old self).holds_seat(seat) and not (is_seat_at(trip, visit, seat) and number >= keep))
   }
 
   claim every season: Season { @day_count(season) <= (old self).day_count(season) }
@@ -219,8 +232,9 @@ pub fn Ledger.release_seats(edit self, trip: Text, visit: Visit, keep: Seats) {
 // Turns an open seat's day into a person's, if the seat is charged for that day.
 pub fn Ledger.fill_seat(edit self, seat: SeatDay, person: PersonId) {
   claim every id: Text, day: PersonDay {
+    (season, date, trip, _) = seat
     @basis(id, day)
-      == if (old self).holds_seat(seat) and id == seat.2 and day == (seat.0, seat.1, person) {
+      == if (old self).holds_seat(seat) and id == trip and day == (season, date, person) {
         some(Basis.booked)
       } else {
         (old self).basis(id, day)
@@ -245,8 +259,9 @@ fn Ledger.charge_day(edit self, source: Text, basis: Basis, day: PersonDay) {
       == if id == source and other == day { some(basis) } else { (old self).basis(id, other) }
   }
 
-  claim every season: Season {
-    season == day.0 or @day_count(season) == (old self).day_count(season)
+  claim every other: Season {
+    (season, _, _) = day
+    other == season or @day_count(other) == (old self).day_count(other)
   }
 
   claim @changed_only_for(source, old self)

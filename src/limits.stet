@@ -53,22 +53,24 @@ spec fn is_within_allotment(state: State, season: Season) -> Bool {
 // Whether a trip has just booked a day that was charged only for emergencies, in a season that's
 // over. That doesn't raise the total, but the trip would keep the day if they were voided.
 pub spec fn overbooks(before: State, after: State, id: Text, day: PersonDay) -> Bool {
+  (season, _, _) = day
   after.ledger.basis(id, day) is some(:booked)
     and before.ledger.basis(id, day) is none
     and before.ledger.days.row(day) is not none
     and (every source: Text {
       before.ledger.basis(source, day) is none or before.trips.row(source) is none
     })
-    and not is_within_allotment(after, day.0)
+    and not is_within_allotment(after, season)
 }
 
 // Whether a day was an open seat's, which the trip has just sold to that person.
 pub spec fn is_sold(before: State, after: State, id: Text, day: PersonDay) -> Bool {
+  (season, date, person) = day
   before.trips.row(id) is some(was)
     and after.trips.row(id) is some(now)
     and trips.is_reseating(was, now)
-    and trips.is_sale(was, now, day.2)
-    and before.ledger.holds_seat((day.0, day.1, id, now.route.open_seats))
+    and trips.is_sale(was, now, person)
+    and before.ledger.holds_seat((season, date, id, now.route.open_seats))
 }
 
 pub fn group_problem(state: State, visit: Visit) -> Problem? {

@@ -30,10 +30,11 @@ pub fn sell(edit state: State, id: Text, trip: Trip, person: PersonId) -> Trip {
 
   // The only days that are new are the buyer's, where the seat had one.
   claim every source: Text, day: PersonDay {
+    (season, date, who) = day
     state.ledger.basis(source, day) == (old state).ledger.basis(source, day)
       or source == id
-        and day.2 == person
-        and (old state).ledger.holds_seat((day.0, day.1, id, trip.route.open_seats - 1))
+        and who == person
+        and (old state).ledger.holds_seat((season, date, id, trip.route.open_seats - 1))
   }
 
   claim no_total_rises(state, old state)
@@ -52,19 +53,21 @@ pub fn sell(edit state: State, id: Text, trip: Trip, person: PersonId) -> Trip {
   route.party.clients.push(person)
   for at, landing in landings {
     invariant every seat: SeatDay {
+      (season, date, seat_trip, number) = seat
       state.ledger.holds_seat(seat)
         == ((old state).ledger.holds_seat(seat)
-          and not (seat.2 == id
-            and seat.3 == open_seats - 1
-            and lands(landings[..at], seat.0, seat.1)))
+          and not (seat_trip == id
+            and number == open_seats - 1
+            and lands(landings[..at], season, date)))
     }
 
     invariant every source: Text, day: PersonDay {
+      (season, date, who) = day
       state.ledger.basis(source, day)
         == if source == id
-            and day.2 == person
-            and lands(landings[..at], day.0, day.1)
-            and (old state).ledger.holds_seat((day.0, day.1, id, open_seats - 1)) {
+            and who == person
+            and lands(landings[..at], season, date)
+            and (old state).ledger.holds_seat((season, date, id, open_seats - 1)) {
               some(Basis.booked)
             } else {
               (old state).ledger.basis(source, day)
@@ -114,8 +117,9 @@ fn take_off_without_reopening(edit state: State, id: Text, trip: Trip, person: P
   landings = trip.route.landings
   for at, landing in landings {
     invariant every source: Text, day: PersonDay {
+      (season, date, who) = day
       state.ledger.basis(source, day)
-        == if source == id and day.2 == person and lands(landings[..at], day.0, day.1) {
+        == if source == id and who == person and lands(landings[..at], season, date) {
           none
         } else {
           (old state).ledger.basis(source, day)
@@ -145,9 +149,10 @@ pub fn keep_only(edit state: State, id: Text, trip: Trip, open_seats: Seats) -> 
   visits = trip.route.visits()
   for at, visit in visits {
     invariant every seat: SeatDay {
+      (_, _, _, number) = seat
       state.ledger.holds_seat(seat)
         == ((old state).ledger.holds_seat(seat)
-          and not (seat.3 >= open_seats
+          and not (number >= open_seats
             and any done in visits[..at] { ledger.is_seat_at(id, done, seat) }))
     }
 
