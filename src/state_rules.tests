@@ -1,8 +1,10 @@
-// These tests break each rule in `State.rules` on purpose. The routes never do, so nothing else
+// These tests break each rule that runs on purpose. The routes never do, so nothing else
 // would notice if a rule were weakened or removed.
+import ./emergencies { Receipt }
 import ./itinerary { Itinerary, People, Visit }
-import ./permits { Method }
+import ./permits { Method, Permit, Terms }
 import ./samples { gus_with, july }
+import ./state { Person }
 import ./trips { Author }
 import ./underuse
 
