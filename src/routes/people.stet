@@ -25,7 +25,8 @@ fn list_people(_: Employee, request: Request, wanted: PageWanted) -> Page<Entry>
 
 // An id is never given out twice, or two people on one date would be charged as one.
 fn add_person(caller: Employee, request: Request, entry: Entry) -> Response {
-  room.write(request, caller, (state, _) => {
+  room.write(request, caller, (state, _, memory) => {
+    memory.refuse_if_full()
     if state.people.has(entry.id) { fail error.conflict("someone has that id", code: "taken") }
     state.people.insert(entry.id, Person { name: entry.name })
     Created(entry).respond()

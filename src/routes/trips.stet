@@ -95,13 +95,12 @@ fn Plan.route(self) -> Itinerary {
 
 fn submit(caller: Employee, request: Request, plan: Plan) -> Response {
   route = plan.route()
-  was_full = room.is_full()
-  database.write(request, caller, (state, tx) => {
+  room.write(request, caller, (state, tx, memory) => {
     check_guided(route)
 
     // A guide is told that the trip is booked, even if there would be no room for it now.
     if booking.already_booked(state, plan.name, route) is some(trip) { return repeated(trip) }
-    room.refuse_if(was_full)
+    memory.refuse_if_full()
 
     id = tx.new_id()
     if state.trips.has(id) { panic("no id is given out twice") }
@@ -111,10 +110,9 @@ fn submit(caller: Employee, request: Request, plan: Plan) -> Response {
 
 fn reroute(caller: Employee, request: Request, id: Str, plan: Plan) -> Response {
   route = plan.route()
-  was_full = room.is_full()
-  database.write(request, caller, (state, tx) => {
+  room.write(request, caller, (state, tx, memory) => {
     check_guided(route)
-    room.refuse_if(was_full)
+    memory.refuse_if_full()
 
     trip = trip_to_replan(state, tx, id)
     left_out = trip.joiners_missing_from(route.party.clients)
@@ -132,15 +130,14 @@ fn cancel(caller: Employee, request: Request, id: Str) -> Response {
 
 // A canceled trip gave its days back, so it's judged as a booking is.
 fn reinstate(caller: Employee, request: Request, id: Str) -> Response {
-  was_full = room.is_full()
-  database.write(request, caller, (state, tx) => {
+  room.write(request, caller, (state, tx, memory) => {
     trip = own_trip(state, tx, id)
     check_not_logged(trip)
     if trip.status is :booked { return http.json_of(200, view(id, trip)) }
 
     check_guided(trip.route)
     if booking.booked_in_place_of(state, trip) is some(other) { return repeated(other) }
-    room.refuse_if(was_full)
+    memory.refuse_if_full()
     save(edit state, id, Trip { ..trip, status: :booked }, 200)
   }) catch refusal {
     if not keys.had_no_room(refusal) { fail refusal }
@@ -159,7 +156,8 @@ data SentLog is Json { party: Party? = none, landings: Landings }
 
 // Sending a log again corrects it.
 fn put_log(caller: Employee, request: Request, id: Str, sent: SentLog) -> Response {
-  room.write(request, caller, (state, tx) => {
+  room.write(request, caller, (state, tx, memory) => {
+    memory.refuse_if_full()
     trip = trip_to_change(state, tx, id)
     party = sent.party else (trip.log() else trip.route).party
     log = checked(Itinerary { party, landings: sent.landings, open_seats: 0 })
@@ -168,7 +166,8 @@ fn put_log(caller: Employee, request: Request, id: Str, sent: SentLog) -> Respon
 }
 
 fn put_client(caller: Employee, request: Request, id: Str, person: PersonId) -> Response {
-  room.write(request, caller, (state, tx) => {
+  room.write(request, caller, (state, tx, memory) => {
+    memory.refuse_if_full()
     trip = trip_to_replan(state, tx, id)
     sold = seats.sell(edit state, id, trip, person) catch reason {
       match reason {
@@ -184,7 +183,8 @@ fn put_client(caller: Employee, request: Request, id: Str, person: PersonId) -> 
 }
 
 fn delete_client(caller: Employee, request: Request, id: Str, person: PersonId) -> Response {
-  room.write(request, caller, (state, tx) => {
+  room.write(request, caller, (state, tx, memory) => {
+    memory.refuse_if_full()
     trip = trip_to_replan(state, tx, id)
     if not trip.route.party.clients.has(person) { fail error.not_found() }
     http.json_of(200, view(id, seats.take_off(edit state, id, trip, person)))
@@ -194,7 +194,8 @@ fn delete_client(caller: Employee, request: Request, id: Str, person: PersonId) 
 data SentSeats is Json { open_seats: Seats }
 
 fn put_seats(caller: Employee, request: Request, id: Str, sent: SentSeats) -> Response {
-  room.write(request, caller, (state, tx) => {
+  room.write(request, caller, (state, tx, memory) => {
+    memory.refuse_if_full()
     trip = trip_to_replan(state, tx, id)
     if sent.open_seats <= trip.route.open_seats {
       return http.json_of(200, view(id, seats.keep_only(edit state, id, trip, sent.open_seats)))
