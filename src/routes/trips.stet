@@ -6,15 +6,16 @@ import server/http { Request, Response }
 import server/saved_state { Tx }
 import server/verbs { Verbs }
 import ../access { Employee }
-import ../booking { Refusal }
+import ../booking
 import ../ids { Name, PersonId }
-import ../itinerary { Flaw, Itinerary, Landings, Party, People, Seats }
-import ../limits { Problem, UnknownPerson }
+import ../itinerary { Itinerary, Landings, Party, People, Seats }
+import ../limits { UnknownPerson }
 import ../seats
 import ../state { database, State }
 import ../trips { Trip }
 import ./keys
 import ./paging { Page, PageWanted }
+import ./refusals { check_guided, check_not_canceled, check_not_logged, checked }
 import ./room
 
 pub fn add_routes(edit router: http.Router<Text>) {
@@ -99,7 +100,10 @@ fn submit(caller: Employee, request: Request, plan: Plan) -> Response {
     check_guided(route)
 
     // A guide is told that the trip is booked, even if there would be no room for it now.
-    if booking.already_booked(state, plan.name, route) is some(trip) { return repeated(trip) }
+    if booking.already_booked(state, plan.name, route) is some(trip) {
+      return refusals.already_booked(trip)
+    }
+
     memory.refuse_if_full()
 
     id = tx.new_id()
@@ -114,16 +118,16 @@ fn reroute(caller: Employee, request: Request, id: Str, plan: Plan) -> Response 
     check_guided(route)
     memory.refuse_if_full()
 
-    trip = trip_to_replan(state, tx, id)
+    trip = own_booked_trip(state, tx, id)
     left_out = trip.joiners_missing_from(route.party.clients)
-    if not left_out.is_empty() { return seat_sold(left_out) }
+    if not left_out.is_empty() { return refusals.seat_sold(left_out) }
     save(edit state, id, Trip { ..trip, name: plan.name, route, as_booked: none }, 200)
   })
 }
 
 fn cancel(caller: Employee, request: Request, id: Str) -> Response {
   database.write(request, caller, (state, tx) => {
-    trip = trip_to_replan(state, tx, id)
+    trip = own_booked_trip(state, tx, id)
     save(edit state, id, Trip { ..trip, status: :canceled }, 200)
   })
 }
@@ -136,7 +140,10 @@ fn reinstate(caller: Employee, request: Request, id: Str) -> Response {
     if trip.status is :booked { return http.json_of(200, view(id, trip)) }
 
     check_guided(trip.route)
-    if booking.booked_in_place_of(state, trip) is some(other) { return repeated(other) }
+    if booking.booked_in_place_of(state, trip) is some(other) {
+      return refusals.already_booked(other)
+    }
+
     memory.refuse_if_full()
     save(edit state, id, Trip { ..trip, status: :booked }, 200)
   }) catch refusal {
@@ -158,7 +165,8 @@ data SentLog is Json { party: Party? = none, landings: Landings }
 fn put_log(caller: Employee, request: Request, id: Str, sent: SentLog) -> Response {
   room.write(request, caller, (state, tx, memory) => {
     memory.refuse_if_full()
-    trip = trip_to_change(state, tx, id)
+    trip = own_trip(state, tx, id)
+    check_not_canceled(trip)
     party = sent.party else (trip.log() else trip.route).party
     log = checked(Itinerary { party, landings: sent.landings, open_seats: 0 })
     save(edit state, id, Trip { ..trip, status: :logged(log) }, 200)
@@ -168,12 +176,11 @@ fn put_log(caller: Employee, request: Request, id: Str, sent: SentLog) -> Respon
 fn put_client(caller: Employee, request: Request, id: Str, person: PersonId) -> Response {
   room.write(request, caller, (state, tx, memory) => {
     memory.refuse_if_full()
-    trip = trip_to_replan(state, tx, id)
+    trip = own_booked_trip(state, tx, id)
     sold = seats.sell(edit state, id, trip, person) catch reason {
       match reason {
         :listed_twice => fail error.bad_request("that's one of its guides", code: "listed_twice")
-        :unknown_person =>
-          return refused(Refusal { problems: [:unknown_person(UnknownPerson { person })] })
+        :unknown_person => return refusals.does_not_fit([:unknown_person(UnknownPerson { person })])
         :trip_full => fail error.conflict("the trip has no open seat", code: "trip_full")
       }
     }
@@ -185,7 +192,7 @@ fn put_client(caller: Employee, request: Request, id: Str, person: PersonId) -> 
 fn delete_client(caller: Employee, request: Request, id: Str, person: PersonId) -> Response {
   room.write(request, caller, (state, tx, memory) => {
     memory.refuse_if_full()
-    trip = trip_to_replan(state, tx, id)
+    trip = own_booked_trip(state, tx, id)
     if not trip.route.party.clients.has(person) { fail error.not_found() }
     http.json_of(200, view(id, seats.take_off(edit state, id, trip, person)))
   })
@@ -196,7 +203,7 @@ data SentSeats is Json { open_seats: Seats }
 fn put_seats(caller: Employee, request: Request, id: Str, sent: SentSeats) -> Response {
   room.write(request, caller, (state, tx, memory) => {
     memory.refuse_if_full()
-    trip = trip_to_replan(state, tx, id)
+    trip = own_booked_trip(state, tx, id)
     if sent.open_seats <= trip.route.open_seats {
       return http.json_of(200, view(id, seats.keep_only(edit state, id, trip, sent.open_seats)))
     }
@@ -207,27 +214,15 @@ fn put_seats(caller: Employee, request: Request, id: Str, sent: SentSeats) -> Re
   })
 }
 
-fn trip_to_replan(state: State, tx: Tx, id: Str) -> Trip {
-  trip = trip_to_change(state, tx, id)
+// Returns a trip that the caller may change, and that's neither logged nor canceled.
+fn own_booked_trip(state: State, tx: Tx, id: Str) -> Trip {
+  trip = own_trip(state, tx, id)
+  check_not_canceled(trip)
   check_not_logged(trip)
   trip
 }
 
-fn check_not_logged(trip: Trip) {
-  if trip.status is :logged(_) {
-    fail error.conflict("the trip has been logged", code: "logged")
-  }
-}
-
-fn trip_to_change(state: State, tx: Tx, id: Str) -> Trip {
-  trip = own_trip(state, tx, id)
-  if trip.status is :canceled {
-    fail error.conflict("the trip was canceled", code: "canceled")
-  }
-
-  trip
-}
-
+// Returns a trip that the caller may change, whatever its status.
 fn own_trip(state: State, tx: Tx, id: Str) -> Trip {
   trip = error.found(state.trips.get(id))
   if not access.may_change(state, tx, trip) {
@@ -243,55 +238,9 @@ fn own_trip(state: State, tx: Tx, id: Str) -> Trip {
 fn save(edit state: State, id: Text, trip: Trip, status: http.Success) -> Response {
   proved require trip.status is :booked or state.trips.row(id)?.route == trip.route
 
-  booking.book(edit state, id, trip) catch refusal { return refused(refusal) }
+  booking.book(edit state, id, trip) catch refusal {
+    return refusals.does_not_fit(refusal.problems)
+  }
+
   http.json_of(status, view(id, trip))
-}
-
-fn checked(take itinerary: Itinerary) -> Itinerary {
-  flaw = itinerary.flaw() else return itinerary
-  fail match flaw {
-    :too_many_seats =>
-      error.bad_request("clients and open seats can be at most 100", code: "too_large")
-    :too_large => error.bad_request("people times landings can be at most 5,000", code: "too_large")
-    :no_guide => error.bad_request("a trip needs a guide", code: "no_guide")
-    :listed_twice => error.bad_request("someone is in the party twice", code: "listed_twice")
-    :out_of_order => error.bad_request("landings must be in date order", code: "out_of_order")
-    :leaver_not_in_party => error.bad_request(
-      "someone in left_before isn't in the party, or has already left",
-      code: "leaver_not_in_party",
-    )
-  }
-}
-
-// A log needs no guide, since a guide can be taken off hurt. It's checked inside the change, so
-// that a retry of any route that was saved still gets its first reply.
-fn check_guided(route: Itinerary) {
-  if not route.has_guide_at_each_landing() {
-    fail error.bad_request("a route needs a guide at each landing", code: "no_guide")
-  }
-}
-
-data RefusalView is Json { error: Text, message: Text, problems: List<Problem> }
-
-fn refused(refusal: Refusal) -> Response {
-  message = "the trip doesn't fit the permits"
-  http.json(409, json.encode(RefusalView {
-    error: "does_not_fit",
-    message,
-    problems: refusal.problems,
-  }))
-}
-
-data RepeatView is Json { error: Text, message: Text, trip: Text }
-
-fn repeated(trip: Text) -> Response {
-  message = "a trip with this name, party and landings is already booked"
-  http.json(409, json.encode(RepeatView { error: "already_booked", message, trip }))
-}
-
-data SoldView is Json { error: Text, message: Text, people: List<PersonId> }
-
-fn seat_sold(people: List<PersonId>) -> Response {
-  message = "the route leaves out a client who has joined since it was last booked or rerouted"
-  http.json(409, json.encode(SoldView { error: "seat_sold", message, people }))
 }
