@@ -12,20 +12,24 @@ import server/saved_state
 import ./access
 import ./routes/accounts
 import ./routes/emergencies
+import ./routes/logs
 import ./routes/people
 import ./routes/permits
 import ./routes/projection
 import ./routes/reports
+import ./routes/seats
 import ./routes/trips
 import ./state { database }
 
 fn add_routes(edit router: http.Router<Text>) {
   accounts.add_routes(edit router)
   emergencies.add_routes(edit router)
+  logs.add_routes(edit router)
   people.add_routes(edit router)
   permits.add_routes(edit router)
   projection.add_routes(edit router)
   reports.add_routes(edit router)
+  seats.add_routes(edit router)
   trips.add_routes(edit router)
   router.health("/healthz", () => true)
 }
