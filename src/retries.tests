@@ -147,6 +147,18 @@ test "a retry is known days later, though by then its key may be used for anothe
   })
 }
 
+test "a retry gets its first reply even if its JSON is written another way" {
+  with_key_limit(each(1, 9), () => {
+    (_, gus) = open_for_business(allotment: 0)
+    trip = path_of(keyed(gus, "booking").post("/trips", plan([], [])))
+    first = report(keyed(gus, "storm"), trip, 1)
+    reworded = `{"party":{"clients":["ann"],"guides":["gus"]},"permit":"park","date":"2027-07-01"}`
+    retry = keyed(gus, "storm").post("{trip}/emergencies", reworded)
+    expect retry.status() == 201 and retry.body == first.body
+    expect gus.get("/emergencies").int_at("items.size") == 1
+  })
+}
+
 test "with no keys left, a trip that isn't booked or isn't the guide's own isn't reinstated" {
   with_key_limit(1, () => {
     (gus, trip) = use_up_keys()
