@@ -1,5 +1,6 @@
 // A landing that a party had to make. It's kept apart from its trip's route and log, so that
 // changing those never erases it.
+import json { Json }
 import time
 import server/store
 import ./ids { PermitId }
@@ -8,6 +9,15 @@ import ./limits { Problem }
 import ./trips { Author }
 
 pub type Story = Text where it.size <= 10_000, "can have at most 10,000 bytes"
+
+// What a guide sends. `party` is those who came ashore, who may not be the whole trip.
+pub data Report is Json {
+  date: time.Date,
+  permit: PermitId? = none,
+  overnight: Bool = false,
+  party: Party,
+  what_happened: Story = "",
+}
 
 // `permit` is none on land that needs none of ours. One that the owner has voided, as a mistake,
 // stays on record but isn't charged.

@@ -14,7 +14,3 @@ pub fn sent(request: Request) -> Text? {
 pub fn had_no_room(refusal: error.Error) -> Bool {
   refusal.status is 429 | 507 and refusal.had_no_effect()
 }
-
-pub fn reused() -> error.Error {
-  error.conflict("this key was already used for a different request", code: "key_reused")
-}
