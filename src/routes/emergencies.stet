@@ -84,30 +84,45 @@ fn created(take recorded: Recorded) -> Response {
 
 // Any guide may record one for any trip, since they may be relaying a radio call.
 fn record(caller: Employee, request: Request, id: Str, report: Report) -> Response {
-  key_hash = keys.sent(request)
-  database.write(
-    request,
-    caller,
-    (state, tx) => record_and_reply(edit state, edit tx, id, report, key_hash),
-  ) catch refusal {
-    if keys.had_no_room(refusal) {
-      // This leaves any key out of the store's own table. The receipt is enough to know a retry by.
-      return database.change(
-        caller,
-        (state, tx) => record_and_reply(edit state, edit tx, id, report, key_hash),
-      )
-    }
-
-    // The store knows the key, but may not have kept the reply. Nothing is recorded here, since an
-    // emergency that an earlier release saved has no receipt.
-    if refusal.status != 409 { fail refusal }
-    sent_hash = key_hash else fail refusal
-    database.change(caller, (state, tx) => {
-      first =
-        recording.find_by_receipt(state, access.author(tx), sent_hash, id, report) else fail refusal
-      created(first).as_repeat()
-    })
+  key_hash = keys.hash_of(request)
+  database.write(request, caller, (state, tx) => {
+    record_and_reply(edit state, edit tx, id, report, key_hash)
+  }) catch refusal {
+    reply_despite(refusal, caller, id, report, key_hash)
   }
+}
+
+// An emergency has a receipt, so it needs neither the reply nor the key that the store would keep.
+fn reply_despite(
+  refusal: error.Error,
+  caller: Employee,
+  trip: Text,
+  report: Report,
+  key_hash: Text?,
+) -> Response {
+  if keys.was_used(refusal) {
+    return reply_from_receipt(refusal, caller, trip, report, key_hash else fail refusal)
+  }
+
+  keys.retry_without_key(refusal, caller, (state, tx) => {
+    record_and_reply(edit state, edit tx, trip, report, key_hash)
+  })
+}
+
+// This never records a report that it can't find, since one that an earlier release recorded has no
+// receipt. The store's refusal then stands.
+fn reply_from_receipt(
+  refusal: error.Error,
+  caller: Employee,
+  trip: Text,
+  report: Report,
+  key_hash: Text,
+) -> Response {
+  database.change(caller, (state, tx) => {
+    first =
+      recording.find_by_receipt(state, access.author(tx), key_hash, trip, report) else fail refusal
+    created(first).as_repeat()
+  })
 }
 
 fn record_and_reply(

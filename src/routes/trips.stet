@@ -105,10 +105,8 @@ fn reinstate(caller: Employee, request: Request, id: Str) -> Response {
     memory.refuse_if_full()
     book_and_reply(edit state, id, Trip { ..trip, status: :booked }, 200)
   }) catch refusal {
-    if not keys.had_no_room(refusal) { fail refusal }
-
     // One that's booked already has nothing to save, so it can do without its key.
-    database.change(caller, (state, tx) => {
+    keys.retry_without_key(refusal, caller, (state, tx) => {
       trip = own_trip(state, tx, id)
       if trip.status is not :booked { fail refusal }
       trip_views.reply(200, id, trip)
