@@ -24,13 +24,13 @@ import ./state { database }
 fn add_routes(edit router: http.Router<Text>) {
   accounts.add_routes(edit router)
   emergencies.add_routes(edit router)
-  logs.add_routes(edit router)
   people.add_routes(edit router)
   permits.add_routes(edit router)
   projection.add_routes(edit router)
   reports.add_routes(edit router)
-  seats.add_routes(edit router)
   trips.add_routes(edit router)
+  logs.add_routes(edit router)
+  seats.add_routes(edit router)
   router.health("/healthz", () => true)
 }
 
