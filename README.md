@@ -1,21 +1,33 @@
 # Guided Paddling Days
 
-An HTTP service that counts a sea kayaking outfitter's trips against its coastal permits. Guides
-submit routes, sell their open seats, and then log what the weather allowed. It charges each permit
-by its manager's own method, refuses trips that don't fit, always records an emergency landing, and
-shows the owner how underuse would shrink the allotments. NOTES.md has the choices that were made
-where SPEC.md is silent.
+This is an HTTP service that counts a sea kayaking outfitter's trips against its coastal permits.
+Guides submit routes, sell their open seats, and then log what the weather allowed. The service
+charges each permit by its manager's own method, refuses trips that don't fit, always records an
+emergency landing, and shows the owner how underuse would shrink the allotments.
+
+This page says how to run it, how to do each job through its API, and
+[what's proved and what's only tested](#whats-proved-and-whats-tested). NOTES.md has the rules that
+must always hold, the limits on size, and the rarer cases.
 
 ## Running it
 
     stet build
     OWNER_NAME=olga OWNER_PASSWORD='a long password' tmp/main
 
-Those two settings create the owner's account on the first start. It listens on `HOST` (127.0.0.1)
-and `PORT` (8080), and saves in the folder `DATA` (data). One server holds one outfitter. If you
-limit its memory with `STET_MEMORY`, give it at least 128M, or there's little room for emergencies.
+Those two settings create the owner's account on the first start. The server listens on `HOST`
+(127.0.0.1) and `PORT` (8080), and saves in the folder `DATA` (data). One server holds one outfitter.
+If you limit its memory with `STET_MEMORY`, give it at least 128M, or there's little room for
+emergencies.
+
+**If the owner's password is lost,** restarting with a new `OWNER_PASSWORD` doesn't reset it. Restart
+with a new `OWNER_NAME` too, which no account has yet. That adds a second owner, who signs in with
+the new password. The first account stays open, and its old password still works, since no route
+closes an owner's account. So this doesn't shut out someone who has stolen that password.
 
 ## A first trip
+
+With the server running, paste this into another shell. It enters a permit, books a trip, logs it,
+records an emergency, and shows what that does to next year's allotment.
 
 ```sh
 field() { sed "s/.*\"$1\":\"\([^\"]*\)\".*/\1/"; }
@@ -47,8 +59,14 @@ api GET '/seasons/2027/projection?years=1'  # so 2028 would have 5. Three more w
 ## The API
 
 Bodies are JSON, and `?` marks a field that may be left out. The ids of permits and people are yours
-to choose, from lower-case letters, digits and hyphens. A paged list takes `?limit=` and `?from=`,
-which is the last page's `next`.
+to choose, from lower-case letters, digits and hyphens. A path with any other kind of id gets 404. A
+paged list takes `?limit=` and `?from=`, which is the last page's `next`. Permits, people and trips
+are never deleted.
+
+"All staff" are the owner and any guide who has an account. "Its guides" are those on a trip's route,
+along with the owner and whoever submitted the trip.
+
+### Signing in and adding people
 
 | Route | Who | Body, or what it does |
 |-|-|-|
@@ -57,56 +75,84 @@ which is the last page's `next`.
 | `POST /people`, `GET /people` | all staff | `id`, `name`, for a client or a guide. Paged |
 | `PUT /people/:id/account` | owner | `password`. Lets a guide log in under their id, or resets their password |
 | `DELETE /people/:id/account` | owner | Shuts a guide out |
+| `GET /healthz` | anyone | Answers if the server is running |
+
+### Entering a permit
+
+| Route | Who | Body, or what it does |
+|-|-|-|
 | `PUT /permits/:id` | owner | `manager`, `method`, `underuse?` |
 | `PUT /permits/:id/seasons/:year` | owner | `allotment`, `max_group` |
 | `GET /permits`, `GET /permits/:id` | all staff | The second has each season's terms |
-| `POST /trips` | all staff | `name`, `party`, `landings`, `open_seats?` (0) |
-| `PUT /trips/:id`, `POST /trips/:id/cancel` | its guides | Reroutes it, with the same body, or cancels it |
-| `POST /trips/:id/reinstate` | its guides | Makes a canceled trip booked again |
-| `PUT /trips/:id/clients/:person` | its guides | Sells them an open seat |
-| `DELETE /trips/:id/clients/:person` | its guides | Takes a client off |
-| `PUT /trips/:id/seats` | its guides | `open_seats` |
-| `PUT /trips/:id/log` | its guides | `landings`, and `party?` if others set out |
-| `GET /trips`, `GET /trips/:id` | all staff | Paged, newest first |
-| `POST /trips/:id/emergencies` | all staff | `date`, `party`, `permit?`, `overnight?`, `what_happened?` |
-| `GET /emergencies`, `GET /trips/:id/emergencies` | all staff | Paged, newest first |
-| `POST /emergencies/:id/void` | owner | Stops charging one that was a mistake |
-| `GET /seasons/:year` | all staff | Each permit's `allotment`, `charged`, `held`, `landed`, `remaining` and `over_by` |
-| `GET /permits/:id/seasons/:year/days` | all staff | Each person and date that's charged. Paged |
-| `GET /seasons/:year/projection` | owner | `?years=` (5), `?counting=` (`charged` or `landed`) |
-| `GET /healthz` | anyone | |
 
-"Its guides" are those on its route, along with the owner and whoever submitted the trip.
-
-- **A method** has `counts`, which is `any_landing` or `overnight_camps`, and `counts_guides`.
+- **A method** has `counts`, which is `any_landing` or `overnight_camps`, and `counts_guides`. It
+  can't be changed later.
 - **An underuse rule** has `keep_percent`, `headroom_percent?` (0) and `review_seasons?` (1). If the
   best use in that many seasons is under `keep_percent` of the allotment, the next allotment is that
   use plus the headroom, rounded up, and never more than it was.
 - **Leaving out `underuse`,** or sending null, keeps the permit's rule, and the reply shows it. A rule
   that's sent wholly replaces the old one, so its own fields go back to their defaults if they're left
   out. To stop a permit shrinking, send `keep_percent` 0. A new permit with no rule never shrinks.
+
+### Booking a trip
+
+| Route | Who | Body, or what it does |
+|-|-|-|
+| `POST /trips` | all staff | `name`, `party`, `landings`, `open_seats?` (0) |
+| `GET /trips`, `GET /trips/:id` | all staff | Paged, newest first |
+
 - **A party** has `guides` and `clients`, which are lists of ids.
 - **A landing** has `date`, `permit`, `place?`, `overnight?` and `left_before?`, which names those
   who left early and miss this landing and all later ones. List landings in the order that they're
   made, with a camp for each night.
-- **A route needs a guide at each landing.** Otherwise a booking or a reroute gets 400 `no_guide`,
-  unless it has another 400. A log may have such a landing, since a guide can be taken off hurt.
-- **A log with no `party`,** or a null one, keeps the party of the log that it corrects, and is judged
-  as if that had been sent. If it's the trip's first log, it has the route's named people.
-- **Days** are `charged` from the moment they're booked, and `landed` once a log or an emergency has
-  them. A projection with `counting=landed` shows what happens if no more trips go out.
+- **A route needs a guide at each landing,** even one that all of its clients have left before.
+  Otherwise a booking or a reroute gets 400 `no_guide`, unless it has another 400.
+- **A trip that doesn't fit** gets 409 `does_not_fit`, with `problems`. Each has a `kind`, which is
+  `over_allotment`, `group_too_large`, `no_terms`, `unknown_permit` or `unknown_person`.
+- **A booking that's sent again** gets 409 `already_booked`, if a trip that isn't canceled has the
+  same name, and its route has the same party, open seats and landings, either as it stands or as it
+  was last booked or rerouted. `trip` is that trip's id, or the oldest one's. It doesn't matter who
+  sent it, or whether it's been logged. Lists have to be in the same order, and a field that's left
+  out is the same as its default. This comes after any 400, and before `does_not_fit`. Reroutes, logs
+  and emergencies are never refused as repeats.
+- **Only an exact repeat is caught.** Any difference makes another trip, so a real second outing just
+  needs another name. But a slip in retyping a booking makes another trip too, and so does a repeat
+  that arrives after its trip was changed by a reroute, or canceled. A client that retries should
+  also send an `idempotency-key`, as Retries describes.
+
+### Selling seats
+
+| Route | Who | Body, or what it does |
+|-|-|-|
+| `PUT /trips/:id/clients/:person` | its guides | Sells them an open seat |
+| `DELETE /trips/:id/clients/:person` | its guides | Takes a client off |
+| `PUT /trips/:id/seats` | its guides | `open_seats` |
+
+All three return the trip, which mustn't be logged or canceled. None of them counts as a reroute, so
+the booking that came before them is still a repeat. The routes in between aren't remembered.
+
 - **An open seat** stands for a client who makes every landing. It counts toward group size and a
   trip's size, and each permit charges it by its own method, at most once on a date. It never shares
-  a day with a person or another seat. Its days are `charged` and `held`, but they aren't use, so
-  `landed`, the list of days and every projection leave them out. A log or a cancellation gives them
-  back, and `GET /trips` then shows 0 `open_seats`.
+  a day with a person or another seat. A log or a cancellation gives its days back, and `GET /trips`
+  then shows 0 `open_seats`, though the trip's `route` still has the seats that it had.
 - **Selling a seat** puts the person at the end of `clients`, and changes nothing if they're there
   already. Its refusals, in order, are 400 `listed_twice` for one of the trip's guides, 409
   `does_not_fit` for someone who isn't registered, and 409 `trip_full`. The permits never refuse it.
 - **Taking a client off** also takes them out of `left_before`, and gets 404 if they aren't one. Their
   seat reopens if a reroute to that effect would be accepted, and otherwise it's given up.
 - **Setting the seats** higher is judged as a reroute is. The permits never refuse as many or fewer.
-  All three of these return the trip, which mustn't be logged or canceled.
+
+### Rerouting, canceling and reinstating
+
+| Route | Who | Body, or what it does |
+|-|-|-|
+| `PUT /trips/:id` | its guides | Reroutes it, with the same body as a booking |
+| `POST /trips/:id/cancel` | its guides | Gives its days back |
+| `POST /trips/:id/reinstate` | its guides | Makes a canceled trip booked again |
+
+A logged trip can't be rerouted or canceled, and a canceled one can't be changed until it's
+reinstated. A reroute replaces the whole route, so one that leaves out `open_seats` has none.
+
 - **A reroute that would undo a sale** gets 409 `seat_sold`, and changes nothing. That's one whose
   `clients` leaves out anyone who's a client now, but wasn't when the trip was last booked or
   rerouted. `people` lists them, in the trip's order. This comes after a reroute's other refusals, but
@@ -115,25 +161,52 @@ which is the last page's `next`.
   was last booked or rerouted. That includes a buyer whom an earlier reroute kept, and a client who has
   since been taken off and sold a seat again. An old copy can also put back a client who was taken off,
   or bring back old dates or seats. So fetch a trip before you reroute it.
-- **A booking that's sent again** gets 409 `already_booked`, if a trip that isn't canceled has the
-  same name, and its route has the same party, open seats and landings, either as it stands or as it
-  was last booked or rerouted. `trip` is that trip's id, or the oldest one's. It doesn't matter who
-  sent it, or whether it's been logged. Lists have to be in the same order, and a field that's left
-  out is the same as its default. This comes after any 400, and before `does_not_fit`. Reroutes, logs
-  and emergencies are never refused as repeats.
-- **Only an exact repeat is caught.** Any difference makes another trip, so a real second outing just
-  needs another name. But so does a slip in retyping one, or a repeat that arrives after its trip
-  was changed by a reroute, or canceled. A client that retries should send an `idempotency-key` too.
 - **Reinstating a trip** brings it back as it was when it was canceled, and returns it. One that's
-  booked already gets 200 and doesn't change, and a logged one gets 409 `logged`. A canceled trip gave
-  its days back, so it's judged as a booking is, by today's terms. Its refusals, in order, are 400
-  `no_guide`, 409 `already_booked` and 409 `does_not_fit`, and it then stays canceled. It's a repeat
-  if a booking of its route would be, either as it stands or as it was last booked or rerouted.
-- **A trip that doesn't fit** gets 409 `does_not_fit`, with `problems`. Each has a `kind`:
-  `over_allotment`, `group_too_large`, `no_terms`, `unknown_permit` or `unknown_person`. An
-  emergency gets 201, with the same list as `warnings`.
+  booked already gets 200 and doesn't change, and a logged one gets 409 `logged`.
+- **A canceled trip is judged as a booking is,** by today's terms, even if it was canceled by mistake.
+  Its refusals, in order, are 400 `no_guide`, 409 `already_booked` and 409 `does_not_fit`, and it then
+  stays canceled. It's a repeat if a booking of its route would be, either as it stands or as it was
+  last booked or rerouted. That lasts until the other trip is canceled or renamed, even if the two
+  were doubles before.
 
-## Retries
+### Logging a trip
+
+| Route | Who | Body, or what it does |
+|-|-|-|
+| `PUT /trips/:id/log` | its guides | `landings`, and `party?` if others set out |
+
+- **A log replaces the whole route** in what's charged, and sending another corrects it. A trip that's
+  never logged stays charged as it was booked.
+- **A log with no `party`,** or a null one, keeps the party of the log that it corrects, and is judged
+  as if that had been sent. If it's the trip's first log, it has the route's named people.
+- **A log may have a landing with no guide,** since a guide can be taken off hurt.
+
+### Recording an emergency
+
+| Route | Who | Body, or what it does |
+|-|-|-|
+| `POST /trips/:id/emergencies` | all staff | `date`, `party`, `permit?`, `overnight?`, `what_happened?` |
+| `GET /emergencies`, `GET /trips/:id/emergencies` | all staff | Paged, newest first |
+| `POST /emergencies/:id/void` | owner | Stops charging one that was a mistake |
+
+An emergency needs only a well-formed request and a trip, even a canceled one. It gets 201, and is
+charged to the party that it names. Any limits that it breaks are listed as `warnings`, which have
+the same kinds as a trip's `problems`.
+
+### Seeing what's used, and what next year would bring
+
+| Route | Who | Body, or what it does |
+|-|-|-|
+| `GET /seasons/:year` | all staff | Each permit's `allotment`, `charged`, `held`, `landed`, `remaining` and `over_by` |
+| `GET /permits/:id/seasons/:year/days` | all staff | Each person and date that's charged. Paged |
+| `GET /seasons/:year/projection` | owner | `?years=` (5), `?counting=` (`charged` or `landed`) |
+
+- **Days** are `charged` from the moment they're booked, and `landed` once a log or an emergency has
+  them. A projection with `counting=landed` shows what happens if no more trips go out.
+- **An open seat's days** are `charged` and `held`, but they aren't use. So `landed`, the list of days
+  and every projection leave them out.
+
+### Retries
 
 Send each write with an `idempotency-key` header of its own, and retry under the same one. For a day
 after the write is saved, a repeat gets its first reply again, and a different request under that key
@@ -157,11 +230,24 @@ gets 409 `key_reused`.
 
 ## What's proved, and what's tested
 
+**In short, the counting is proved, and the HTTP around it is tested.** It's proved that each permit
+is charged by its own method for just what's on record, and that a person counts once on a date. It's
+also proved that no trip takes a season past its allotment, that an emergency is saved whatever limits
+of a permit it breaks, and that a projection follows its permit's rule. A trip's group is proved to
+fit too, with two exceptions for a size that has since been cut.
+
+Reading requests, writing replies, signing in and the order of refusals are only tested. So is what
+happens in a race or a crash, and when memory or the disk is full. The rest of this page has the
+details. To check it all, run `stet prove --thorough` and then `stet test --thorough --scripts`.
+
 The proofs trust the store library, and data that only this server has written. They don't rule out
 a panic, or running out of memory, disk or time, after which a change saves nothing. Nor do they
 cover the 507 that most changes get once memory is 70% full, which NOTES.md describes.
 
-**Proved for every request,** including any kind that's added later:
+### Proved for every request
+
+These hold for any kind of request that's added later too.
+
 - Each permit is charged, by its own method, for exactly the people and dates in the saved trips and
   unvoided emergencies. A booked trip is charged by its route, a logged one by its log alone, and a
   canceled one not at all. Nobody is charged after they've left. An emergency on a permit that's
@@ -195,8 +281,11 @@ cover the 507 that most changes get once memory is 70% full, which NOTES.md desc
   or a trip's own guides change that trip. Who counts as one of those is only tested, as are signing
   in, and who may close an account, reopen it or reset its password.
 
-**Proved of the functions that requests call.** Where these say that a change to a trip goes through,
-they suppose that it's well formed, that its sender may make it, and that the trip's status allows it.
+### Proved of the functions that requests call
+
+Where these say that a change to a trip goes through, they suppose that it's well formed, that its
+sender may make it, and that the trip's status allows it.
+
 - A season's use counts each person on each date just once. `landed` does the same for logs and
   emergencies, and `held` for open seats. `charged` is the use plus what's held. The season report's
   numbers come from those counts, and a projection goes by the use or `landed` alone.
@@ -226,26 +315,31 @@ they suppose that it's well formed, that its sender may make it, and that the tr
 - No projected allotment is above the previous season's, or below as much of that as was used. More
   use never gives a smaller next allotment.
 
-**Only checked as each change runs:** a permit keeps its method, and there are at most 1,000.
-Someone who buys a seat isn't in `left_before`, and a client whose seat is given up isn't a guide too.
+### Only checked as each change runs
 
-**Only tested:**
-- That the server passes on what it was sent, and replies with what was worked out. Acceptances,
-  totals and projections are compared with a plain model over random seasons.
-- That a request which is refused for any other reason changes nothing, and which refusal comes first.
-- That a canceled trip is reinstated whenever it fits, has a guide and is no repeat, and that asking
-  for a booked one gets 200 and changes nothing.
-- That leaving out a log's party, or a permit's underuse rule, keeps the very one that's on record.
-- That a client's seat reopens just when a reroute could have it, and that only a reroute forgets how
-  a trip was booked.
-- Which itineraries are malformed, the `problems`, `people` and `warnings` in a reply, and the lists.
-- That bookings, sales, reinstatements and emergencies survive races, crashes and retries, so that a
-  seat is sold just once, and that a repeat is known after a restart, and however its JSON is written.
-- That an emergency is recorded however many keys its sender has used, that its key is read from the
-  request, and that its retry gets the first reply. Also which repeats get `already_done`.
-- That the largest trips and emergencies fit a request's limits.
-- That a server with 128 MB of memory, once trips have filled it, still records twenty of the largest
+A permit keeps its method, and there are at most 1,000 permits. Someone who buys a seat isn't in
+`left_before`, and a client whose seat is given up isn't a guide too.
+
+### Only tested
+
+- The server passes on what it was sent, and replies with what was worked out. Acceptances, totals
+  and projections are compared with a plain model over random seasons.
+- A request that's refused for any other reason changes nothing, and refusals come in the order that
+  this page gives.
+- A canceled trip is reinstated whenever it fits, has a guide and is no repeat. Asking for a booked
+  one gets 200 and changes nothing.
+- Leaving out a log's party, or a permit's underuse rule, keeps the very one that's on record.
+- A client's seat reopens just when a reroute could have it, and only a reroute forgets how a trip
+  was booked.
+- Malformed itineraries are refused. The lists are right, and so are the `problems`, `people` and
+  `warnings` in a reply.
+- Bookings, sales, reinstatements and emergencies survive races, crashes and retries, so a seat is
+  sold just once. A repeat is known after a restart, and however its JSON is written.
+- An emergency is recorded however many keys its sender has used, its key is read from the request,
+  and its retry gets the first reply. Repeats get `already_done` as Retries describes.
+- The largest trips and emergencies fit a request's limits.
+- A server with 128 MB of memory, once trips have filled it, still records twenty of the largest
   emergencies, and answers their retries.
-- That on a disk that takes no writes, an emergency gets 507 and can be sent again.
+- On a disk that takes no writes, an emergency gets 507 and can be sent again.
 
-Not tested: that an emergency can use the store's reserved space on a disk that's nearly full.
+Nothing tests that an emergency can use the store's reserved space on a disk that's nearly full.
