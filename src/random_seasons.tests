@@ -9,8 +9,8 @@ import ./model {
   people,
 }
 import ./scenes {
-  Counts, cancel, entry_for, log_in_owner, path_of, path_of_repeated, refusal, register, reinstate,
-  sell, set_seats, take_off, with_server,
+  Counts, entry_for, log_in_owner, path_of, path_of_repeated, refusal, register, reinstate, sell,
+  set_seats, take_off, with_server,
 }
 
 with scenarios
